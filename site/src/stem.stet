@@ -1,0 +1,101 @@
+// A sample stem, as the contractor measured it.
+import json { Json }
+import ./units { Diameter, Position }
+
+pub table Flaw | label: Str {
+  rot          | "Rot"
+  crook        | "Crook"
+}
+
+pub Flaw is Json
+
+// A rotten or crooked stretch. A log may end at `from` or begin at `to` without including it.
+pub data Defect { flaw: Flaw, from: Position, to: Position } where from < to
+pub Defect is Json
+
+// The stem's diameter at one distance from the butt.
+pub data Reading { at: Position, diameter: Diameter }
+pub Reading is Json
+
+// The first reading is at the butt, and the last is at the top.
+pub type Stem {
+  pub name: Text,
+  pub readonly readings: List<Reading>,
+  pub readonly defects: List<Defect>,
+}
+  claim is_taper(@readings)
+  claim every defect in @defects { defect.to <= @readings[@readings.size - 1].at }
+
+pub Stem is Json
+
+fn is_taper(readings: [Reading]) -> Bool {
+  readings.size >= 2
+    and readings[0].at == 0
+    and every i in 1..readings.size { readings[i - 1].at < readings[i].at }
+}
+
+// The readings may come in any order. Returns none unless one is at the butt, there's another
+// above it, and no two share a place. Defects are cut off at the top of the stem.
+pub fn Stem.of(name: Str, readings: [Reading], defects: [Defect]) -> Stem? {
+  in_order = readings.sorted_by(reading => reading.at)
+  if not is_taper(in_order) { return none }
+
+  top = in_order[in_order.size - 1].at
+  var within = List<Defect>()
+  for defect in defects {
+    if defect.from < top { within.push(Defect { ..defect, to: min(defect.to, top) }) }
+  }
+
+  Stem { name, readings: in_order, defects: within }
+}
+
+pub fn Stem.length(self) -> Position { @readings[@readings.size - 1].at }
+
+// Between two readings the stem tapers evenly. The answer is rounded down to a millimeter.
+pub fn Stem.diameter_at(self, at: Position) -> Diameter {
+  for i in 1..@readings.size {
+    if at <= @readings[i].at { return between(@readings[i - 1], @readings[i], at) }
+  }
+
+  @readings[@readings.size - 1].diameter
+}
+
+fn between(below: Reading, above: Reading, at: Position) -> Diameter {
+  require below.at <= at <= above.at and below.at < above.at
+  claim min(below.diameter, above.diameter) <= result <= max(below.diameter, above.diameter)
+
+  weighted = below.diameter * (above.at - at) + above.diameter * (at - below.at)
+  weighted / (above.at - below.at)
+}
+
+// A stem with the diameter that counts at each centimeter of it. As on a harvester, a swelling is
+// ignored: no part counts as thicker than the wood below it, so a log's top is its small end.
+pub type Profile { pub readonly stem: Stem, pub readonly diameters: List<Diameter> }
+  claim @diameters.size == @stem.length() + 1
+  claim every at in 0..@diameters.size { @diameters[at] <= @stem.diameter_at(at) }
+  claim every upper in 0..@diameters.size {
+    every lower in 0..upper { @diameters[upper] <= @diameters[lower] }
+  }
+
+pub fn Profile.new(stem: Stem) -> Profile {
+  claim result.stem == stem
+  claim result.diameters[0] == stem.diameter_at(0)
+  claim every at in 1..result.diameters.size {
+    result.diameters[at] == min(result.diameters[at - 1], stem.diameter_at(at))
+  }
+
+  var diameters = List<Diameter>(), thinnest = stem.diameter_at(0)
+  for at in 0..stem.length() + 1 {
+    invariant diameters.size == at
+    invariant thinnest == if at == 0 { stem.diameter_at(0) } else { diameters[at - 1] }
+    invariant at == 0 or diameters[0] == stem.diameter_at(0)
+    invariant every i in 1..at { diameters[i] == min(diameters[i - 1], stem.diameter_at(i)) }
+
+    thinnest = min(thinnest, stem.diameter_at(at))
+    diameters.push(thinnest)
+  }
+
+  Profile { stem, diameters }
+}
+
+pub fn Profile.length(self) -> Position { @diameters.size - 1 }

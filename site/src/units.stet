@@ -1,0 +1,14 @@
+// Every measure is a whole number of a small unit, so that lengths and money add up exactly.
+
+pub const max_length = 10_000
+pub const max_diameter = 3_000
+pub const max_price = 9_999_999
+
+// A distance along a stem, in centimeters.
+pub type Position = Int where 0 <= it <= max_length
+
+// A diameter under the bark, in millimeters.
+pub type Diameter = Int where 1 <= it <= max_diameter
+
+// A price in cents for a cubic meter. At 0, the mill doesn't buy the log.
+pub type Price = Int where 0 <= it <= max_price
