@@ -1,0 +1,59 @@
+// Finds the most valuable way to cut a stem, by trying every log at every centimeter.
+import ./logs { Log, is_cutting, is_sound, log_at, worth }
+import ./mill { Mill }
+import ./stem { Profile }
+import ./units { Position }
+
+// The best that can be done with the wood from one place to the top: what it earns, and the log
+// that begins there. With no log, that centimeter is waste.
+data Choice { value: Int, log: Log? }
+
+// Ties are settled from the butt up: a log before waste, then the earlier grade and shorter length.
+pub fn best_cuts(mill: Mill, profile: Profile) -> List<Log> {
+  claim is_cutting(mill, profile, result)
+  claim every other: List<Log> {
+    if is_cutting(mill, profile, other) {
+      worth(mill, profile, other) <= worth(mill, profile, result)
+    }
+  }
+
+  choices = choose_all(mill, profile)
+  var logs = List<Log>(), at: Position = 0
+  while at < profile.length() {
+    if choices[at].log is some(log) {
+      logs.push(log)
+      at = after(mill, profile, log)
+    } else {
+      at += 1
+    }
+  }
+
+  logs
+}
+
+// Where the next log can begin, once this one has been sawn off.
+fn after(mill: Mill, profile: Profile, log: Log) -> Position {
+  min(log.end + mill.kerf, profile.length())
+}
+
+// Works down from the top, since each choice depends only on those above it.
+fn choose_all(mill: Mill, profile: Profile) -> List<Choice> {
+  var choices = List.filled(profile.length() + 1, Choice { value: 0, log: none })
+  for at in reverse 0..profile.length() { choices[at] = choose(mill, profile, choices, at) }
+  choices
+}
+
+fn choose(mill: Mill, profile: Profile, choices: [Choice], at: Position) -> Choice {
+  var best = Choice { value: choices[at + 1].value, log: none }
+  for grade in 0..mill.grades.size {
+    for column in 0..mill.grades[grade].lengths.size {
+      log = log_at(mill, profile, at, grade, column) else continue
+      value = log.value(mill, profile) + choices[after(mill, profile, log)].value
+      if value > best.value or (value == best.value and best.log is none) {
+        best = Choice { value, log }
+      }
+    }
+  }
+
+  best
+}

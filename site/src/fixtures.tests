@@ -1,0 +1,77 @@
+// Small mills and stems for the tests, written out or built from generated values.
+import ./mill { Grade, Mill }
+import ./stem { Defect, Flaw, Profile, Reading, Stem }
+import ./units { Diameter, Position }
+
+pub fn cone(length: Position, butt: Diameter, top: Diameter, defects: [Defect] = []) -> Stem {
+  readings = [Reading { at: 0, diameter: butt }, Reading { at: length, diameter: top }]
+  Stem.of("Test", readings, defects) else panic("a cone is a stem")
+}
+
+// On this stem a meter of log is 100 liters, so values can be worked out by hand.
+pub fn pole(length: Position, defects: [Defect] = []) -> Profile {
+  Profile(cone(length, 357, 357, defects: defects))
+}
+
+// Sawlogs of 3 m at $100 and of 4 m at $90, and pulp of 2 m at $30 that may be crooked.
+pub fn small_mill() -> Mill {
+  sawlog = Grade {
+    name: "Sawlog",
+    forbids: [:rot, :crook],
+    lengths: [300, 400],
+    classes: [200],
+    prices: [[100_00, 90_00]],
+  }
+
+  pulp = Grade { name: "Pulp", forbids: [:rot], lengths: [200], classes: [80], prices: [[30_00]] }
+  Mill { name: "Small", kerf: 1, trim: 0, grades: [sawlog, pulp] }
+}
+
+type Step = Int where 0 <= it <= 7
+type Spot = Int where 0 <= it <= 170
+
+// A stem with room for up to three logs, which is few enough to try every cutting.
+pub data Draw {
+  prices: [Step; 8],
+  diameters: [Step; 3],
+  defects: [(Bool, Spot, Step); 2],
+  shortened_by: Step,
+  kerf: Step,
+  trim: Step,
+}
+
+pub fn Draw.mill(self) -> Mill {
+  // Two of the eight steps give a blank cell.
+  price = @prices.map(step => max((step * 3 + 4) % 8 - 1, 0) * 17_35)
+  clean = Grade {
+    name: "Clean",
+    forbids: [:rot, :crook],
+    lengths: [50, 73],
+    classes: [500, 700],
+    prices: [[price[0], price[1]], [price[2], price[3]]],
+  }
+
+  rough = Grade {
+    name: "Rough",
+    forbids: [:rot],
+    lengths: [55, 104],
+    classes: [400, 600],
+    prices: [[price[4], price[5]], [price[6], price[7]]],
+  }
+
+  Mill { name: "Drawn", kerf: @kerf % 4, trim: @trim % 3, grades: [clean, rough] }
+}
+
+pub fn Draw.profile(self) -> Profile {
+  places = [0, 60, 170 - @shortened_by * 5]
+  readings =
+    List.filled_by(3, i => Reading { at: places[i], diameter: 900 - i * 90 - @diameters[i] * 50 })
+
+  var defects = List<Defect>()
+  for (is_rot, from, size) in @defects {
+    flaw: Flaw = if is_rot { :rot } else { :crook }
+    if size > 0 { defects.push(Defect { flaw, from, to: from + size * size }) }
+  }
+
+  Profile(Stem.of("Drawn", readings, defects) else panic("those readings rise"))
+}
