@@ -1,0 +1,59 @@
+// What must never happen to someone who cuts as the page says, stated from their side.
+import ./cutting { best_cuts }
+import ./logs { Log, is_cutting, worth }
+import ./mill { Cell, Mill }
+import ./stem { Profile }
+import ./units { Position }
+
+// No centimeter of a log is in a defect that its grade forbids.
+pub proof fn no_log_has_a_forbidden_defect(mill: Mill, profile: Profile, at: Int) {
+  claim every log in best_cuts(mill, profile) {
+    every defect in profile.stem.defects {
+      if log.start <= at < log.end and defect.from <= at < defect.to {
+        not mill.grades[log.cell.grade].forbids.has(defect.flaw)
+      }
+    }
+  }
+}
+
+// Wherever a log is measured, it's at least as thick as the class that it's paid for.
+pub proof fn no_log_is_below_its_class(mill: Mill, profile: Profile, at: Position) {
+  claim every log in best_cuts(mill, profile) {
+    if log.start <= at <= log.end {
+      profile.stem.diameter_at(at) >= mill.grades[log.cell.grade].classes[log.cell.row]
+    }
+  }
+}
+
+// The two mills differ only in their prices, and none of `higher`'s is below `lower`'s.
+pub spec fn pays_no_less(higher: Mill, lower: Mill) -> Bool {
+  has_same_rules(higher, lower) and every cell: Cell { higher.price(cell) >= lower.price(cell) }
+}
+
+pub spec fn has_same_rules(a: Mill, b: Mill) -> Bool {
+  a.kerf == b.kerf
+    and a.trim == b.trim
+    and a.grades.size == b.grades.size
+    and every g in 0..a.grades.size {
+      a.grades[g].forbids == b.grades[g].forbids
+        and a.grades[g].lengths == b.grades[g].lengths
+        and a.grades[g].classes == b.grades[g].classes
+    }
+}
+
+// Raising any prices, or filling in blank ones, never lowers a stem's best value.
+pub proof fn raising_prices_never_lowers_the_value(higher: Mill, lower: Mill, profile: Profile) {
+  require pays_no_less(higher, lower)
+  claim worth(higher, profile, best_cuts(higher, profile))
+    >= worth(lower, profile, best_cuts(lower, profile))
+
+  same_logs_earn_no_less(higher, lower, profile, best_cuts(lower, profile))
+}
+
+pub proof fn same_logs_earn_no_less(higher: Mill, lower: Mill, profile: Profile, logs: [Log]) {
+  require pays_no_less(higher, lower) and is_cutting(lower, profile, logs)
+  claim is_cutting(higher, profile, logs)
+  claim worth(higher, profile, logs) >= worth(lower, profile, logs)
+
+  prove every log in logs { log.value(higher, profile) >= log.value(lower, profile) }
+}
