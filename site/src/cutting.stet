@@ -1,5 +1,5 @@
 // Finds the most valuable way to cut a stem, by trying every log at every centimeter.
-import ./logs { Log, is_cutting, is_sound, log_at, worth }
+import ./logs { Log, is_cutting, is_sound, log_at, max_cents, worth }
 import ./mill { Mill }
 import ./stem { Profile }
 import ./units { Position }
@@ -13,11 +13,13 @@ data Choice { value: Int, log: Log? }
 // Ties are settled from the butt up: a log before waste, then the earlier grade and shorter length.
 pub fn best_cuts(mill: Mill, profile: Profile) -> List<Log> {
   claim is_best(mill, profile, result)
+  claim never panics
+  claim terminates
 
   choices = choose_all(mill, profile)
   var logs = List<Log>(), at: Position = 0
   while at < profile.length() {
-    invariant at <= profile.length() and is_cutting(mill, profile, logs)
+    invariant logs.size <= at <= profile.length() and is_cutting(mill, profile, logs)
     invariant logs.is_empty() or at == profile.length() or logs[logs.size - 1].end + mill.kerf <= at
     invariant worth(mill, profile, logs) + choices[at].value == choices[0].value
 
@@ -70,7 +72,7 @@ fn choose_all(mill: Mill, profile: Profile) -> List<Choice> {
 }
 
 fn choose(mill: Mill, profile: Profile, choices: [Choice], at: Position) -> Choice {
-  require at < profile.length() and choices.size == profile.length() + 1
+  proved require at < profile.length() and is_settled(mill, profile, choices, at + 1)
   claim is_best_choice(mill, profile, choices, at, result)
 
   var best = Choice { value: choices[at + 1].value, log: none }

@@ -8,6 +8,11 @@ spec fn with_rest(mill: Mill, profile: Profile, choices: [Choice], log: Log) -> 
   log.value(mill, profile) + choices[after(mill, profile, log)].value
 }
 
+// There's at most a log to a centimeter, which keeps the sums far from overflowing.
+spec fn is_bounded(profile: Profile, at: Int, choice: Choice) -> Bool {
+  0 <= choice.value <= (profile.length() - at) * max_cents
+}
+
 // The choice really earns what it says, and that's no less than wasting a centimeter would.
 spec fn is_possible(
   mill: Mill,
@@ -19,6 +24,7 @@ spec fn is_possible(
   0 <= at < profile.length()
     and choices.size == profile.length() + 1
     and choice.value >= choices[at + 1].value
+    and is_bounded(profile, at, choice)
     and match choice.log {
       none => choice.value == choices[at + 1].value
       some(log) => is_sound(mill, profile, log)
@@ -63,6 +69,7 @@ spec fn is_settled(mill: Mill, profile: Profile, choices: [Choice], from: Int) -
   from >= 0
     and choices.size == profile.length() + 1
     and choices[profile.length()].value == 0
+    and (every at in from..profile.length() { is_bounded(profile, at, choices[at]) })
     and every at in from..profile.length() {
       is_best_choice(mill, profile, choices, at, choices[at])
     }

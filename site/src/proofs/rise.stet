@@ -1,0 +1,46 @@
+// Why the least rise that pays is the point at which the log gets cut.
+part of rise
+
+// Once a rise pays, the stem's best cuts include one of the logs whose price was raised.
+pub proof fn a_rise_that_pays_gets_the_log_cut(
+  mill: Mill,
+  profile: Profile,
+  target: Target,
+  rise: Price,
+) {
+  require pays(mill, profile, target, rise)
+  claim any log in best_cuts(raised(mill, target, rise), profile) { target.covers(mill, log.cell) }
+
+  higher = raised(mill, target, rise)
+  logs = best_cuts(higher, profile)
+  if every log in logs { not target.covers(mill, log.cell) } {
+    prove every log in logs { is_sound(mill, profile, log) }
+    prove every log in logs { log.value(mill, profile) == log.value(higher, profile) }
+    prove is_cutting(mill, profile, logs)
+    prove worth(mill, profile, logs) == worth(higher, profile, logs)
+  }
+}
+
+// If a rise doesn't pay, no smaller one does.
+pub proof fn no_smaller_rise_pays(
+  mill: Mill,
+  profile: Profile,
+  target: Target,
+  rise: Price,
+  smaller: Price,
+) {
+  require smaller <= rise and not pays(mill, profile, target, rise)
+  claim not pays(mill, profile, target, smaller)
+
+  raising_prices_never_lowers_the_value(
+    raised(mill, target, rise),
+    raised(mill, target, smaller),
+    profile,
+  )
+}
+
+proof fn no_rise_does_not_pay(mill: Mill, profile: Profile, target: Target) {
+  claim not pays(mill, profile, target, 0)
+
+  raising_prices_never_lowers_the_value(mill, raised(mill, target, 0), profile)
+}

@@ -1,0 +1,100 @@
+// How far a price has to rise before it pays to cut a log that's being passed over.
+import ./cutting { best_cuts, is_best }
+import ./logs { Log, is_cutting, is_sound, payment, total_value, worth }
+import ./mill { Cell, Grade, Mill }
+import ./promises { has_same_rules, raising_prices_never_lowers_the_value }
+import ./stem { Profile }
+import ./units { Price, max_price }
+
+part proofs/rise
+
+// The prices to raise: one cell, or with no row, each cell of a length that isn't blank.
+pub data Target { grade: Size, column: Size, row: Size? = none }
+
+pub fn Target.covers(self, mill: Mill, cell: Cell) -> Bool {
+  mill.has(cell)
+    and cell.grade == @grade
+    and cell.column == @column
+    and if @row is some(row) { cell.row == row } else { mill.price(cell) > 0 }
+}
+
+pub fn raised(mill: Mill, target: Target, rise: Price) -> Mill {
+  claim has_same_rules(result, mill)
+  claim every cell: Cell { result.price(cell) == raised_price(mill, target, rise, cell) }
+
+  grades = List.filled_by(mill.grades.size, grade => {
+    rules = mill.grades[grade]
+    prices = List.filled_by(
+      rules.classes.size,
+      row => List.filled_by(rules.lengths.size, column => raised_price(mill, target, rise, Cell {
+        grade,
+        row,
+        column,
+      })),
+    )
+    Grade { ..rules, prices }
+  })
+
+  Mill { ..mill, grades }
+}
+
+fn raised_price(mill: Mill, target: Target, rise: Price, cell: Cell) -> Price {
+  price = mill.price(cell)
+  if target.covers(mill, cell) { min(price + rise, max_price) } else { price }
+}
+
+// Whether the rise makes the stem worth more than it is now.
+pub spec fn pays(mill: Mill, profile: Profile, target: Target, rise: Price) -> Bool {
+  higher = raised(mill, target, rise)
+  worth(higher, profile, best_cuts(higher, profile))
+    > worth(mill, profile, best_cuts(mill, profile))
+}
+
+// Returns the least rise that pays, to the cent, or none if no price would.
+pub fn least_rise(mill: Mill, profile: Profile, target: Target) -> Price? {
+  claim (result is none) == not pays(mill, profile, target, max_price)
+  claim if result is some(rise) {
+    rise > 0 and pays(mill, profile, target, rise) and not pays(mill, profile, target, rise - 1)
+  }
+
+  present = total_value(mill, profile, best_cuts(mill, profile))
+  var better = try better_cuts(raised(mill, target, max_price), profile, present)
+  var too_little: Price = 0, enough: Price = max_price
+  proof no_rise_does_not_pay(mill, profile, target)
+  while enough - too_little > 1 {
+    invariant too_little < enough
+    invariant pays(mill, profile, target, enough) and not pays(mill, profile, target, too_little)
+
+    // Recutting is the slow part. Halving would take 24 recuts, and this guess takes about four.
+    guess = break_even(mill, profile, target, better, present)
+    trial = guess.clamp(too_little + 1, enough - 1)
+    if better_cuts(raised(mill, target, trial), profile, present) is some(logs) {
+      (enough, better) = (trial, logs)
+    } else {
+      too_little = trial
+    }
+  }
+
+  enough
+}
+
+fn better_cuts(mill: Mill, profile: Profile, value: Int) -> List<Log>? {
+  claim (result is none) == (worth(mill, profile, best_cuts(mill, profile)) <= value)
+
+  logs = best_cuts(mill, profile)
+  if total_value(mill, profile, logs) > value { logs } else { none }
+}
+
+// The least rise at which these same logs would earn more than `value`.
+fn break_even(mill: Mill, profile: Profile, target: Target, logs: [Log], value: Int) -> Price {
+  var low: Price = 0, high: Price = max_price
+  while low < high {
+    middle = (low + high) / 2
+    earned = logs.sum(
+      log => Int(payment(log.liters(mill, profile), raised_price(mill, target, middle, log.cell)))
+    )
+    if earned > value { high = middle } else { low = middle + 1 }
+  }
+
+  low
+}
