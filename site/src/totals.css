@@ -1,0 +1,9 @@
+.totals { display: flex; flex-wrap: wrap; gap: 0.5rem 2.25rem; margin: 0; }
+.totals div { display: block; }
+dt { color: var(--muted-foreground); font-size: 0.8rem; font-weight: 400; }
+dd { margin: 0; font-size: 1.35rem; font-weight: 650; line-height: 1.25; white-space: nowrap; }
+
+@media (max-width: 640px) {
+  .totals { display: grid; grid-template-columns: 1fr 1fr; column-gap: 1rem; width: 100%; }
+  dd { font-size: 1.1rem; }
+}

@@ -1,0 +1,27 @@
+// What the whole sample comes to.
+import ./desk
+import ./harvest { tally, total_lengths }
+import ./words
+
+pub view Totals() {
+  live sold = tally(desk.stems)
+  live lengths = total_lengths(desk.stems)
+
+  <dl class="totals">
+    <div>
+      <dt>"Value of {desk.stems.size.with_noun("stem", "stems")}"</dt>
+      <dd>{words.money(@sold.value)}</dd>
+    </div>
+    <div>
+      <dt>"In {@sold.logs.with_noun("log", "logs")}"</dt>
+      <dd>"{words.cubic_meters(@sold.liters)} m³"</dd>
+    </div>
+    <div>
+      <dt>"Average per m³"</dt>
+      <dd>
+        if @sold.average_price() is some(price) { {words.money(price)} } else { "–" }
+      </dd>
+    </div>
+    <div><dt>"Waste"</dt><dd>"{words.tape(@lengths.waste)} m"</dd></div>
+  </dl>
+}

@@ -1,0 +1,18 @@
+import test_tabs { css }
+import ./page_helpers { open_job }
+
+with test_tabs
+
+test "each stem is drawn with its logs, waste and defects where they lie" {
+  tab = open_job()
+  expect tab.texts(css(".yard .name")) == ["Ash", "Birch"]
+  expect tab.texts(css(".yard .value")) == ["$60.00", "$36.00"]
+  expect tab.texts(css(".yard .length")) == ["3.0", "3.0", "3.0", "2.0"]
+  expect tab.attribute(css(".yard li:last-child .picture"), "aria-label")
+    == "Birch: Sawlog 3.0 m, Pulp 2.0 m"
+
+  pulp = tab.attribute(css(".yard .log.grade-1"), "points") else ""
+  expect pulp.starts_with("401,10.0 ") and pulp.contains(" 601,10.0 601,90.0 ")
+  expect tab.count(css(".yard polygon.waste")) == 2
+  expect tab.attribute(css(".yard .defect.crook"), "style") == "left: 70.31%; width: 7.81%;"
+}
