@@ -65,3 +65,12 @@ hgroup p { margin: 0; color: var(--muted-foreground); font-size: 0.82rem; }
   main { padding-inline: 0.6rem; }
   .panel { padding-inline: 0.7rem; }
 }
+
+/* The price grid and the grid of logs, which line up cell for cell. */
+.matrix { --row-background: var(--card); margin: 0; padding: 0; font-size: 0.9rem; }
+.matrix table { width: 100%; table-layout: auto; }
+.matrix :is(th, td) { height: 2rem; padding: 0 0.45rem; white-space: nowrap; }
+.matrix :is(th, td):not(:first-child) { width: 3.9rem; min-width: 3.9rem; text-align: end; }
+.matrix :is(th, td):first-child { width: 5rem; color: var(--muted-foreground); }
+.matrix thead th { background: var(--card); font-weight: 600; }
+.prices td:not(:first-child) { background-image: linear-gradient(color-mix(in oklab, var(--grade) 9%, transparent) 0 0); cursor: cell; }

@@ -1,6 +1,7 @@
 // A mill's price grid that recuts sample stems after every edit.
 import icons { Icon }
 import ./desk
+import ./pricing { Pricing }
 import ./totals { Totals }
 import ./yard { Yard }
 
@@ -11,6 +12,7 @@ view Page() {
     </header>
     <main>
       <div class="summary"><h2>{desk.mill.name}</h2><Totals/></div>
+      <Pricing/>
       <Yard/>
     </main>
   </div>

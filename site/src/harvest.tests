@@ -26,9 +26,9 @@ test "with no stems there's no average price" {
 test "a new price isn't a new way of cutting" {
   var mill = small_mill()
   before = cut_stem(mill, pole(620))
-  mill.grades[0] = mill.grades[0].with_price(0, 0, 101_00)
+  mill.set_price(Cell { grade: 0, row: 0, column: 0 }, 101_00)
   expect cut_stem(mill, pole(620)).is_cut_like(before)
-  mill.grades[0] = mill.grades[0].with_price(0, 1, 200_00)
+  mill.set_price(Cell { grade: 0, row: 0, column: 1 }, 200_00)
   expect not cut_stem(mill, pole(620)).is_cut_like(before)
 }
 

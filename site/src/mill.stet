@@ -4,7 +4,7 @@ import ./stem { Flaw }
 import ./units { Diameter, Price }
 
 pub const max_grades = 6
-pub const max_lengths = 16
+pub const max_lengths = 12
 pub const max_classes = 24
 
 // These three are in centimeters.
@@ -56,6 +56,28 @@ pub fn Mill.price(self, cell: Cell) -> Price {
   if @has(cell) { @grades[cell.grade].prices[cell.row][cell.column] } else { 0 }
 }
 
+// A cell that the mill doesn't have is left alone.
+pub fn Mill.set_price(edit self, cell: Cell, price: Price) {
+  claim has_same_rules(self, old self)
+  claim every other: Cell {
+    @price(other) == if other == cell and @has(cell) { price } else { (old self).price(other) }
+  }
+
+  if @has(cell) { @grades[cell.grade].prices[cell.row][cell.column] = price }
+}
+
+// The two mills may differ in their prices, but in nothing else that affects a cut.
+pub spec fn has_same_rules(a: Mill, b: Mill) -> Bool {
+  a.kerf == b.kerf
+    and a.trim == b.trim
+    and a.grades.size == b.grades.size
+    and every g in 0..a.grades.size {
+      a.grades[g].forbids == b.grades[g].forbids
+        and a.grades[g].lengths == b.grades[g].lengths
+        and a.grades[g].classes == b.grades[g].classes
+    }
+}
+
 // Returns the row of the class that a small end falls in, or none if it's below them all.
 pub fn Grade.row_for(self, small_end: Diameter) -> Size? {
   claim (result is none) == (small_end < @classes[0])
@@ -68,14 +90,6 @@ pub fn Grade.is_in_class(self, small_end: Diameter, row: Size) -> Bool {
   row < @classes.size
     and @classes[row] <= small_end
     and (row + 1 == @classes.size or small_end < @classes[row + 1])
-}
-
-pub fn Grade.with_price(self, row: Size, column: Size, price: Price) -> Grade {
-  require row < @classes.size and column < @lengths.size
-
-  var prices = @prices
-  prices[row][column] = price
-  Grade { ..self, prices }
 }
 
 // Makes a grade with no prices. The lengths and classes may come in any order, and may repeat.

@@ -26,8 +26,8 @@ test "a blank grade has its lengths and classes in order, once each" {
 test "a grade needs lengths and classes, but not too many" {
   expect Grade.blank("New", [], [], [180]) is none
   expect Grade.blank("New", [], [370], []) is none
-  expect Grade.blank("New", [], List.filled_by(16, i => 300 + i), [180]) is not none
-  expect Grade.blank("New", [], List.filled_by(17, i => 300 + i), [180]) is none
+  expect Grade.blank("New", [], List.filled_by(12, i => 300 + i), [180]) is not none
+  expect Grade.blank("New", [], List.filled_by(13, i => 300 + i), [180]) is none
 }
 
 test "a new layout keeps the prices that still apply" {

@@ -33,3 +33,24 @@ pub fn open_job(job: Job = small_job()) -> BrowserTab {
 }
 
 pub fn totals(tab: BrowserTab) -> List<Text> { tab.texts(css(".totals dd")) }
+
+// Rows and columns count from 0, and leave out the headings.
+pub fn cell_of(grid: Str, row: Int, column: Int) -> Text {
+  css(".{grid} tr[aria-rowindex='{row + 2}'] > :nth-child({column + 2})")
+}
+
+pub fn prices(tab: BrowserTab) -> List<Text> { tab.texts(css(".prices td:not(:first-child)")) }
+
+pub fn begin_price(tab: BrowserTab, row: Int, column: Int, text: Str) {
+  tab.double_click(cell_of("prices", row, column))
+  tab.type(css(".prices input"), text)
+}
+
+pub fn type_price(tab: BrowserTab, row: Int, column: Int, text: Str) {
+  begin_price(tab, row, column, text)
+  tab.press("enter")
+}
+
+pub fn show_grade(tab: BrowserTab, name: Str) {
+  tab.click(css(".pricing [role=tab] span", text: name))
+}

@@ -1,7 +1,7 @@
 // What must never happen to someone who cuts as the page says, stated from their side.
 import ./cutting { best_cuts }
 import ./logs { Log, is_cutting, worth }
-import ./mill { Cell, Mill }
+import ./mill { Cell, Mill, has_same_rules }
 import ./stem { Profile }
 import ./units { Position }
 
@@ -28,17 +28,6 @@ pub proof fn no_log_is_below_its_class(mill: Mill, profile: Profile, at: Positio
 // The two mills differ only in their prices, and none of `higher`'s is below `lower`'s.
 pub spec fn pays_no_less(higher: Mill, lower: Mill) -> Bool {
   has_same_rules(higher, lower) and every cell: Cell { higher.price(cell) >= lower.price(cell) }
-}
-
-pub spec fn has_same_rules(a: Mill, b: Mill) -> Bool {
-  a.kerf == b.kerf
-    and a.trim == b.trim
-    and a.grades.size == b.grades.size
-    and every g in 0..a.grades.size {
-      a.grades[g].forbids == b.grades[g].forbids
-        and a.grades[g].lengths == b.grades[g].lengths
-        and a.grades[g].classes == b.grades[g].classes
-    }
 }
 
 // Raising any prices, or filling in blank ones, never lowers a stem's best value.

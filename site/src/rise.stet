@@ -1,8 +1,8 @@
 // How far a price has to rise before it pays to cut a log that's being passed over.
 import ./cutting { best_cuts, is_best }
 import ./logs { Log, is_cutting, is_sound, payment, total_value, worth }
-import ./mill { Cell, Grade, Mill }
-import ./promises { has_same_rules, raising_prices_never_lowers_the_value }
+import ./mill { Cell, Grade, Mill, has_same_rules }
+import ./promises { raising_prices_never_lowers_the_value }
 import ./stem { Profile }
 import ./units { Price, max_price }
 

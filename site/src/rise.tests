@@ -25,7 +25,7 @@ test "no price gets a log from a stem that has no room for it" {
 
 test "raising a length leaves its blank cells blank, but a blank cell can be raised alone" {
   var mill = small_mill()
-  mill.grades[0] = mill.grades[0].with_price(0, 1, 0)
+  mill.set_price(Cell { grade: 0, row: 0, column: 1 }, 0)
   expect raised(mill, four_meters, 50_00) == mill
   expect least_rise(mill, pole(601), four_meters) is none
   expect least_rise(mill, pole(601), Target { ..four_meters, row: 0 }) == 135_02

@@ -1,4 +1,5 @@
 // How measures and money are written on the page.
+import ./mill { Grade }
 
 pub fn money(cents: Int) -> Text {
   sign = if cents < 0 { "−" } else { "" }
@@ -23,6 +24,16 @@ pub fn meters(centimeters: Int) -> Text {
 
 pub fn centimeters(millimeters: Int) -> Text {
   if millimeters % 10 == 0 { "{millimeters / 10}" } else { "{millimeters / 10}.{millimeters % 10}" }
+}
+
+// A class runs up to the next one's least diameter, without including it.
+pub fn class_name(grade: Grade, row: Size) -> Text {
+  least = centimeters(grade.classes[row])
+  if grade.classes.get(row + 1) is some(next) {
+    "{least}–{centimeters(next)} cm"
+  } else {
+    "{least}+ cm"
+  }
 }
 
 pub fn cubic_meters(liters: Int) -> Text {

@@ -1,0 +1,36 @@
+// Which grade's grids are showing, and the cell that the person is on.
+import extra/data_table
+import extra/data_table/grid
+import ./desk
+import ./mill { Cell }
+import ./price_rows { PriceRow, column_of, columns, price_rows }
+
+var chosen_grade: Size = 0
+
+// Undo, or another tab, may have taken the chosen grade away.
+pub live grade: Size = min(@chosen_grade, desk.mill.grades.size - 1)
+pub live rules = desk.mill.grades[@grade]
+
+pub live table =
+  data_table.table(price_rows(@rules), it => "{it.row}", columns(@rules), is_paged: false)
+
+pub live cursor =
+  grid.cursor(@table, can_edit: (_, field) => column_of(field) is not none, on.edit: save(value))
+
+pub fn choose_grade(grade: Size) {
+  // A price that's half typed belongs to the grade that's being left.
+  if not @cursor.keep() { @cursor.cancel() }
+  @chosen_grade = grade
+}
+
+fn save(edits: [grid.Edit<PriceRow>]) {
+  shown = @grade
+  desk.change(job => {
+    for change in edits {
+      for column in change.fields.filter_map(field => column_of(field)) {
+        cell = Cell { grade: shown, row: change.after.row, column }
+        job.mill.set_price(cell, change.after.price(column))
+      }
+    }
+  })
+}

@@ -1,0 +1,54 @@
+// A grade's prices in the form that extra/data_table edits, which is a record for each row.
+import fields
+import extra/data_table
+import extra/data_table { Column }
+import ./entries { Dollars, dollars_of, price_of }
+import ./mill { Grade, max_lengths }
+import ./units { Price }
+import ./words
+
+// The table can only edit a named field, so each length that a grade may have gets a letter.
+pub data PriceRow {
+  row: Size,
+  class: Text,
+  a: Dollars?,
+  b: Dollars?,
+  c: Dollars?,
+  d: Dollars?,
+  e: Dollars?,
+  f: Dollars?,
+  g: Dollars?,
+  h: Dollars?,
+  i: Dollars?,
+  j: Dollars?,
+  k: Dollars?,
+  l: Dollars?,
+}
+
+pub PriceRow is fields.Fields
+
+const letters: [Str; max_lengths] = ["a", "b", "c", "d", "e", "f", "g", "h", "i", "j", "k", "l"]
+
+pub fn price_rows(grade: Grade) -> List<PriceRow> {
+  List.filled_by(grade.classes.size, row => {
+    padded = grade.prices[row].map(dollars_of) + List.filled(max_lengths, none)
+    [a, b, c, d, e, f, g, h, i, j, k, l, ..] = padded else panic("it's padded to twelve")
+    PriceRow { row, class: words.class_name(grade, row), a, b, c, d, e, f, g, h, i, j, k, l }
+  })
+}
+
+pub fn PriceRow.price(self, column: Size) -> Price {
+  price_of([@a, @b, @c, @d, @e, @f, @g, @h, @i, @j, @k, @l][column])
+}
+
+// Returns the length that a field is for, or none for the row's heading.
+pub fn column_of(field: Str) -> Size? { letters.find(field) }
+
+pub fn columns(grade: Grade) -> List<Column> {
+  var all: List<Column> = [data_table.column("class", "Small end", sortable: false)]
+  for i, length in grade.lengths {
+    all.push(data_table.column(letters[i], "{words.meters(length)} m", sortable: false))
+  }
+
+  all
+}

@@ -1,0 +1,61 @@
+import test_tabs { css, open_tab }
+import ./page_helpers { begin_price, cell_of, open_job, prices, show_grade, totals, type_price }
+
+with test_tabs
+
+test "each grade has its own grid, and its share of the volume" {
+  tab = open_job()
+  expect tab.texts(css(".prices thead th")) == ["Small end", "3.0 m", "4.0 m"]
+  expect prices(tab) == ["100.00", "90.00"]
+  expect tab.texts(css(".pricing [role=tab] small")) == ["82%", "18%"]
+  show_grade(tab, "Pulp")
+  expect tab.texts(css(".prices td")) == ["8+ cm", "30.00"]
+}
+
+test "a new price recuts the stems, and is still there after a reload" {
+  tab = open_job()
+  type_price(tab, 0, 1, "200")
+  expect tab.texts(css(".yard .length")) == ["4.0", "2.0", "3.0", "2.0"]
+  expect totals(tab)[0] == "$122.00"
+  tab.reload()
+  expect prices(tab) == ["100.00", "200.00"] and totals(tab)[0] == "$122.00"
+}
+
+test "a cell that's cleared or set to zero isn't bought" {
+  tab = open_job()
+  type_price(tab, 0, 0, "0")
+  expect prices(tab) == ["", "90.00"]
+  tab.click(cell_of("prices", 0, 1))
+  tab.press("delete")
+  expect prices(tab) == ["", ""]
+  expect tab.texts(css(".yard .length")) == ["2.0", "2.0", "2.0", "2.0"]
+}
+
+test "what isn't a price changes nothing" {
+  for typed in ["lots", "-5", "100000", "1.234"] {
+    tab = open_job()
+    type_price(tab, 0, 0, typed)
+    expect tab.attribute(css(".prices input"), "aria-invalid") == "true"
+    tab.press("escape")
+    expect prices(tab) == ["100.00", "90.00"] and totals(tab)[0] == "$96.00"
+    tab.close()
+  }
+}
+
+test "a half-typed price stays with its own grade" {
+  tab = open_job()
+  begin_price(tab, 0, 0, "110")
+  show_grade(tab, "Pulp")
+  expect prices(tab) == ["30.00"]
+  begin_price(tab, 0, 0, "oops")
+  show_grade(tab, "Sawlog")
+  expect prices(tab) == ["110.00", "90.00"]
+}
+
+test "a block from a spreadsheet lands from the cursor on" {
+  tab = open_tab("/")
+  show_grade(tab, "Pulp")
+  tab.click(cell_of("prices", 1, 1))
+  tab.paste(css(".prices [role=grid]"), "41\t42.5\n43\t\n")
+  expect prices(tab) == ["32.00", "34.00", "35.00", "34.00", "41.00", "42.50", "", "43.00", ""]
+}
