@@ -8,11 +8,15 @@
   --font-heading: "Iowan Old Style", "Palatino Linotype", Charter, Georgia, serif;
   --paper: light-dark(#f4f0e6, #15140f);
   --forest: #1d3a2a;
+  --tint: 1;
   --waste: #9b968b;
   --rot: light-dark(#4d2c17, #120a04);
   --rot-text: light-dark(#7a3a12, #e6a878);
   --crook-text: light-dark(#a52a4a, #f59ab2);
 }
+
+/* Light text needs the grades' colors behind it to be weaker. */
+@media screen and (prefers-color-scheme: dark) { :root { --tint: 0.72; } }
 
 html, body { background: var(--paper); }
 body { font-variant-numeric: tabular-nums; }
@@ -69,8 +73,8 @@ hgroup p { margin: 0; color: var(--muted-foreground); font-size: 0.82rem; }
 /* The price grid and the grid of logs, which line up cell for cell. */
 .matrix { --row-background: var(--card); margin: 0; padding: 0; font-size: 0.9rem; }
 .matrix table { width: 100%; table-layout: auto; }
-.matrix :is(th, td) { height: 2rem; padding: 0 0.45rem; white-space: nowrap; }
-.matrix :is(th, td):not(:first-child) { width: 3.9rem; min-width: 3.9rem; text-align: end; }
+.matrix :is(th, td) { height: 2rem; padding: 0 0.35rem; white-space: nowrap; }
+.matrix :is(th, td):not(:first-child) { width: 3.4rem; min-width: 3.4rem; text-align: end; }
 .matrix :is(th, td):first-child { width: 5rem; color: var(--muted-foreground); }
 .matrix thead th { background: var(--card); font-weight: 600; }
 .prices td:not(:first-child) { background-image: linear-gradient(color-mix(in oklab, var(--grade) 9%, transparent) 0 0); cursor: cell; }

@@ -1,5 +1,6 @@
 // Which grade's grids are showing, and the cell that the person is on.
 import extra/data_table
+import extra/data_table/cells
 import extra/data_table/grid
 import ./desk
 import ./mill { Cell }
@@ -17,6 +18,17 @@ pub live table =
 pub live cursor =
   grid.cursor(@table, can_edit: (_, field) => column_of(field) is not none, on.edit: save(value))
 
+// The table's first column has the classes' names, and isn't a cell of the price list.
+pub live cell: Cell? = if @cursor.cell is some(at) and at.column > 0 {
+  Cell { grade: @grade, row: at.line, column: at.column - 1 }
+} else {
+  none
+}
+
+pub fn go_to(target: Cell) {
+  @cursor.go_to(cells.Cell { line: target.row, column: target.column + 1 })
+}
+
 pub fn choose_grade(grade: Size) {
   // A price that's half typed belongs to the grade that's being left.
   if not @cursor.keep() { @cursor.cancel() }
@@ -28,8 +40,8 @@ fn save(edits: [grid.Edit<PriceRow>]) {
   desk.change(job => {
     for change in edits {
       for column in change.fields.filter_map(field => column_of(field)) {
-        cell = Cell { grade: shown, row: change.after.row, column }
-        job.mill.set_price(cell, change.after.price(column))
+        edited = Cell { grade: shown, row: change.after.row, column }
+        job.mill.set_price(edited, change.after.price(column))
       }
     }
   })

@@ -56,6 +56,12 @@ pub fn Mill.price(self, cell: Cell) -> Price {
   if @has(cell) { @grades[cell.grade].prices[cell.row][cell.column] } else { 0 }
 }
 
+pub fn Mill.cells_of(self, grade: Size) -> List<Cell> {
+  width = @grades[grade].lengths.size
+  count = @grades[grade].classes.size * width
+  List.filled_by(count, i => Cell { grade, row: i / width, column: i % width })
+}
+
 // A cell that the mill doesn't have is left alone.
 pub fn Mill.set_price(edit self, cell: Cell, price: Price) {
   claim has_same_rules(self, old self)

@@ -44,10 +44,12 @@ pub fn PriceRow.price(self, column: Size) -> Price {
 // Returns the length that a field is for, or none for the row's heading.
 pub fn column_of(field: Str) -> Size? { letters.find(field) }
 
-pub fn columns(grade: Grade) -> List<Column> {
+pub fn columns(grade: Grade, has_data: Bool = true) -> List<Column> {
   var all: List<Column> = [data_table.column("class", "Small end", sortable: false)]
   for i, length in grade.lengths {
-    all.push(data_table.column(letters[i], "{words.meters(length)} m", sortable: false))
+    all.push(
+      data_table.column(letters[i], "{words.meters(length)} m", sortable: false, has_data: has_data)
+    )
   }
 
   all

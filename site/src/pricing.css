@@ -5,4 +5,4 @@
 .pricing small { color: var(--muted-foreground); font-weight: 400; }
 
 .boards { display: flex; flex-wrap: wrap; gap: 0.9rem; margin: 0; padding: 0; }
-.boards > :global(.panel) { flex: 3 1 auto; }
+.boards > :global(.panel) { flex: 3 1 max(24rem, 7.5rem + var(--lengths) * 3.5rem); }

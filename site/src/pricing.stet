@@ -4,13 +4,19 @@ import widgets/tabs
 import ./board
 import ./desk
 import ./harvest { Area, tally }
+import ./log_grid { LogGrid }
 import ./words
 
 pub view Pricing() {
-  <section class="pricing grade-{board.grade}" aria-label="Prices and logs">
+  <section
+    class="pricing grade-{board.grade}"
+    aria-label="Prices and logs"
+    style.--lengths={board.rules.lengths.size}
+  >
     <header><GradeTabs/></header>
     <tabs.Panel id="grades" class="boards">
       <PriceGrid/>
+      <LogGrid/>
     </tabs.Panel>
   </section>
 }

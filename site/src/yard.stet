@@ -1,5 +1,7 @@
 // Every sample stem, cut for its best value.
+import ./board
 import ./desk
+import ./harvest { Area }
 import ./outline { Scale }
 import ./stem_picture { Legend, Ruler, StemPicture }
 import ./words
@@ -17,7 +19,14 @@ pub view Yard() {
       for i, cut in desk.stems key i {
         <li class="line">
           <span class="name">{cut.profile.stem.name}</span>
-          <div class="drawing"><StemPicture mill={desk.mill} cut={cut} scale={@scale}/></div>
+          <div class="drawing">
+            <StemPicture
+              mill={desk.mill}
+              cut={cut}
+              scale={@scale}
+              marked={board.cell.map(cell => Area.of(cell))}
+            />
+          </div>
           <span class="value">{words.money(cut.value())}</span>
         </li>
       }

@@ -1,0 +1,106 @@
+// The logs that the best cuts produce, in a grid that matches the prices.
+import fields
+import extra/data_table
+import ./board
+import ./desk
+import ./harvest { Area, Tally, tally }
+import ./mill { Cell }
+import ./price_rows { column_of, columns }
+import ./words
+
+table Measure | label: Str | caption: Str {
+  logs        | "Logs"     | "How many the best cuts give."
+  volume      | "m³"       | "Their volume in cubic meters."
+  value       | "$"        | "What the mill would pay."
+}
+
+fn Measure.amount(self, sold: Tally) -> Int {
+  match self {
+    :logs => sold.logs
+    :volume => sold.liters
+    :value => sold.value
+  }
+}
+
+fn Measure.text(self, sold: Tally) -> Text {
+  match self {
+    :logs => "{sold.logs}"
+    :volume => words.cubic_meters(sold.liters)
+    :value => words.money(sold.value)
+  }
+}
+
+// The line with no row has each length's total.
+data Line { row: Size?, class: Text }
+Line is fields.Fields
+
+var measure = Measure.logs
+
+live lines = List.filled_by(board.rules.classes.size, row => Line {
+  row,
+  class: words.class_name(board.rules, row),
+}) + [Line { row: none, class: "All" }]
+
+// The fullest cell gets the strongest color.
+live fullest = desk.mill.cells_of(board.grade)
+    .map(cell => @measure.amount(tally(desk.stems, area: Area.of(cell))))
+    .max()
+  else 0
+
+pub view LogGrid() {
+  live table = data_table.table(
+    @lines,
+    line => line.class,
+    columns(board.rules, has_data: false),
+    is_paged: false,
+  )
+
+  <section class="panel logs">
+    <header>
+      <hgroup><h2>"Logs produced"</h2><p>{@measure.caption}</p></hgroup>
+      <div class="segmented" role="group" aria-label="Measure">
+        for choice in Measure.all {
+          <button class="small" aria-pressed={choice == @measure} on.click={@measure = choice}>
+            {choice.label}
+          </button>
+        }
+      </div>
+    </header>
+    <data_table.Table table={@table} label="Logs produced" cards={false} class="matrix pin-first">
+      view cell(line, field) {
+        if column_of(field) is some(column) {
+          if line.row is some(row) {
+            <Square cell={Cell { grade: board.grade, row, column }}/>
+          } else {
+            <strong class="sum">
+              {@measure.text(tally(desk.stems, area: Area { grade: board.grade, column }))}
+            </strong>
+          }
+        } else {
+          {line.class}
+        }
+      }
+    </data_table.Table>
+  </section>
+}
+
+// The keyboard moves this grid's mark from the price grid, so these buttons aren't tab stops.
+view Square(cell: Cell) {
+  live sold = tally(desk.stems, area: Area.of(cell))
+  live strength = if @sold.logs == 0 {
+    0
+  } else {
+    18 + 62 * @measure.amount(@sold) / max(@fullest, 1)
+  }
+
+  <button
+    class="plain square"
+    class.unpriced={desk.mill.price(cell) == 0}
+    tabindex="-1"
+    aria-pressed={board.cell == cell}
+    style.--strength="{@strength}%"
+    on.click={board.go_to(cell)}
+  >
+    if @sold.logs > 0 { {@measure.text(@sold)} } else { <span class="muted">"·"</span> }
+  </button>
+}
