@@ -74,7 +74,7 @@ hgroup p { margin: 0; color: var(--muted-foreground); font-size: 0.82rem; }
 .matrix { --row-background: var(--card); margin: 0; padding: 0; font-size: 0.9rem; }
 .matrix table { width: 100%; table-layout: auto; }
 .matrix :is(th, td) { height: 2rem; padding: 0 0.35rem; white-space: nowrap; }
-.matrix :is(th, td):not(:first-child) { width: 3.4rem; min-width: 3.4rem; text-align: end; }
-.matrix :is(th, td):first-child { width: 5rem; color: var(--muted-foreground); }
+.matrix :is(th, td):not(:first-child) { text-align: end; }
+.matrix :is(th, td):first-child { color: var(--muted-foreground); }
 .matrix thead th { background: var(--card); font-weight: 600; }
 .prices td:not(:first-child) { background-image: linear-gradient(color-mix(in oklab, var(--grade) 9%, transparent) 0 0); cursor: cell; }

@@ -1,5 +1,6 @@
 // A mill's price grid that recuts sample stems after every edit.
 import icons { Icon }
+import widgets/toasts
 import ./desk
 import ./pricing { Pricing }
 import ./totals { Totals }
@@ -15,5 +16,6 @@ view Page() {
       <Pricing/>
       <Yard/>
     </main>
+    <toasts.ToastList/>
   </div>
 }

@@ -45,10 +45,16 @@ pub fn PriceRow.price(self, column: Size) -> Price {
 pub fn column_of(field: Str) -> Size? { letters.find(field) }
 
 pub fn columns(grade: Grade, has_data: Bool = true) -> List<Column> {
-  var all: List<Column> = [data_table.column("class", "Small end", sortable: false)]
+  var all: List<Column> = [data_table.column("class", "Small end", sortable: false, width: 84)]
   for i, length in grade.lengths {
     all.push(
-      data_table.column(letters[i], "{words.meters(length)} m", sortable: false, has_data: has_data)
+      data_table.column(
+        letters[i],
+        "{words.meters(length)} m",
+        sortable: false,
+        width: 56,
+        has_data: has_data,
+      )
     )
   }
 

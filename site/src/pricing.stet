@@ -5,6 +5,7 @@ import ./board
 import ./desk
 import ./harvest { Area, tally }
 import ./log_grid { LogGrid }
+import ./needs { Needs }
 import ./words
 
 pub view Pricing() {
@@ -17,6 +18,7 @@ pub view Pricing() {
     <tabs.Panel id="grades" class="boards">
       <PriceGrid/>
       <LogGrid/>
+      <Needs/>
     </tabs.Panel>
   </section>
 }

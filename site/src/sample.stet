@@ -16,7 +16,7 @@ fn sawlog() -> Grade {
     lengths: [310, 370, 430, 490, 550, 610],
     classes: [160, 200, 240, 280, 320, 380],
     prices: dollars([
-      [58, 66, 72, 76, 70, 0],
+      [48, 66, 72, 76, 70, 0],
       [68, 78, 86, 92, 86, 80],
       [76, 88, 98, 104, 100, 94],
       [82, 96, 106, 114, 110, 104],

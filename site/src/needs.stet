@@ -1,0 +1,136 @@
+// Says how far the price of each uncut length, and of the picked cell, would have to rise.
+import widgets/toasts
+import ./board
+import ./desk
+import ./harvest { Area, tally }
+import ./ladder { Rung, rungs }
+import ./mill { Cell }
+import ./rise { Target, least_rise, raised }
+import ./units { Price }
+import ./words
+
+pub view Needs() {
+  live uncut = List
+    .filled_by(board.rules.lengths.size, column => Target { grade: board.grade, column })
+    .filter(it => tally(desk.stems, area: Area { grade: it.grade, column: it.column }).logs == 0)
+
+  <section class="panel needs" tabindex="-1">
+    <header>
+      <hgroup>
+        <h2>"What it would take"</h2><p>"The least rise per m³ that gets a length cut."</p>
+      </hgroup>
+    </header>
+    if desk.stems.is_empty() {
+      <p class="muted">"Add a stem to find out."</p>
+    } else {
+      if @uncut.is_empty() {
+        <p class="muted">"Every length of this grade is being cut."</p>
+      }
+      for target in @uncut key (target.grade, target.column) {
+        <Need target={target} class="length"/>
+      }
+      if board.cell is some(cell) {
+        <Picked cell={cell}/>
+      } else {
+        <p class="picked muted">
+          "Pick a cell in either grid to see what it gives, or what it would need."
+        </p>
+      }
+    }
+  </section>
+}
+
+view Picked(cell: Cell) {
+  live sold = tally(desk.stems, area: Area.of(cell))
+  live target = Target { grade: cell.grade, column: cell.column, row: cell.row }
+
+  if @sold.logs == 0 {
+    <Need target={@target} class="picked"/>
+  } else {
+    <div class="picked">
+      <h3>{name_of(@target)}</h3>
+      <p>
+        "{@sold.logs.with_noun("log", "logs")}, {words.cubic_meters(@sold.liters)} m³, "
+        "{words.money(@sold.value)}. Outlined on the stems below."
+      </p>
+    </div>
+  }
+}
+
+view Need(target: Target, ...div) {
+  // Each stem's least rise, once they've all been worked out.
+  var rises: List<Price?>? = none
+
+  // This takes several recuts of every stem, so it pauses now and then to let the person type.
+  task work_out {
+    restart on desk.job, target
+
+    @rises = none
+    await next_draw()
+    var found = List<Price?>(), pause_at = Clock.monotonic() + 12ms
+    for profile in copy desk.profiles {
+      found.push(least_rise(desk.mill, profile, target))
+      if Clock.monotonic() > pause_at {
+        await sleep(1ms)
+        pause_at = Clock.monotonic() + 12ms
+      }
+    }
+
+    @rises = found
+  }
+
+  <div class="need" ...>
+    <h3>{name_of(target)}</h3>
+    if @rises is some(known) {
+      <Answer target={target} rises={known}/>
+    } else {
+      <p class="muted">"Recutting…"</p>
+    }
+  </div>
+}
+
+view Answer(target: Target, rises: [Price?]) {
+  live steps = rungs(rises)
+
+  if @steps.first() is some(first) {
+    <strong class="rise">{words.money_change(first.rise)}</strong>
+    <button
+      class="small primary"
+      aria-label="Raise {name_of(target)}"
+      on.click={raise(target, first)}
+    >
+      "Raise"
+    </button>
+    <p class="first">"{first_to_change(rises, first)} would give it first."</p>
+    if @steps.size > 1 {
+      <div class="more">
+        for rung in @steps[1..] key rung.rise {
+          <button class="small" on.click={raise(target, rung)}>
+            "{rung.stems} stems at {words.money_change(rung.rise)}"
+          </button>
+        }
+      </div>
+    }
+  } else if desk.mill.cells_of(target.grade).any(cell => target.covers(desk.mill, cell)) {
+    <p>"No price would get this from these stems."</p>
+  } else {
+    <p>"It has no prices yet."</p>
+  }
+}
+
+fn first_to_change(rises: [Price?], rung: Rung) -> Text {
+  if rung.stems > 1 { return "{rung.stems} stems" }
+  at = rises.find(some(rung.rise)) else panic("a rung is some stem's rise")
+  desk.job.stems.get(at)?.name else ""
+}
+
+fn raise(target: Target, rung: Rung) {
+  desk.change(job => job.mill = raised(job.mill, target, rung.rise))
+  toasts.show("Raised {name_of(target)} by {words.money(rung.rise)} per m³.")
+}
+
+fn name_of(target: Target) -> Text {
+  grade = desk.mill.grades[target.grade]
+  length = "{words.meters(grade.lengths[target.column])} m"
+  if target.row is some(row) { "{length} at {words.class_name(grade, row)}" } else { length }
+}

@@ -1,0 +1,73 @@
+import test_tabs { BrowserTab, becomes_true, css }
+import ./fixtures { cone }
+import ./page_helpers { cell_of, open_job, prices, show_grade, small_job, totals, type_price }
+
+with test_tabs
+
+fn settle(tab: BrowserTab) {
+  expect becomes_true(5s, () => not tab.has_text(css(".needs"), "Recutting…"))
+}
+
+test "an uncut length shows its least rise, and that rise gets it cut" {
+  tab = open_job()
+  settle(tab)
+
+  // Ash changes when 4 m logs reach $135.02. Birch's 3.5 m of clean wood can never give one.
+  expect tab.texts(css(".needs .length h3")) == ["4.0 m"]
+  expect tab.texts(css(".needs .rise")) == ["+$45.02"]
+  expect tab.is_visible("Ash would give it first.")
+  tab.click("Raise 4.0 m")
+  expect prices(tab) == ["100.00", "135.02"] and totals(tab)[0] == "$96.01"
+  expect tab.texts(css(".yard .length")) == ["4.0", "2.0", "3.0", "2.0"]
+  expect tab.is_visible("Every length of this grade is being cut.")
+}
+
+test "the rise follows each edit" {
+  tab = open_job()
+  type_price(tab, 0, 1, "130")
+  settle(tab)
+  expect tab.texts(css(".needs .length .rise")) == ["+$5.02"]
+  type_price(tab, 0, 0, "110")
+  settle(tab)
+  expect tab.texts(css(".needs .length .rise")) == ["+$20.02"]
+}
+
+test "a larger rise wins over more stems" {
+  var job = small_job()
+  job.stems.push(cone(902, 357, 357))
+  tab = open_job(job: job)
+  settle(tab)
+  expect tab.texts(css(".needs .rise")) == ["+$22.52"]
+    and tab.is_visible("Test would give it first.")
+  tab.click("2 stems at +$45.02")
+  expect tab.texts(css(".logs .sum")) == ["1", "3"]
+}
+
+test "a picked cell says what it gives, or what a blank one would have to pay" {
+  tab = open_job()
+  tab.click(cell_of("prices", 0, 0))
+  expect tab.texts(css(".picked p")) == ["3 logs, 0.900 m³, $90.00. Outlined on the stems below."]
+  tab.click(cell_of("prices", 0, 1))
+  tab.press("delete")
+  settle(tab)
+  expect tab.texts(css(".needs .length p")) == ["It has no prices yet."]
+  expect tab.texts(css(".picked .rise")) == ["+$135.02"]
+  tab.click("Raise 4.0 m at 20+ cm")
+  expect prices(tab) == ["100.00", "135.02"]
+}
+
+test "a length that no stem can give says so" {
+  var job = small_job()
+  _ = job.stems.remove(0)
+  tab = open_job(job: job)
+  settle(tab)
+  expect tab.texts(css(".needs .length p")) == ["No price would get this from these stems."]
+}
+
+test "going to a grade with fewer lengths leaves no answer behind" {
+  tab = open_job()
+  tab.click(cell_of("prices", 0, 1))
+  show_grade(tab, "Pulp")
+  settle(tab)
+  expect tab.count(css(".needs .rise")) == 0
+}
