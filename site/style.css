@@ -53,6 +53,10 @@ body { font-variant-numeric: tabular-nums; }
 
 .bar h1 { display: flex; align-items: center; gap: 0.5rem; margin: 0; font-size: 1.3rem; }
 .bar h1 svg { color: #e9b15c; }
+.tools { display: flex; gap: 0.15rem; margin-inline-start: auto; }
+.tools > button { color: inherit; }
+.tools > button:is(:hover, [aria-expanded=true]) { background: #ffffff1f; }
+.bar :focus-visible { outline-color: #e9b15c; }
 
 main { display: grid; grid-template-columns: minmax(0, 1fr); gap: 0.9rem; max-width: 94.5rem; margin-inline: auto; padding: 0.9rem 1.25rem 3rem; }
 
@@ -76,5 +80,7 @@ hgroup p { margin: 0; color: var(--muted-foreground); font-size: 0.82rem; }
 .matrix :is(th, td) { height: 2rem; padding: 0 0.35rem; white-space: nowrap; }
 .matrix :is(th, td):not(:first-child) { text-align: end; }
 .matrix :is(th, td):first-child { color: var(--muted-foreground); }
+/* The lengths share the spare room evenly, in place of the widths that the table sets. */
+.matrix :is(col, th):not(:first-child) { width: calc(82% / var(--lengths)) !important; }
 .matrix thead th { background: var(--card); font-weight: 600; }
 .prices td:not(:first-child) { background-image: linear-gradient(color-mix(in oklab, var(--grade) 9%, transparent) 0 0); cursor: cell; }

@@ -1,15 +1,38 @@
 // A mill's price grid that recuts sample stems after every edit.
 import icons { Icon }
+import widgets/shortcuts { Command }
 import widgets/toasts
+import widgets/tooltips
 import ./desk
 import ./pricing { Pricing }
+import ./toolbar { Toolbar }
 import ./totals { Totals }
 import ./yard { Yard }
 
+type Step = back | forward
+
+const commands: List<Command<Step>> = [
+  Command { id: :back, label: "Undo", keys: "mod+z" },
+  Command { id: :forward, label: "Redo", keys: "mod+shift+z" },
+]
+
 view Page() {
-  <div class="app">
+  var listener = shortcuts.Listener()
+
+  fn press(key: KeyEvent) {
+    // A field keeps the browser's own Undo for what's being typed in it.
+    if key.in_text_field { return }
+    step = @listener.press(key, commands) else return
+    match step {
+      :back => desk.step_back()
+      :forward => desk.step_forward()
+    }
+  }
+
+  <div class="app" on.keydown={press(event)}>
     <header class="bar">
       <h1><Icon name={icons.tree_pine}/>"Cutting Grid"</h1>
+      <Toolbar/>
     </header>
     <main>
       <div class="summary"><h2>{desk.mill.name}</h2><Totals/></div>
@@ -17,5 +40,6 @@ view Page() {
       <Yard/>
     </main>
     <toasts.ToastList/>
+    <tooltips.Tooltips/>
   </div>
 }

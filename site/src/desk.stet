@@ -1,19 +1,52 @@
 // The page's state: the job, which is saved as it changes, and how its stems are cut.
 import storage
-import ./harvest { cut_stem }
+import extra/undo
+import ./harvest { CutStem, cut_stem }
 import ./job { Job }
 import ./sample { sample_job }
 import ./stem { Profile }
 
-live saved = storage.slot("job", sample_job())
+live saved = storage.slot("job", sample_job(), on.outside_change: forget_history())
+var history = undo.History<Job>.new(max_steps: 200)
+
+// How the stems were cut before the latest edit, so that the page can show what it changed.
+pub var earlier: List<CutStem>? = none
 
 pub live job = @saved.value
 pub live mill = @job.mill
 pub live profiles = @job.stems.map(stem => Profile(stem))
 pub live stems = @profiles.map(profile => cut_stem(@mill, profile))
 
+pub live can_undo = @history.can_undo()
+pub live can_redo = @history.can_redo()
+
+// Every edit goes through here, and is one step of Undo.
 pub fn change(make_change: fn(edit Job)) {
-  var changed = copy @job
-  make_change(edit changed)
-  @saved.set(changed)
+  var next = copy @job
+  @history.change(edit next, make_change)
+  show(next)
+}
+
+pub fn step_back() {
+  var next = copy @job
+  @history.undo(edit next)
+  show(next)
+}
+
+pub fn step_forward() {
+  var next = copy @job
+  @history.redo(edit next)
+  show(next)
+}
+
+fn show(next: Job) {
+  if next == @job { return }
+  @earlier = @stems
+  @saved.set(next)
+}
+
+// Otherwise Undo would erase what was done in another tab.
+fn forget_history() {
+  @history.clear()
+  @earlier = none
 }

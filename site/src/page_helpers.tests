@@ -1,6 +1,6 @@
 // Opens the page on a small job, whose figures can be worked out by hand.
 import json
-import test_tabs { BrowserTab, css, open_tab }
+import test_tabs { BrowserTab, css, open_blank_tab }
 import ./fixtures { cone, small_mill }
 import ./job { Job }
 import ./stem { Defect, Stem }
@@ -26,13 +26,13 @@ fn named_pole(name: Str, length: Position, defects: [Defect]) -> Stem {
 }
 
 pub fn open_job(job: Job = small_job()) -> BrowserTab {
-  tab = open_tab("/")
+  tab = open_blank_tab()
   tab.store(:local, "job", json.encode(job))
-  tab.reload()
+  tab.visit("/")
   tab
 }
 
-pub fn totals(tab: BrowserTab) -> List<Text> { tab.texts(css(".totals dd")) }
+pub fn totals(tab: BrowserTab) -> List<Text> { tab.texts(css(".totals dd:not(.gain)")) }
 
 // Rows and columns count from 0, and leave out the headings.
 pub fn cell_of(grid: Str, row: Int, column: Int) -> Text {

@@ -32,13 +32,12 @@ test "a cell that's cleared or set to zero isn't bought" {
 }
 
 test "what isn't a price changes nothing" {
+  tab = open_job()
   for typed in ["lots", "-5", "100000", "1.234"] {
-    tab = open_job()
     type_price(tab, 0, 0, typed)
     expect tab.attribute(css(".prices input"), "aria-invalid") == "true"
     tab.press("escape")
     expect prices(tab) == ["100.00", "90.00"] and totals(tab)[0] == "$96.00"
-    tab.close()
   }
 }
 

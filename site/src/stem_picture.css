@@ -16,7 +16,7 @@ polygon {
 .heart { fill: var(--rot); stroke: none; }
 
 .length, .defect { position: absolute; display: grid; justify-content: center; line-height: 1; }
-.length { inset-block: 0; align-content: center; font-size: 0.78rem; font-weight: 650; }
+.length { inset-block: 0; align-content: center; font-size: 0.78rem; font-weight: 650; text-shadow: 0 0 3px var(--card), 0 0 3px var(--card); }
 
 .defect {
   top: calc(100% - 0.15rem);
@@ -28,6 +28,9 @@ polygon {
 
 .rot { color: var(--rot-text); }
 .crook { color: var(--crook-text); }
+
+.earlier { position: absolute; inset: 0.25rem 0 auto; }
+.earlier span { position: absolute; height: 4px; border-inline: 2px solid transparent; background: var(--grade) padding-box; }
 
 .ruler { position: relative; height: 1.3rem; color: var(--muted-foreground); font-size: 0.7rem; }
 .ruler span { position: absolute; bottom: 0; padding-left: 3px; border-left: 1px solid var(--border); white-space: nowrap; }

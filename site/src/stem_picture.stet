@@ -56,6 +56,19 @@ pub fn log_name(mill: Mill, ticket: Ticket) -> Text {
   "{mill.grades[ticket.log.cell.grade].name} {words.meters(ticket.length)} m"
 }
 
+// Where a stem's logs used to be, as a thin bar to go above its picture.
+pub view EarlierCuts(cut: CutStem, scale: Scale) {
+  <div class="earlier" aria-hidden="true">
+    for log in cut.logs() key log.start {
+      <span
+        class="grade-{log.cell.grade}"
+        style.left="{scale.across(log.start)}%"
+        style.width="{scale.across(log.end - log.start)}%"
+      ></span>
+    }
+  </div>
+}
+
 pub view Ruler(scale: Scale) {
   <div class="ruler" aria-hidden="true">
     for meters in scale.ticks() {

@@ -5,12 +5,23 @@ import ./words
 
 pub view Totals() {
   live sold = tally(desk.stems)
+  live gain = if desk.earlier is some(earlier) { @sold.value - tally(earlier).value } else { 0 }
   live lengths = total_lengths(desk.stems)
 
   <dl class="totals">
     <div>
       <dt>"Value of {desk.stems.size.with_noun("stem", "stems")}"</dt>
       <dd>{words.money(@sold.value)}</dd>
+      if @gain != 0 {
+        <dd
+          class="badge gain"
+          class.success={@gain > 0}
+          class.danger={@gain < 0}
+          title="Since the latest edit"
+        >
+          {words.money_change(@gain)}
+        </dd>
+      }
     </div>
     <div>
       <dt>"In {@sold.logs.with_noun("log", "logs")}"</dt>

@@ -1,35 +1,57 @@
 // Every sample stem, cut for its best value.
 import ./board
 import ./desk
-import ./harvest { Area }
+import ./harvest { Area, CutStem }
 import ./outline { Scale }
-import ./stem_picture { Legend, Ruler, StemPicture }
+import ./stem_picture { EarlierCuts, Legend, Ruler, StemPicture }
 import ./words
 
 pub view Yard() {
   live scale = Scale.fitting(desk.profiles)
+  live recut = desk.stems.count(cut => cuts_before_edit(cut) is not none)
 
   <section class="panel yard" aria-label="Best cuts">
     <header>
-      <hgroup><h2>"Best cuts"</h2><p>"Butts are on the left. Lengths are in meters."</p></hgroup>
+      <hgroup>
+        <h2>"Best cuts"</h2>
+        <p role="status">
+          if @recut > 0 {
+            "That edit recut {@recut.with_noun("stem", "stems")}. A thin bar shows where the logs were."
+          } else {
+            "Butts are on the left, and lengths are in meters."
+          }
+        </p>
+      </hgroup>
       <Legend mill={desk.mill}/>
     </header>
     <div class="line"><div class="drawing"><Ruler scale={@scale}/></div></div>
     <ol>
-      for i, cut in desk.stems key i {
-        <li class="line">
-          <span class="name">{cut.profile.stem.name}</span>
-          <div class="drawing">
-            <StemPicture
-              mill={desk.mill}
-              cut={cut}
-              scale={@scale}
-              marked={board.cell.map(cell => Area.of(cell))}
-            />
-          </div>
-          <span class="value">{words.money(cut.value())}</span>
-        </li>
-      }
+      for i, cut in desk.stems key i { <Line cut={cut} scale={@scale}/> }
     </ol>
   </section>
+}
+
+view Line(cut: CutStem, scale: Scale) {
+  live was = cuts_before_edit(cut)
+
+  <li class="line" class.recut={@was is not none}>
+    <span class="name">{cut.profile.stem.name}</span>
+    <div class="drawing">
+      if @was is some(earlier) { <EarlierCuts cut={earlier} scale={scale}/> }
+      <StemPicture
+        mill={desk.mill}
+        cut={cut}
+        scale={scale}
+        marked={board.cell.map(cell => Area.of(cell))}
+      />
+    </div>
+    <span class="value">{words.money(cut.value())}</span>
+  </li>
+}
+
+// Returns how this same stem was cut before the latest edit, if that was differently.
+fn cuts_before_edit(cut: CutStem) -> CutStem? {
+  earlier = try desk.earlier
+  was = try earlier.first_where(it => it.profile.stem == cut.profile.stem)
+  if was.is_cut_like(cut) { none } else { was }
 }
