@@ -60,11 +60,10 @@ body { font-variant-numeric: tabular-nums; }
 
 main { display: grid; grid-template-columns: minmax(0, 1fr); gap: 0.9rem; max-width: 94.5rem; margin-inline: auto; padding: 0.9rem 1.25rem 3rem; }
 
-.summary { display: flex; flex-wrap: wrap; align-items: center; justify-content: space-between; gap: 0.75rem 2rem; }
-.summary h2 { margin: 0; font-family: var(--font-heading); font-size: 1.45rem; overflow-wrap: anywhere; }
 
 .panel { min-width: 0; padding: 0.9rem 1.1rem; border: 1px solid var(--border); border-radius: 12px; background: var(--card); }
 .panel > header { display: flex; flex-wrap: wrap; align-items: center; justify-content: space-between; gap: 0.5rem 1rem; margin-bottom: 0.5rem; }
+.panel > header > hgroup { flex: 1 1 12rem; }
 .panel :is(h2, h3) { margin: 0; font-size: 1.1rem; }
 hgroup p { margin: 0; color: var(--muted-foreground); font-size: 0.82rem; }
 
@@ -84,3 +83,7 @@ hgroup p { margin: 0; color: var(--muted-foreground); font-size: 0.82rem; }
 .matrix :is(col, th):not(:first-child) { width: calc(82% / var(--lengths)) !important; }
 .matrix thead th { background: var(--card); font-weight: 600; }
 .prices td:not(:first-child) { background-image: linear-gradient(color-mix(in oklab, var(--grade) 9%, transparent) 0 0); cursor: cell; }
+
+.field { display: grid; gap: 0.35rem; }
+.field small { color: var(--muted-foreground); }
+footer .apart { margin-inline-end: auto; }

@@ -6,7 +6,7 @@ import widgets/tooltips
 import ./desk
 import ./pricing { Pricing }
 import ./toolbar { Toolbar }
-import ./totals { Totals }
+import ./summary { Summary }
 import ./yard { Yard }
 
 type Step = back | forward
@@ -35,7 +35,7 @@ view Page() {
       <Toolbar/>
     </header>
     <main>
-      <div class="summary"><h2>{desk.mill.name}</h2><Totals/></div>
+      <Summary/>
       <Pricing/>
       <Yard/>
     </main>

@@ -1,6 +1,9 @@
 // The numbers that people type, and how they turn into the whole units that the rules use.
-import ./units { Price }
+import ./mill { LogLength }
+import ./units { Diameter, Price }
 
+pub type Meters = Decimal(2)
+pub type Centimeters = Decimal(1)
 pub type Dollars = Decimal(2) where 0 <= it <= 99_999.99, "must be from 0 to 99,999.99"
 
 // A blank entry and a zero both mean that the mill doesn't buy the log.
@@ -9,3 +12,17 @@ pub fn price_of(entry: Dollars?) -> Price { entry?.units else 0 }
 pub fn dollars_of(price: Price) -> Dollars? {
   if price == 0 { none } else { Dollars.units(price) }
 }
+
+// A length in meters, such as "4.9", as a mill's list would have it.
+pub fn read_log_length(text: Str) -> LogLength? {
+  LogLength.of((try Meters.read(text.trim())).units)
+}
+
+// A diameter in centimeters, such as "24" or "24.5".
+pub fn read_diameter(text: Str) -> Diameter? {
+  Diameter.of((try Centimeters.read(text.trim())).units)
+}
+
+expect read_log_length(" 4.9") == 490 and read_log_length("25") == 2500
+expect ["0.49", "25.01", "4.905", "-4", "", "x"].all(text => read_log_length(text) is none)
+expect read_diameter("24.5") == 245 and read_diameter("0") is none and read_diameter("301") is none

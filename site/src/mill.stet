@@ -9,8 +9,8 @@ pub const max_classes = 24
 
 // These three are in centimeters.
 pub type LogLength = Int where 50 <= it <= 2_500
-pub type Kerf = Int where 0 <= it <= 10
-pub type Trim = Int where 0 <= it <= 50
+pub type Kerf = Int where 0 <= it <= 10, "must be a whole number from 0 to 10"
+pub type Trim = Int where 0 <= it <= 50, "must be a whole number from 0 to 50"
 
 // Each class is named by its least diameter, and runs up to the next one. `prices` has a row for
 // each class, and a column for each length.
@@ -129,15 +129,24 @@ fn rising<T: Ordered + Copy + Owned>(values: [T]) -> List<T> {
   distinct
 }
 
-// Takes the prices of an earlier layout of this grade. A length that it had keeps its prices, and
-// each class gets the price that a log at its least diameter had before.
+// Takes the prices of an earlier layout of this grade. A length or a class keeps its prices if it
+// has stayed or has been corrected. A new length is blank, and a new class starts with the prices
+// of the one that it was split from.
 pub fn Grade.priced_like(self, earlier: Grade) -> Grade {
-  prices = @classes.map(least => @lengths.map(length => earlier.price_for(length, least)))
+  prices = List.filled_by(@classes.size, row => {
+    from_row = former_place(@classes, row, earlier.classes)
+    List.filled_by(@lengths.size, column => {
+      old_row = from_row else earlier.row_for(@classes[row]) else return Price(0)
+      old_column = former_place(@lengths, column, earlier.lengths) else return Price(0)
+      earlier.prices[old_row][old_column]
+    })
+  })
+
   Grade { ..self, prices }
 }
 
-fn Grade.price_for(self, length: LogLength, small_end: Diameter) -> Price {
-  row = @row_for(small_end) else return 0
-  column = @lengths.find(length) else return 0
-  @prices[row][column]
+// A value that has taken the very place of one that's gone counts as a correction of it.
+fn former_place<T: Equal>(now: [T], at: Size, before: [T]) -> Size? {
+  if before.find(now[at]) is some(place) { return place }
+  if now.size == before.size and not now.has(before[at]) { at } else { none }
 }

@@ -37,6 +37,13 @@ test "a new layout keeps the prices that still apply" {
     == [[0, 0, 0], [0, 7000, 8000], [0, 7000, 8000], [0, 9000, 0]]
 }
 
+test "a corrected length or class keeps its prices, but one that's swapped for another doesn't" {
+  corrected = Grade.blank("Sawlog", [], [366, 490], [170, 240]) else panic("that's a grade")
+  expect corrected.priced_like(sawlog()).prices == sawlog().prices
+  swapped = Grade.blank("Sawlog", [], [490, 610], [180, 240]) else panic("that's a grade")
+  expect swapped.priced_like(sawlog()).prices == [[8000, 0], [0, 0]]
+}
+
 test "a saved grade with a ragged or unsorted grid isn't read" {
   saved = json.encode(sawlog())
   expect json.try_decode<Grade>(saved) == sawlog()

@@ -1,12 +1,19 @@
 // The grades' tabs, and the chosen grade's prices.
+import icons { Icon }
 import extra/data_table/grid
 import widgets/tabs
 import ./board
 import ./desk
 import ./harvest { Area, tally }
 import ./log_grid { LogGrid }
+import ./grade_form { GradeForm }
+import ./mill { max_grades }
 import ./needs { Needs }
 import ./words
+
+type Form = closed | adding | editing
+
+var form = Form.closed
 
 pub view Pricing() {
   <section
@@ -14,12 +21,27 @@ pub view Pricing() {
     aria-label="Prices and logs"
     style.--lengths={board.rules.lengths.size}
   >
-    <header><GradeTabs/></header>
+    <header>
+      <GradeTabs/>
+      <button
+        class="ghost small"
+        disabled={desk.mill.grades.size == max_grades}
+        on.click={@form = :adding}
+      >
+        <Icon name={icons.plus}/>"Add grade"
+      </button>
+    </header>
     <tabs.Panel id="grades" class="boards">
       <PriceGrid/>
       <LogGrid/>
       <Needs/>
     </tabs.Panel>
+    match @form {
+      :closed => {}
+      :adding => <GradeForm grade={none} on.close={@form = :closed}/>
+      // The key starts the form again if another tab changes the grade.
+      :editing => <GradeForm key={board.rules} grade={board.grade} on.close={@form = :closed}/>
+    }
   </section>
 }
 
@@ -49,8 +71,9 @@ view PriceGrid() {
     <header>
       <hgroup>
         <h2>"Mill prices"</h2>
-        <p>"$ per m³. Type or paste. A blank isn't bought."</p>
+        <p>"$ per m³. {words.defect_rule(board.rules)}. A blank isn't bought."</p>
       </hgroup>
+      <button class="small" on.click={@form = :editing}>"Edit grade"</button>
     </header>
     <grid.Grid table={board.table} cursor={board.cursor} label="Prices" class="matrix pin-first"/>
   </section>

@@ -36,6 +36,11 @@ pub fn class_name(grade: Grade, row: Size) -> Text {
   }
 }
 
+pub fn defect_rule(grade: Grade) -> Text {
+  if grade.forbids.is_empty() { return "Any defect" }
+  "No {grade.forbids.map(flaw => flaw.name).join(" or ")}"
+}
+
 pub fn cubic_meters(liters: Int) -> Text {
   "{(liters / 1000).with_commas()}.{(liters % 1000).zero_pad(3)}"
 }

@@ -1,0 +1,74 @@
+import test_tabs { BrowserTab, css, role }
+import ./page_helpers { open_job, prices, show_grade, totals, type_price }
+
+with test_tabs
+
+fn add_chip(tab: BrowserTab, field: Str, text: Str) {
+  tab.type(css("#{field}"), text)
+  tab.press("enter")
+}
+
+test "new lengths and classes go in order, and the old prices stay in their cells" {
+  tab = open_job()
+  tab.click("Edit grade")
+  add_chip(tab, "lengths", "3.65")
+
+  // This one is never entered, and Save has to take it all the same.
+  tab.type(css("#classes"), "40")
+  tab.click("Save")
+  expect tab.texts(css(".prices thead th")) == ["Small end", "3.0 m", "3.65 m", "4.0 m"]
+  expect tab.texts(css(".prices td:first-child")) == ["20–40 cm", "40+ cm"]
+  expect prices(tab) == ["100.00", "", "90.00", "100.00", "", "90.00"]
+  expect totals(tab)[0] == "$96.00"
+}
+
+test "allowing a defect lets the grade take that wood" {
+  tab = open_job()
+  expect tab.has_text(css(".prices header"), "No rot or crook.")
+  tab.click("Edit grade")
+  tab.click("Rot")
+  tab.click("Save")
+  expect tab.has_text(css(".prices header"), "No crook.")
+
+  // Birch's rotten butt now goes into a 4 m sawlog, and its crook still into pulp.
+  expect tab.texts(css(".yard .value")) == ["$60.00", "$42.00"]
+}
+
+test "a new grade is refused until it makes sense, and is cut once it has a price" {
+  tab = open_job()
+  tab.click("Add grade")
+  tab.click("Save")
+  expect tab.texts(css("dialog .alert")) == ["Give the grade a name."]
+  tab.type("Name", "Poles")
+  tab.click("Save")
+  expect tab.texts(css("dialog .alert")) == ["A grade needs 1 to 12 lengths, and 1 to 24 classes."]
+  add_chip(tab, "lengths", "600")
+  add_chip(tab, "classes", "15")
+  tab.click("Save")
+  expect tab.texts(css("dialog .alert")) == ["“600” isn't a length from 0.5 to 25 m."]
+  tab.press_in(css("#lengths"), "backspace")
+  add_chip(tab, "lengths", "6")
+  tab.click("Save")
+  type_price(tab, 0, 0, "150")
+
+  // Six meters of Ash are 600.6 liters, which is paid as 601.
+  expect tab.texts(css(".yard .value")) == ["$90.15", "$36.00"]
+
+  tab.click("Undo")
+  tab.click("Undo")
+  expect tab.count(css(".pricing [role=tab]")) == 2 and prices(tab) == ["30.00"]
+}
+
+test "Cancel keeps nothing, and any grade but the last can be removed" {
+  tab = open_job()
+  tab.click("Edit grade")
+  tab.type("Name", "Changed")
+  tab.click("Cancel")
+  show_grade(tab, "Pulp")
+  tab.click("Edit grade")
+  expect tab.value("Name") == "Pulp"
+  tab.click("Remove grade")
+  expect tab.texts(css(".legend li")) == ["Sawlog", "Waste"] and totals(tab)[0] == "$90.00"
+  tab.click("Edit grade")
+  expect tab.is_visible(role(:dialog)) and not tab.is_visible("Remove grade")
+}

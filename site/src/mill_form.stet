@@ -1,0 +1,38 @@
+// A dialog for what applies to every grade: the mill's name, the saw and the trim.
+import widgets/dialog
+import ./desk
+import ./mill { Kerf, Mill, Trim }
+
+pub view MillForm(on.close) {
+  var name = desk.mill.name
+  var kerf: Kerf? = desk.mill.kerf
+  var trim: Trim? = desk.mill.trim
+
+  fn save() {
+    (some(width), some(extra)) = (@kerf, @trim) else return
+    title = if @name.is_blank() { "Unnamed mill" } else { @name.trim() }
+    desk.change(job => job.mill = Mill { ..job.mill, name: title, kerf: width, trim: extra })
+    on.close()
+  }
+
+  <dialog.AlertDialog aria-labelledby="mill-title" on.close={on.close()}>
+    <form on.submit={save()}>
+      <h2 id="mill-title">"Mill and saw"</h2>
+      <label>"Mill's name" <input maxlength="60" value={edit @name}/></label>
+      <label>
+        "Saw cut in centimeters"
+        <input id="kerf" inputmode="numeric" required value={edit @kerf}/>
+        <small>"The wood that each cut takes, from 0 to 10."</small>
+      </label>
+      <label>
+        "Trim in centimeters"
+        <input id="trim" inputmode="numeric" required value={edit @trim}/>
+        <small>"The unpaid extra length that the mill wants on each log, from 0 to 50."</small>
+      </label>
+      <footer>
+        <button type="button" on.click={on.close()}>"Cancel"</button>
+        <button class="primary">"Save"</button>
+      </footer>
+    </form>
+  </dialog.AlertDialog>
+}

@@ -1,0 +1,21 @@
+// The mill's name and settings, beside what the whole sample comes to.
+import icons { Icon }
+import ./desk
+import ./mill_form { MillForm }
+import ./totals { Totals }
+
+pub view Summary() {
+  var is_editing = false
+
+  <div class="summary">
+    <div class="mill">
+      <h2>{desk.mill.name}</h2>
+      <button class="ghost small" aria-label="Mill and saw" on.click={@is_editing = true}>
+        <Icon name={icons.pencil}/>
+        "{desk.mill.kerf} cm saw cut, {desk.mill.trim} cm trim"
+      </button>
+    </div>
+    <Totals/>
+    if @is_editing { <MillForm on.close={@is_editing = false}/> }
+  </div>
+}
