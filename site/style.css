@@ -53,6 +53,10 @@ body { font-variant-numeric: tabular-nums; }
 
 .bar h1 { display: flex; align-items: center; gap: 0.5rem; margin: 0; font-size: 1.3rem; }
 .bar h1 svg { color: #e9b15c; }
+.bar [role=tablist] { align-self: stretch; gap: 1.5rem; margin: 0; border: 0; box-shadow: none; }
+.bar [role=tab] { height: auto; border: 0; color: #c5d3c6; box-shadow: none; }
+.bar [role=tab]:is(:hover, [aria-selected=true]) { color: #fff; }
+.bar [role=tab][aria-selected=true] { box-shadow: inset 0 -3px #e9b15c; }
 .tools { display: flex; gap: 0.15rem; margin-inline-start: auto; }
 .tools > button { color: inherit; }
 .tools > button:is(:hover, [aria-expanded=true]) { background: #ffffff1f; }
@@ -60,6 +64,8 @@ body { font-variant-numeric: tabular-nums; }
 
 main { display: grid; grid-template-columns: minmax(0, 1fr); gap: 0.9rem; max-width: 94.5rem; margin-inline: auto; padding: 0.9rem 1.25rem 3rem; }
 
+
+.screen { display: grid; grid-template-columns: minmax(0, 1fr); gap: 0.7rem; margin: 0; padding: 0; }
 
 .panel { min-width: 0; padding: 0.9rem 1.1rem; border: 1px solid var(--border); border-radius: 12px; background: var(--card); }
 .panel > header { display: flex; flex-wrap: wrap; align-items: center; justify-content: space-between; gap: 0.5rem 1rem; margin-bottom: 0.5rem; }
@@ -87,3 +93,10 @@ hgroup p { margin: 0; color: var(--muted-foreground); font-size: 0.82rem; }
 .field { display: grid; gap: 0.35rem; }
 .field small { color: var(--muted-foreground); }
 footer .apart { margin-inline-end: auto; }
+
+.listing { --row-background: var(--card); margin: 0; padding: 0; font-size: 0.9rem; }
+.listing table { width: 100%; min-width: 0 !important; table-layout: auto; }
+.listing :is(col, th) { width: auto !important; }
+.listing :is(th, td) { padding-inline: 0.35rem; white-space: nowrap; }
+.listing thead th { background: var(--card); }
+.balance { margin: 0.75rem 0 0; font-size: 0.9rem; }

@@ -1,11 +1,14 @@
 // A mill's price grid that recuts sample stems after every edit.
 import icons { Icon }
 import widgets/shortcuts { Command }
+import widgets/tabs
 import widgets/toasts
 import widgets/tooltips
 import ./desk
 import ./pricing { Pricing }
 import ./toolbar { Toolbar }
+import ./screens { Screen }
+import ./stand { Stand }
 import ./summary { Summary }
 import ./yard { Yard }
 
@@ -32,12 +35,28 @@ view Page() {
   <div class="app" on.keydown={press(event)}>
     <header class="bar">
       <h1><Icon name={icons.tree_pine}/>"Cutting Grid"</h1>
+      <tabs.Tabs
+        id="screens"
+        aria-label="Screens"
+        items={Screen.all}
+        selected={screens.screen}
+        on.select={screens.show(value)}
+      >
+        view label(screen) { {screen.label} }
+      </tabs.Tabs>
       <Toolbar/>
     </header>
     <main>
       <Summary/>
-      <Pricing/>
-      <Yard/>
+      <tabs.Panel id="screens" class="screen">
+        match screens.screen {
+          :prices => {
+            <Pricing/>
+            <Yard/>
+          }
+          :stems => <Stand/>
+        }
+      </tabs.Panel>
     </main>
     <toasts.ToastList/>
     <tooltips.Tooltips/>

@@ -1,13 +1,25 @@
-section.panel.needs { display: flex; flex: 2 1 17rem; flex-direction: column; outline: none; }
+section.panel.needs { flex: 2 1 17.5rem; outline: none; }
 
-.need { display: flex; flex-wrap: wrap; align-items: center; align-content: start; gap: 0.1rem 0.6rem; min-height: 5.6rem; padding-block: 0.45rem; border-top: 1px solid var(--border); }
-.needs h3 { flex: 1 0 auto; font-size: 0.95rem; line-height: 1.9rem; }
-.needs p { width: 100%; margin: 0; font-size: 0.85rem; }
-.needs > p { padding-bottom: 0.5rem; }
+.need, .picked { display: flex; flex-wrap: wrap; align-items: center; gap: 0.1rem 0.6rem; }
+section h3, .picked h3 { margin: 0; font-size: 0.95rem; line-height: 1.9rem; }
+p { margin: 0; font-size: 0.85rem; }
 .rise { color: var(--primary-text); font-size: 1.15rem; }
 .first { color: var(--muted-foreground); }
 
-.more { display: flex; flex-wrap: wrap; gap: 0.3rem; width: 100%; margin-top: 0.15rem; }
-.more button { height: auto; min-height: 1.55rem; padding: 0 0.5rem; font-size: 0.78rem; font-weight: 400; }
+.more { display: flex; flex-wrap: wrap; gap: 0.25rem; }
+.more button { height: auto; min-height: 1.6rem; padding: 0 0.35rem; font-size: 0.75rem; font-weight: 400; }
 
-.needs .picked { box-sizing: border-box; min-height: 0; margin-top: auto; padding: 0.45rem 0.65rem; border: 0; border-radius: var(--radius); background: var(--paper); }
+.length { align-content: start; min-height: 6.4rem; padding-block: 0.45rem; border-top: 1px solid var(--border); }
+.length h3 { flex: 1 0 auto; }
+.length :is(p, .more) { width: 100%; }
+.length .more { margin-top: 0.15rem; }
+
+.picked {
+  flex: 1 0 100%;
+  min-height: 2.6rem;
+  padding: 0.25rem 1.1rem;
+  border-radius: 12px;
+  background: color-mix(in oklab, var(--grade) 20%, var(--paper));
+}
+
+.picked .first { color: inherit; }

@@ -17,7 +17,7 @@ pub view Needs() {
   <section class="panel needs" tabindex="-1">
     <header>
       <hgroup>
-        <h2>"What it would take"</h2><p>"The least rise per m³ that gets a length cut."</p>
+        <h2>"Unwanted lengths"</h2><p>"The least rise per m³ to get it cut."</p>
       </hgroup>
     </header>
     if desk.stems.is_empty() {
@@ -29,15 +29,21 @@ pub view Needs() {
       for target in @uncut key (target.grade, target.column) {
         <Need target={target} class="length"/>
       }
-      if board.cell is some(cell) {
-        <Picked cell={cell}/>
-      } else {
-        <p class="picked muted">
-          "Pick a cell in either grid to see what it gives, or what it would need."
-        </p>
-      }
     }
   </section>
+}
+
+// This has a line to itself, so that the page doesn't jump as the person moves among the cells.
+pub view PickedCell() {
+  if board.cell is some(cell) {
+    <Picked cell={cell}/>
+  } else {
+    <div class="picked">
+      <p>
+        "Click a price and type a new one, or paste a block from a spreadsheet. Every stem is recut at once."
+      </p>
+    </div>
+  }
 }
 
 view Picked(cell: Cell) {

@@ -8,7 +8,7 @@ import ./harvest { Area, tally }
 import ./log_grid { LogGrid }
 import ./grade_form { GradeForm }
 import ./mill { max_grades }
-import ./needs { Needs }
+import ./needs { Needs, PickedCell }
 import ./words
 
 type Form = closed | adding | editing
@@ -35,6 +35,7 @@ pub view Pricing() {
       <PriceGrid/>
       <LogGrid/>
       <Needs/>
+      <PickedCell/>
     </tabs.Panel>
     match @form {
       :closed => {}

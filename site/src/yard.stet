@@ -4,6 +4,7 @@ import ./desk
 import ./harvest { Area, CutStem }
 import ./outline { Scale }
 import ./stem_picture { EarlierCuts, Legend, Ruler, StemPicture }
+import ./screens
 import ./words
 
 pub view Yard() {
@@ -26,16 +27,16 @@ pub view Yard() {
     </header>
     <div class="line"><div class="drawing"><Ruler scale={@scale}/></div></div>
     <ol>
-      for i, cut in desk.stems key i { <Line cut={cut} scale={@scale}/> }
+      for i, cut in desk.stems key i { <Line index={i} cut={cut} scale={@scale}/> }
     </ol>
   </section>
 }
 
-view Line(cut: CutStem, scale: Scale) {
+view Line(index: Size, cut: CutStem, scale: Scale) {
   live was = cuts_before_edit(cut)
 
   <li class="line" class.recut={@was is not none}>
-    <span class="name">{cut.profile.stem.name}</span>
+    <button class="link name" on.click={screens.open_stem(index)}>{cut.profile.stem.name}</button>
     <div class="drawing">
       if @was is some(earlier) { <EarlierCuts cut={earlier} scale={scale}/> }
       <StemPicture

@@ -1,0 +1,64 @@
+// One stem's logs from the butt up, and how its whole length is accounted for.
+import fields
+import extra/data_table
+import ./harvest { CutStem }
+import ./mill { Mill }
+import ./pieces { add_up }
+import ./stem_picture { log_name }
+import ./words
+
+data Line {
+  grade: Size,
+  log: Text,
+  tape: Text,
+  small_end: Text,
+  volume: Text,
+  price: Text,
+  value: Text,
+}
+
+Line is fields.Fields
+
+fn lines(mill: Mill, cut: CutStem) -> List<Line> {
+  cut.tickets.map(ticket => Line {
+    grade: ticket.log.cell.grade,
+    log: log_name(mill, ticket),
+    tape: "{words.tape(ticket.log.start)}–{words.tape(ticket.log.end)} m",
+    small_end: "{words.centimeters(ticket.small_end)} cm",
+    volume: "{words.cubic_meters(ticket.liters)} m³",
+    price: words.money(mill.price(ticket.log.cell)),
+    value: words.money(ticket.value),
+  })
+}
+
+pub view CutList(mill: Mill, cut: CutStem) {
+  live columns = [
+    data_table.column("log", "Log", sortable: false),
+    data_table.column("tape", "From the butt", sortable: false, numeric: true),
+    data_table.column("small_end", "Small end", sortable: false, numeric: true),
+    data_table.column("volume", "Volume", sortable: false, numeric: true),
+    data_table.column("price", "Per m³", sortable: false, numeric: true),
+    data_table.column("value", "Value", sortable: false, numeric: true),
+  ]
+  live rows = lines(mill, cut)
+  live table = data_table.table(@rows, line => line.tape, @columns, is_paged: false)
+  live lengths = add_up(cut.pieces)
+
+  <data_table.Table
+    table={@table}
+    label="Logs"
+    empty="The mill buys nothing from this stem."
+    cards={false}
+    class="listing"
+  >
+    view cell(line, field) {
+      if field == "log" { <span class="swatch grade-{line.grade}"></span> " " }
+      {@table.cell_text(line, field)}
+    }
+  </data_table.Table>
+  <p class="balance">
+    "{words.tape(@lengths.logs)} m of logs + {words.tape(@lengths.saw_cuts)} m of saw cuts + "
+    "{words.tape(@lengths.waste)} m of waste = "
+    <strong>"{words.tape(cut.profile.stem.length())} m"</strong>
+  </p>
+}

@@ -1,0 +1,24 @@
+// Which of the page's screens is showing, and which stem is open.
+import ./desk
+
+pub table Screen | label: Str {
+  prices         | "Prices"
+  stems          | "Stems"
+}
+
+pub var screen = Screen.prices
+var chosen_stem: Size = 0
+
+// Undo, or another tab, may have taken the chosen stem away.
+pub live stem: Size? = if desk.stems.is_empty() {
+  none
+} else {
+  min(@chosen_stem, desk.stems.size - 1)
+}
+
+pub fn show(next: Screen) { @screen = next }
+
+pub fn open_stem(index: Size) {
+  (@screen, @chosen_stem) = (:stems, index)
+  Window.scroll("html", 0, 0)
+}

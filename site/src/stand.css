@@ -1,0 +1,19 @@
+.stand { display: grid; grid-template-columns: 15rem minmax(0, 1fr); align-items: start; gap: 0.9rem; }
+.open { display: flex; flex-wrap: wrap; gap: 0.9rem; }
+.portrait { --picture-height: 6.5rem; flex: 1 0 100%; }
+.cuts { flex: 4 1 32rem; }
+
+ul { margin: 0 -0.5rem; padding: 0; list-style: none; }
+li { margin: 0; }
+li button { display: flex; align-items: center; justify-content: space-between; gap: 0.75rem; width: 100%; padding: 0.35rem 0.5rem; border-radius: var(--radius); text-align: start; }
+li button:hover { background: var(--muted); }
+li button[aria-current=true] { background: color-mix(in oklab, var(--primary) 15%, transparent); }
+li span { display: grid; line-height: 1.3; overflow-wrap: anywhere; }
+li small { color: var(--muted-foreground); }
+
+@media (max-width: 860px) {
+  .stand { grid-template-columns: minmax(0, 1fr); }
+  ul { display: flex; overflow-x: auto; }
+  li { flex: none; }
+  .portrait { --picture-height: 4rem; }
+}
