@@ -97,6 +97,6 @@ footer .apart { margin-inline-end: auto; }
 .listing { --row-background: var(--card); margin: 0; padding: 0; font-size: 0.9rem; }
 .listing table { width: 100%; min-width: 0 !important; table-layout: auto; }
 .listing :is(col, th) { width: auto !important; }
-.listing :is(th, td) { padding-inline: 0.35rem; white-space: nowrap; }
+.listing :is(th, td) { height: 2.1rem; padding: 0 0.35rem; white-space: nowrap; }
 .listing thead th { background: var(--card); }
 .balance { margin: 0.75rem 0 0; font-size: 0.9rem; }

@@ -1,16 +1,27 @@
 // The numbers that people type, and how they turn into the whole units that the rules use.
 import ./mill { LogLength }
-import ./units { Diameter, Price }
+import ./units { Diameter, Position, Price }
 
 pub type Meters = Decimal(2)
 pub type Centimeters = Decimal(1)
 pub type Dollars = Decimal(2) where 0 <= it <= 99_999.99, "must be from 0 to 99,999.99"
+
+// Why an entry can't be taken, as a sentence for the person who made it.
+pub data Refusal { reason: Text }
 
 // A blank entry and a zero both mean that the mill doesn't buy the log.
 pub fn price_of(entry: Dollars?) -> Price { entry?.units else 0 }
 
 pub fn dollars_of(price: Price) -> Dollars? {
   if price == 0 { none } else { Dollars.units(price) }
+}
+
+pub fn position_of(entry: Meters) -> Position {
+  Position.of(entry.units) else fail Refusal { reason: "A stem runs from 0 to at most 100 m." }
+}
+
+pub fn diameter_of(entry: Centimeters) -> Diameter {
+  Diameter.of(entry.units) else fail Refusal { reason: "A diameter has to be from 0.1 to 300 cm." }
 }
 
 // A length in meters, such as "4.9", as a mill's list would have it.
@@ -26,3 +37,6 @@ pub fn read_diameter(text: Str) -> Diameter? {
 expect read_log_length(" 4.9") == 490 and read_log_length("25") == 2500
 expect ["0.49", "25.01", "4.905", "-4", "", "x"].all(text => read_log_length(text) is none)
 expect read_diameter("24.5") == 245 and read_diameter("0") is none and read_diameter("301") is none
+expect position_of(100) == 10_000 and diameter_of(0.1) == 1
+expect position_of(-0.01) fails Refusal { .. }
+expect diameter_of(300.1) fails Refusal { .. }

@@ -3,7 +3,7 @@ import widgets/combobox { MultiSelect, Option }
 import widgets/dialog
 import ./board
 import ./desk
-import ./entries { read_diameter, read_log_length }
+import ./entries { Refusal, read_diameter, read_log_length }
 import ./mill { Grade, max_classes, max_grades, max_lengths }
 import ./stem { Flaw }
 import ./words
@@ -94,8 +94,6 @@ view Chips(id: HtmlName, label: Str, edit chosen: List<Option>, children: view()
 }
 
 fn chips(texts: [Text]) -> List<Option> { texts.map(text => Option { value: text, label: text }) }
-
-data Refusal { reason: Text }
 
 fn read_layout(name: Str, forbids: [Flaw], lengths: [Option], classes: [Option]) -> Grade {
   if name.is_blank() { fail Refusal { reason: "Give the grade a name." } }

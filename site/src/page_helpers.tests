@@ -54,3 +54,8 @@ pub fn type_price(tab: BrowserTab, row: Int, column: Int, text: Str) {
 pub fn show_grade(tab: BrowserTab, name: Str) {
   tab.click(css(".pricing [role=tab] span", text: name))
 }
+
+pub fn enter(tab: BrowserTab, field: Str, text: Str) {
+  tab.type(field, text)
+  tab.press("enter")
+}

@@ -1,7 +1,8 @@
 .stand { display: grid; grid-template-columns: 15rem minmax(0, 1fr); align-items: start; gap: 0.9rem; }
 .open { display: flex; flex-wrap: wrap; gap: 0.9rem; }
 .portrait { --picture-height: 6.5rem; flex: 1 0 100%; }
-.cuts { flex: 4 1 32rem; }
+.left { flex: 1 1 17rem; min-width: 0; }
+.right { display: grid; flex: 9 1 33rem; grid-template-columns: minmax(0, 1fr); align-content: start; gap: 0.9rem; min-width: 0; }
 
 ul { margin: 0 -0.5rem; padding: 0; list-style: none; }
 li { margin: 0; }

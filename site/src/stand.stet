@@ -3,6 +3,7 @@ import ./cut_list { CutList }
 import ./desk
 import ./outline { Scale }
 import ./screens
+import ./stem_fields { Defects, Taper }
 import ./stem_picture { Legend, Ruler, StemPicture }
 import ./words
 
@@ -40,9 +41,13 @@ view OpenStem(index: Size) {
       <Ruler scale={@scale}/>
       <StemPicture mill={desk.mill} cut={@cut} scale={@scale}/>
     </section>
-    <section class="panel cuts">
-      <header><h2>"Best cuts: {words.money(@cut.value())}"</h2></header>
-      <CutList mill={desk.mill} cut={@cut}/>
-    </section>
+    <div class="left"><Taper index={index} profile={@cut.profile}/></div>
+    <div class="right">
+      <Defects index={index} stem={@cut.profile.stem}/>
+      <section class="panel cuts">
+        <header><h2>"Best cuts: {words.money(@cut.value())}"</h2></header>
+        <CutList mill={desk.mill} cut={@cut}/>
+      </section>
+    </div>
   </div>
 }

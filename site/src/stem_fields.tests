@@ -1,0 +1,69 @@
+import test_tabs { BrowserTab, css }
+import ./page_helpers { enter, open_job }
+
+with test_tabs
+
+fn open_birch() -> BrowserTab {
+  tab = open_job()
+  tab.click(css(".yard .name", text: "Birch"))
+  tab
+}
+
+fn logs(tab: BrowserTab) -> List<Text> { tab.texts(css(".cuts td:nth-child(2)")) }
+
+test "a new length or diameter recuts the stem" {
+  tab = open_birch()
+  enter(tab, "Place 2", "8")
+  expect logs(tab) == ["1.00–4.00 m", "5.00–8.00 m"]
+
+  // It's now under the sawlogs' 20 cm above 4.88 m.
+  enter(tab, "Diameter 2", "10")
+  expect logs(tab) == ["1.00–4.00 m", "4.01–6.01 m"]
+  expect tab.texts(css(".cuts td:nth-child(3)")) == ["22.8 cm", "16.3 cm"]
+}
+
+test "a diameter is added in its place, and a swelling is pointed out" {
+  tab = open_birch()
+  tab.type("New place", "2")
+  enter(tab, "New diameter", "30")
+  expect [tab.value("Place 2"), tab.value("Diameter 2"), tab.value("New place")]
+    == ["2.00", "30.0", ""]
+  expect tab.is_focused("New place")
+  expect tab.texts(css(".swelling")) == ["Thicker than the wood below it, so it counts as 30 cm."]
+  tab.click("Remove diameter 2")
+  expect tab.count(css(".swelling")) == 0 and tab.value("Place 2") == "6.40"
+}
+
+test "an entry that's refused says why, and the field goes back" {
+  tab = open_birch()
+  enter(tab, "Place 2", "0")
+  expect tab.texts(css(".taper .alert")) == ["That has to be past 0.00 m."]
+  expect tab.value("Place 2") == "6.40"
+  enter(tab, "End of defect 1", "7")
+  expect tab.texts(css(".defects .alert")) == ["The stem ends at 6.40 m."]
+  for typed in ["", "0", "wide"] { enter(tab, "Diameter 1", typed) }
+  tab.type("New place", "3")
+  tab.click("Add diameter")
+  expect tab.is_disabled("Undo")
+}
+
+test "defects are added, changed and removed" {
+  tab = open_birch()
+  tab.double_click("Remove defect 1")
+  expect tab.value("Defect 1") == "crook" and logs(tab) == ["0.00–4.00 m", "4.01–6.01 m"]
+  tab.type("Defect 1", "Rot")
+  expect logs(tab) == ["0.00–4.00 m"]
+  tab.type("New defect", "Crook")
+  tab.type("Start of new defect", "0")
+  enter(tab, "End of new defect", "1")
+  expect logs(tab) == ["1.00–4.00 m"]
+  enter(tab, "Start of defect 1", "6")
+  expect tab.value("End of defect 1") == "6.40"
+}
+
+test "an entry that's left for another stem stays with its own" {
+  tab = open_birch()
+  tab.type("Place 2", "8")
+  tab.click(css(".stems strong", text: "Ash"))
+  expect tab.texts(css(".stems small")) == ["6.01 m × 35.7 cm", "8.0 m × 35.7 cm"]
+}
