@@ -1,5 +1,6 @@
 // Which of the page's screens is showing, and which stem is open.
 import ./desk
+import ./stem { Stem }
 
 pub table Screen | label: Str {
   prices         | "Prices"
@@ -21,4 +22,10 @@ pub fn show(next: Screen) { @screen = next }
 pub fn open_stem(index: Size) {
   (@screen, @chosen_stem) = (:stems, index)
   Window.scroll("html", 0, 0)
+}
+
+pub fn add_stem(added: Stem) {
+  if not desk.job.has_room() { return }
+  desk.change(job => job.stems.push(added))
+  open_stem(desk.job.stems.size - 1)
 }

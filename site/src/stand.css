@@ -1,6 +1,8 @@
 .stand { display: grid; grid-template-columns: 15rem minmax(0, 1fr); align-items: start; gap: 0.9rem; }
 .open { display: flex; flex-wrap: wrap; gap: 0.9rem; }
 .portrait { --picture-height: 6.5rem; flex: 1 0 100%; }
+.title { width: 12rem; margin-inline-end: auto; font-size: 1.1rem; font-weight: 600; }
+.title:not(:hover, :focus) { border-color: var(--border); }
 .left { flex: 1 1 17rem; min-width: 0; }
 .right { display: grid; flex: 9 1 33rem; grid-template-columns: minmax(0, 1fr); align-content: start; gap: 0.9rem; min-width: 0; }
 

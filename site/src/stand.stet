@@ -1,16 +1,31 @@
 // The screen for the sample stems: a list of them, and the one that's open.
+import icons { Icon }
+import widgets/toasts
 import ./cut_list { CutList }
 import ./desk
 import ./outline { Scale }
 import ./screens
-import ./stem_fields { Defects, Taper }
+import ./stem { Stem }
+import ./stem_fields { Defects, Remove, Taper }
+import ./stem_form { StemForm }
 import ./stem_picture { Legend, Ruler, StemPicture }
 import ./words
 
 pub view Stand() {
+  var is_adding = false
+
   <div class="stand">
     <section class="panel stems" aria-label="Sample stems">
-      <header><h2>"Sample stems"</h2></header>
+      <header>
+        <h2>"Stems"</h2>
+        <button
+          class="small primary"
+          disabled={not desk.job.has_room()}
+          on.click={@is_adding = true}
+        >
+          <Icon name={icons.plus}/>"Add stem"
+        </button>
+      </header>
       <ul>
         for i, cut in desk.stems key i {
           <li>
@@ -27,7 +42,12 @@ pub view Stand() {
         }
       </ul>
     </section>
-    if screens.stem is some(index) { <OpenStem key={index} index={index}/> }
+    if screens.stem is some(index) {
+      <OpenStem key={index} index={index}/>
+    } else {
+      <p class="panel empty">"There are no stems yet. Add a few that are typical of the stand."</p>
+    }
+    if @is_adding { <StemForm on.close={@is_adding = false}/> }
   </div>
 }
 
@@ -37,7 +57,7 @@ view OpenStem(index: Size) {
 
   <div class="open">
     <section class="panel portrait">
-      <header><h2>{@cut.profile.stem.name}</h2><Legend mill={desk.mill}/></header>
+      <StemHeader index={index} stem={@cut.profile.stem}/>
       <Ruler scale={@scale}/>
       <StemPicture mill={desk.mill} cut={@cut} scale={@scale}/>
     </section>
@@ -50,4 +70,44 @@ view OpenStem(index: Size) {
       </section>
     </div>
   </div>
+}
+
+view StemHeader(index: Size, stem: Stem) {
+  fn rename(name: Str) {
+    if not name.is_blank() { desk.change(job => job.stems[index].name = name.trim()) }
+  }
+
+  fn duplicate() {
+    var twin = copy stem
+    twin.name = desk.job.next_stem_name()
+    screens.add_stem(twin)
+  }
+
+  fn remove() {
+    toasts.show("Removed {stem.name}. Undo brings it back.")
+    desk.change(job => _ = job.stems.remove(index))
+  }
+
+  <header>
+    <input
+      class="title"
+      aria-label="Stem's name"
+      maxlength="30"
+      value={stem.name}
+      on.change={rename(value)}
+    />
+    <Legend mill={desk.mill}/>
+    <div>
+      <button
+        class="ghost icon"
+        aria-label="Duplicate stem"
+        data-tip="Duplicate"
+        disabled={not desk.job.has_room()}
+        on.click={duplicate()}
+      >
+        <Icon name={icons.copy_plus}/>
+      </button>
+      <Remove label="Remove stem" on.remove={remove()}/>
+    </div>
+  </header>
 }

@@ -1,5 +1,6 @@
 import test_tabs { css }
-import ./page_helpers { open_job, small_job }
+import ./fixtures { cone }
+import ./page_helpers { enter, open_job, small_job, totals }
 
 with test_tabs
 
@@ -17,4 +18,53 @@ test "a stem opens from its name, with each log's figures and its whole length a
   expect tab.texts(css(".cuts h2")) == ["Best cuts: $36.00"]
   expect tab.texts(css(".balance"))
     == ["5.20 m of logs + 0.03 m of saw cuts + 1.17 m of waste = 6.40 m"]
+}
+
+test "a new stem is refused until it makes sense, and then opens" {
+  tab = open_job()
+  tab.click("Stems")
+  tab.click("Add stem")
+  tab.type("Length in meters", "7.01")
+  tab.click("Save")
+  tab.type("Butt diameter in centimeters", "35.7")
+  enter(tab, "Top diameter in centimeters", "40")
+  expect tab.texts(css("dialog .alert")) == ["The top can't be thicker than the butt."]
+  enter(tab, "Top diameter in centimeters", "35.7")
+  expect tab.value("Stem's name") == "Stem 3"
+    and tab.texts(css(".cuts h2")) == ["Best cuts: $66.00"]
+  expect totals(tab)[0] == "$162.00"
+}
+
+test "a stem is duplicated and renamed, but not to nothing" {
+  tab = open_job()
+  tab.click("Stems")
+  tab.click("Duplicate stem")
+  enter(tab, "Stem's name", " Aspen ")
+  enter(tab, "Stem's name", "  ")
+  expect tab.texts(css(".stems strong")) == ["Ash", "Birch", "Aspen"]
+    and totals(tab)[0] == "$156.00"
+}
+
+test "a double click removes one stem, and with none left each screen says what to do" {
+  tab = open_job()
+  tab.click("Stems")
+  tab.double_click("Remove stem")
+  expect tab.texts(css(".stems strong")) == ["Birch"]
+  tab.click("Remove stem")
+  expect totals(tab) == ["$0.00", "0.000 m³", "–", "0.00 m"]
+  tab.click("Prices")
+  expect tab.is_visible("Add a stem to find out.")
+  tab.click("Enter some stems")
+  expect tab.has_text(css(".stand"), "There are no stems yet.")
+  tab.click("Undo")
+  expect tab.value("Stem's name") == "Birch"
+}
+
+test "a job holds a hundred stems" {
+  var job = small_job()
+  job.stems = List.filled(99, cone(250, 300, 200))
+  tab = open_job(job: job)
+  tab.click("Stems")
+  tab.click("Duplicate stem")
+  expect tab.is_disabled("Duplicate stem") and tab.is_disabled("Add stem")
 }

@@ -25,7 +25,14 @@ pub view Yard() {
       </hgroup>
       <Legend mill={desk.mill}/>
     </header>
-    <div class="line"><div class="drawing"><Ruler scale={@scale}/></div></div>
+    if desk.stems.is_empty() {
+      <div class="empty">
+        <p>"There are no stems to cut yet."</p>
+        <button on.click={screens.show(:stems)}>"Enter some stems"</button>
+      </div>
+    } else {
+      <div class="line"><div class="drawing"><Ruler scale={@scale}/></div></div>
+    }
     <ol>
       for i, cut in desk.stems key i { <Line index={i} cut={cut} scale={@scale}/> }
     </ol>
