@@ -3,10 +3,12 @@ import icons { Icon }
 import widgets/toasts
 import ./cut_list { CutList }
 import ./desk
+import ./marker { Marker }
 import ./outline { Scale }
 import ./screens
-import ./stem { Stem }
-import ./stem_fields { Defects, Remove, Taper }
+import ./stem { Defect, Stem }
+import ./stem_edits
+import ./stem_fields { Defects, Remove, Taper, change_stem }
 import ./stem_form { StemForm }
 import ./stem_picture { Legend, Ruler, StemPicture }
 import ./words
@@ -55,11 +57,19 @@ view OpenStem(index: Size) {
   live cut = desk.stems[index]
   live scale = Scale.fitting([@cut.profile])
 
+  fn mark(defect: Defect) {
+    problem =
+      change_stem(index, it => stem_edits.add_defect(it, defect.flaw, defect.from, defect.to))
+    if problem is some(reason) { toasts.show(reason, kind: :error) }
+  }
+
   <div class="open">
     <section class="panel portrait">
       <StemHeader index={index} stem={@cut.profile.stem}/>
-      <Ruler scale={@scale}/>
-      <StemPicture mill={desk.mill} cut={@cut} scale={@scale}/>
+      <Marker scale={@scale} on.mark={mark(value)}>
+        <Ruler scale={@scale}/>
+        <StemPicture mill={desk.mill} cut={@cut} scale={@scale}/>
+      </Marker>
     </section>
     <div class="left"><Taper index={index} profile={@cut.profile}/></div>
     <div class="right">

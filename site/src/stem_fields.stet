@@ -7,7 +7,7 @@ import ./stem_edits
 import ./words
 
 // Returns the reason, if the change is refused.
-fn change_stem(index: Size, make_change: fn(Stem) -> Stem fails Refusal) -> Text? {
+pub fn change_stem(index: Size, make_change: fn(Stem) -> Stem fails Refusal) -> Text? {
   changed = make_change(desk.job.stems[index]) catch refusal { return refusal.reason }
   desk.change(job => job.stems[index] = changed)
   none

@@ -1,0 +1,55 @@
+import test_tabs { BrowserTab, css }
+import ./page_helpers { open_job }
+
+with test_tabs
+
+// Opens Ash, which is 6.01 m long and has no defects.
+fn open_ash() -> BrowserTab {
+  tab = open_job()
+  tab.click("Stems")
+  tab
+}
+
+fn x_of(tab: BrowserTab, meters: F64) -> F64 {
+  tab.bounding_box(css(".marker")).width * meters / 6.01
+}
+
+fn hold_from(tab: BrowserTab, from: F64, to: F64) {
+  tab.point_at(css(".marker"), x_of(tab, from), 50.0)
+  tab.pointer_down()
+  tab.point_at(css(".marker"), x_of(tab, to), 50.0)
+}
+
+fn defect(tab: BrowserTab) -> List<Text> {
+  ["Defect 1", "Start of defect 1", "End of defect 1"].map(field => tab.value(field))
+}
+
+test "a drag in either direction marks a stretch, and the stem is recut round it" {
+  tab = open_ash()
+  tab.click(css(".pens button", text: "Crook"))
+  hold_from(tab, 5.02, 4.18)
+  expect tab.texts(css(".stretch")) == ["4.20–5.00 m"]
+  tab.pointer_up()
+  expect defect(tab) == ["crook", "4.20", "5.00"]
+  expect tab.texts(css(".cuts h2")) == ["Best cuts: $42.00"]
+}
+
+test "a drag past the top stops at the top" {
+  tab = open_ash()
+  hold_from(tab, 5.0, 6.1)
+  tab.pointer_up()
+  expect defect(tab) == ["rot", "5.00", "6.01"]
+}
+
+test "a click, Escape or an interrupted touch marks nothing" {
+  tab = open_ash()
+  tab.click(css(".marker"))
+  hold_from(tab, 1.0, 2.0)
+  tab.press("escape")
+  tab.pointer_up()
+  tab.finger_down(css(".marker"), x_of(tab, 1.0), 50.0)
+  tab.finger_move(css(".marker"), x_of(tab, 2.0), 50.0)
+  expect tab.count(css(".stretch")) == 1
+  tab.cancel_touch()
+  expect tab.count(css(".stretch")) == 0 and tab.is_disabled("Undo")
+}
