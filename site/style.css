@@ -100,3 +100,9 @@ footer .apart { margin-inline-end: auto; }
 .listing :is(th, td) { height: 2.1rem; padding: 0 0.35rem; white-space: nowrap; }
 .listing thead th { background: var(--card); }
 .balance { margin: 0.75rem 0 0; font-size: 0.9rem; }
+
+@media print {
+  html, body { background: none; }
+  .bar, main:has(.guide) .summary { display: none; }
+  main, .screen { display: block; padding: 0; }
+}

@@ -5,6 +5,7 @@ import widgets/tabs
 import widgets/toasts
 import widgets/tooltips
 import ./desk
+import ./guide { Guide }
 import ./pricing { Pricing }
 import ./toolbar { Toolbar }
 import ./screens { Screen }
@@ -55,6 +56,7 @@ view Page() {
             <Yard/>
           }
           :stems => <Stand/>
+          :guide => <Guide/>
         }
       </tabs.Panel>
     </main>

@@ -5,6 +5,7 @@ import ./stem { Stem }
 pub table Screen | label: Str {
   prices         | "Prices"
   stems          | "Stems"
+  guide          | "Crew guide"
 }
 
 pub var screen = Screen.prices

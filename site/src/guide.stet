@@ -1,0 +1,118 @@
+// The sheet that's printed for the crew: the cutting card, and the sample stems as examples.
+import icons { Icon }
+import ./card { Choice, value_by_card, write_card }
+import ./card_table { CardTable }
+import ./desk
+import ./harvest { CutStem, tally }
+import ./mill { Mill }
+import ./outline { Scale }
+import ./stem_picture { StemPicture, log_name }
+import ./words
+
+var has_examples = true
+
+pub view Guide() {
+  live card = write_card(desk.mill, desk.stems)
+  live by_card = desk.profiles.sum(profile => value_by_card(desk.mill, profile, @card))
+  live best = tally(desk.stems).value
+
+  <div class="guide">
+    <aside class="panel">
+      <h2>"For the crew"</h2>
+      <p>
+        "Nobody can weigh every cutting at the stump, so this card turns the prices into one simple order."
+      </p>
+      if @best > 0 {
+        <p class="score">
+          <strong>{words.share_kept(@by_card, @best)}</strong>
+          " On your stems, following it earns {words.money(@by_card)} of the best {words.money(@best)}."
+        </p>
+      }
+      <label><input type="checkbox" checked={edit @has_examples}/>"Include the sample stems"</label>
+      <button class="primary" on.click={Window.print()}><Icon name={icons.printer}/>"Print"</button>
+    </aside>
+    <article class="sheet light">
+      <header><h2>"Cutting guide"</h2><p>{desk.mill.name}</p></header>
+      <Steps trim={desk.mill.trim}/>
+      <CardTable mill={desk.mill} card={@card}/>
+      <LeftOff mill={desk.mill} card={@card}/>
+      if @has_examples and not desk.stems.is_empty() { <Examples card={@card}/> }
+    </article>
+  </div>
+}
+
+view Steps(trim: Int) {
+  <ol class="steps">
+    <li>
+      <strong>"Start at the butt."</strong>
+      " Measure each log from the last cut."
+      if trim > 0 { " “Cut at” includes {trim} cm of trim." }
+    </li>
+    <li>
+      <strong>"Take the first line that fits."</strong>
+      " Check the small end under the bark, and the defects."
+    </li>
+    <li>
+      <strong>"If none fits,"</strong>
+      " move up the stem until one does. What you pass over is waste."
+    </li>
+  </ol>
+}
+
+view LeftOff(mill: Mill, card: [Choice]) {
+  live names = left_off(mill, card)
+
+  if not @names.is_empty() {
+    <p class="left-off"><strong>"Not on the card: "</strong>"{@names.join(", ")}."</p>
+  }
+}
+
+fn left_off(mill: Mill, card: [Choice]) -> List<Text> {
+  var names = List<Text>()
+  for grade, rules in mill.grades {
+    for column, length in rules.lengths {
+      if card.any(choice => choice.grade == grade and choice.column == column) { continue }
+      names.push("{rules.name} {words.meters(length)} m")
+    }
+  }
+
+  names
+}
+
+view Examples(card: [Choice]) {
+  live scale = Scale.fitting(desk.profiles)
+
+  <section class="examples">
+    <h3>"The best cuts for the sample stems"</h3>
+    <p class="muted">
+      "Looking ahead to a defect or to the top can beat the card. Marks are in meters from the butt."
+    </p>
+    for i, cut in desk.stems key i { <Example cut={cut} card={card} scale={@scale}/> }
+  </section>
+}
+
+view Example(cut: CutStem, card: [Choice], scale: Scale) {
+  live lead = cut.value() - value_by_card(desk.mill, cut.profile, card)
+
+  <div class="example">
+    <h4>
+      {cut.profile.stem.name}
+      <small>
+        if @lead > 0 {
+          "{words.money(@lead)} better than the card"
+        } else {
+          "The card does as well"
+        }
+      </small>
+    </h4>
+    <StemPicture mill={desk.mill} cut={cut} scale={scale}/>
+    <ul class="marks">
+      for ticket in cut.tickets key ticket.log.start {
+        <li>
+          <strong>"{words.tape(ticket.log.start)}–{words.tape(ticket.log.end)}"</strong>
+          " {log_name(desk.mill, ticket)}"
+        </li>
+      }
+    </ul>
+  </div>
+}

@@ -1,0 +1,76 @@
+import test_tabs { css }
+import ./fixtures { cone }
+import ./mill { Grade }
+import ./page_helpers { open_job, small_job }
+
+with test_tabs
+
+test "the card gives each log's length with its trim, its small end and its defects" {
+  var job = small_job()
+  job.mill.trim = 10
+  job.mill.grades[1] = Grade { ..job.mill.grades[1], classes: [80, 500], prices: [[30_00], [0]] }
+  job.stems = [cone(621, 357, 357)]
+  tab = open_job(job: job)
+  tab.click("Crew guide")
+  expect tab.texts(css(".crew-card td")) == [
+    "1", "Sawlog 3.0 m", "3.10 m", "20 cm and up", "No rot or crook",
+    "2", "Pulp 2.0 m", "2.10 m", "8 to under 50 cm", "No rot",
+  ]
+  expect tab.texts(css(".left-off")) == ["Not on the card: Sawlog 4.0 m."]
+  expect tab.has_text(css(".steps"), "includes 10 cm of trim")
+}
+
+test "the guide says what the card loses against the best cuts" {
+  // By the card this stem gives two 3 m logs for $60, where one of 3 m and one of 4 m earn $66.
+  var job = small_job()
+  job.stems.push(cone(701, 357, 357))
+  tab = open_job(job: job)
+  tab.click("Crew guide")
+  expect tab.texts(css(".score strong")) == ["96.2%"]
+  expect tab.has_text(css(".score"), "earns $156.00 of the best $162.00.")
+  expect tab.texts(css(".example small"))
+    == ["The card does as well", "The card does as well", "$6.00 better than the card"]
+  expect tab.texts(css(".example:last-child .marks li"))
+    == ["0.00–3.00 Sawlog 3.0 m", "3.01–7.01 Sawlog 4.0 m"]
+}
+
+test "only the sheet is printed, with or without the stems" {
+  tab = open_job()
+  tab.click("Crew guide")
+  expect tab.count(css(".example")) == 2
+  tab.click("Include the sample stems")
+  expect ["Print", "Undo", "Average per m³"].all(text => tab.is_visible(text))
+  tab.set_printing(true)
+  expect tab.count(css(".example")) == 0 and tab.is_visible("Sawlog 3.0 m")
+  expect not ["Print", "Undo", "Average per m³"].any(text => tab.is_visible(text))
+}
+
+test "a long card is printed whole" {
+  var job = small_job()
+
+  // Each class has one length, and the thicker grade comes first, so no line hides another.
+  grade = Grade {
+    ..job.mill.grades[0],
+    lengths: List.filled_by(4, i => 300 + i),
+    classes: List.filled_by(24, i => 100 + i * 10),
+    prices: List.filled_by(24, row => List.filled_by(4, column => if row % 4 == column {
+      50_00
+    } else {
+      0
+    })),
+  }
+
+  job.mill.grades = [Grade { ..grade, classes: List.filled_by(24, i => 400 + i * 10) }, grade]
+  tab = open_job(job: job)
+  tab.click("Crew guide")
+  tab.set_printing(true)
+  expect tab.count(css(".crew-card strong")) == 48
+}
+
+test "with no prices, the guide says that there's nothing to cut" {
+  var job = small_job()
+  job.mill.grades = [Grade { ..job.mill.grades[1], prices: [[0]] }]
+  tab = open_job(job: job)
+  tab.click("Crew guide")
+  expect tab.has_text(css(".sheet"), "There are no prices yet") and tab.count(css(".score")) == 0
+}
