@@ -73,8 +73,12 @@ main { display: grid; grid-template-columns: minmax(0, 1fr); gap: 0.9rem; max-wi
 .panel :is(h2, h3) { margin: 0; font-size: 1.1rem; }
 hgroup p { margin: 0; color: var(--muted-foreground); font-size: 0.82rem; }
 
-@media (max-width: 640px) {
-  .bar { padding-inline: 0.75rem; }
+@media (max-width: 760px) {
+  .bar { gap: 0; padding-inline: 0.75rem; }
+  .bar h1 { min-height: 3rem; font-size: 1.15rem; }
+  .bar [role=tablist] { order: 1; width: 100%; height: 2.4rem; }
+  .tools { gap: 0; }
+  .tools > button { width: 2.3rem; min-width: 0; padding: 0; }
   main { padding-inline: 0.6rem; }
   .panel { padding-inline: 0.7rem; }
 }

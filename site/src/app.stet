@@ -48,6 +48,11 @@ view Page() {
       <Toolbar/>
     </header>
     <main>
+      if desk.is_unreadable {
+        <p class="alert warning" role="alert">
+          "The job that this browser saved can't be read, so this is the sample."
+        </p>
+      }
       <Summary/>
       <tabs.Panel id="screens" class="screen">
         match screens.screen {

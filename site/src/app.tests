@@ -15,3 +15,12 @@ test "the totals are those of the logs" {
     == ["Value of 2 stems", "In 4 logs", "Average per m³", "Waste"]
   expect totals(tab) == ["$96.00", "1.100 m³", "$87.27", "1.37 m"]
 }
+
+test "every screen fits a phone" {
+  tab = open_tab("/")
+  tab.resize(360, 740)
+  for screen in ["Prices", "Stems", "Crew guide"] {
+    tab.click(screen)
+    expect not tab.overflows_horizontally(css("html"))
+  }
+}

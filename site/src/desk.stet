@@ -17,6 +17,7 @@ pub live mill = @job.mill
 pub live profiles = @job.stems.map(stem => Profile(stem))
 pub live stems = @profiles.map(profile => cut_stem(@mill, profile))
 
+pub live is_unreadable = @saved.is_unreadable
 pub live can_undo = @history.can_undo()
 pub live can_redo = @history.can_redo()
 

@@ -9,6 +9,14 @@ pub fn sample_job() -> Job {
   Job { mill, stems: stems() }
 }
 
+// One grade with the usual lengths and classes, but no prices and no stems.
+pub fn blank_job() -> Job {
+  usual = sawlog()
+  grade = Grade.blank(usual.name, usual.forbids, usual.lengths, usual.classes)
+    else panic("it's laid out like a grade")
+  Job { mill: Mill { name: "My mill", kerf: 1, trim: 10, grades: [grade] }, stems: [] }
+}
+
 fn sawlog() -> Grade {
   Grade {
     name: "Sawlog",

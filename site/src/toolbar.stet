@@ -1,6 +1,7 @@
 // The buttons in the top bar, which act on the whole job.
 import icons { Icon }
 import ./desk
+import ./job_menu { JobMenu }
 
 pub view Toolbar() {
   <div class="tools">
@@ -22,5 +23,6 @@ pub view Toolbar() {
     >
       <Icon name={icons.redo_2}/>
     </button>
+    <JobMenu/>
   </div>
 }

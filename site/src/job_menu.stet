@@ -1,0 +1,60 @@
+// Saves the job as a file, opens one, or starts again. Undo takes any of these back.
+import browser
+import icons { Icon }
+import json
+import uploads
+import widgets/menus { Menu, MenuItem }
+import widgets/toasts
+import ./desk
+import ./job { Job }
+import ./sample { blank_job, sample_job }
+
+// The largest job that the page can make is a small part of this.
+const max_file_size = 2_000_000
+
+pub view JobMenu() {
+  <uploads.FileButton
+    class="ghost"
+    aria-label="Open"
+    accept=".json,application/json"
+    multiple={false}
+    on.files={for file in value { open(file) }}
+  >
+    <Icon name={icons.folder_open}/>
+    <span class="wide-only">"Open"</span>
+  </uploads.FileButton>
+  <button class="ghost" aria-label="Download" on.click={download()}>
+    <Icon name={icons.download}/>
+    <span class="wide-only">"Download"</span>
+  </button>
+  <Menu class="ghost icon" aria-label="Start again">
+    view label() { <Icon name={icons.ellipsis_vertical}/> }
+    <MenuItem on.click={replace_job(blank_job(), "Started a blank job.")}>
+      "Start a blank job"
+    </MenuItem>
+    <MenuItem on.click={replace_job(sample_job(), "Loaded the sample.")}>
+      "Load the sample"
+    </MenuItem>
+  </Menu>
+}
+
+fn download() {
+  Files.download(File([json.encode(desk.job)], "cutting-grid.json"))
+}
+
+action open(file: File) {
+  queue if running
+
+  text = if Files.size(file) <= max_file_size { await Files.read_text(file) } else { none }
+  if text is some(contents) and json.try_decode<Job>(contents) is some(opened) {
+    replace_job(opened, "Opened {opened.mill.name}.")
+  } else {
+    toasts.show("That isn't a file from this page, so nothing has changed.", kind: :error)
+  }
+}
+
+fn replace_job(next: Job, news: Str) {
+  if next == desk.job { return toasts.show("That's the job that is already open.") }
+  desk.change(job => job = next)
+  toasts.show("{news} Undo brings back what you had.")
+}
