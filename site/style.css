@@ -105,6 +105,17 @@ footer .apart { margin-inline-end: auto; }
 .listing thead th { background: var(--card); }
 .balance { margin: 0.75rem 0 0; font-size: 0.9rem; }
 
+@media screen and (max-width: 480px) {
+  .matrix { font-size: 0.78rem; }
+  .matrix table { min-width: 0 !important; }
+  .matrix :is(col, th):first-child { width: auto !important; }
+  .matrix :is(th, td) { padding-inline: 0.2rem; }
+
+  /* The volume and the price give way, so that each log's value stays in sight. */
+  .cuts .listing { font-size: 0.8rem; }
+  .cuts .listing :is(col, th, td):is(:nth-child(4), :nth-child(5)) { display: none; }
+}
+
 @media print {
   html, body { background: none; }
   .bar, main:has(.guide) .summary { display: none; }

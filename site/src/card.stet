@@ -6,6 +6,10 @@ import ./mill { Mill }
 import ./stem { Profile }
 import ./units { Diameter, Position, max_diameter }
 
+// These keep the card short enough to remember, and quick to work out.
+const max_exceptions = 4
+const cells_tried = 12
+
 // One length of one grade, with a small end of at least `least`, and under `limit` if it has one.
 pub data Choice { grade: Size, column: Size, least: Diameter, limit: Diameter? }
 
@@ -60,7 +64,51 @@ pub fn write_card(mill: Mill, stems: [CutStem]) -> List<Choice> {
     )
   )
 
-  without_shadowed(mill, ranked)
+  with_exceptions(mill, stems, without_shadowed(mill, ranked))
+}
+
+// A length that only pays well on thick wood is lost in that order. So a few such lines go ahead of
+// the rest of their grade, for as long as each earns at least another half a percent.
+fn with_exceptions(mill: Mill, stems: [CutStem], take plain: List<Choice>) -> List<Choice> {
+  exceptions = best_sellers(mill, stems)
+  var card = plain, earned = earnings(mill, stems, card)
+  for _ in 0..max_exceptions {
+    trials = exceptions.map(choice => {
+      trial = promote(mill, card, choice)
+      (earnings(mill, stems, trial), trial)
+    })
+
+    (value, best) = trials.max_by(trial => trial.0) else break
+    if value <= earned + earned / 200 { break }
+    (earned, card) = (value, best)
+  }
+
+  card
+}
+
+// A choice for each of the cells that the best cuts earn most from, for its class and those above.
+fn best_sellers(mill: Mill, stems: [CutStem]) -> List<Choice> {
+  var sellers = List<(Int, Choice)>()
+  for choice in all_choices(mill) {
+    for row, least in mill.grades[choice.grade].classes {
+      if not (choice.least <= least < choice.ceiling()) { continue }
+      value = tally(stems, area: Area { grade: choice.grade, row, column: choice.column }).value
+      if value > 0 { sellers.push((value, Choice { ..choice, least })) }
+    }
+  }
+
+  sellers.sort_by(seller => -seller.0)
+  sellers.truncate(cells_tried)
+  sellers.map(seller => seller.1)
+}
+
+fn promote(mill: Mill, card: [Choice], choice: Choice) -> List<Choice> {
+  at = card.find_where(other => other.grade == choice.grade) else 0
+  without_shadowed(mill, card[..at] + [choice] + card[at..])
+}
+
+fn earnings(mill: Mill, stems: [CutStem], card: [Choice]) -> Int {
+  stems.sum(cut => value_by_card(mill, cut.profile, card))
 }
 
 // Everything that the mill buys: a choice for each unbroken run of prices down a column.

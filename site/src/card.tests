@@ -20,6 +20,19 @@ test "the best-paid grade comes first, wherever it is in the list" {
   expect card_for(mill, []).map(choice => choice.grade) == [1, 1, 0]
 }
 
+test "a length that only pays on thick wood goes first, for thick wood alone" {
+  var mill = small_mill()
+  mill.grades[0] = Grade {
+    ..mill.grades[0],
+    classes: [200, 450],
+    prices: [[100_00, 50_00], [100_00, 300_00]],
+  }
+
+  card = card_for(mill, [pole(1203), pole(1203), Profile(cone(400, 500, 500))])
+  expect card.map(choice => (choice.length(mill), choice.least))
+    == [(400, 450), (300, 200), (200, 80)]
+}
+
 test "a blank class splits a length into two ranges of diameter" {
   var mill = small_mill()
   mill.grades = [
