@@ -51,6 +51,12 @@ body { font-variant-numeric: tabular-nums; }
   color: #f4f0e6;
 }
 
+/* Where there's room, the tabs and Undo stay in reach. */
+@media screen and (min-width: 761px) and (min-height: 500px) {
+  .bar { position: sticky; top: 0; z-index: 10; }
+  html { scroll-padding-top: 4rem; }
+}
+
 .bar h1 { display: flex; align-items: center; gap: 0.5rem; margin: 0; font-size: 1.3rem; }
 .bar h1 svg { color: #e9b15c; }
 .bar [role=tablist] { align-self: stretch; gap: 1.5rem; margin: 0; border: 0; box-shadow: none; }

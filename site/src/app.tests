@@ -24,3 +24,17 @@ test "every screen fits a phone" {
     expect not tab.overflows_horizontally(css("html"))
   }
 }
+
+test "the tabs can be clicked while the page is still scrolling to its end" {
+  tab = open_tab("/")
+  tab.press("end")
+  tab.click("Crew guide")
+  expect tab.is_visible("Cutting guide")
+}
+
+test "random clicks and typing never break the page" {
+  set_time_limit(120s)
+  tab = open_job()
+  tab.run_random_steps(60)
+  expect tab.is_visible("Cutting Grid")
+}

@@ -29,6 +29,11 @@ pub fn go_to(target: Cell) {
   @cursor.go_to(cells.Cell { line: target.row, column: target.column + 1 })
 }
 
+// A phone has no keys to start an entry with, so there a tap does it.
+pub fn begin_typing() {
+  if @cursor.editing is none { _ = @cursor.begin() }
+}
+
 pub fn choose_grade(grade: Size) {
   // A price that's half typed belongs to the grade that's being left.
   if not @cursor.keep() { @cursor.cancel() }

@@ -1,6 +1,6 @@
 .guide { display: grid; grid-template-columns: 17rem minmax(0, 52rem); justify-content: center; align-items: start; gap: 1.2rem; }
 
-aside { position: sticky; top: 0.9rem; display: grid; gap: 0.8rem; }
+aside { position: sticky; top: 4.15rem; display: grid; gap: 0.8rem; }
 aside p { margin: 0; font-size: 0.9rem; }
 .score strong { display: block; color: var(--primary-text); font-size: 2rem; line-height: 1.15; }
 
@@ -35,7 +35,7 @@ h4 small { color: var(--muted-foreground); font-weight: 400; }
   aside { position: static; }
   .sheet { padding: 1.2rem 0.8rem; }
   .sheet :global(.crew-card) { font-size: 0.85rem; }
-  .sheet :global(.crew-card td) { white-space: normal; }
+  .sheet :global(.crew-card td:nth-child(n + 4)) { white-space: normal; }
 }
 
 @media print {

@@ -99,7 +99,10 @@ view Square(cell: Cell) {
     tabindex="-1"
     aria-pressed={board.cell == cell}
     style.--strength="{@strength}%"
-    on.click={board.go_to(cell)}
+    on.click={
+      board.go_to(cell)
+      if not event.touch { Window.focus(board.cursor.id) }
+    }
   >
     if @sold.logs > 0 { {@measure.text(@sold)} } else { <span class="muted">"·"</span> }
   </button>

@@ -2,7 +2,7 @@ import test_tabs { BrowserTab, css }
 import ./fixtures { cone }
 import ./job { Job }
 import ./mill { Grade }
-import ./page_helpers { cell_of, open_job, show_grade, small_job, type_price }
+import ./page_helpers { cell_of, open_job, prices, show_grade, small_job, type_price }
 
 with test_tabs
 
@@ -48,4 +48,12 @@ test "picking a cell in either grid marks it in both, and its logs on the stems"
   tab.click(css(".square", text: "1"))
   expect tab.attribute(cell_of("prices", 0, 1), "aria-selected") == "true"
   expect tab.count(css(".yard .marked")) == 1 and tab.count(css(".yard li:last-child .marked")) == 1
+}
+
+test "after a click on a count, typing changes that cell's price" {
+  tab = open_job()
+  tab.click(css(".square", text: "3"))
+  tab.press("5")
+  tab.press("enter")
+  expect prices(tab) == ["5.00", "90.00"]
 }

@@ -76,6 +76,8 @@ view PriceGrid() {
       </hgroup>
       <button class="small" on.click={@form = :editing}>"Edit grade"</button>
     </header>
-    <grid.Grid table={board.table} cursor={board.cursor} label="Prices" class="matrix pin-first"/>
+    <div role="presentation" on.click={if event.touch { board.begin_typing() }}>
+      <grid.Grid table={board.table} cursor={board.cursor} label="Prices" class="matrix pin-first"/>
+    </div>
   </section>
 }

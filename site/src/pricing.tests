@@ -1,4 +1,4 @@
-import test_tabs { css, open_tab }
+import test_tabs { css, open_blank_tab, open_tab }
 import ./page_helpers { begin_price, cell_of, open_job, prices, show_grade, totals, type_price }
 
 with test_tabs
@@ -57,4 +57,14 @@ test "a block from a spreadsheet lands from the cursor on" {
   tab.click(cell_of("prices", 1, 1))
   tab.paste(css(".prices [role=grid]"), "41\t42.5\n43\t\n")
   expect prices(tab) == ["32.00", "34.00", "35.00", "34.00", "41.00", "42.50", "", "43.00", ""]
+}
+
+test "on a phone, a tap opens a price for typing" {
+  tab = open_blank_tab()
+  tab.add_touch_screen()
+  tab.visit("/")
+  tab.tap(cell_of("prices", 0, 1))
+  tab.type(css(".prices input"), "70")
+  tab.tap(cell_of("prices", 0, 2))
+  expect tab.value(css(".prices input")) == "72.00" and prices(tab)[1] == "70.00"
 }

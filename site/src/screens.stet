@@ -18,11 +18,14 @@ pub live stem: Size? = if desk.stems.is_empty() {
   min(@chosen_stem, desk.stems.size - 1)
 }
 
-pub fn show(next: Screen) { @screen = next }
+pub fn show(next: Screen) {
+  @screen = next
+  Window.scroll("html", 0, 0)
+}
 
 pub fn open_stem(index: Size) {
-  (@screen, @chosen_stem) = (:stems, index)
-  Window.scroll("html", 0, 0)
+  @chosen_stem = index
+  show(:stems)
 }
 
 pub fn add_stem(added: Stem) {
