@@ -1,5 +1,7 @@
 import test_tabs { css, open_tab }
-import ./page_helpers { open_job, totals }
+import ./fixtures { cone }
+import ./mill { Grade }
+import ./page_helpers { open_job, small_job, totals }
 
 with test_tabs
 
@@ -14,6 +16,16 @@ test "the totals are those of the logs" {
   expect tab.texts(css(".totals dt"))
     == ["Value of 2 stems", "In 4 logs", "Average per m³", "Waste"]
   expect totals(tab) == ["$96.00", "1.100 m³", "$87.27", "1.37 m"]
+}
+
+test "the largest stem at the highest price is worked out exactly" {
+  var job = small_job()
+  job.stems = [cone(10_000, 3000, 3000)]
+  job.mill.kerf = 0
+  job.mill.grades = [Grade { ..job.mill.grades[1], lengths: [2500], prices: [[99_999_99]] }]
+
+  // Each of the four logs is 176.715 m³, and earns $17,671,498.23.
+  expect totals(open_job(job: job)) == ["$70,685,992.92", "706.860 m³", "$99,999.99", "0.00 m"]
 }
 
 test "every screen fits a phone" {

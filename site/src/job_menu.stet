@@ -9,7 +9,7 @@ import ./desk
 import ./job { Job }
 import ./sample { blank_job, sample_job }
 
-// The largest job that the page can make is a small part of this.
+// A hundred closely measured stems take a small part of this, so a larger file is something else.
 const max_file_size = 2_000_000
 
 pub view JobMenu() {

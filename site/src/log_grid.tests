@@ -25,6 +25,8 @@ test "each log is counted in its own class and length" {
   tab = open_job(job: two_class_job())
   expect tab.texts(css(".logs td:first-child")) == ["20–30 cm", "30+ cm", "All"]
   expect figures(tab) == ["·", "1", "3", "·", "3", "1"]
+  expect tab.attribute(css(".square", text: "3"), "style") == "--strength: 80%;"
+  expect tab.attribute(css(".square", text: "1"), "style") == "--strength: 38%;"
   tab.click("m³")
   expect figures(tab) == ["·", "0.196", "0.900", "·", "0.900", "0.196"]
   tab.click("$")

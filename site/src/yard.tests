@@ -14,5 +14,8 @@ test "each stem is drawn with its logs, waste and defects where they lie" {
   pulp = tab.attribute(css(".yard .log.grade-1"), "points") else ""
   expect pulp.starts_with("401,10.0 ") and pulp.contains(" 601,10.0 601,90.0 ")
   expect tab.count(css(".yard polygon.waste")) == 2
+  expect tab.attribute(css(".yard .length", text: "2.0"), "style") == "left: 62.66%; width: 31.25%;"
+  expect tab.attribute(css(".yard .ruler span", text: "4"), "style") == "left: 62.5%;"
+  expect (tab.attribute(css(".yard .heart"), "points") else "").contains(" 100,50.0 100,50.0 ")
   expect tab.attribute(css(".yard .defect.crook"), "style") == "left: 70.31%; width: 7.81%;"
 }
