@@ -63,3 +63,9 @@ test "the card never beats the best cuts" (draw: Draw) {
   (mill, profile) = (draw.mill(), draw.profile())
   expect value_by_card(mill, profile, card_for(mill, [profile])) <= cut_stem(mill, profile).value()
 }
+
+test "a longer log stays on the card if it can take a defect that those above it can't" {
+  var mill = small_mill()
+  mill.grades[1] = Grade { ..mill.grades[1], lengths: [500], classes: [200] }
+  expect card_for(mill, [pole(601)]).map(choice => choice.length(mill)) == [300, 500]
+}

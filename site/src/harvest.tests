@@ -38,3 +38,11 @@ test "the sample gives logs of every grade, and leaves some lengths uncut" {
   for grade in 0..3 { expect tally(stems, area: Area { grade }).logs > 0 }
   expect any column in 0..6 { tally(stems, area: Area { grade: 0, column }).logs == 0 }
 }
+
+test "the same cuts sold as another grade are a new way of cutting" {
+  var mill = small_mill()
+  mill.grades[1].lengths[0] = 300
+  before = cut_stem(mill, pole(300))
+  mill.set_price(Cell { grade: 1, row: 0, column: 0 }, 200_00)
+  expect not cut_stem(mill, pole(300)).is_cut_like(before)
+}

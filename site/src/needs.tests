@@ -71,3 +71,15 @@ test "going to a grade with fewer lengths leaves no answer behind" {
   settle(tab)
   expect tab.count(css(".needs .rise")) == 0
 }
+
+test "the rise follows a change to the stems too" {
+  tab = open_job()
+  tab.click("Stems")
+  tab.click("Remove stem")
+  tab.click("Prices")
+  settle(tab)
+  expect tab.count(css(".needs .rise")) == 0
+  tab.click("Undo")
+  settle(tab)
+  expect tab.texts(css(".needs .rise")) == ["+$45.02"]
+}

@@ -20,6 +20,7 @@ test "a new length or diameter recuts the stem" {
   enter(tab, "Diameter 2", "10")
   expect logs(tab) == ["1.00–4.00 m", "4.01–6.01 m"]
   expect tab.texts(css(".cuts td:nth-child(3)")) == ["22.8 cm", "16.3 cm"]
+  expect tab.texts(css(".stems [aria-current=true] small")) == ["8.0 m × 35.7 cm"]
 }
 
 test "a diameter is added in its place, and a swelling is pointed out" {
