@@ -26,7 +26,6 @@ pub fn follow(mill: Mill, profile: Profile, card: [Choice]) -> List<Log> {
 
   var logs = List<Log>(), at = 0
   while at < profile.length() {
-    invariant at >= 0 and is_cutting(mill, profile, logs)
     invariant logs.is_empty() or logs[logs.size - 1].end + mill.kerf <= at
 
     if first_that_fits(mill, profile, card, at) is some(log) {

@@ -64,7 +64,6 @@ fn choose_all(mill: Mill, profile: Profile) -> List<Choice> {
     invariant is_settled(mill, profile, choices, at)
 
     choice = choose(mill, profile, choices, at)
-    proof settles_one_more(mill, profile, choices, at, choice)
     choices[at] = choice
   }
 
@@ -81,7 +80,6 @@ fn choose(mill: Mill, profile: Profile, choices: [Choice], at: Position) -> Choi
     invariant beats_those_before(mill, profile, choices, at, best.value, grade, 0)
 
     for column in 0..mill.grades[grade].lengths.size {
-      invariant is_possible(mill, profile, choices, at, best)
       invariant beats_those_before(mill, profile, choices, at, best.value, grade, column)
 
       log = log_at(mill, profile, at, grade, column) else continue

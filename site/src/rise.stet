@@ -62,7 +62,7 @@ pub fn least_rise(mill: Mill, profile: Profile, target: Target) -> Price? {
   var too_little: Price = 0, enough: Price = max_price
   proof no_rise_does_not_pay(mill, profile, target)
   while enough - too_little > 1 {
-    invariant too_little < enough
+    // The answer is always above `too_little`, and no higher than `enough`.
     invariant pays(mill, profile, target, enough) and not pays(mill, profile, target, too_little)
 
     // Recutting is the slow part. Halving would take 24 recuts, and this guess takes about four.

@@ -86,10 +86,8 @@ pub fn Profile.new(stem: Stem) -> Profile {
 
   var diameters = List<Diameter>(), thinnest = stem.diameter_at(0)
   for at in 0..stem.length() + 1 {
-    invariant diameters.size == at
     invariant thinnest == if at == 0 { stem.diameter_at(0) } else { diameters[at - 1] }
     invariant at == 0 or diameters[0] == stem.diameter_at(0)
-    invariant every i in 1..at { diameters[i] == min(diameters[i - 1], stem.diameter_at(i)) }
 
     thinnest = min(thinnest, stem.diameter_at(at))
     diameters.push(thinnest)

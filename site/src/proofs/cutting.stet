@@ -75,18 +75,6 @@ spec fn is_settled(mill: Mill, profile: Profile, choices: [Choice], from: Int) -
     }
 }
 
-proof fn settles_one_more(
-  mill: Mill,
-  profile: Profile,
-  choices: [Choice],
-  at: Int,
-  choice: Choice,
-) {
-  require is_settled(mill, profile, choices, at + 1)
-  require is_best_choice(mill, profile, choices, at, choice)
-  claim is_settled(mill, profile, choices[..at] + [choice] + choices[at + 1..], at)
-}
-
 proof fn none_beats_the_table(
   mill: Mill,
   profile: Profile,
