@@ -68,13 +68,40 @@ body { font-variant-numeric: tabular-nums; }
 .tools > button:is(:hover, [aria-expanded=true]) { background: #ffffff1f; }
 .bar :focus-visible { outline-color: #e9b15c; }
 
-main { display: grid; grid-template-columns: minmax(0, 1fr); gap: 0.9rem; max-width: 94.5rem; margin-inline: auto; padding: 0.9rem 1.25rem 3rem; }
+main {
+  display: grid;
+  grid-template-columns: minmax(0, 1fr);
+  gap: 0.9rem;
+  max-width: 94.5rem;
+  margin-inline: auto;
+  padding: 0.9rem 1.25rem 3rem;
+}
 
+.screen {
+  display: grid;
+  grid-template-columns: minmax(0, 1fr);
+  gap: 0.7rem;
+  margin: 0;
+  padding: 0;
+}
 
-.screen { display: grid; grid-template-columns: minmax(0, 1fr); gap: 0.7rem; margin: 0; padding: 0; }
+.panel {
+  min-width: 0;
+  padding: 0.9rem 1.1rem;
+  border: 1px solid var(--border);
+  border-radius: 12px;
+  background: var(--card);
+}
 
-.panel { min-width: 0; padding: 0.9rem 1.1rem; border: 1px solid var(--border); border-radius: 12px; background: var(--card); }
-.panel > header { display: flex; flex-wrap: wrap; align-items: center; justify-content: space-between; gap: 0.5rem 1rem; margin-bottom: 0.5rem; }
+.panel > header {
+  display: flex;
+  flex-wrap: wrap;
+  align-items: center;
+  justify-content: space-between;
+  gap: 0.5rem 1rem;
+  margin-bottom: 0.5rem;
+}
+
 .panel > header > hgroup { flex: 1 1 12rem; }
 .panel :is(h2, h3) { margin: 0; font-size: 1.1rem; }
 hgroup p { margin: 0; color: var(--muted-foreground); font-size: 0.82rem; }
@@ -91,23 +118,32 @@ hgroup p { margin: 0; color: var(--muted-foreground); font-size: 0.82rem; }
 
 /* The price grid and the grid of logs, which line up cell for cell. */
 .matrix { --row-background: var(--card); margin: 0; padding: 0; font-size: 0.9rem; }
-.matrix table { width: 100%; table-layout: auto; }
-.matrix :is(th, td) { height: 2rem; padding: 0 0.35rem; white-space: nowrap; }
+/* A column grows to fit its longest figure, so that none is ever cut short. */
+.matrix table { width: 100%; table-layout: auto !important; }
+.matrix :is(th, td) { max-width: none; height: 2rem; padding: 0 0.35rem; white-space: nowrap; }
 .matrix :is(th, td):not(:first-child) { text-align: end; }
 .matrix :is(th, td):first-child { color: var(--muted-foreground); }
 /* The lengths share the spare room evenly, in place of the widths that the table sets. */
 .matrix :is(col, th):not(:first-child) { width: calc(82% / var(--lengths)) !important; }
 .matrix thead th { background: var(--card); font-weight: 600; }
-.prices td:not(:first-child) { background-image: linear-gradient(color-mix(in oklab, var(--grade) 9%, transparent) 0 0); cursor: cell; }
+
+.prices td:not(:first-child) {
+  border-inline-end: 1px solid var(--border);
+  background-image: linear-gradient(color-mix(in oklab, var(--grade) 9%, transparent) 0 0);
+  cursor: cell;
+}
+
+.prices td input { height: 1.9rem; min-height: 0; margin: 0; padding: 0; }
 
 .field { display: grid; gap: 0.35rem; }
 .field small { color: var(--muted-foreground); }
 footer .apart { margin-inline-end: auto; }
 
+/* A stem's logs, and the crew's card. */
 .listing { --row-background: var(--card); margin: 0; padding: 0; font-size: 0.9rem; }
-.listing table { width: 100%; min-width: 0 !important; table-layout: auto; }
+.listing table { width: 100%; min-width: 0 !important; table-layout: auto !important; }
 .listing :is(col, th) { width: auto !important; }
-.listing :is(th, td) { height: 2.1rem; padding: 0 0.35rem; white-space: nowrap; }
+.listing :is(th, td) { max-width: none; height: 2.1rem; padding: 0 0.35rem; white-space: nowrap; }
 .listing thead th { background: var(--card); }
 .balance { margin: 0.75rem 0 0; font-size: 0.9rem; }
 

@@ -7,10 +7,10 @@ import widgets/tooltips
 import ./desk
 import ./guide { Guide }
 import ./pricing { Pricing }
-import ./toolbar { Toolbar }
 import ./screens { Screen }
 import ./stand { Stand }
 import ./summary { Summary }
+import ./toolbar { Toolbar }
 import ./yard { Yard }
 
 type Step = back | forward

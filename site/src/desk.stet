@@ -28,6 +28,12 @@ pub fn change(make_change: fn(edit Job)) {
   show(next)
 }
 
+// There's no sense in comparing one job's cuts with another's.
+pub fn open(other: Job) {
+  change(it => it = other)
+  @earlier = none
+}
+
 pub fn step_back() {
   var next = copy @job
   @history.undo(edit next)

@@ -1,4 +1,10 @@
-.guide { display: grid; grid-template-columns: 17rem minmax(0, 52rem); justify-content: center; align-items: start; gap: 1.2rem; }
+.guide {
+  display: grid;
+  grid-template-columns: 17rem minmax(0, 52rem);
+  justify-content: center;
+  align-items: start;
+  gap: 1.2rem;
+}
 
 aside { position: sticky; top: 4.15rem; display: grid; gap: 0.8rem; }
 aside p { margin: 0; font-size: 0.9rem; }
@@ -13,7 +19,15 @@ aside p { margin: 0; font-size: 0.9rem; }
   box-shadow: 0 1px 3px #0002, 0 8px 24px #0001;
 }
 
-.sheet > header { display: flex; flex-wrap: wrap; align-items: baseline; justify-content: space-between; gap: 0 1rem; border-bottom: 3px solid var(--forest); }
+.sheet > header {
+  display: flex;
+  flex-wrap: wrap;
+  align-items: baseline;
+  justify-content: space-between;
+  gap: 0 1rem;
+  border-bottom: 3px solid var(--forest);
+}
+
 .sheet h2 { margin: 0; font-family: var(--font-heading); font-size: 2rem; }
 .sheet > header p { margin: 0; font-size: 1.1rem; overflow-wrap: anywhere; }
 
@@ -22,12 +36,35 @@ aside p { margin: 0; font-size: 0.9rem; }
 .sheet :global(.crew-card) { font-size: 1.05rem; }
 .left-off { margin: 0.8rem 0 0; }
 
-.examples h3 { margin: 1.8rem 0 0; font-family: var(--font-heading); font-size: 1.3rem; break-after: avoid; }
+.examples h3 {
+  margin: 1.8rem 0 0;
+  font-family: var(--font-heading);
+  font-size: 1.3rem;
+  break-after: avoid;
+}
+
 .examples > p { margin: 0 0 0.5rem; font-size: 0.85rem; break-after: avoid; }
-.example { --picture-height: 2.4rem; padding-block: 0.5rem; border-top: 1px solid var(--border); break-inside: avoid; }
+
+.example {
+  --picture-height: 2.4rem;
+  padding-block: 0.5rem;
+  border-top: 1px solid var(--border);
+  break-inside: avoid;
+}
+
 h4 { display: flex; justify-content: space-between; gap: 1rem; margin: 0; font-size: 0.95rem; }
 h4 small { color: var(--muted-foreground); font-weight: 400; }
-.marks { display: flex; flex-wrap: wrap; gap: 0 1.1rem; margin: 0.9rem 0 0; padding: 0; list-style: none; font-size: 0.8rem; }
+
+.marks {
+  display: flex;
+  flex-wrap: wrap;
+  gap: 0 1.1rem;
+  margin: 0.9rem 0 0;
+  padding: 0;
+  list-style: none;
+  font-size: 0.8rem;
+}
+
 .marks li { margin: 0; }
 
 @media screen and (max-width: 860px) {

@@ -55,6 +55,6 @@ action open(file: File) {
 
 fn replace_job(next: Job, news: Str) {
   if next == desk.job { return toasts.show("That's the job that is already open.") }
-  desk.change(job => job = next)
+  desk.open(next)
   toasts.show("{news} Undo brings back what you had.")
 }

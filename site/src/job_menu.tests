@@ -27,7 +27,7 @@ test "a downloaded job opens as it was" {
 test "Undo takes back loading the sample" {
   tab = open_job()
   choose(tab, "Load the sample")
-  expect tab.count(css(".yard .picture")) == 10
+  expect tab.count(css(".yard .picture")) == 10 and tab.count(css(".gain")) == 0
   tab.click("Undo")
   expect totals(tab)[0] == "$96.00"
 }

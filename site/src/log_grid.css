@@ -6,7 +6,7 @@
   width: 100%;
   height: calc(2rem - 1px);
   min-height: 0;
-  padding: 0 0.3rem;
+  padding: 0 0.15rem;
   border: 1px solid var(--card);
   border-radius: 5px;
   background: color-mix(in oklab, var(--grade) calc(var(--strength) * var(--tint)), var(--card));
@@ -17,5 +17,9 @@
 
 .square:hover { border-color: var(--grade); }
 .square[aria-pressed=true] { outline: 2px solid var(--primary); outline-offset: -2px; }
-.unpriced { background: repeating-linear-gradient(135deg, var(--border) 0 1px, transparent 1px 6px); }
-.sum { padding-inline: 0.3rem; }
+
+.unpriced {
+  background: repeating-linear-gradient(135deg, var(--border) 0 1px, transparent 1px 6px);
+}
+
+.sum { padding-inline: 0.2rem; }

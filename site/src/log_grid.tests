@@ -59,3 +59,12 @@ test "after a click on a count, typing changes that cell's price" {
   tab.press("enter")
   expect prices(tab) == ["5.00", "90.00"]
 }
+
+test "a long figure isn't cut short" {
+  tab = open_job()
+  tab.resize(360, 740)
+  type_price(tab, 0, 0, "99999.99")
+  tab.click("$")
+  expect not tab.overflows_horizontally(cell_of("prices", 0, 0))
+  expect not tab.overflows_horizontally(cell_of("logs", 1, 0))
+}

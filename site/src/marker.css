@@ -10,6 +10,21 @@
   background: color-mix(in oklab, var(--crook-text) 22%, transparent);
 }
 
-.stretch span { padding: 0 0.3rem; border-radius: 4px; background: var(--foreground); color: var(--card); font-size: 0.75rem; white-space: nowrap; }
+.stretch span {
+  padding: 0 0.3rem;
+  border-radius: 4px;
+  background: var(--foreground);
+  color: var(--card);
+  font-size: 0.75rem;
+  white-space: nowrap;
+}
 
-.pens { display: flex; flex-wrap: wrap; align-items: center; gap: 0.6rem; margin-top: 1.1rem; color: var(--muted-foreground); font-size: 0.85rem; }
+.pens {
+  display: flex;
+  flex-wrap: wrap;
+  align-items: center;
+  gap: 0.6rem;
+  margin-top: 1.1rem;
+  color: var(--muted-foreground);
+  font-size: 0.85rem;
+}

@@ -26,9 +26,11 @@ pub view Needs() {
       if @uncut.is_empty() {
         <p class="muted">"Every length of this grade is being cut."</p>
       }
-      for target in @uncut key (target.grade, target.column) {
-        <Need target={target} class="length"/>
-      }
+      <div class="lengths">
+        for target in @uncut key (target.grade, target.column) {
+          <Need target={target} class="length"/>
+        }
+      </div>
     }
   </section>
 }

@@ -1,4 +1,4 @@
-import test_tabs { BrowserTab, becomes_true, css }
+import test_tabs { BrowserTab, becomes_true, css, open_tab }
 import ./fixtures { cone }
 import ./page_helpers { cell_of, open_job, prices, show_grade, small_job, totals, type_price }
 
@@ -82,4 +82,12 @@ test "the rise follows a change to the stems too" {
   tab.click("Undo")
   settle(tab)
   expect tab.texts(css(".needs .rise")) == ["+$45.02"]
+}
+
+test "a double click raises one length, and not the next as well" {
+  tab = open_tab("/")
+  settle(tab)
+  tab.double_click("Raise 3.1 m")
+  tab.click("Undo")
+  expect tab.is_disabled("Undo")
 }

@@ -1,6 +1,13 @@
 section { outline: none; }
 
-.entry { display: grid; grid-template-columns: 1fr 1fr 2rem; align-items: center; gap: 0.4rem; margin-top: 0.35rem; }
+.entry {
+  display: grid;
+  grid-template-columns: 1fr 1fr 2rem;
+  align-items: center;
+  gap: 0.4rem;
+  margin-top: 0.35rem;
+}
+
 .defects .entry { grid-template-columns: 1.2fr 1fr 1fr 2rem; max-width: 26rem; }
 .entry :is(input, select) { width: 100%; min-width: 0; }
 .entry input { text-align: end; }

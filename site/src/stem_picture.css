@@ -11,12 +11,24 @@ polygon {
   transition: fill 0.15s;
 }
 
-.marked { fill: color-mix(in oklab, var(--grade) 78%, var(--card)); stroke: var(--foreground); stroke-width: 2px; }
+.marked {
+  fill: color-mix(in oklab, var(--grade) 78%, var(--card));
+  stroke: var(--foreground);
+  stroke-width: 2px;
+}
+
 .waste { --grade: var(--waste); stroke-dasharray: 3 2; fill-opacity: 0.6; }
 .heart { fill: var(--rot); stroke: none; }
 
 .length, .defect { position: absolute; display: grid; justify-content: center; line-height: 1; }
-.length { inset-block: 0; align-content: center; font-size: 0.78rem; font-weight: 650; text-shadow: 0 0 3px var(--card), 0 0 3px var(--card); }
+
+.length {
+  inset-block: 0;
+  align-content: center;
+  font-size: 0.78rem;
+  font-weight: 650;
+  text-shadow: 0 0 3px var(--card), 0 0 3px var(--card);
+}
 
 .defect {
   top: calc(100% - 0.15rem);
@@ -30,12 +42,34 @@ polygon {
 .crook { color: var(--crook-text); }
 
 .earlier { position: absolute; inset: 0.25rem 0 auto; }
-.earlier span { position: absolute; height: 4px; border-inline: 2px solid transparent; background: var(--grade) padding-box; }
+
+.earlier span {
+  position: absolute;
+  height: 4px;
+  border-inline: 2px solid transparent;
+  background: var(--grade) padding-box;
+}
 
 .ruler { position: relative; height: 1.3rem; color: var(--muted-foreground); font-size: 0.7rem; }
-.ruler span { position: absolute; bottom: 0; padding-left: 3px; border-left: 1px solid var(--border); white-space: nowrap; }
 
-.legend { display: flex; flex-wrap: wrap; gap: 0.25rem 1rem; margin: 0; padding: 0; list-style: none; font-size: 0.85rem; }
+.ruler span {
+  position: absolute;
+  bottom: 0;
+  padding-left: 3px;
+  border-left: 1px solid var(--border);
+  white-space: nowrap;
+}
+
+.legend {
+  display: flex;
+  flex-wrap: wrap;
+  gap: 0.25rem 1rem;
+  margin: 0;
+  padding: 0;
+  list-style: none;
+  font-size: 0.85rem;
+}
+
 .legend li { display: flex; align-items: center; gap: 0.4rem; margin: 0; }
 
 @media (max-width: 640px) {

@@ -1,4 +1,11 @@
-.summary { display: flex; flex-wrap: wrap; align-items: center; justify-content: space-between; gap: 0.75rem 7rem; }
+.summary {
+  display: flex;
+  flex-wrap: wrap;
+  align-items: center;
+  justify-content: space-between;
+  gap: 0.75rem 7rem;
+}
+
 .mill { display: flex; flex-wrap: wrap; align-items: center; gap: 0 0.75rem; }
 .mill button { color: var(--muted-foreground); font-weight: 400; }
 h2 { margin: 0; font-family: var(--font-heading); font-size: 1.45rem; overflow-wrap: anywhere; }

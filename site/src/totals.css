@@ -1,4 +1,4 @@
-.totals { display: flex; flex-wrap: wrap; gap: 0.5rem 2.25rem; margin: 0; }
+.totals { display: flex; flex-wrap: wrap; gap: 0.5rem 2.25rem; margin: 0 0 0 auto; }
 .totals div { position: relative; display: block; }
 dt { color: var(--muted-foreground); font-size: 0.8rem; font-weight: 400; }
 dd { margin: 0; font-size: 1.35rem; font-weight: 650; line-height: 1.25; white-space: nowrap; }

@@ -11,7 +11,14 @@ ol { margin: 0; padding: 0; list-style: none; }
 .name { grid-area: name; justify-self: start; overflow-wrap: anywhere; text-align: start; }
 .drawing { position: relative; grid-area: drawing; }
 li .drawing { padding-top: 0.5rem; }
-li.line { margin-inline: -0.5rem; padding-inline: 0.5rem; border-radius: var(--radius); transition: background-color 0.4s; }
+
+li.line {
+  margin-inline: -0.5rem;
+  padding-inline: 0.5rem;
+  border-radius: var(--radius);
+  transition: background-color 0.4s;
+}
+
 .recut { background: color-mix(in oklab, var(--primary) 8%, transparent); }
 .value { grid-area: value; text-align: end; font-weight: 600; }
 
