@@ -95,3 +95,13 @@ pub spec fn is_cutting(mill: Mill, profile: Profile, logs: [Log]) -> Bool {
   (every log in logs { is_sound(mill, profile, log) })
     and every i in 1..logs.size { logs[i - 1].end + mill.kerf <= logs[i].start }
 }
+
+// No two logs of a cutting share any wood, or come closer than a saw cut.
+pub proof fn logs_are_in_order(mill: Mill, profile: Profile, logs: [Log]) {
+  require is_cutting(mill, profile, logs)
+  claim every upper in 0..logs.size {
+    every lower in 0..upper { logs[lower].end + mill.kerf <= logs[upper].start }
+  }
+
+  if logs.size > 1 { logs_are_in_order(mill, profile, logs[..logs.size - 1]) }
+}

@@ -35,6 +35,20 @@ test "a sliver that's thinner than the saw is all sawdust" {
   expect described(wide_saw, pole(305, defects: [rot(0, 2)])) == "cut 2, log 300, cut 3"
 }
 
+test "logs that are under two saw cuts apart have a full cut, and the rest goes as sawdust" {
+  wide_saw = Mill { ..small_mill(), kerf: 5 }
+  expect described(wide_saw, pole(607, defects: [rot(300, 307)]))
+    == "log 300, cut 5, cut 2, log 300"
+  expect described(wide_saw, pole(611, defects: [rot(300, 311)]))
+    == "log 300, cut 5, waste 1, cut 5, log 300"
+}
+
+test "a saw of no width leaves no saw cuts" {
+  knife = Mill { ..small_mill(), kerf: 0 }
+  expect described(knife, pole(650, defects: [rot(0, 20)]))
+    == "waste 20, log 300, log 300, waste 30"
+}
+
 test "a stem with no logs is one piece of waste" {
   expect described(small_mill(), pole(150)) == "waste 150"
 }
