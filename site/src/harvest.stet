@@ -1,22 +1,34 @@
 // The sample stems as they would be cut, and the totals that the page shows for them.
 import ./cutting { best_cuts, is_best }
-import ./logs { Cents, Liters, Log, worth }
+import ./logs { Cents, Liters, Log, is_sound, payment, smalian, worth }
 import ./mill { Cell, Mill }
-import ./pieces { Lengths, Piece, add_up, lay_out }
+import ./pieces { Lengths, Piece, add_up, is_laid_out, lay_out, length_in_logs, runs_to }
 import ./stem { Profile }
-import ./units { Diameter }
+import ./units { Diameter, max_length }
 
 // A log as the mill's scaler would write it down. Its `length` leaves out the trim.
 pub data Ticket { log: Log, length: Int, small_end: Diameter, liters: Liters, value: Cents }
 
-pub data CutStem { profile: Profile, tickets: List<Ticket>, pieces: List<Piece> }
+// The page only draws these, and only this file can make one. So every stem that it shows is
+// accounted for from butt to top, by the same logs as are on its tickets.
+pub type CutStem {
+  pub readonly profile: Profile,
+  pub readonly tickets: List<Ticket>,
+  pub readonly pieces: List<Piece>,
+}
+  claim runs_to(@pieces, @profile.stem.length())
+  claim @pieces.filter_map(piece => piece.log()) == @tickets.map(ticket => ticket.log)
+  claim @tickets.size <= max_length
 
 pub fn cut_stem(mill: Mill, profile: Profile) -> CutStem {
   claim result.profile == profile
   claim is_best(mill, profile, result.logs())
   claim result.value() == worth(mill, profile, result.logs())
-  claim result.pieces.filter_map(piece => piece.log()) == result.logs()
-  claim result.pieces.sum(piece => piece.length()) == profile.stem.length()
+  claim is_laid_out(result.pieces, result.logs(), mill.kerf, profile.stem.length())
+  claim every ticket in result.tickets { is_scaled_right(mill, profile, ticket) }
+  claim length_in_logs(result.pieces) == result.tickets.sum(ticket => ticket.length + mill.trim)
+  claim never panics
+  claim terminates
 
   logs = best_cuts(mill, profile)
   tickets = logs.map(log => Ticket {
@@ -30,9 +42,27 @@ pub fn cut_stem(mill: Mill, profile: Profile) -> CutStem {
   CutStem { profile, tickets, pieces: lay_out(mill, profile, logs) }
 }
 
+// The ticket has the length that heads its column, and a small end that's in its row's class. Its
+// volume and its value follow from its own figures, at its cell's price.
+pub spec fn is_scaled_right(mill: Mill, profile: Profile, ticket: Ticket) -> Bool {
+  cell = ticket.log.cell
+
+  is_sound(mill, profile, ticket.log)
+    and ticket.length == mill.grades[cell.grade].lengths[cell.column]
+    and ticket.small_end == profile.diameters[ticket.log.end]
+    and mill.grades[cell.grade].is_in_class(ticket.small_end, cell.row)
+    and ticket.liters
+      == smalian(profile.diameters[ticket.log.start], ticket.small_end, ticket.length)
+    and ticket.value == payment(ticket.liters, mill.price(cell))
+}
+
 pub fn CutStem.logs(self) -> List<Log> { @tickets.map(ticket => ticket.log) }
 
-pub fn CutStem.value(self) -> Int { @tickets.sum(ticket => Int(ticket.value)) }
+pub fn CutStem.value(self) -> Int {
+  claim never panics
+
+  @tickets.sum(ticket => Int(ticket.value))
+}
 
 // Whether the saw goes in at the same places, for the same grades.
 pub fn CutStem.is_cut_like(self, other: CutStem) -> Bool {

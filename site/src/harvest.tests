@@ -1,4 +1,4 @@
-import ./fixtures { pole, small_mill }
+import ./fixtures { cone, pole, small_mill }
 import ./sample { sample_job }
 import ./stem { Defect }
 
@@ -17,6 +17,15 @@ test "logs are added up by cell, by length, by grade and in all" {
   expect tally(stems, area: Area.of(Cell { grade: 1, row: 0, column: 0 })).value == 6_00
   expect tally(stems).average_price() == 88_00
   expect total_lengths(stems) == Lengths { logs: 1500, saw_cuts: 4, waste: 67 }
+}
+
+test "a ticket leaves the trim out of its length and volume, but not out of its small end" {
+  mill = Mill { ..small_mill(), trim: 10 }
+
+  // π/4 × (0.400² + 0.307²)/2 × 3 is 0.2995 m³.
+  [ticket] = cut_stem(mill, Profile(cone(330, 400, 301))).tickets else panic("one log fits")
+  expect (ticket.log.start, ticket.log.end) == (0, 310)
+  expect (ticket.length, ticket.small_end, ticket.liters, ticket.value) == (300, 307, 300, 30_00)
 }
 
 test "with no stems there's no average price" {
