@@ -2,7 +2,9 @@
 import ./cutting { best_cuts, is_best }
 import ./logs { Cents, Liters, Log, is_sound, payment, smalian, worth }
 import ./mill { Cell, Mill }
-import ./pieces { Lengths, Piece, add_up, is_laid_out, lay_out, length_in_logs, runs_to }
+import ./pieces {
+  Lengths, Piece, add_up, is_laid_out, lay_out, length_in_logs, length_in_waste, runs_to,
+}
 import ./stem { Profile }
 import ./units { Diameter, max_length }
 
@@ -75,6 +77,8 @@ fn marks(log: Log) -> (Int, Int, Int) { (log.cell.grade, log.start, log.end) }
 pub data Area { grade: Size? = none, row: Size? = none, column: Size? = none }
 
 pub fn Area.of(cell: Cell) -> Area {
+  claim every other: Cell { result.has(other) == (other == cell) }
+
   Area { grade: cell.grade, row: cell.row, column: cell.column }
 }
 
@@ -88,9 +92,27 @@ pub data Tally { logs: Int = 0, liters: Int = 0, value: Int = 0 }
 
 // Adds up the logs that are sold in one part of the price list.
 pub fn tally(stems: [CutStem], area: Area = Area {}) -> Tally {
+  claim result.logs == stems.sum(stem => stem.sold_in(area).size)
+  claim result.liters == stems.sum(stem => stem.sold_in(area).sum(ticket => Int(ticket.liters)))
+  claim result.value == stems.sum(stem => stem.sold_in(area).sum(ticket => Int(ticket.value)))
+  claim if area == Area {} { result.value == stems.sum(stem => stem.value()) }
+
   var total = Tally {}
-  for stem in stems {
-    for ticket in stem.tickets {
+  for at, stem in stems {
+    invariant total.liters
+      == stems[..at].sum(it => it.sold_in(area).sum(ticket => Int(ticket.liters)))
+    invariant total.value
+      == stems[..at].sum(it => it.sold_in(area).sum(ticket => Int(ticket.value)))
+
+    spec before = total
+    for i, ticket in stem.tickets {
+      invariant total.liters
+        == before.liters
+          + stem.tickets[..i].filter(it => area.has(it.log.cell)).sum(it => Int(it.liters))
+      invariant total.value
+        == before.value
+          + stem.tickets[..i].filter(it => area.has(it.log.cell)).sum(it => Int(it.value))
+
       if not area.has(ticket.log.cell) { continue }
       total.logs += 1
       total.liters += ticket.liters
@@ -101,9 +123,25 @@ pub fn tally(stems: [CutStem], area: Area = Area {}) -> Tally {
   total
 }
 
+pub spec fn CutStem.sold_in(self, area: Area) -> [Ticket] {
+  @tickets.filter(ticket => area.has(ticket.log.cell))
+}
+
 // In cents for a cubic meter, to the nearest cent.
 pub fn Tally.average_price(self) -> Int? {
+  claim (result is none) == (@liters <= 0)
+  claim if result is some(price) and @value >= 0 {
+    2 * (price * @liters - @value * 1000).abs() <= @liters
+  }
+
   if @liters > 0 { (@value * 1000 + @liters / 2) / @liters } else { none }
 }
 
-pub fn total_lengths(stems: [CutStem]) -> Lengths { add_up(stems.flat_map(stem => stem.pieces)) }
+pub fn total_lengths(stems: [CutStem]) -> Lengths {
+  claim result.logs + result.saw_cuts + result.waste
+    == stems.sum(stem => Int(stem.profile.stem.length()))
+  claim result.logs == stems.sum(stem => length_in_logs(stem.pieces))
+  claim result.waste == stems.sum(stem => length_in_waste(stem.pieces))
+
+  add_up(stems.flat_map(stem => stem.pieces))
+}
