@@ -12,6 +12,19 @@ pub fn rungs(rises: [Price?]) -> List<Rung> {
     rises.has(some(first.rise)) and every rise in rises { (rise else first.rise) >= first.rise }
   }
 
+  claim every rung in result {
+    rises.has(some(rung.rise))
+      and rung.stems == rises.count(rise => rise is some(least) and least <= rung.rise)
+  }
+
+  claim every i in 1..result.size { result[i - 1].rise < result[i].rise }
+  claim if result.last() is some(last) {
+    every rise in rises { (rise else 0) <= last.rise }
+  }
+
+  claim never panics
+  claim terminates
+
   in_order = rises.filter_map(rise => rise).sorted()
   if in_order.is_empty() { return [] }
 
@@ -21,7 +34,20 @@ pub fn rungs(rises: [Price?]) -> List<Rung> {
   var chosen: List<Price> = [first]
   if half > first { chosen.push(half) }
   if last > half { chosen.push(last) }
+  prove every rise in chosen {
+    in_order.count(least => least <= rise) == rises.count(it => it is some(least) and least <= rise)
+  } by {
+    counts_agree(rises, rise)
+  }
+
   chosen.map(rise => Rung { rise, stems: in_order.count(least => least <= rise) })
+}
+
+proof fn counts_agree(rises: [Price?], rise: Price) {
+  claim rises.filter_map(it => it).count(least => least <= rise)
+    == rises.count(it => it is some(least) and least <= rise)
+
+  if rises.size > 0 { counts_agree(rises[..rises.size - 1], rise) }
 }
 
 expect rungs([]).is_empty() and rungs([none]).is_empty()

@@ -4,7 +4,7 @@ import ./logs { Log, is_cutting, is_sound, payment, total_value, worth }
 import ./mill { Cell, Grade, Mill, has_same_rules }
 import ./promises { raising_prices_never_lowers_the_value }
 import ./stem { Profile }
-import ./units { Price, max_price }
+import ./units { Price, max_length, max_price }
 
 part proofs/rise
 
@@ -21,6 +21,24 @@ pub fn Target.covers(self, mill: Mill, cell: Cell) -> Bool {
 pub fn raised(mill: Mill, target: Target, rise: Price) -> Mill {
   claim has_same_rules(result, mill)
   claim every cell: Cell { result.price(cell) == raised_price(mill, target, rise, cell) }
+
+  // The price list only changes where it was asked to, and no price goes down.
+  claim every cell: Cell {
+    if cell.grade != target.grade
+        or cell.column != target.column
+        or (target.row else cell.row) != cell.row {
+      result.price(cell) == mill.price(cell)
+    }
+  }
+
+  claim every cell: Cell {
+    mill.price(cell) <= result.price(cell) <= mill.price(cell) + rise
+  }
+
+  // Raising a length doesn't have the mill buy a size that it didn't.
+  claim every cell: Cell {
+    if target.row is none and mill.price(cell) == 0 { result.price(cell) == 0 }
+  }
 
   grades = List.filled_by(mill.grades.size, grade => {
     rules = mill.grades[grade]
@@ -57,6 +75,9 @@ pub fn least_rise(mill: Mill, profile: Profile, target: Target) -> Price? {
     rise > 0 and pays(mill, profile, target, rise) and not pays(mill, profile, target, rise - 1)
   }
 
+  claim never panics
+  claim terminates
+
   present = total_value(mill, profile, best_cuts(mill, profile))
   var better = try better_cuts(raised(mill, target, max_price), profile, present)
   var too_little: Price = 0, enough: Price = max_price
@@ -80,6 +101,7 @@ pub fn least_rise(mill: Mill, profile: Profile, target: Target) -> Price? {
 
 fn better_cuts(mill: Mill, profile: Profile, value: Int) -> List<Log>? {
   claim (result is none) == (worth(mill, profile, best_cuts(mill, profile)) <= value)
+  claim if result is some(logs) { logs.size <= max_length }
 
   logs = best_cuts(mill, profile)
   if total_value(mill, profile, logs) > value { logs } else { none }
@@ -87,6 +109,8 @@ fn better_cuts(mill: Mill, profile: Profile, value: Int) -> List<Log>? {
 
 // The least rise at which these same logs would earn more than `value`.
 fn break_even(mill: Mill, profile: Profile, target: Target, logs: [Log], value: Int) -> Price {
+  require logs.size <= max_length
+
   var low: Price = 0, high: Price = max_price
   while low < high {
     middle = (low + high) / 2

@@ -84,6 +84,9 @@ pub fn Profile.new(stem: Stem) -> Profile {
     result.diameters[at] == min(result.diameters[at - 1], stem.diameter_at(at))
   }
 
+  claim never panics
+  claim terminates
+
   var diameters = List<Diameter>(), thinnest = stem.diameter_at(0)
   for at in 0..stem.length() + 1 {
     invariant thinnest == if at == 0 { stem.diameter_at(0) } else { diameters[at - 1] }

@@ -39,6 +39,23 @@ pub proof fn no_smaller_rise_pays(
   )
 }
 
+// What the Raise buttons rely on: a stem gives the log at its own rise, and at any larger one.
+pub proof fn a_larger_rise_gets_the_log_cut(
+  mill: Mill,
+  profile: Profile,
+  target: Target,
+  rise: Price,
+) {
+  require least_rise(mill, profile, target) is some(least) and least <= rise
+  claim any log in best_cuts(raised(mill, target, rise), profile) { target.covers(mill, log.cell) }
+
+  if least_rise(mill, profile, target) is some(least) and not pays(mill, profile, target, rise) {
+    no_smaller_rise_pays(mill, profile, target, rise, least)
+  }
+
+  a_rise_that_pays_gets_the_log_cut(mill, profile, target, rise)
+}
+
 proof fn no_rise_does_not_pay(mill: Mill, profile: Profile, target: Target) {
   claim not pays(mill, profile, target, 0)
 
