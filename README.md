@@ -31,8 +31,12 @@ starts a blank one.
 - Logs are at least one saw cut apart. Waste costs nothing, and may be anywhere along the stem.
 - An *unwanted* length is one that no sample stem gives. Its rise is added to each of its prices
   that isn't blank, and is the least at which cutting it earns *more*. Just below that, it may tie.
-- When a grade is edited, a corrected length or class keeps its prices. A new length starts blank,
-  and a new class starts with the prices of the one that it was split from.
+- When a grade is edited, a length or class that stays keeps its prices. So does one that's
+  *corrected*: if as many were added as removed between two that stayed, or beyond the first or last
+  that stayed, they pair off in order. Any other is new. So changing 4.9 m to 5.0 m keeps its prices
+  if the same save adds 6.7 m, but not if it adds 5.2 m, since either could be the correction. A new
+  length starts blank. A new class starts with the prices of the class that its least diameter used
+  to fall in, or blank if it's below them all.
 - A job may have 6 grades, each of 12 lengths and 24 classes, and 100 stems of up to 100 m and
   300 cm. Prices go up to $99,999.99, and a rise stops there.
 

@@ -22,6 +22,17 @@ test "new lengths and classes go in order, and the old prices stay in their cell
   expect totals(tab)[0] == "$96.00"
 }
 
+test "a corrected length keeps its price when the same save adds another" {
+  tab = open_job()
+  tab.click("Edit grade")
+  tab.press_in(css("#lengths"), "backspace")
+  add_chip(tab, "lengths", "4.1")
+  add_chip(tab, "lengths", "2.5")
+  tab.click("Save")
+  expect tab.texts(css(".prices thead th")) == ["Small end", "2.5 m", "3.0 m", "4.1 m"]
+  expect prices(tab) == ["", "100.00", "90.00"]
+}
+
 test "allowing a defect lets the grade take that wood" {
   tab = open_job()
   expect tab.has_text(css(".prices header"), "No rot or crook.")

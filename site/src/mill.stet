@@ -133,20 +133,138 @@ fn rising<T: Ordered + Copy + Owned>(values: [T]) -> List<T> {
 // has stayed or has been corrected. A new length is blank, and a new class starts with the prices
 // of the one that it was split from.
 pub fn Grade.priced_like(self, earlier: Grade) -> Grade {
-  prices = List.filled_by(@classes.size, row => {
-    from_row = former_place(@classes, row, earlier.classes)
-    List.filled_by(@lengths.size, column => {
-      old_row = from_row else earlier.row_for(@classes[row]) else return Price(0)
-      old_column = former_place(@lengths, column, earlier.lengths) else return Price(0)
-      earlier.prices[old_row][old_column]
-    })
-  })
+  claim (result.name, result.forbids) == (@name, @forbids)
+  claim (result.lengths, result.classes) == (@lengths, @classes)
+  claim every row in 0..@classes.size {
+    every column in 0..@lengths.size {
+      @is_carried_over(row, column, earlier, result.prices[row][column])
+    }
+  }
 
+  claim never panics
+
+  prices = List.filled_by(
+    @classes.size,
+    row => List.filled_by(@lengths.size, column => @carried_price(row, column, earlier)),
+  )
   Grade { ..self, prices }
 }
 
-// A value that has taken the very place of one that's gone counts as a correction of it.
-fn former_place<T: Equal>(now: [T], at: Size, before: [T]) -> Size? {
+fn Grade.carried_price(self, row: Size, column: Size, earlier: Grade) -> Price {
+  require row < @classes.size and column < @lengths.size
+  claim @is_carried_over(row, column, earlier, result)
+
+  old_row =
+    former_place(@classes, row, earlier.classes) else earlier.row_for(@classes[row]) else return 0
+  old_column = former_place(@lengths, column, earlier.lengths) else return 0
+  prove @row_comes_from(row, earlier, old_row)
+    and carries_on(@lengths, column, earlier.lengths, old_column)
+  earlier.prices[old_row][old_column]
+}
+
+// A cell has the price of the one that it comes from. If it comes from none it's blank, so the mill
+// is never made to buy a log at a price that was given for some other log.
+pub spec fn Grade.is_carried_over(
+  self,
+  row: Size,
+  column: Size,
+  earlier: Grade,
+  price: Price,
+) -> Bool {
+  opaque
+
+  require row < @classes.size and column < @lengths.size
+
+  (every old_row in 0..earlier.classes.size {
+    every old_column in 0..earlier.lengths.size {
+      if @row_comes_from(row, earlier, old_row)
+          and carries_on(@lengths, column, earlier.lengths, old_column) {
+        price == earlier.prices[old_row][old_column]
+      }
+    }
+  })
+    and (price == 0
+      or ((any old_row in 0..earlier.classes.size { @row_comes_from(row, earlier, old_row) })
+        and any old_column in 0..earlier.lengths.size {
+          carries_on(@lengths, column, earlier.lengths, old_column)
+        }))
+}
+
+// The row carries on from the old one, or else it's new, and was split from it.
+pub spec fn Grade.row_comes_from(self, row: Size, earlier: Grade, old_row: Size) -> Bool {
+  require row < @classes.size and old_row < earlier.classes.size
+
+  if any place in 0..earlier.classes.size { carries_on(@classes, row, earlier.classes, place) } {
+    carries_on(@classes, row, earlier.classes, old_row)
+  } else {
+    earlier.is_in_class(@classes[row], old_row)
+  }
+}
+
+// `now[at]` is `before[place]`, or a correction of it. The form only gives the two lists, so a
+// correction is told by its place: as many values came as went between the same two neighbors.
+pub spec fn carries_on<T: Ordered>(now: [T], at: Size, before: [T], place: Size) -> Bool {
+  require at < now.size and place < before.size
+
+  now[at] == before[place] or any start in 0..=at {
+    any end in at + 1..=now.size { is_swapped(now, start, end, before, place - at) }
+  }
+}
+
+// `now[start..end]` are all new. `shift` places along in `before`, as many are all gone, and the
+// two stretches have the same neighbor, or none, on each side.
+pub spec fn is_swapped<T: Ordered>(
+  now: [T],
+  start: Int,
+  end: Int,
+  before: [T],
+  shift: Int,
+) -> Bool {
+  0 <= start < end <= now.size
+    and 0 <= start + shift
+    and end + shift <= before.size
+    and (every i in start..end { not before.has(now[i]) and not now.has(before[i + shift]) })
+    and now.get(start - 1) == before.get(start - 1 + shift)
+    and now.get(end) == before.get(end + shift)
+}
+
+fn former_place<T: Ordered>(now: [T], at: Size, before: [T]) -> Size? {
+  require at < now.size
+  proved require is_rising(now) and is_rising(before)
+  claim if result is some(place) { place < before.size }
+  claim every place in 0..before.size { (result == place) == carries_on(now, at, before, place) }
+
   if before.find(now[at]) is some(place) { return place }
-  if now.size == before.size and not now.has(before[at]) { at } else { none }
+
+  // Find the stretch of new values around this one, and what used to be between its neighbors.
+  var start = at, end = at + 1
+  while start > 0 and not before.has(now[start - 1]) {
+    invariant start <= at and every i in start..=at { not before.has(now[i]) }
+
+    start -= 1
+  }
+
+  while end < now.size and not before.has(now[end]) {
+    invariant at < end <= now.size and every i in start..end { not before.has(now[i]) }
+
+    end += 1
+  }
+
+  old_start = if start == 0 { 0 } else { (try before.find(now[start - 1])) + 1 }
+  old_end = if end == now.size { before.size } else { try before.find(now[end]) }
+  prove every shift: Int {
+    every from in 0..=at {
+      every to in at + 1..=now.size {
+        if is_swapped(now, from, to, before, shift) {
+          from == start and to == end and old_start == start + shift and old_end == end + shift
+        }
+      }
+    }
+  }
+
+  if old_end - old_start != end - start { return none }
+
+  prove every i in old_start..old_end { not now.has(before[i]) }
+  prove is_swapped(now, start, end, before, old_start - start)
+  old_start + at - start
 }
