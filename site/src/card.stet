@@ -24,8 +24,10 @@ pub fn Choice.length(self, mill: Mill) -> Int { mill.grades[@grade].lengths[@col
 pub fn follow(mill: Mill, profile: Profile, card: [Choice]) -> List<Log> {
   claim is_cutting(mill, profile, result)
 
+  // Trying each centimeter of a top that's too short for any log would be most of the work.
+  shortest = card.map(choice => choice.length(mill)).min() else return []
   var logs = List<Log>(), at = 0
-  while at < profile.length() {
+  while at + shortest + mill.trim <= profile.length() {
     invariant logs.is_empty() or logs[logs.size - 1].end + mill.kerf <= at
 
     if first_that_fits(mill, profile, card, at) is some(log) {
@@ -52,32 +54,52 @@ pub fn value_by_card(mill: Mill, profile: Profile, card: [Choice]) -> Int {
   total_value(mill, profile, follow(mill, profile, card))
 }
 
-// The best-paid grade comes first, and within a grade the lengths that the best cuts use most.
+// The best-paid grade comes first. That's judged by its middle price, which no one cell can sway,
+// unless it earns more to go by what its logs fetch in the best cuts.
 pub fn write_card(mill: Mill, stems: [CutStem]) -> List<Choice> {
+  by_list =
+    plain_card(mill, stems, List.filled_by(mill.grades.size, grade => middle_price(mill, grade)))
+  by_sales = plain_card(
+    mill,
+    stems,
+    List.filled_by(
+      mill.grades.size,
+      grade => tally(stems, area: Area { grade }).average_price() else 0,
+    ),
+  )
+  plain = if earnings(mill, stems, by_sales) > earnings(mill, stems, by_list) {
+    by_sales
+  } else {
+    by_list
+  }
+
+  with_exceptions(mill, stems, plain)
+}
+
+// The grades in order of their `pay`, and within a grade the lengths that the best cuts use most.
+fn plain_card(mill: Mill, stems: [CutStem], pay: [Int]) -> List<Choice> {
   ranked = all_choices(mill).sorted_by(
     choice => (
-      -top_price(mill, choice.grade),
+      -pay[choice.grade],
       choice.grade,
       -tally(stems, area: Area { grade: choice.grade, column: choice.column }).liters,
       -choice.length(mill),
     )
   )
 
-  with_exceptions(mill, stems, without_shadowed(mill, ranked))
+  without_shadowed(mill, ranked)
 }
 
-// A length that only pays well on thick wood is lost in that order. So a few such lines go ahead of
-// the rest of their grade, for as long as each earns at least another half a percent.
+// A length that only pays well on some wood is lost in that order. So a few such lines are moved
+// up, for as long as each earns at least another half a percent.
 fn with_exceptions(mill: Mill, stems: [CutStem], take plain: List<Choice>) -> List<Choice> {
   exceptions = best_sellers(mill, stems)
   var card = plain, earned = earnings(mill, stems, card)
   for _ in 0..max_exceptions {
-    trials = exceptions.map(choice => {
-      trial = promote(mill, card, choice)
-      (earnings(mill, stems, trial), trial)
-    })
-
-    (value, best) = trials.max_by(trial => trial.0) else break
+    trials = exceptions.map(choice => ahead_of_its_grade(mill, card, choice))
+      + exceptions.map(choice => ahead_of_all(mill, card, choice))
+    (value, best) =
+      trials.map(trial => (earnings(mill, stems, trial), trial)).max_by(trial => trial.0) else break
     if value <= earned + earned / 200 { break }
     (earned, card) = (value, best)
   }
@@ -101,9 +123,17 @@ fn best_sellers(mill: Mill, stems: [CutStem]) -> List<Choice> {
   sellers.map(seller => seller.1)
 }
 
-fn promote(mill: Mill, card: [Choice], choice: Choice) -> List<Choice> {
+// For a length that pays well from some size up.
+fn ahead_of_its_grade(mill: Mill, card: [Choice], choice: Choice) -> List<Choice> {
   at = card.find_where(other => other.grade == choice.grade) else 0
   without_shadowed(mill, card[..at] + [choice] + card[at..])
+}
+
+// For one cell that outbids the other grades. The line is narrowed to that class, or it would take
+// thicker wood too, at a price that isn't special.
+fn ahead_of_all(mill: Mill, card: [Choice], choice: Choice) -> List<Choice> {
+  limit = mill.grades[choice.grade].classes.first_where(least => least > choice.least)
+  without_shadowed(mill, [Choice { ..choice, limit }] + card)
 }
 
 fn earnings(mill: Mill, stems: [CutStem], card: [Choice]) -> Int {
@@ -130,8 +160,10 @@ fn all_choices(mill: Mill) -> List<Choice> {
   choices
 }
 
-fn top_price(mill: Mill, grade: Size) -> Int {
-  mill.cells_of(grade).map(cell => Int(mill.price(cell))).max() else 0
+// The median of the prices that aren't blank.
+fn middle_price(mill: Mill, grade: Size) -> Int {
+  prices = mill.grades[grade].prices.flat_map(row => row).filter(price => price > 0).sorted()
+  prices.get(prices.size / 2) else 0
 }
 
 // A crew would never get as far as a choice that comes after a shorter and less fussy one.
@@ -144,8 +176,10 @@ fn without_shadowed(mill: Mill, ranked: [Choice]) -> List<Choice> {
   card
 }
 
+// A shorter log has a thicker small end, so one with a limit may not fit where the longer one does.
 fn shadows(mill: Mill, earlier: Choice, later: Choice) -> Bool {
   earlier.length(mill) <= later.length(mill)
+    and (earlier.limit is none or earlier.length(mill) == later.length(mill))
     and earlier.least <= later.least
     and earlier.ceiling() >= later.ceiling()
     and mill.grades[earlier.grade].forbids.all(flaw => mill.grades[later.grade].forbids.has(flaw))

@@ -1,7 +1,10 @@
 import ./fixtures { Draw, cone, pole, small_mill }
 import ./harvest { cut_stem }
-import ./mill { Grade }
+import ./mill { Cell, Grade }
+import ./rise { Target, raised }
+import ./sample { sample_job }
 import ./stem { Defect }
+import ./units { Price }
 
 fn card_for(mill: Mill, profiles: [Profile]) -> List<Choice> {
   write_card(mill, profiles.map(profile => cut_stem(mill, profile)))
@@ -68,4 +71,67 @@ test "a longer log stays on the card if it can take a defect that those above it
   var mill = small_mill()
   mill.grades[1] = Grade { ..mill.grades[1], lengths: [500], classes: [200] }
   expect card_for(mill, [pole(601)]).map(choice => choice.length(mill)) == [300, 500]
+}
+
+test "a longer log stays on the card if the shorter one above it can be too thick" {
+  var mill = small_mill()
+  mill.grades = [Grade { ..mill.grades[0], classes: [200, 400], prices: [[100_00, 90_00], [0, 0]] }]
+  card = card_for(mill, [pole(601)])
+  expect lengths(card) == [300, 400]
+
+  // This stem is 41 cm thick at 3 m, and 39 cm at 4 m.
+  expect follow(mill, Profile(cone(400, 470, 390)), card).map(log => (log.start, log.end))
+    == [(0, 400)]
+}
+
+// In tenths of a percent, on the sample's stems.
+fn share_kept(mill: Mill) -> Int {
+  stems = sample_job().stems.map(stem => cut_stem(mill, Profile(stem)))
+  card = write_card(mill, stems)
+  stems.sum(cut => value_by_card(mill, cut.profile, card)) * 1000 / stems.sum(cut => cut.value())
+}
+
+fn sample_with(cell: Cell, price: Price) -> Mill {
+  var mill = sample_job().mill
+  mill.set_price(cell, price)
+  mill
+}
+
+test "the sample's card keeps over 98% of the best value, in a few lines" {
+  job = sample_job()
+  expect share_kept(job.mill) >= 987
+  expect card_for(job.mill, job.stems.map(stem => Profile(stem))).size == 10
+}
+
+test "one dear pallet log goes first for its own class, and the rest of its grade stays put" {
+  mill = sample_with(Cell { grade: 1, row: 0, column: 2 }, each(122_00, 123_00))
+  card = card_for(mill, sample_job().stems.map(stem => Profile(stem)))
+  expect card[0] == Choice { grade: 1, column: 2, least: 130, limit: 180 }
+  expect card[1..].map(choice => choice.grade).is_sorted()
+  expect share_kept(mill) >= 970
+}
+
+test "whichever one price of the sample is changed, the card stays near the best value" {
+  set_time_limit(120s)
+  (price, floor) = each((0, 980), (20_00, 980), (123_00, 960), (200_00, 920))
+  grade = each(0..3)
+  for cell in sample_job().mill.cells_of(grade) {
+    expect share_kept(sample_with(cell, price)) >= floor
+  }
+}
+
+test "whichever length of the sample is raised, the card keeps 95% of the best value" {
+  set_time_limit(120s)
+  (mill, grade, rise) = (sample_job().mill, each(0..3), each(20_00, 40_00, 60_00, 150_00))
+  for column in 0..mill.grades[grade].lengths.size {
+    expect share_kept(raised(mill, Target { grade, column }, rise)) >= 950
+  }
+}
+
+test "whichever grade of the sample pays best, the card keeps 95% of the best value" {
+  set_time_limit(120s)
+  var mill = sample_job().mill
+  (grade, percent) = (each(0..3), each(30, 60, 140, 170, 250, 400))
+  for cell in mill.cells_of(grade) { mill.set_price(cell, mill.price(cell) * percent / 100) }
+  expect share_kept(mill) >= 950
 }
