@@ -1,10 +1,11 @@
 // A crew can't weigh every cutting, so they get a card: a list of logs in order of preference. At
 // each cut they take the first one that fits.
 import ./harvest { Area, CutStem, tally }
-import ./logs { Log, is_cutting, log_at, total_value }
-import ./mill { Mill }
+import ./job { max_stems }
+import ./logs { Log, is_cutting, is_sound, log_at, max_cents, total_value, worth }
+import ./mill { Grade, Mill }
 import ./stem { Profile }
-import ./units { Diameter, Position, max_diameter }
+import ./units { Diameter, Position, max_diameter, max_length }
 
 // These keep the card short enough to remember, and quick to work out.
 const max_exceptions = 4
@@ -20,15 +21,47 @@ fn Choice.ceiling(self) -> Int {
 
 pub fn Choice.length(self, mill: Mill) -> Int { mill.grades[@grade].lengths[@column] }
 
+fn Choice.is_for(self, mill: Mill) -> Bool {
+  @grade < mill.grades.size and @column < mill.grades[@grade].lengths.size
+}
+
+// The crew has no price list. So the mill has to buy every small end that a line allows.
+pub spec fn Choice.is_bought(self, mill: Mill) -> Bool {
+  if not @is_for(mill) { return false }
+  rules = mill.grades[@grade]
+
+  rules.classes[0] <= @least < @ceiling() and every row in 0..rules.classes.size {
+    if rules.classes[row] < @ceiling()
+        and (row + 1 == rules.classes.size or @least < rules.classes[row + 1]) {
+      rules.prices[row][@column] > 0
+    }
+  }
+}
+
 // Cuts a stem as a crew would. Where nothing fits, they move up the stem until something does.
 pub fn follow(mill: Mill, profile: Profile, card: [Choice]) -> List<Log> {
-  claim is_cutting(mill, profile, result)
+  require every choice in card { choice.is_for(mill) }
+  claim is_cutting(mill, profile, result) and result.size <= profile.length()
+  claim every log in result { first_that_fits(mill, profile, card, log.start) == log }
+  claim every at in 0..profile.length() {
+    first_that_fits(mill, profile, card, at) is none
+      or any log in result { log.start <= at < log.end + mill.kerf }
+  }
+
+  claim never panics
+  claim terminates
 
   // Trying each centimeter of a top that's too short for any log would be most of the work.
   shortest = card.map(choice => choice.length(mill)).min() else return []
   var logs = List<Log>(), at = 0
   while at + shortest + mill.trim <= profile.length() {
     invariant logs.is_empty() or logs[logs.size - 1].end + mill.kerf <= at
+    invariant logs.size <= at and logs.size <= profile.length()
+    invariant every log in logs { first_that_fits(mill, profile, card, log.start) == log }
+    invariant every place in 0..min(at, profile.length()) {
+      first_that_fits(mill, profile, card, place) is none
+        or any log in logs { log.start <= place < log.end + mill.kerf }
+    }
 
     if first_that_fits(mill, profile, card, at) is some(log) {
       logs.push(log)
@@ -42,31 +75,49 @@ pub fn follow(mill: Mill, profile: Profile, card: [Choice]) -> List<Log> {
 }
 
 fn first_that_fits(mill: Mill, profile: Profile, card: [Choice], at: Position) -> Log? {
+  proved require every choice in card { choice.is_for(mill) }
+  claim (result is none) == every choice in card { choice.log_at(mill, profile, at) is none }
+  claim if result is some(log) {
+    any i in 0..card.size {
+      card[i].log_at(mill, profile, at) == log
+        and every above in 0..i { card[above].log_at(mill, profile, at) is none }
+    }
+  }
+
   for choice in card {
-    log = log_at(mill, profile, at, choice.grade, choice.column) else continue
-    if choice.least <= profile.diameters[log.end] < choice.ceiling() { return log }
+    if choice.log_at(mill, profile, at) is some(log) { return log }
   }
 
   none
 }
 
+fn Choice.log_at(self, mill: Mill, profile: Profile, at: Position) -> Log? {
+  proved require @is_for(mill)
+
+  log = try log_at(mill, profile, at, @grade, @column)
+  if @least <= profile.diameters[log.end] < @ceiling() { log } else { none }
+}
+
 pub fn value_by_card(mill: Mill, profile: Profile, card: [Choice]) -> Int {
+  require every choice in card { choice.is_for(mill) }
+  claim result == worth(mill, profile, follow(mill, profile, card))
+  claim 0 <= result <= max_length * max_cents
+  claim never panics
+  claim terminates
+
   total_value(mill, profile, follow(mill, profile, card))
 }
 
 // The best-paid grade comes first. That's judged by its middle price, which no one cell can sway,
 // unless it earns more to go by what its logs fetch in the best cuts.
 pub fn write_card(mill: Mill, stems: [CutStem]) -> List<Choice> {
-  by_list =
-    plain_card(mill, stems, List.filled_by(mill.grades.size, grade => middle_price(mill, grade)))
-  by_sales = plain_card(
-    mill,
-    stems,
-    List.filled_by(
-      mill.grades.size,
-      grade => tally(stems, area: Area { grade }).average_price() else 0,
-    ),
-  )
+  require stems.size <= max_stems
+  claim every choice in result { choice.is_bought(mill) }
+  claim never panics
+  claim terminates
+
+  by_list = plain_card(mill, stems, mill.grades.map(middle_price))
+  by_sales = plain_card(mill, stems, prices_fetched(mill, stems))
   plain = if earnings(mill, stems, by_sales) > earnings(mill, stems, by_list) {
     by_sales
   } else {
@@ -78,6 +129,11 @@ pub fn write_card(mill: Mill, stems: [CutStem]) -> List<Choice> {
 
 // The grades in order of their `pay`, and within a grade the lengths that the best cuts use most.
 fn plain_card(mill: Mill, stems: [CutStem], pay: [Int]) -> List<Choice> {
+  proved require stems.size <= max_stems
+    and pay.size == mill.grades.size
+    and every it in pay { it >= 0 }
+  claim every choice in result { choice.is_bought(mill) }
+
   ranked = all_choices(mill).sorted_by(
     choice => (
       -pay[choice.grade],
@@ -93,9 +149,15 @@ fn plain_card(mill: Mill, stems: [CutStem], pay: [Int]) -> List<Choice> {
 // A length that only pays well on some wood is lost in that order. So a few such lines are moved
 // up, for as long as each earns at least another half a percent.
 fn with_exceptions(mill: Mill, stems: [CutStem], take plain: List<Choice>) -> List<Choice> {
+  proved require stems.size <= max_stems and every choice in plain { choice.is_bought(mill) }
+  claim every choice in result { choice.is_bought(mill) }
+
   exceptions = best_sellers(mill, stems)
   var card = plain, earned = earnings(mill, stems, card)
   for _ in 0..max_exceptions {
+    invariant every choice in card { choice.is_bought(mill) }
+      and 0 <= earned <= max_stems * max_length * max_cents
+
     trials = exceptions.map(choice => ahead_of_its_grade(mill, card, choice))
       + exceptions.map(choice => ahead_of_all(mill, card, choice))
     (value, best) =
@@ -109,22 +171,36 @@ fn with_exceptions(mill: Mill, stems: [CutStem], take plain: List<Choice>) -> Li
 
 // A choice for each of the cells that the best cuts earn most from, for its class and those above.
 fn best_sellers(mill: Mill, stems: [CutStem]) -> List<Choice> {
-  var sellers = List<(Int, Choice)>()
-  for choice in all_choices(mill) {
-    for row, least in mill.grades[choice.grade].classes {
-      if not (choice.least <= least < choice.ceiling()) { continue }
-      value = tally(stems, area: Area { grade: choice.grade, row, column: choice.column }).value
-      if value > 0 { sellers.push((value, Choice { ..choice, least })) }
-    }
-  }
+  proved require stems.size <= max_stems
+  claim every choice in result { choice.is_bought(mill) }
 
+  var sellers = List<(Int, Choice)>()
+  for choice in all_choices(mill) { sellers.append(sales_by_class(mill, stems, choice)) }
   sellers.sort_by(seller => -seller.0)
   sellers.truncate(cells_tried)
   sellers.map(seller => seller.1)
 }
 
+// What the best cuts earn from each of a choice's classes, beside the choice from that class up.
+fn sales_by_class(mill: Mill, stems: [CutStem], choice: Choice) -> List<(Int, Choice)> {
+  proved require stems.size <= max_stems and choice.is_bought(mill)
+  claim every sale in result { sale.0 > 0 and sale.1.is_bought(mill) }
+
+  var sales = List<(Int, Choice)>()
+  for row, least in mill.grades[choice.grade].classes {
+    if not (choice.least <= least < choice.ceiling()) { continue }
+    value = tally(stems, area: Area { grade: choice.grade, row, column: choice.column }).value
+    if value > 0 { sales.push((value, Choice { ..choice, least })) }
+  }
+
+  sales
+}
+
 // For a length that pays well from some size up.
 fn ahead_of_its_grade(mill: Mill, card: [Choice], choice: Choice) -> List<Choice> {
+  proved require choice.is_bought(mill) and every line in card { line.is_bought(mill) }
+  claim every line in result { line.is_bought(mill) }
+
   at = card.find_where(other => other.grade == choice.grade) else 0
   without_shadowed(mill, card[..at] + [choice] + card[at..])
 }
@@ -132,20 +208,38 @@ fn ahead_of_its_grade(mill: Mill, card: [Choice], choice: Choice) -> List<Choice
 // For one cell that outbids the other grades. The line is narrowed to that class, or it would take
 // thicker wood too, at a price that isn't special.
 fn ahead_of_all(mill: Mill, card: [Choice], choice: Choice) -> List<Choice> {
+  proved require choice.is_bought(mill) and every line in card { line.is_bought(mill) }
+  claim every line in result { line.is_bought(mill) }
+
   limit = mill.grades[choice.grade].classes.first_where(least => least > choice.least)
   without_shadowed(mill, [Choice { ..choice, limit }] + card)
 }
 
 fn earnings(mill: Mill, stems: [CutStem], card: [Choice]) -> Int {
+  proved require stems.size <= max_stems and every choice in card { choice.is_for(mill) }
+  claim 0 <= result <= max_stems * max_length * max_cents
+
   stems.sum(cut => value_by_card(mill, cut.profile, card))
 }
 
 // Everything that the mill buys: a choice for each unbroken run of prices down a column.
 fn all_choices(mill: Mill) -> List<Choice> {
+  claim every choice in result { choice.is_bought(mill) }
+
   var choices = List<Choice>()
   for grade, rules in mill.grades {
+    invariant every choice in choices { choice.is_bought(mill) }
+
     for column in 0..rules.lengths.size {
+      invariant every choice in choices { choice.is_bought(mill) }
+
       for row, least in rules.classes {
+        invariant every choice in choices { choice.is_bought(mill) }
+        invariant if row > 0 and rules.prices[row - 1][column] > 0 {
+          choices.last() is some(last)
+            and (last.grade, last.column, last.limit) == (grade, column, rules.classes.get(row))
+        }
+
         if rules.prices[row][column] == 0 { continue }
         limit = rules.classes.get(row + 1)
         if row > 0 and rules.prices[row - 1][column] > 0 {
@@ -161,13 +255,29 @@ fn all_choices(mill: Mill) -> List<Choice> {
 }
 
 // The median of the prices that aren't blank.
-fn middle_price(mill: Mill, grade: Size) -> Int {
-  prices = mill.grades[grade].prices.flat_map(row => row).filter(price => price > 0).sorted()
+fn middle_price(grade: Grade) -> Int {
+  prices = grade.prices.flat_map(row => row).filter(price => price > 0).sorted()
   prices.get(prices.size / 2) else 0
+}
+
+// Each grade's average price in the best cuts, or 0 if they have none of it.
+fn prices_fetched(mill: Mill, stems: [CutStem]) -> List<Int> {
+  proved require stems.size <= max_stems
+  claim result.size == mill.grades.size and every price in result { price >= 0 }
+
+  var prices = List<Int>()
+  for grade in 0..mill.grades.size {
+    prices.push(tally(stems, area: Area { grade }).average_price() else 0)
+  }
+
+  prices
 }
 
 // A crew would never get as far as a choice that comes after a shorter and less fussy one.
 fn without_shadowed(mill: Mill, ranked: [Choice]) -> List<Choice> {
+  proved require every choice in ranked { choice.is_for(mill) }
+  claim every choice in result { ranked.has(choice) }
+
   var card = List<Choice>()
   for choice in ranked {
     if not card.any(earlier => shadows(mill, earlier, choice)) { card.push(choice) }

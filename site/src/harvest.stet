@@ -1,6 +1,7 @@
 // The sample stems as they would be cut, and the totals that the page shows for them.
 import ./cutting { best_cuts, is_best }
-import ./logs { Cents, Liters, Log, is_sound, payment, smalian, worth }
+import ./job { max_stems }
+import ./logs { Cents, Liters, Log, is_sound, max_cents, max_liters, payment, smalian, worth }
 import ./mill { Cell, Mill }
 import ./pieces {
   Lengths, Piece, add_up, is_laid_out, lay_out, length_in_logs, length_in_waste, runs_to,
@@ -92,13 +93,17 @@ pub data Tally { logs: Int = 0, liters: Int = 0, value: Int = 0 }
 
 // Adds up the logs that are sold in one part of the price list.
 pub fn tally(stems: [CutStem], area: Area = Area {}) -> Tally {
+  require stems.size <= max_stems
+  claim result.is_bounded(stems.size)
   claim result.logs == stems.sum(stem => stem.sold_in(area).size)
   claim result.liters == stems.sum(stem => stem.sold_in(area).sum(ticket => Int(ticket.liters)))
   claim result.value == stems.sum(stem => stem.sold_in(area).sum(ticket => Int(ticket.value)))
   claim if area == Area {} { result.value == stems.sum(stem => stem.value()) }
+  claim never panics
 
   var total = Tally {}
   for at, stem in stems {
+    invariant total.is_bounded(at)
     invariant total.liters
       == stems[..at].sum(it => it.sold_in(area).sum(ticket => Int(ticket.liters)))
     invariant total.value
@@ -106,6 +111,9 @@ pub fn tally(stems: [CutStem], area: Area = Area {}) -> Tally {
 
     spec before = total
     for i, ticket in stem.tickets {
+      invariant 0 <= total.logs - before.logs <= i
+        and 0 <= total.liters - before.liters <= i * max_liters
+        and 0 <= total.value - before.value <= i * max_cents
       invariant total.liters
         == before.liters
           + stem.tickets[..i].filter(it => area.has(it.log.cell)).sum(it => Int(it.liters))
@@ -121,6 +129,13 @@ pub fn tally(stems: [CutStem], area: Area = Area {}) -> Tally {
   }
 
   total
+}
+
+// No more than this many stems could give, which keeps the sums far from overflowing.
+pub spec fn Tally.is_bounded(self, stems: Int) -> Bool {
+  0 <= @logs <= stems * max_length
+    and 0 <= @liters <= stems * max_length * max_liters
+    and 0 <= @value <= stems * max_length * max_cents
 }
 
 pub spec fn CutStem.sold_in(self, area: Area) -> [Ticket] {

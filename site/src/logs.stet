@@ -3,13 +3,14 @@ import ./mill { Cell, Grade, Mill }
 import ./stem { Defect, Profile }
 import ./units { Diameter, Position, Price }
 
+pub const max_liters = 200_000
 pub const max_cents = 2_000_000_000
 
 // A log that's sold at one cell's price. From `start` to `end` is its length and its trim.
 pub data Log { cell: Cell, start: Position, end: Position }
 
 // The largest log that the units allow has under 180,000 liters.
-pub type Liters = Int where 0 <= it <= 200_000
+pub type Liters = Int where 0 <= it <= max_liters
 pub type Cents = Int where 0 <= it <= max_cents
 
 // The rules that a log has to meet, as the mill would check them.
