@@ -3,9 +3,11 @@
 import ./harvest { Area, CutStem, tally }
 import ./job { max_stems }
 import ./logs { Log, is_cutting, is_sound, log_at, max_cents, total_value, worth }
-import ./mill { Grade, Mill }
+import ./mill { Cell, Grade, Mill }
 import ./stem { Profile }
 import ./units { Diameter, Position, max_diameter, max_length }
+
+part proofs/card
 
 // These keep the card short enough to remember, and quick to work out.
 const max_exceptions = 4
@@ -36,6 +38,25 @@ pub spec fn Choice.is_bought(self, mill: Mill) -> Bool {
       rules.prices[row][@column] > 0
     }
   }
+}
+
+// Each cell that has a price is on the card, or else a line is there that fits wherever it would.
+pub spec fn is_complete(mill: Mill, card: [Choice]) -> Bool {
+  every cell: Cell {
+    mill.price(cell) == 0 or any line in card { line.stands_for(mill, cell) }
+  }
+}
+
+pub spec fn Choice.stands_for(self, mill: Mill, cell: Cell) -> Bool {
+  if not mill.has(cell) { return false }
+  classes = mill.grades[cell.grade].classes
+
+  shadows(mill, self, Choice {
+    grade: cell.grade,
+    column: cell.column,
+    least: classes[cell.row],
+    limit: classes.get(cell.row + 1),
+  })
 }
 
 // Cuts a stem as a crew would. Where nothing fits, they move up the stem until something does.
@@ -113,6 +134,7 @@ pub fn value_by_card(mill: Mill, profile: Profile, card: [Choice]) -> Int {
 pub fn write_card(mill: Mill, stems: [CutStem]) -> List<Choice> {
   require stems.size <= max_stems
   claim every choice in result { choice.is_bought(mill) }
+  claim is_complete(mill, result)
   claim never panics
   claim terminates
 
@@ -133,6 +155,7 @@ fn plain_card(mill: Mill, stems: [CutStem], pay: [Int]) -> List<Choice> {
     and pay.size == mill.grades.size
     and every it in pay { it >= 0 }
   claim every choice in result { choice.is_bought(mill) }
+  claim is_complete(mill, result)
 
   ranked = all_choices(mill).sorted_by(
     choice => (
@@ -150,13 +173,16 @@ fn plain_card(mill: Mill, stems: [CutStem], pay: [Int]) -> List<Choice> {
 // up, for as long as each earns at least another half a percent.
 fn with_exceptions(mill: Mill, stems: [CutStem], take plain: List<Choice>) -> List<Choice> {
   proved require stems.size <= max_stems and every choice in plain { choice.is_bought(mill) }
+  proved require is_complete(mill, plain)
   claim every choice in result { choice.is_bought(mill) }
+  claim is_complete(mill, result)
 
   exceptions = best_sellers(mill, stems)
   var card = plain, earned = earnings(mill, stems, card)
   for _ in 0..max_exceptions {
     invariant every choice in card { choice.is_bought(mill) }
       and 0 <= earned <= max_stems * max_length * max_cents
+    invariant is_complete(mill, card)
 
     trials = exceptions.map(choice => ahead_of_its_grade(mill, card, choice))
       + exceptions.map(choice => ahead_of_all(mill, card, choice))
@@ -200,6 +226,7 @@ fn sales_by_class(mill: Mill, stems: [CutStem], choice: Choice) -> List<(Int, Ch
 fn ahead_of_its_grade(mill: Mill, card: [Choice], choice: Choice) -> List<Choice> {
   proved require choice.is_bought(mill) and every line in card { line.is_bought(mill) }
   claim every line in result { line.is_bought(mill) }
+  claim if is_complete(mill, card) { is_complete(mill, result) }
 
   at = card.find_where(other => other.grade == choice.grade) else 0
   without_shadowed(mill, card[..at] + [choice] + card[at..])
@@ -210,6 +237,7 @@ fn ahead_of_its_grade(mill: Mill, card: [Choice], choice: Choice) -> List<Choice
 fn ahead_of_all(mill: Mill, card: [Choice], choice: Choice) -> List<Choice> {
   proved require choice.is_bought(mill) and every line in card { line.is_bought(mill) }
   claim every line in result { line.is_bought(mill) }
+  claim if is_complete(mill, card) { is_complete(mill, result) }
 
   limit = mill.grades[choice.grade].classes.first_where(least => least > choice.least)
   without_shadowed(mill, [Choice { ..choice, limit }] + card)
@@ -225,16 +253,20 @@ fn earnings(mill: Mill, stems: [CutStem], card: [Choice]) -> Int {
 // Everything that the mill buys: a choice for each unbroken run of prices down a column.
 fn all_choices(mill: Mill) -> List<Choice> {
   claim every choice in result { choice.is_bought(mill) }
+  claim is_complete(mill, result)
 
   var choices = List<Choice>()
   for grade, rules in mill.grades {
     invariant every choice in choices { choice.is_bought(mill) }
+    invariant is_complete_before(mill, choices, grade, 0, 0)
 
     for column in 0..rules.lengths.size {
       invariant every choice in choices { choice.is_bought(mill) }
+      invariant is_complete_before(mill, choices, grade, column, 0)
 
       for row, least in rules.classes {
         invariant every choice in choices { choice.is_bought(mill) }
+        invariant is_complete_before(mill, choices, grade, column, row)
         invariant if row > 0 and rules.prices[row - 1][column] > 0 {
           choices.last() is some(last)
             and (last.grade, last.column, last.limit) == (grade, column, rules.classes.get(row))
@@ -242,11 +274,14 @@ fn all_choices(mill: Mill) -> List<Choice> {
 
         if rules.prices[row][column] == 0 { continue }
         limit = rules.classes.get(row + 1)
+        spec before = choices
         if row > 0 and rules.prices[row - 1][column] > 0 {
           choices[choices.size - 1].limit = limit
         } else {
           choices.push(Choice { grade, column, least, limit })
         }
+
+        proof one_more_cell(mill, before, choices, Cell { grade, row, column })
       }
     }
   }
@@ -277,18 +312,27 @@ fn prices_fetched(mill: Mill, stems: [CutStem]) -> List<Int> {
 fn without_shadowed(mill: Mill, ranked: [Choice]) -> List<Choice> {
   proved require every choice in ranked { choice.is_for(mill) }
   claim every choice in result { ranked.has(choice) }
+  claim if is_complete(mill, ranked) { is_complete(mill, result) }
 
   var card = List<Choice>()
-  for choice in ranked {
+  for i, choice in ranked {
+    invariant every line in card { ranked.has(line) }
+    invariant every done in ranked[..i] {
+      any line in card { shadows(mill, line, done) }
+    }
+
     if not card.any(earlier => shadows(mill, earlier, choice)) { card.push(choice) }
   }
 
+  proof shadows_keep_it_complete(mill, ranked, card)
   card
 }
 
 // A shorter log has a thicker small end, so one with a limit may not fit where the longer one does.
 fn shadows(mill: Mill, earlier: Choice, later: Choice) -> Bool {
-  earlier.length(mill) <= later.length(mill)
+  earlier.is_for(mill)
+    and later.is_for(mill)
+    and earlier.length(mill) <= later.length(mill)
     and (earlier.limit is none or earlier.length(mill) == later.length(mill))
     and earlier.least <= later.least
     and earlier.ceiling() >= later.ceiling()

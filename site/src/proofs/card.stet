@@ -1,0 +1,67 @@
+// Why a crew that follows the card never passes over a log that the mill would buy.
+part of card
+
+// Wherever a log could be cut and sold, some line of the card fits.
+pub proof fn the_card_wastes_no_log(mill: Mill, stems: [CutStem], profile: Profile, log: Log) {
+  require stems.size <= max_stems and is_sound(mill, profile, log)
+  claim first_that_fits(mill, profile, write_card(mill, stems), log.start) is not none
+
+  if write_card(mill, stems).first_where(it => it.stands_for(mill, log.cell)) is some(line) {
+    a_line_fits_where_its_cell_would(mill, profile, line, log)
+  }
+}
+
+proof fn a_line_fits_where_its_cell_would(mill: Mill, profile: Profile, line: Choice, log: Log) {
+  require is_sound(mill, profile, log) and line.is_bought(mill) and line.stands_for(mill, log.cell)
+  claim line.log_at(mill, profile, log.start) is not none
+
+  end = log.start + line.length(mill) + mill.trim
+  prove end <= log.end and profile.diameters[end] >= profile.diameters[log.end]
+  prove line.least <= profile.diameters[end] < line.ceiling()
+  if mill.grades[line.grade].row_for(profile.diameters[end]) is some(row) {
+    shorter = Log {
+      cell: Cell { grade: line.grade, row, column: line.column },
+      start: log.start,
+      end,
+    }
+
+    prove is_sound(mill, profile, shorter)
+  }
+}
+
+// The card is complete for the cells that come before this grade, column and row.
+spec fn is_complete_before(mill: Mill, card: [Choice], grade: Int, column: Int, row: Int) -> Bool {
+  every cell: Cell {
+    if mill.price(cell) > 0
+        and (cell.grade < grade
+          or (cell.grade == grade
+            and (cell.column < column or (cell.column == column and cell.row < row)))) {
+      any line in card { line.stands_for(mill, cell) }
+    }
+  }
+}
+
+// Each line still stands for what it did, and the last now stands for this cell.
+proof fn one_more_cell(mill: Mill, before: [Choice], after: [Choice], cell: Cell) {
+  require is_complete_before(mill, before, cell.grade, cell.column, cell.row)
+  require before.size <= after.size
+    and every i in 0..before.size { shadows(mill, after[i], before[i]) }
+  require after.size > 0 and after[after.size - 1].stands_for(mill, cell)
+  claim is_complete_before(mill, after, cell.grade, cell.column, cell.row + 1)
+
+  prove every other: Cell {
+    every i in 0..before.size {
+      if before[i].stands_for(mill, other) { after[i].stands_for(mill, other) }
+    }
+  }
+}
+
+proof fn shadows_keep_it_complete(mill: Mill, ranked: [Choice], card: [Choice]) {
+  require (every choice in ranked { choice.is_for(mill) })
+    and every line in card { line.is_for(mill) }
+  require every choice in ranked {
+    any line in card { shadows(mill, line, choice) }
+  }
+
+  claim if is_complete(mill, ranked) { is_complete(mill, card) }
+}
