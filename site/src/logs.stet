@@ -75,7 +75,11 @@ pub fn Log.liters(self, mill: Mill, profile: Profile) -> Liters {
 }
 
 // Each log is paid for to the nearest cent, so that every total adds up as an invoice does.
-pub fn payment(liters: Liters, price: Price) -> Cents { (liters * price + 500) / 1000 }
+pub fn payment(liters: Liters, price: Price) -> Cents {
+  claim -500 < result * 1000 - liters * price <= 500
+
+  (liters * price + 500) / 1000
+}
 
 pub fn Log.value(self, mill: Mill, profile: Profile) -> Cents {
   payment(@liters(mill, profile), mill.price(@cell))

@@ -1,10 +1,23 @@
 import ./fixtures { cone, pole, small_mill }
+import ./mill { LogLength }
 
 test "volume is Smalian's, to the nearest liter" {
   // π/4 × (0.40² + 0.30²)/2 × 5 is 0.49087 m³.
   expect smalian(400, 300, 500) == 491
   expect smalian(357, 357, 300) == 300
   expect smalian(3000, 3000, 2500) == 176_715
+}
+
+test "volume is within rounding of the mean of the ends' areas times the length" (
+  large: Diameter,
+  small: Diameter,
+  length: LogLength,
+) {
+  areas = [large, small].map(it => 3.141592653589793 * (F64(it) / 2000.0).pow(2.0))
+  exact = (areas[0] + areas[1]) / 2.0 * F64(length) * 10.0
+
+  // The code has π/8 to six places, which is out by up to 0.04 liters on the largest log.
+  expect (F64(smalian(large, small, length)) - exact).abs() <= 0.54
 }
 
 test "a log is paid for to the nearest cent" {

@@ -37,6 +37,24 @@ fn is_taper(readings: [Reading]) -> Bool {
 // The readings may come in any order. Returns none unless one is at the butt, there's another
 // above it, and no two share a place. Defects are cut off at the top of the stem.
 pub fn Stem.of(name: Str, readings: [Reading], defects: [Defect]) -> Stem? {
+  claim (result is none) == not is_taper(readings.sorted_by(reading => reading.at))
+  claim if result is some(stem) {
+    stem.name == name
+      and is_permutation(stem.readings, readings)
+      and stem.defects == defects.filter_map(defect => defect.below(stem.length()))
+  }
+
+  // A log is only kept clear of the defects that the stem has, so none may be lost on the way in.
+  claim if result is some(stem) {
+    every defect in defects {
+      defect.from >= stem.length() or any kept in stem.defects {
+        kept.flaw == defect.flaw
+          and kept.from == defect.from
+          and kept.to == min(defect.to, stem.length())
+      }
+    }
+  }
+
   in_order = readings.sorted_by(reading => reading.at)
   if not is_taper(in_order) { return none }
 
@@ -49,10 +67,21 @@ pub fn Stem.of(name: Str, readings: [Reading], defects: [Defect]) -> Stem? {
   Stem { name, readings: in_order, defects: within }
 }
 
+// The part of a defect that's on a stem of this length.
+pub spec fn Defect.below(self, top: Position) -> Defect? {
+  if @from < top { Defect { ..self, to: min(@to, top) } } else { none }
+}
+
 pub fn Stem.length(self) -> Position { @readings[@readings.size - 1].at }
 
 // Between two readings the stem tapers evenly. The answer is rounded down to a millimeter.
 pub fn Stem.diameter_at(self, at: Position) -> Diameter {
+  claim every i in 1..@readings.size {
+    if @readings[i - 1].at <= at <= @readings[i].at {
+      is_on_the_line(@readings[i - 1], @readings[i], at, result)
+    }
+  }
+
   for i in 1..@readings.size {
     if at <= @readings[i].at { return between(@readings[i - 1], @readings[i], at) }
   }
@@ -60,9 +89,17 @@ pub fn Stem.diameter_at(self, at: Position) -> Diameter {
   @readings[@readings.size - 1].diameter
 }
 
+// The diameter is on the straight line between two readings, or less than a millimeter under it.
+pub spec fn is_on_the_line(below: Reading, above: Reading, at: Int, diameter: Int) -> Bool {
+  run = above.at - below.at
+  growth = (above.diameter - below.diameter) * (at - below.at)
+  (diameter - below.diameter) * run <= growth < (diameter + 1 - below.diameter) * run
+}
+
 fn between(below: Reading, above: Reading, at: Position) -> Diameter {
   require below.at <= at <= above.at and below.at < above.at
   claim min(below.diameter, above.diameter) <= result <= max(below.diameter, above.diameter)
+  claim is_on_the_line(below, above, at, result)
 
   weighted = below.diameter * (above.at - at) + above.diameter * (at - below.at)
   weighted / (above.at - below.at)

@@ -15,12 +15,21 @@ pub fn cone(name: Str, length: Position, butt: Diameter, top: Diameter) -> Stem 
 
 // A reading beyond the top makes the stem longer.
 pub fn add_reading(stem: Stem, reading: Reading) -> Stem {
+  claim if succeeds {
+    is_permutation(result.readings, stem.readings + [reading]) and has_same_defects(result, stem)
+  }
+
   Stem.of(stem.name, stem.readings + [reading], stem.defects)
     else fail Refusal { reason: "There's already a diameter at {words.tape(reading.at)} m." }
 }
 
 // A reading stays between its neighbors, so that its row doesn't move while it's being edited.
 pub fn change_reading(stem: Stem, index: Size, reading: Reading) -> Stem {
+  claim if succeeds {
+    is_permutation(result.readings, stem.readings.with_item_at(index, reading))
+      and has_same_defects(result, stem)
+  }
+
   if index > 0 and reading.at <= stem.readings[index - 1].at {
     fail Refusal { reason: "That has to be past {words.tape(stem.readings[index - 1].at)} m." }
   }
@@ -36,7 +45,17 @@ pub fn change_reading(stem: Stem, index: Size, reading: Reading) -> Stem {
 
 // Without its last reading, the stem ends at the one before.
 pub fn remove_reading(stem: Stem, index: Size) -> Stem {
+  claim if succeeds {
+    is_permutation(result.readings, stem.readings[..index] + stem.readings[index + 1..])
+      and has_same_defects(result, stem)
+  }
+
   with_readings(stem, stem.readings[..index] + stem.readings[index + 1..])
+}
+
+// A change to the taper leaves the defects as they were, on all the wood that's still there.
+pub spec fn has_same_defects(after: Stem, before: Stem) -> Bool {
+  after.defects == before.defects.filter_map(defect => defect.below(after.length()))
 }
 
 fn with_readings(stem: Stem, readings: [Reading]) -> Stem {
@@ -45,10 +64,22 @@ fn with_readings(stem: Stem, readings: [Reading]) -> Stem {
 }
 
 pub fn add_defect(stem: Stem, flaw: Flaw, from: Position, to: Position) -> Stem {
+  claim succeeds == (from < to <= stem.length())
+  claim if succeeds {
+    result.readings == stem.readings
+      and result.defects == stem.defects + [Defect { flaw, from, to }]
+  }
+
   with_defects(stem, stem.defects + [defect_on(stem, flaw, from, to)])
 }
 
 pub fn change_defect(stem: Stem, index: Size, flaw: Flaw, from: Position, to: Position) -> Stem {
+  claim succeeds == (from < to <= stem.length())
+  claim if succeeds {
+    result.readings == stem.readings
+      and result.defects == stem.defects.with_item_at(index, Defect { flaw, from, to })
+  }
+
   var defects = copy stem.defects
   defects[index] = defect_on(stem, flaw, from, to)
   with_defects(stem, defects)
@@ -62,6 +93,9 @@ pub fn move_defect_start(stem: Stem, index: Size, from: Position) -> Stem {
 }
 
 pub fn remove_defect(stem: Stem, index: Size) -> Stem {
+  claim result.readings == stem.readings
+  claim result.defects == stem.defects[..index] + stem.defects[index + 1..]
+
   with_defects(stem, stem.defects[..index] + stem.defects[index + 1..])
 }
 
@@ -78,5 +112,9 @@ fn defect_on(stem: Stem, flaw: Flaw, from: Position, to: Position) -> Defect {
 }
 
 fn with_defects(stem: Stem, defects: [Defect]) -> Stem {
+  proved require every defect in defects { defect.to <= stem.length() }
+  claim result.readings == stem.readings and result.defects == defects
+  claim never panics
+
   Stem.of(stem.name, stem.readings, defects) else panic("its readings made a stem before")
 }
