@@ -25,7 +25,7 @@ pub type CutStem {
 
 pub fn cut_stem(mill: Mill, profile: Profile) -> CutStem {
   claim result.profile == profile
-  claim is_best(mill, profile, result.logs())
+  claim result.logs() == best_cuts(mill, profile) and is_best(mill, profile, result.logs())
   claim result.value() == worth(mill, profile, result.logs())
   claim is_laid_out(result.pieces, result.logs(), mill.kerf, profile.stem.length())
   claim every ticket in result.tickets { is_scaled_right(mill, profile, ticket) }
