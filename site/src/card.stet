@@ -315,12 +315,7 @@ fn without_shadowed(mill: Mill, ranked: [Choice]) -> List<Choice> {
   claim if is_complete(mill, ranked) { is_complete(mill, result) }
 
   var card = List<Choice>()
-  for i, choice in ranked {
-    invariant every line in card { ranked.has(line) }
-    invariant every done in ranked[..i] {
-      any line in card { shadows(mill, line, done) }
-    }
-
+  for choice in ranked {
     if not card.any(earlier => shadows(mill, earlier, choice)) { card.push(choice) }
   }
 

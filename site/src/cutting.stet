@@ -62,6 +62,7 @@ fn choose_all(mill: Mill, profile: Profile) -> List<Choice> {
 
   var choices = List.filled(profile.length() + 1, Choice { value: 0, log: none })
   for at in reverse 0..profile.length() {
+    // Every choice from here to the top is final.
     invariant is_settled(mill, profile, choices, at)
 
     choice = choose(mill, profile, choices, at)
@@ -78,6 +79,8 @@ fn choose(mill: Mill, profile: Profile, choices: [Choice], at: Position) -> Choi
   var best = Choice { value: choices[at + 1].value, log: none }
   for grade in 0..mill.grades.size {
     invariant is_possible(mill, profile, choices, at, best)
+
+    // No log of an earlier grade does better.
     invariant beats_those_before(mill, profile, choices, at, best.value, grade, 0)
 
     for column in 0..mill.grades[grade].lengths.size {

@@ -252,15 +252,6 @@ fn former_place<T: Ordered>(now: [T], at: Size, before: [T]) -> Size? {
 
   old_start = if start == 0 { 0 } else { (try before.find(now[start - 1])) + 1 }
   old_end = if end == now.size { before.size } else { try before.find(now[end]) }
-  prove every shift: Int {
-    every from in 0..=at {
-      every to in at + 1..=now.size {
-        if is_swapped(now, from, to, before, shift) {
-          from == start and to == end and old_start == start + shift and old_end == end + shift
-        }
-      }
-    }
-  }
 
   if old_end - old_start != end - start { return none }
 

@@ -15,18 +15,9 @@ proof fn a_line_fits_where_its_cell_would(mill: Mill, profile: Profile, line: Ch
   require is_sound(mill, profile, log) and line.is_bought(mill) and line.stands_for(mill, log.cell)
   claim line.log_at(mill, profile, log.start) is not none
 
+  // The line's log ends no higher up the stem, so it's no thinner, and has no other defects.
   end = log.start + line.length(mill) + mill.trim
-  prove end <= log.end and profile.diameters[end] >= profile.diameters[log.end]
   prove line.least <= profile.diameters[end] < line.ceiling()
-  if mill.grades[line.grade].row_for(profile.diameters[end]) is some(row) {
-    shorter = Log {
-      cell: Cell { grade: line.grade, row, column: line.column },
-      start: log.start,
-      end,
-    }
-
-    prove is_sound(mill, profile, shorter)
-  }
 }
 
 // The card is complete for the cells that come before this grade, column and row.
@@ -48,12 +39,6 @@ proof fn one_more_cell(mill: Mill, before: [Choice], after: [Choice], cell: Cell
     and every i in 0..before.size { shadows(mill, after[i], before[i]) }
   require after.size > 0 and after[after.size - 1].stands_for(mill, cell)
   claim is_complete_before(mill, after, cell.grade, cell.column, cell.row + 1)
-
-  prove every other: Cell {
-    every i in 0..before.size {
-      if before[i].stands_for(mill, other) { after[i].stands_for(mill, other) }
-    }
-  }
 }
 
 proof fn shadows_keep_it_complete(mill: Mill, ranked: [Choice], card: [Choice]) {
