@@ -37,6 +37,9 @@ starts a blank one.
   if the same save adds 6.7 m, but not if it adds 5.2 m, since either could be the correction. A new
   length starts blank. A new class starts with the prices of the class that its least diameter used
   to fall in, or blank if it's below them all.
+- The card lists the grades by their median price, or by what their logs fetch if that earns more.
+  Up to four lines then move ahead of their grade, or for one class ahead of everything, if each
+  earns another half a percent. A line that a crew could never reach is left off.
 - A job may have 6 grades, each of 12 lengths and 24 classes, and 100 stems of up to 100 m and
   300 cm. Prices go up to $99,999.99, and a rise stops there.
 
@@ -46,24 +49,52 @@ These are proved for every price list and stem within those limits. The files ar
 
 | Rule | Where |
 |-|-|
-| Logs, saw cuts and waste add up exactly to each stem's length, with no gap or overlap. | pieces.stet |
+| On every stem that the page shows, logs, saw cuts and waste add up exactly to its length, with no gap or overlap. | harvest.stet, pieces.stet |
+| Wood between or beyond the logs is a saw cut if it's within a saw's width of one, and waste if it isn't. There's a full saw cut between any two logs. The three lengths that are reported are the sums of those pieces. | pieces.stet |
 | No log includes a defect that its grade forbids. | promises.stet |
 | No log is thinner, anywhere along it, than the class that it's paid for. | promises.stet |
 | Raising a price, or filling in a blank one, never lowers a stem's best value. | promises.stet |
-| No other way of cutting a stem earns more than the one that's found. The search always ends, and never panics. | cutting.stet |
-| A stem's rise makes it worth more and gets that log cut, and no smaller rise makes it worth more. If the page finds none, no price would. | rise.stet, proofs/rise.stet |
-| The first rise that's offered for a length is the least of the stems' own. | ladder.stet |
-| The cuts that the card is scored on obey the same rules of grade, class and saw cut. | card.stet |
+| No other way of cutting a stem earns more than the one that's found. | cutting.stet |
+| Each log is listed with its column's length and its own small end, which is in its row's class. Its volume follows from its ends and that length, and its value is that volume at its cell's price, to the nearest cent. | harvest.stet, logs.stet |
+| The counts, volumes and values in the grid of logs and in the totals are the sums of those logs. | harvest.stet |
+| A stem tapers evenly between its diameters, rounded down to a millimeter. | stem.stet |
+| Adding, changing or removing one diameter or defect leaves the others as they were, except that defects are cut off at a new top. | stem.stet, stem_edits.stet |
+| When a grade is edited, each cell gets the price that the rule above gives it, and is otherwise blank. | mill.stet |
+| A stem's rise makes it worth more and gets that log cut, and no smaller rise makes it worth more. If the page finds none, no price would make it worth more. | rise.stet, proofs/rise.stet |
+| The first rise that's offered is the least of the stems' own, and the last is the greatest. Each counts the stems whose own rise it reaches, and each of those then gives the log. | ladder.stet, proofs/rise.stet |
+| A rise lowers no price, and changes none outside its length or cell. Raising a length leaves its blanks blank. | rise.stet |
+| The mill buys every size that a line of the card allows. Wherever a log that it buys could begin, some line fits. | card.stet, proofs/card.stet |
+| The card is scored on the cuts that its steps give: the first line that fits, or else move up. They obey the same rules of grade, class and saw cut. | card.stet |
+| Cutting a stem, finding a rise, and writing and scoring the card always end, and never panic. | harvest.stet, rise.stet, card.stet |
 
-The proofs take three formulas as given: the diameter between two measurements, a log's volume, and
-its payment. That those are the right formulas is only tested, against answers worked out by hand.
-The best value is also compared with a slow search of every cutting, on small generated stems.
+Where the proofs stop:
+- They take Smalian's formula as given. It's only tested, by hand and against floating point.
+- They cover the functions that work the figures out. That the page passes them the right job, and
+  shows their answers in the right places, is only tested.
+- They don't say how long a search takes, and they trust Stet's own libraries.
+- The limits on a job are checked at run time, as it's typed or read from a file or the browser's
+  storage. The totals and the card rely on the limit of 100 stems.
+
+**How near the card comes to the best value is only tested.** It's a rule of thumb, and may not be
+the best card there is, so the page always gives its score. On the sample's stems, card.tests holds
+it to these shares, and other prices or stems may do worse:
+
+| The sample's prices | The card keeps at least |
+|-|-|
+| as they are | 98.7% |
+| with any one cell blank or at $20 | 98% |
+| with any one cell at $123, $200 or $1,000 | 96%, 92% or 65% |
+| with any one length raised by $20, $40, $60 or $150 | 95% |
+| with any one grade scaled, in six steps from 30% to 400% | 95% |
 
 These are only tested too:
-- the sums in the grid of logs and in the totals, and how many stems a larger rise wins over
-- the order of the card, which is a rule of thumb and may not be the best card there is
+- reading what's typed, and putting a grade's lengths and classes in order
+- that the middle rise on offer is the one that wins half the stems
 - all that the page does and shows, including its forms, drawings, Undo, files and printout. The
   printout was tried with Chromium's print styles, and not on paper
+
+Two tests compare the code with plain models: the best value with a slow search of every cutting, on
+small generated stems, and a grade's prices after every change among six lengths and classes.
 
 ## The code
 

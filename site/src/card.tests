@@ -113,7 +113,7 @@ test "one dear pallet log goes first for its own class, and the rest of its grad
 
 test "whichever one price of the sample is changed, the card stays near the best value" {
   set_time_limit(120s)
-  (price, floor) = each((0, 980), (20_00, 980), (123_00, 960), (200_00, 920))
+  (price, floor) = each((0, 980), (20_00, 980), (123_00, 960), (200_00, 920), (1000_00, 650))
   grade = each(0..3)
   for cell in sample_job().mill.cells_of(grade) {
     expect share_kept(sample_with(cell, price)) >= floor
