@@ -39,7 +39,7 @@ starts a blank one.
   to fall in, or blank if it's below them all.
 - The card lists the grades by their median price, or by what their logs fetch if that earns more.
   Up to four lines then move ahead of their grade, or for one class ahead of everything, if each
-  earns another half a percent. A line that a crew could never reach is left off.
+  earns another half a percent. A line is left off if one above it fits wherever it would.
 - A job may have 6 grades, each of 12 lengths and 24 classes, and 100 stems of up to 100 m and
   300 cm. Prices go up to $99,999.99, and a rise stops there.
 
@@ -89,6 +89,7 @@ it to these shares, and other prices or stems may do worse:
 
 These are only tested too:
 - reading what's typed, and putting a grade's lengths and classes in order
+- which cells count toward a length's or a grade's total
 - that the middle rise on offer is the one that wins half the stems
 - all that the page does and shows, including its forms, drawings, Undo, files and printout. The
   printout was tried with Chromium's print styles, and not on paper

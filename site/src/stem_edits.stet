@@ -87,6 +87,13 @@ pub fn change_defect(stem: Stem, index: Size, flaw: Flaw, from: Position, to: Po
 
 // A defect whose start is moved past its end goes along with it, and keeps its length.
 pub fn move_defect_start(stem: Stem, index: Size, from: Position) -> Stem {
+  claim if succeeds {
+    result.readings == stem.readings
+      and result.defects == stem.defects.with_item_at(index, result.defects[index])
+      and (result.defects[index].flaw, result.defects[index].from)
+        == (stem.defects[index].flaw, from)
+  }
+
   defect = stem.defects[index]
   to = if from < defect.to { defect.to } else { min(from + defect.to - defect.from, stem.length()) }
   change_defect(stem, index, defect.flaw, from, to)
