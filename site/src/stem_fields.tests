@@ -68,3 +68,11 @@ test "an entry that's left for another stem stays with its own" {
   tab.click(css(".stems strong", text: "Ash"))
   expect tab.texts(css(".stems small")) == ["6.01 m × 35.7 cm", "8.0 m × 35.7 cm"]
 }
+
+test "a length that's mistyped and then put right leaves the defects as they were" {
+  tab = open_birch()
+  enter(tab, "Place 2", "0.8")
+  enter(tab, "Place 2", "8")
+  expect logs(tab) == ["1.00–4.00 m", "5.00–8.00 m"]
+  expect [tab.value("End of defect 1"), tab.value("End of defect 2")] == ["1.00", "5.00"]
+}
