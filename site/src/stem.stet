@@ -37,22 +37,14 @@ fn is_taper(readings: [Reading]) -> Bool {
 // The readings may come in any order. Returns none unless one is at the butt, there's another
 // above it, and no two share a place. Defects are cut off at the top of the stem.
 pub fn Stem.of(name: Str, readings: [Reading], defects: [Defect]) -> Stem? {
-  claim (result is none) == not is_taper(readings.sorted_by(reading => reading.at))
-  claim if result is some(stem) {
-    stem.name == name
-      and is_permutation(stem.readings, readings)
-      and stem.defects == defects.filter_map(defect => defect.below(stem.length()))
-  }
+  claim (result is none)
+    == not (is_taper(readings.sorted_by(reading => reading.at)) and every defect in defects {
+      any reading in readings { defect.to <= reading.at }
+    })
 
   // A log is only kept clear of the defects that the stem has, so none may be lost on the way in.
   claim if result is some(stem) {
-    every defect in defects {
-      defect.from >= stem.length() or any kept in stem.defects {
-        kept.flaw == defect.flaw
-          and kept.from == defect.from
-          and kept.to == min(defect.to, stem.length())
-      }
-    }
+    stem.name == name and is_permutation(stem.readings, readings) and stem.defects == defects
   }
 
   in_order = readings.sorted_by(reading => reading.at)
@@ -65,11 +57,6 @@ pub fn Stem.of(name: Str, readings: [Reading], defects: [Defect]) -> Stem? {
   }
 
   Stem { name, readings: in_order, defects: within }
-}
-
-// The part of a defect that's on a stem of this length.
-pub spec fn Defect.below(self, top: Position) -> Defect? {
-  if @from < top { Defect { ..self, to: min(@to, top) } } else { none }
 }
 
 pub fn Stem.length(self) -> Position { @readings[@readings.size - 1].at }

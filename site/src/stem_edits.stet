@@ -16,7 +16,7 @@ pub fn cone(name: Str, length: Position, butt: Diameter, top: Diameter) -> Stem 
 // A reading beyond the top makes the stem longer.
 pub fn add_reading(stem: Stem, reading: Reading) -> Stem {
   claim if succeeds {
-    is_permutation(result.readings, stem.readings + [reading]) and has_same_defects(result, stem)
+    is_permutation(result.readings, stem.readings + [reading]) and result.defects == stem.defects
   }
 
   Stem.of(stem.name, stem.readings + [reading], stem.defects)
@@ -27,7 +27,7 @@ pub fn add_reading(stem: Stem, reading: Reading) -> Stem {
 pub fn change_reading(stem: Stem, index: Size, reading: Reading) -> Stem {
   claim if succeeds {
     is_permutation(result.readings, stem.readings.with_item_at(index, reading))
-      and has_same_defects(result, stem)
+      and result.defects == stem.defects
   }
 
   if index > 0 and reading.at <= stem.readings[index - 1].at {
@@ -47,15 +47,10 @@ pub fn change_reading(stem: Stem, index: Size, reading: Reading) -> Stem {
 pub fn remove_reading(stem: Stem, index: Size) -> Stem {
   claim if succeeds {
     is_permutation(result.readings, stem.readings[..index] + stem.readings[index + 1..])
-      and has_same_defects(result, stem)
+      and result.defects == stem.defects
   }
 
   with_readings(stem, stem.readings[..index] + stem.readings[index + 1..])
-}
-
-// A change to the taper leaves the defects as they were, on all the wood that's still there.
-pub spec fn has_same_defects(after: Stem, before: Stem) -> Bool {
-  after.defects == before.defects.filter_map(defect => defect.below(after.length()))
 }
 
 fn with_readings(stem: Stem, readings: [Reading]) -> Stem {
