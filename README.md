@@ -28,6 +28,7 @@ starts a blank one.
 - A log is in the highest class that its small end reaches. If that cell is blank or 0, the mill
   doesn't buy it in that grade. So a blank last row caps a grade's size.
 - A stem tapers evenly between its diameters. A swelling counts as no thicker than the wood below.
+- A stem can't be shortened into a defect. The defect has to be shortened or removed first.
 - Logs are at least one saw cut apart. Waste costs nothing, and may be anywhere along the stem.
 - An *unwanted* length is one that no sample stem gives. Its rise is added to each of its prices
   that isn't blank, and is the least at which cutting it earns *more*. Just below that, it may tie.
@@ -58,7 +59,7 @@ These are proved for every price list and stem within those limits. The files ar
 | Each log is listed with its column's length and its own small end, which is in its row's class. Its volume follows from its ends and that length, and its value is that volume at its cell's price, to the nearest cent. | harvest.stet, logs.stet |
 | The counts, volumes and values in the grid of logs and in the totals are the sums of those logs. | harvest.stet |
 | A stem tapers evenly between its diameters, rounded down to a millimeter. | stem.stet |
-| Adding, changing or removing one diameter or defect leaves the others as they were, except that defects are cut off at a new top. | stem.stet, stem_edits.stet |
+| Adding, changing or removing one diameter or defect leaves the others as they were. | stem.stet, stem_edits.stet |
 | When a grade is edited, each cell gets the price that the rule above gives it, and is otherwise blank. | mill.stet |
 | A stem's rise makes it worth more and gets that log cut, and no smaller rise makes it worth more. If the page finds none, no price would make it worth more. | rise.stet, proofs/rise.stet |
 | The first rise that's offered is the least of the stems' own, and the last is the greatest. Each counts the stems whose own rise it reaches, and each of those then gives the log. | ladder.stet, proofs/rise.stet |

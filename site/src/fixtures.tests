@@ -70,7 +70,8 @@ pub fn Draw.profile(self) -> Profile {
   var defects = List<Defect>()
   for (is_rot, from, size) in @defects {
     flaw: Flaw = if is_rot { :rot } else { :crook }
-    if size > 0 { defects.push(Defect { flaw, from, to: from + size * size }) }
+    to = min(from + size * size, places[2])
+    if from < to { defects.push(Defect { flaw, from, to }) }
   }
 
   Profile(Stem.of("Drawn", readings, defects) else panic("those readings rise"))

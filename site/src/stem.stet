@@ -35,7 +35,7 @@ fn is_taper(readings: [Reading]) -> Bool {
 }
 
 // The readings may come in any order. Returns none unless one is at the butt, there's another
-// above it, and no two share a place. Defects are cut off at the top of the stem.
+// above it, no two share a place, and no defect goes past the top.
 pub fn Stem.of(name: Str, readings: [Reading], defects: [Defect]) -> Stem? {
   claim (result is none)
     == not (is_taper(readings.sorted_by(reading => reading.at)) and every defect in defects {
@@ -51,12 +51,9 @@ pub fn Stem.of(name: Str, readings: [Reading], defects: [Defect]) -> Stem? {
   if not is_taper(in_order) { return none }
 
   top = in_order[in_order.size - 1].at
-  var within = List<Defect>()
-  for defect in defects {
-    if defect.from < top { within.push(Defect { ..defect, to: min(defect.to, top) }) }
-  }
+  if defects.any(defect => defect.to > top) { return none }
 
-  Stem { name, readings: in_order, defects: within }
+  Stem { name, readings: in_order, defects }
 }
 
 pub fn Stem.length(self) -> Position { @readings[@readings.size - 1].at }

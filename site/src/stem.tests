@@ -23,12 +23,12 @@ test "a stem needs a butt, a top, and one reading to a place" {
   expect Stem.of("", [reading(0, 300), reading(500, 200), reading(500, 190)], []) is none
 }
 
-test "defects stop at the top of the stem" {
-  stem = stem_of([reading(0, 300), reading(500, 200)], defects: [
-    Defect { flaw: :rot, from: 400, to: 700 },
-    Defect { flaw: :crook, from: 500, to: 600 },
-  ])
-  expect stem.defects == [Defect { flaw: :rot, from: 400, to: 500 }]
+test "a defect may reach the top of the stem, but not pass it" {
+  readings = [reading(0, 300), reading(500, 200)]
+  rot = Defect { flaw: :rot, from: 400, to: 500 }
+  expect stem_of(readings, defects: [rot]).defects == [rot]
+  expect Stem.of("", readings, [Defect { ..rot, to: 501 }]) is none
+  expect Stem.of("", readings, [rot, Defect { flaw: :crook, from: 500, to: 600 }]) is none
 }
 
 test "a swelling counts as no thicker than the wood below it" {

@@ -53,7 +53,15 @@ pub fn remove_reading(stem: Stem, index: Size) -> Stem {
   with_readings(stem, stem.readings[..index] + stem.readings[index + 1..])
 }
 
+// A top that would cut a defect short is refused. If it was a slip, putting it right wouldn't bring
+// the defect back, and that wood would be sold as sound.
 fn with_readings(stem: Stem, readings: [Reading]) -> Stem {
+  if stem.defects.first_where(it => readings.all(reading => reading.at < it.to)) is some(defect) {
+    fail Refusal {
+      reason: "There's {defect.flaw.name} up to {words.tape(defect.to)} m. Shorten or remove it first.",
+    }
+  }
+
   Stem.of(stem.name, readings, stem.defects)
     else fail Refusal { reason: "A stem needs a diameter at its butt and at its top." }
 }

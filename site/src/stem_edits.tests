@@ -16,9 +16,17 @@ test "a reading can't pass its neighbors, or leave the butt" {
   expect change_reading(rotten(), 0, Reading { at: 10, diameter: 400 }) fails Refusal { .. }
 }
 
-test "removing the top reading shortens the stem and its defects" {
-  short = remove_reading(rotten(), 2)
-  expect short.length() == 600 and short.defects == [Defect { flaw: :rot, from: 500, to: 600 }]
+test "a stem can be shortened as far as its last defect, and no further" {
+  expect change_reading(rotten(), 2, Reading { at: 700, diameter: 250 }).length() == 700
+  expect change_reading(rotten(), 2, Reading { at: 699, diameter: 250 }) fails Refusal { .. }
+  expect remove_reading(rotten(), 2) fails Refusal {
+    reason: "There's rot up to 7.00 m. Shorten or remove it first.",
+  }
+}
+
+test "removing the top reading shortens the stem, but it has to keep a top" {
+  short = remove_reading(remove_defect(rotten(), 0), 2)
+  expect short.length() == 600
   expect remove_reading(short, 1) fails Refusal { .. }
 }
 

@@ -72,6 +72,8 @@ test "an entry that's left for another stem stays with its own" {
 test "a length that's mistyped and then put right leaves the defects as they were" {
   tab = open_birch()
   enter(tab, "Place 2", "0.8")
+  expect tab.texts(css(".taper .alert"))
+    == ["There's rot up to 1.00 m. Shorten or remove it first."]
   enter(tab, "Place 2", "8")
   expect logs(tab) == ["1.00–4.00 m", "5.00–8.00 m"]
   expect [tab.value("End of defect 1"), tab.value("End of defect 2")] == ["1.00", "5.00"]
