@@ -23,6 +23,19 @@ test "the best-paid grade comes first, wherever it is in the list" {
   expect card_for(mill, []).map(choice => choice.grade) == [1, 1, 0]
 }
 
+test "a length that pays next to nothing doesn't go first for being the longest" {
+  var mill = small_mill()
+  mill.grades[0] = Grade {
+    ..mill.grades[0],
+    lengths: [300, 400, 500],
+    prices: [[90_00, 100_00, 1_00]],
+  }
+
+  // There are no sample stems yet, or only one that's too thin for a sawlog.
+  card = card_for(mill, [Profile(cone(600, 150, 100))][..each(0, 1)])
+  expect card.map(choice => choice.length(mill)) == [400, 300, 200]
+}
+
 test "a length that only pays on thick wood goes first, for thick wood alone" {
   var mill = small_mill()
   mill.grades[0] = Grade {
