@@ -80,6 +80,24 @@ test "the card never beats the best cuts" (draw: Draw) {
   expect value_by_card(mill, profile, card_for(mill, [profile])) <= cut_stem(mill, profile).value()
 }
 
+// The other length pays more in every class that this one is bought in.
+fn is_outbid(grade: Grade, column: Size, other: Size) -> Bool {
+  grade.prices.all(row => row[column] == 0 or row[other] > row[column])
+}
+
+test "with no stems to go by, a crew never takes a length if one that outbids it fits" (
+  draw: Draw,
+) {
+  (mill, profile) = (draw.mill(), draw.profile())
+  for log in follow(mill, profile, card_for(mill, [])) {
+    grade = mill.grades[log.cell.grade]
+    expect every other in 0..grade.lengths.size {
+      log_at(mill, profile, log.start, log.cell.grade, other) is none
+        or not is_outbid(grade, log.cell.column, other)
+    }
+  }
+}
+
 test "a longer log stays on the card if it can take a defect that those above it can't" {
   var mill = small_mill()
   mill.grades[1] = Grade { ..mill.grades[1], lengths: [500], classes: [200] }
