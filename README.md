@@ -39,8 +39,9 @@ starts a blank one.
   length starts blank. A new class starts with the prices of the class that its least diameter used
   to fall in, or blank if it's below them all.
 - The card lists the grades by their median price, or by what their logs fetch if that earns more.
-  Up to four lines then move ahead of their grade, or for one class ahead of everything, if each
-  earns another half a percent. A line is left off if one above it fits wherever it would.
+  A grade's lengths go by their volume in the best cuts, and then by their highest price. Up to four
+  lines then move ahead of their grade, or for one class ahead of everything, if each earns another
+  half a percent. A line is left off if one above it fits wherever it would.
 - A job may have 6 grades, each of 12 lengths and 24 classes, and 100 stems of up to 100 m and
   300 cm. Prices go up to $99,999.99, and a rise stops there.
 

@@ -5,7 +5,7 @@ import ./job { max_stems }
 import ./logs { Log, is_cutting, is_sound, log_at, max_cents, total_value, worth }
 import ./mill { Cell, Grade, Mill }
 import ./stem { Profile }
-import ./units { Diameter, Position, max_diameter, max_length }
+import ./units { Diameter, Position, Price, max_diameter, max_length }
 
 part proofs/card
 
@@ -22,6 +22,15 @@ fn Choice.ceiling(self) -> Int {
 }
 
 pub fn Choice.length(self, mill: Mill) -> Int { mill.grades[@grade].lengths[@column] }
+
+// The most that its length is paid, in any class.
+fn Choice.top_price(self, mill: Mill) -> Price {
+  proved require @is_for(mill)
+
+  var top: Price = 0
+  for row in mill.grades[@grade].prices { top = max(top, row[@column]) }
+  top
+}
 
 fn Choice.is_for(self, mill: Mill) -> Bool {
   @grade < mill.grades.size and @column < mill.grades[@grade].lengths.size
@@ -150,6 +159,7 @@ pub fn write_card(mill: Mill, stems: [CutStem]) -> List<Choice> {
 }
 
 // The grades in order of their `pay`, and within a grade the lengths that the best cuts use most.
+// Where the stems don't settle that, the prices do.
 fn plain_card(mill: Mill, stems: [CutStem], pay: [Int]) -> List<Choice> {
   proved require stems.size <= max_stems
     and pay.size == mill.grades.size
@@ -162,6 +172,7 @@ fn plain_card(mill: Mill, stems: [CutStem], pay: [Int]) -> List<Choice> {
       -pay[choice.grade],
       choice.grade,
       -tally(stems, area: Area { grade: choice.grade, column: choice.column }).liters,
+      -choice.top_price(mill),
       -choice.length(mill),
     )
   )

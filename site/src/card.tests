@@ -20,7 +20,7 @@ test "the most-cut length comes first, and one that could never be reached is le
 test "the best-paid grade comes first, wherever it is in the list" {
   var mill = small_mill()
   mill.grades.reverse()
-  expect card_for(mill, []).map(choice => choice.grade) == [1, 1, 0]
+  expect card_for(mill, []).map(choice => choice.grade) == [1, 0]
 }
 
 test "a length that pays next to nothing doesn't go first for being the longest" {
