@@ -1,5 +1,6 @@
 import test_tabs { BrowserTab, becomes_true, css, open_tab }
 import ./fixtures { cone }
+import ./mill { Grade }
 import ./page_helpers { cell_of, open_job, prices, show_grade, small_job, totals, type_price }
 
 with test_tabs
@@ -62,6 +63,23 @@ test "a length that no stem can give says so" {
   tab = open_job(job: job)
   settle(tab)
   expect tab.texts(css(".needs .length p")) == ["No price would get this from these stems."]
+}
+
+test "a length that's only held back by a blank cell isn't said to be beyond any price" {
+  var job = small_job()
+  job.mill.grades[0] = Grade {
+    ..job.mill.grades[0],
+    classes: [200, 400],
+    prices: [[100_00, 0], [100_00, 90_00]],
+  }
+
+  // No stem is thick enough for the 4 m price, but Ash would give the thinner log.
+  tab = open_job(job: job)
+  tab.click(cell_of("prices", 0, 1))
+  expect becomes_true(5s, () => tab.texts(css(".picked .rise")) == ["+$135.02"])
+  settle(tab)
+  expect tab.texts(css(".needs .length p"))
+    == ["No rise would get this, but pricing its blank cells could. Pick one to see."]
 }
 
 test "going to a grade with fewer lengths leaves no answer behind" {
