@@ -5,7 +5,7 @@ import ./desk
 import ./harvest { Area, tally }
 import ./ladder { Rung, rungs }
 import ./mill { Cell }
-import ./rise { Target, least_rise, raised }
+import ./rise { Target, is_beyond_price, least_rise, raised }
 import ./units { Price }
 import ./words
 
@@ -65,39 +65,42 @@ view Picked(cell: Cell) {
   }
 }
 
+// Each stem's least rise, and whether all the stems are beyond any price.
+data Findings { rises: List<Price?> = [], is_hopeless: Bool = true }
+
 view Need(target: Target, ...div) {
-  // Each stem's least rise, once they've all been worked out.
-  var rises: List<Price?>? = none
+  var findings: Findings? = none
 
   // This takes several recuts of every stem, so it pauses now and then to let the person type.
   task work_out {
     restart on desk.job, target
 
-    @rises = none
+    @findings = none
     await next_draw()
-    var found = List<Price?>(), pause_at = Clock.monotonic() + 12ms
+    var found = Findings {}, pause_at = Clock.monotonic() + 12ms
     for profile in copy desk.profiles {
-      found.push(least_rise(desk.mill, profile, target))
+      found.rises.push(least_rise(desk.mill, profile, target))
+      found.is_hopeless = found.is_hopeless and is_beyond_price(desk.mill, profile, target)
       if Clock.monotonic() > pause_at {
         await sleep(1ms)
         pause_at = Clock.monotonic() + 12ms
       }
     }
 
-    @rises = found
+    @findings = found
   }
 
   <div class="need" ...>
     <h3>{name_of(target)}</h3>
-    if @rises is some(known) {
-      <Answer target={target} rises={known}/>
+    if @findings is some(known) {
+      <Answer target={target} rises={known.rises} is_hopeless={known.is_hopeless}/>
     } else {
       <p class="muted">"Recutting…"</p>
     }
   </div>
 }
 
-view Answer(target: Target, rises: [Price?]) {
+view Answer(target: Target, rises: [Price?], is_hopeless: Bool) {
   live steps = rungs(rises)
 
   if @steps.first() is some(first) {
@@ -119,10 +122,12 @@ view Answer(target: Target, rises: [Price?]) {
         }
       </div>
     }
-  } else if desk.mill.cells_of(target.grade).any(cell => target.covers(desk.mill, cell)) {
+  } else if not desk.mill.cells_of(target.grade).any(cell => target.covers(desk.mill, cell)) {
+    <p>"It has no prices yet."</p>
+  } else if is_hopeless {
     <p>"No price would get this from these stems."</p>
   } else {
-    <p>"It has no prices yet."</p>
+    <p>"No rise would get this, but pricing its blank cells could. Pick one to see."</p>
   }
 }
 

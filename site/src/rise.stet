@@ -99,6 +99,30 @@ pub fn least_rise(mill: Mill, profile: Profile, target: Target) -> Price? {
   enough
 }
 
+// Whether the stem would be worth no more whatever the target paid, even in its blank cells.
+pub fn is_beyond_price(mill: Mill, profile: Profile, target: Target) -> Bool {
+  claim result == every other: Mill {
+    if is_repriced(other, mill, target) {
+      worth(other, profile, best_cuts(other, profile))
+        <= worth(mill, profile, best_cuts(mill, profile))
+    }
+  }
+
+  claim never panics
+  claim terminates
+
+  least_rise(mill, profile, target) is none
+}
+
+// The two mills differ only in the prices of the target's length, or of its one cell.
+pub spec fn is_repriced(other: Mill, mill: Mill, target: Target) -> Bool {
+  has_same_rules(other, mill) and every cell: Cell {
+    other.price(cell) == mill.price(cell)
+      or (cell.grade, cell.column, cell.row)
+        == (target.grade, target.column, target.row else cell.row)
+  }
+}
+
 fn better_cuts(mill: Mill, profile: Profile, value: Int) -> List<Log>? {
   claim (result is none) == (worth(mill, profile, best_cuts(mill, profile)) <= value)
   claim if result is some(logs) { logs.size <= max_length }
