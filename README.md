@@ -62,7 +62,8 @@ These are proved for every price list and stem within those limits. The files ar
 | A stem tapers evenly between its diameters, rounded down to a millimeter. | stem.stet |
 | Adding, changing or removing one diameter or defect leaves the others as they were. | stem.stet, stem_edits.stet |
 | When a grade is edited, each cell gets the price that the rule above gives it, and is otherwise blank. | mill.stet |
-| A stem's rise makes it worth more and gets that log cut, and no smaller rise makes it worth more. If the page finds none, no price would make it worth more. | rise.stet, proofs/rise.stet |
+| A stem's rise makes it worth more and gets that log cut, and no smaller rise makes it worth more. If the page finds none, no rise would make it worth more. | rise.stet, proofs/rise.stet |
+| A stem is found to be beyond any price just when no prices for that length or cell, even in its blanks, would make it worth more. | rise.stet |
 | The first rise that's offered is the least of the stems' own, and the last is the greatest. Each counts the stems whose own rise it reaches, and each of those then gives the log. | ladder.stet, proofs/rise.stet |
 | A rise lowers no price, and changes none outside its length or cell. Raising a length leaves its blanks blank. | rise.stet |
 | The mill buys every size that a line of the card allows. Wherever a log that it buys could begin, some line fits. | card.stet, proofs/card.stet |

@@ -4,7 +4,7 @@ import ./units { Price }
 // At this rise, `stems` of the sample stems would each give at least one of the logs.
 pub data Rung { rise: Price, stems: Int }
 
-// `rises` has each stem's least rise, or none if no price would do. This returns the rises that win
+// `rises` has each stem's least rise, or none if no rise would do. This returns the rises that win
 // the first stem, half of those that can be won, and all of them, leaving out repeats.
 pub fn rungs(rises: [Price?]) -> List<Rung> {
   claim result.is_empty() == every rise in rises { rise is none }

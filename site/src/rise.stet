@@ -1,7 +1,7 @@
 // How far a price has to rise before it pays to cut a log that's being passed over.
 import ./cutting { best_cuts, is_best }
 import ./logs { Log, is_cutting, is_sound, payment, total_value, worth }
-import ./mill { Cell, Grade, Mill, has_same_rules }
+import ./mill { Cell, Grade, Mill, has_same_rules, max_classes }
 import ./promises { raising_prices_never_lowers_the_value }
 import ./stem { Profile }
 import ./units { Price, max_length, max_price }
@@ -16,6 +16,11 @@ pub fn Target.covers(self, mill: Mill, cell: Cell) -> Bool {
     and cell.grade == @grade
     and cell.column == @column
     and if @row is some(row) { cell.row == row } else { mill.price(cell) > 0 }
+}
+
+// Unlike `covers`, this includes a length's blank cells.
+fn Target.names(self, cell: Cell) -> Bool {
+  cell.grade == @grade and cell.column == @column and (@row is none or @row == cell.row)
 }
 
 pub fn raised(mill: Mill, target: Target, rise: Price) -> Mill {
@@ -68,7 +73,7 @@ pub spec fn pays(mill: Mill, profile: Profile, target: Target, rise: Price) -> B
     > worth(mill, profile, best_cuts(mill, profile))
 }
 
-// Returns the least rise that pays, to the cent, or none if no price would.
+// Returns the least rise that pays, to the cent, or none if no rise would.
 pub fn least_rise(mill: Mill, profile: Profile, target: Target) -> Price? {
   claim (result is none) == not pays(mill, profile, target, max_price)
   claim if result is some(rise) {
@@ -111,7 +116,43 @@ pub fn is_beyond_price(mill: Mill, profile: Profile, target: Target) -> Bool {
   claim never panics
   claim terminates
 
-  least_rise(mill, profile, target) is none
+  dearest = at_top_price(mill, target)
+  prove every other: Mill {
+    if is_repriced(other, mill, target) {
+      worth(other, profile, best_cuts(other, profile))
+        <= worth(dearest, profile, best_cuts(dearest, profile))
+    }
+  } by {
+    raising_prices_never_lowers_the_value(dearest, other, profile)
+  }
+
+  better_cuts(dearest, profile, total_value(mill, profile, best_cuts(mill, profile))) is none
+}
+
+fn at_top_price(mill: Mill, target: Target) -> Mill {
+  claim has_same_rules(result, mill)
+  claim every cell: Cell {
+    result.price(cell)
+      == if mill.has(cell) and target.names(cell) { max_price } else { mill.price(cell) }
+  }
+
+  var dearest = copy mill
+  for row in 0..max_classes {
+    invariant has_same_rules(dearest, mill)
+    invariant every cell: Cell {
+      dearest.price(cell)
+        == if mill.has(cell) and target.names(cell) and cell.row < row {
+          max_price
+        } else {
+          mill.price(cell)
+        }
+    }
+
+    cell = Cell { grade: target.grade, row, column: target.column }
+    if target.names(cell) { dearest.set_price(cell, max_price) }
+  }
+
+  dearest
 }
 
 // The two mills differ only in the prices of the target's length, or of its one cell.

@@ -31,6 +31,13 @@ test "raising a length leaves its blank cells blank, but a blank cell can be rai
   expect least_rise(mill, pole(601), Target { ..four_meters, row: 0 }) == 135_02
 }
 
+test "a stem is only beyond any price if a blank cell wouldn't win it either" {
+  var mill = small_mill()
+  mill.set_price(Cell { grade: 0, row: 0, column: 1 }, 0)
+  expect not is_beyond_price(mill, pole(400), four_meters)
+  expect is_beyond_price(mill, pole(399), four_meters)
+}
+
 test "a price stops at the highest that can be typed" {
   expect raised(small_mill(), four_meters, max_price).grades[0].prices == [[100_00, max_price]]
 }
