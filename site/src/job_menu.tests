@@ -32,6 +32,13 @@ test "Undo takes back loading the sample" {
   expect totals(tab)[0] == "$96.00"
 }
 
+test "a look at the sample doesn't cost a person their job unasked" {
+  tab = open_job()
+  choose(tab, "Load the sample")
+  tab.reload()
+  expect totals(tab)[0] == "$96.00"
+}
+
 test "a file that breaks a rule changes nothing" {
   tab = open_job()
   open_file(tab, json.encode(small_job()).replace("[300,400]", "[400,300]"))
