@@ -1,5 +1,6 @@
 // A mill's price grid that recuts sample stems after every edit.
 import icons { Icon }
+import widgets/dialog
 import widgets/shortcuts { Command }
 import widgets/tabs
 import widgets/toasts
@@ -12,6 +13,11 @@ import ./stand { Stand }
 import ./summary { Summary }
 import ./toolbar { Toolbar }
 import ./yard { Yard }
+
+// The browser may have the only copy of a job, and Undo doesn't outlast the page.
+claim before desk.open(_) {
+  desk.is_untouched() returned true or dialog.confirm returned true
+}
 
 type Step = back | forward
 

@@ -3,7 +3,7 @@ import storage
 import extra/undo
 import ./harvest { CutStem, cut_stem }
 import ./job { Job }
-import ./sample { sample_job }
+import ./sample { blank_job, sample_job }
 import ./stem { Profile }
 
 live saved = storage.slot("job", sample_job(), on.outside_change: forget_history())
@@ -27,6 +27,9 @@ pub fn change(make_change: fn(edit Job)) {
   @history.change(edit next, make_change)
   show(next)
 }
+
+// Whether the job has nothing of the person's own in it.
+pub fn is_untouched() -> Bool { @job == sample_job() or @job == blank_job() }
 
 // There's no sense in comparing one job's cuts with another's.
 pub fn open(other: Job) {
