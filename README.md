@@ -13,7 +13,7 @@ and have been tried mostly in Chromium.
   value a crew would keep by following it.
 
 It opens on a made-up mill and stand. The top bar has Undo, saves and opens the job as a file, and
-starts a blank one.
+starts a blank one. It asks before it replaces a job of your own.
 
     stet run --watch    # serves it at http://127.0.0.1:8080 (needs Node 22.15 or later)
     stet test           # most of the page tests need Chromium
@@ -68,6 +68,7 @@ These are proved for every price list and stem within those limits. The files ar
 | A rise lowers no price, and changes none outside its length or cell. Raising a length leaves its blanks blank. | rise.stet |
 | The mill buys every size that a line of the card allows. Wherever a log that it buys could begin, some line fits. | card.stet, proofs/card.stet |
 | The card is scored on the cuts that its steps give: the first line that fits, or else move up. They obey the same rules of grade, class and saw cut. | card.stet |
+| Opening a file or starting again only replaces a job once you've agreed, unless it's the sample or the blank one, unchanged. | app.stet |
 | Cutting a stem, finding a rise, and writing and scoring the card always end, and never panic. | harvest.stet, rise.stet, card.stet |
 
 Where the proofs stop:

@@ -3,6 +3,7 @@ import browser
 import icons { Icon }
 import json
 import uploads
+import widgets/dialog
 import widgets/menus { Menu, MenuItem }
 import widgets/toasts
 import ./desk
@@ -29,10 +30,10 @@ pub view JobMenu() {
   </button>
   <Menu class="ghost icon" aria-label="Start again">
     view label() { <Icon name={icons.ellipsis_vertical}/> }
-    <MenuItem on.click={replace_job(blank_job(), "Started a blank job.")}>
+    <MenuItem on.click={start_again(blank_job(), "Started a blank job.")}>
       "Start a blank job"
     </MenuItem>
-    <MenuItem on.click={replace_job(sample_job(), "Loaded the sample.")}>
+    <MenuItem on.click={start_again(sample_job(), "Loaded the sample.")}>
       "Load the sample"
     </MenuItem>
   </Menu>
@@ -47,14 +48,30 @@ action open(file: File) {
 
   text = if Files.size(file) <= max_file_size { await Files.read_text(file) } else { none }
   if text is some(contents) and json.try_decode<Job>(contents) is some(opened) {
-    replace_job(opened, "Opened {opened.mill.name}.")
+    await replace_job(opened, "Opened {opened.mill.name}.")
   } else {
     toasts.show("That isn't a file from this page, so nothing has changed.", kind: :error)
   }
 }
 
+action start_again(next: Job, news: Text) {
+  skip if running
+
+  await replace_job(next, news)
+}
+
 fn replace_job(next: Job, news: Str) {
   if next == desk.job { return toasts.show("That's the job that is already open.") }
+  if not desk.is_untouched() {
+    is_agreed = await dialog.confirm(
+      "Replace your job?",
+      detail: "Undo can only bring it back until you leave or reload this page. To keep it, download it first.",
+      accept: "Replace",
+      is_destructive: true,
+    )
+    if not is_agreed { return }
+  }
+
   desk.open(next)
   toasts.show("{news} Undo brings back what you had.")
 }

@@ -1,5 +1,5 @@
 import json
-import test_tabs { BrowserTab, becomes_true, css, open_blank_tab }
+import test_tabs { BrowserTab, becomes_true, css, open_blank_tab, open_tab }
 import ./page_helpers { open_job, prices, small_job, totals, type_price }
 
 with test_tabs
@@ -19,6 +19,7 @@ test "a downloaded job opens as it was" {
   type_price(tab, 0, 1, "200")
   tab.click("Download")
   choose(tab, "Start a blank job")
+  tab.click("Replace")
   expect prices(tab).all(price => price == "") and totals(tab)[0] == "$0.00"
   open_file(tab, tab.downloads()[0].body)
   expect becomes_true(2s, () => totals(tab)[0] == "$122.00")
@@ -27,6 +28,7 @@ test "a downloaded job opens as it was" {
 test "Undo takes back loading the sample" {
   tab = open_job()
   choose(tab, "Load the sample")
+  tab.click("Replace")
   expect tab.count(css(".yard .picture")) == 10 and tab.count(css(".gain")) == 0
   tab.click("Undo")
   expect totals(tab)[0] == "$96.00"
@@ -37,6 +39,23 @@ test "a look at the sample doesn't cost a person their job unasked" {
   choose(tab, "Load the sample")
   tab.reload()
   expect totals(tab)[0] == "$96.00"
+}
+
+test "a file only replaces a person's job if they agree" {
+  tab = open_job()
+  type_price(tab, 0, 1, "200")
+  for (answer, value) in [("Cancel", "$122.00"), ("Replace", "$96.00")] {
+    open_file(tab, json.encode(small_job()))
+    expect becomes_true(2s, () => tab.is_visible("Replace your job?"))
+    tab.click(answer)
+    expect totals(tab)[0] == value
+  }
+}
+
+test "the untouched sample gives way without a question" {
+  tab = open_tab("/")
+  choose(tab, "Start a blank job")
+  expect totals(tab)[0] == "$0.00"
 }
 
 test "a file that breaks a rule changes nothing" {
