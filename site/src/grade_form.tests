@@ -1,4 +1,4 @@
-import test_tabs { BrowserTab, css, role }
+import test_tabs { BrowserTab, css, open_tab, role }
 import ./page_helpers { open_job, prices, show_grade, totals, type_price }
 
 with test_tabs
@@ -82,4 +82,14 @@ test "Cancel keeps nothing, and any grade but the last can be removed" {
   expect tab.texts(css(".legend li")) == ["Sawlog", "Waste"] and totals(tab)[0] == "$90.00"
   tab.click("Edit grade")
   expect tab.is_visible(role(:dialog)) and not tab.is_visible("Remove grade")
+}
+
+test "what's been typed for a grade outlasts a price that's changed in another tab" {
+  first = open_job()
+  second = open_tab("/")
+  first.click("Edit grade")
+  add_chip(first, "lengths", "5")
+  type_price(second, 0, 0, "110")
+  first.click("Save")
+  expect prices(first) == ["110.00", "90.00", ""]
 }

@@ -1,4 +1,4 @@
-import test_tabs { css }
+import test_tabs { css, open_tab }
 import ./page_helpers { open_job }
 
 with test_tabs
@@ -29,4 +29,16 @@ test "a blank or impossible setting isn't saved" {
 
   tab.click("Cancel")
   expect tab.texts(css(".mill button")) == ["1 cm saw cut, 0 cm trim"]
+}
+
+test "renaming the mill doesn't put back the trim that another tab has changed" {
+  first = open_job()
+  second = open_tab("/")
+  first.click("Mill and saw")
+  first.type("Mill's name", "Big Pine")
+  second.click("Mill and saw")
+  second.type(css("#trim"), "30")
+  second.click("Save")
+  first.click("Save")
+  expect second.texts(css(".mill h2, .mill button")) == ["Big Pine", "1 cm saw cut, 30 cm trim"]
 }
