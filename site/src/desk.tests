@@ -1,5 +1,8 @@
-import test_tabs { css, open_tab }
-import ./page_helpers { begin_price, cell_of, open_job, prices, totals, type_price }
+import json
+import test_tabs { BrowserTab, css, open_tab }
+import ./fixtures { cone }
+import ./mill { Grade }
+import ./page_helpers { begin_price, cell_of, open_job, prices, small_job, totals, type_price }
 
 with test_tabs
 
@@ -48,6 +51,69 @@ test "two tabs share the job, and neither undoes or overwrites the other's edit"
   expect first.is_disabled("Undo")
   first.press_in(css(".prices input"), "enter")
   expect prices(first) == ["120.00", "95.00"] and prices(second) == ["120.00", "95.00"]
+}
+
+type Entry = mill_name | kerf | trim | price | grade_name | new_grade | new_stem
+
+// Types an entry, and leaves it one press of Enter from being saved.
+fn begin(tab: BrowserTab, entry: Entry) {
+  match entry {
+    :mill_name => fill(tab, "Mill and saw", [("Mill's name", "Big Pine")])
+    :kerf => fill(tab, "Mill and saw", [(css("#kerf"), "2")])
+    :trim => fill(tab, "Mill and saw", [(css("#trim"), "30")])
+    :price => begin_price(tab, 0, 0, "110")
+    :grade_name => fill(tab, "Edit grade", [("Name", "Prime")])
+    :new_grade =>
+      fill(tab, "Add grade", [(css("#lengths"), "6"), (css("#classes"), "15"), ("Name", "Poles")])
+    :new_stem => {
+      tab.click("Stems")
+      fill(tab, "Add stem", [
+        ("Name", "Test"),
+        ("Length in meters", "7"),
+        ("Butt diameter in centimeters", "40"),
+        ("Top diameter in centimeters", "30"),
+      ])
+    }
+  }
+}
+
+fn fill(tab: BrowserTab, button: Str, fields: [(Text, Text)]) {
+  tab.click(button)
+  for (field, text) in fields { tab.type(field, text) }
+}
+
+// The small job as it should be saved, once these entries have been made.
+fn saved_with(entries: [Entry]) -> Text {
+  var made = small_job()
+  for entry in entries {
+    match entry {
+      :mill_name => made.mill.name = "Big Pine"
+      :kerf => made.mill.kerf = 2
+      :trim => made.mill.trim = 30
+      :price => made.mill.grades[0].prices[0][0] = 110_00
+      :grade_name => made.mill.grades[0].name = "Prime"
+      :new_grade => made.mill.grades.push(Grade {
+        name: "Poles",
+        forbids: [:rot, :crook],
+        lengths: [600],
+        classes: [150],
+        prices: [[0]],
+      })
+      :new_stem => made.stems.push(cone(700, 400, 300))
+    }
+  }
+
+  json.encode(made)
+}
+
+test "whichever entry is under way while another tab makes all the others, every one is saved" {
+  set_time_limit(120s)
+  entry = each(Entry.all)
+  tab = open_job()
+  begin(tab, entry)
+  tab.store(:local, "job", saved_with(Entry.all.filter(other => other != entry)))
+  tab.press("enter")
+  expect tab.stored(:local, "job") == saved_with(Entry.all)
 }
 
 test "the stems are still recut when the browser can't save" {
