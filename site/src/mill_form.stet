@@ -1,9 +1,10 @@
 // A dialog for what applies to every grade: the mill's name, the saw and the trim.
 import widgets/dialog
 import ./desk
-import ./mill { Kerf, Mill, Trim }
+import ./mill { Kerf, Trim }
 
 pub view MillForm(on.close) {
+  var shown = desk.mill
   var name = desk.mill.name
   var kerf: Kerf? = desk.mill.kerf
   var trim: Trim? = desk.mill.trim
@@ -11,7 +12,15 @@ pub view MillForm(on.close) {
   fn save() {
     (some(width), some(extra)) = (@kerf, @trim) else return
     title = if @name.is_blank() { "Unnamed mill" } else { @name.trim() }
-    desk.change(job => job.mill = Mill { ..job.mill, name: title, kerf: width, trim: extra })
+
+    // Another tab may have changed a setting since it was shown, so only save what was changed
+    // here.
+    desk.change(job => {
+      if title != @shown.name { job.mill.name = title }
+      if width != @shown.kerf { job.mill.kerf = width }
+      if extra != @shown.trim { job.mill.trim = extra }
+    })
+
     on.close()
   }
 

@@ -16,6 +16,9 @@ type Form = closed | adding | editing
 var form = Form.closed
 
 pub view Pricing() {
+  // The grade's form starts again if another tab changes any of these, but not for a price.
+  live layout = (board.rules.name, board.rules.forbids, board.rules.lengths, board.rules.classes)
+
   <section
     class="pricing grade-{board.grade}"
     aria-label="Prices and logs"
@@ -40,8 +43,7 @@ pub view Pricing() {
     match @form {
       :closed => {}
       :adding => <GradeForm grade={none} on.close={@form = :closed}/>
-      // The key starts the form again if another tab changes the grade.
-      :editing => <GradeForm key={board.rules} grade={board.grade} on.close={@form = :closed}/>
+      :editing => <GradeForm key={@layout} grade={board.grade} on.close={@form = :closed}/>
     }
   </section>
 }
