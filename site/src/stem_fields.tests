@@ -1,4 +1,4 @@
-import test_tabs { BrowserTab, css }
+import test_tabs { BrowserTab, css, open_tab }
 import ./page_helpers { enter, open_job }
 
 with test_tabs
@@ -77,4 +77,19 @@ test "a length that's mistyped and then put right leaves the defects as they wer
   enter(tab, "Place 2", "8")
   expect logs(tab) == ["1.00–4.00 m", "5.00–8.00 m"]
   expect [tab.value("End of defect 1"), tab.value("End of defect 2")] == ["1.00", "5.00"]
+}
+
+test "what's been typed for a stem that's removed doesn't pass to the next" {
+  first = open_job()
+  second = open_tab("/")
+  first.click("Stems")
+  first.type("Start of new defect", "1")
+  enter(first, "End of new defect", "6.2")
+  expect first.texts(css(".defects .alert")) == ["The stem ends at 6.01 m."]
+  first.type("Place 2", "8")
+  second.click("Stems")
+  second.click("Remove stem")
+  first.press("enter")
+  expect first.texts(css(".stems small")) == ["6.4 m × 35.7 cm"]
+  expect first.count(css(".defects .alert")) == 0 and first.value("End of new defect") == ""
 }
