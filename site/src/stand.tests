@@ -1,3 +1,4 @@
+import json
 import test_tabs { css }
 import ./fixtures { cone }
 import ./page_helpers { enter, open_job, small_job, totals }
@@ -58,6 +59,33 @@ test "a double click removes one stem, and with none left each screen says what 
   expect tab.has_text(css(".stand"), "There are no stems yet.")
   tab.click("Undo")
   expect tab.value("Stem's name") == "Birch"
+}
+
+test "whichever field is being typed in when its stem goes, the next stem starts afresh" {
+  set_time_limit(120s)
+  field = each(
+    "Stem's name",
+    "Place 2",
+    "Diameter 2",
+    "New place",
+    "New diameter",
+    "Start of defect 1",
+    "End of defect 1",
+    "Start of new defect",
+    "End of new defect",
+  )
+  var job = small_job()
+  job.stems = [job.stems[1], job.stems[1]]
+  job.stems[1].name = "Next"
+  tab = open_job(job: job)
+  tab.click("Stems")
+  tab.type(field, "5.5")
+
+  // Another tab removes the first stem.
+  _ = job.stems.remove(0)
+  tab.store(:local, "job", json.encode(job))
+  tab.press("enter")
+  expect tab.value(field) != "5.5" and tab.stored(:local, "job") == json.encode(job)
 }
 
 test "a job holds a hundred stems" {
