@@ -53,6 +53,10 @@ pub view Stand() {
   </div>
 }
 
+// When a stem comes or goes, another may take the open one's place. So whatever holds an entry
+// that's under way has this as its key. The buttons don't, so that Remove keeps the focus.
+live stem_count = desk.stems.size
+
 view OpenStem(index: Size) {
   live cut = desk.stems[index]
   live scale = Scale.fitting([@cut.profile])
@@ -66,14 +70,14 @@ view OpenStem(index: Size) {
   <div class="open">
     <section class="panel portrait">
       <StemHeader index={index} stem={@cut.profile.stem}/>
-      <Marker scale={@scale} on.mark={mark(value)}>
+      <Marker key={@stem_count} scale={@scale} on.mark={mark(value)}>
         <Ruler scale={@scale}/>
         <StemPicture mill={desk.mill} cut={@cut} scale={@scale}/>
       </Marker>
     </section>
-    <div class="left"><Taper index={index} profile={@cut.profile}/></div>
+    <div class="left"><Taper key={@stem_count} index={index} profile={@cut.profile}/></div>
     <div class="right">
-      <Defects index={index} stem={@cut.profile.stem}/>
+      <Defects key={@stem_count} index={index} stem={@cut.profile.stem}/>
       <section class="panel cuts">
         <header><h2>"Best cuts: {words.money(@cut.value())}"</h2></header>
         <CutList mill={desk.mill} cut={@cut}/>
@@ -100,6 +104,7 @@ view StemHeader(index: Size, stem: Stem) {
 
   <header>
     <input
+      key={@stem_count}
       class="title"
       aria-label="Stem's name"
       maxlength="30"
