@@ -1,5 +1,7 @@
 import test_tabs { css }
-import ./page_helpers { open_job }
+import ./job { Job }
+import ./mill { Grade }
+import ./page_helpers { open_job, small_job }
 
 with test_tabs
 
@@ -18,4 +20,17 @@ test "each stem is drawn with its logs, waste and defects where they lie" {
   expect tab.attribute(css(".yard .ruler span", text: "4"), "style") == "left: 62.5%;"
   expect (tab.attribute(css(".yard .heart"), "points") else "").contains(" 100,50.0 100,50.0 ")
   expect tab.attribute(css(".yard .defect.crook"), "style") == "left: 70.31%; width: 7.81%;"
+}
+
+fn with_unused_grade() -> Job {
+  var job = small_job()
+  job.mill.grades.insert(0, Grade { ..job.mill.grades[1], name: "Unused", prices: [[0]] })
+  job
+}
+
+test "removing a grade that gave no logs isn't said to recut any stem" {
+  tab = open_job(job: with_unused_grade())
+  tab.click("Edit grade")
+  tab.click("Remove grade")
+  expect tab.texts(css(".recut .name")) == []
 }
