@@ -1,7 +1,7 @@
-import test_tabs { css }
+import test_tabs { BrowserTab, css }
 import ./job { Job }
 import ./mill { Grade }
-import ./page_helpers { open_job, small_job }
+import ./page_helpers { open_job, show_grade, small_job }
 
 with test_tabs
 
@@ -33,4 +33,26 @@ test "removing a grade that gave no logs isn't said to recut any stem" {
   tab.click("Edit grade")
   tab.click("Remove grade")
   expect tab.texts(css(".recut .name")) == []
+}
+
+fn logs_of(tab: BrowserTab, line: Int) -> Text? {
+  tab.attribute(css(".yard ol > li:nth-child({line + 1}) .picture"), "aria-label")
+}
+
+test "whichever grade is removed, renamed or brought back, just the stems that changed are marked" {
+  set_time_limit(120s)
+  tab = open_job(job: with_unused_grade())
+  show_grade(tab, each("Unused", "Sawlog", "Pulp"))
+  tab.click("Edit grade")
+  tab.type("Name", "Renamed")
+  tab.click("Save")
+  expect tab.count(css(".recut")) == 0
+
+  tab.click("Edit grade")
+  for button in ["Remove grade", "Undo"] {
+    before = [0, 1].map(line => logs_of(tab, line))
+    tab.click(button)
+    changed = [0, 1].filter(line => logs_of(tab, line) != before[line])
+    expect tab.texts(css(".recut .name")) == changed.map(line => small_job().stems[line].name)
+  }
 }
