@@ -3,14 +3,17 @@ import storage
 import extra/undo
 import ./harvest { CutStem, cut_stem }
 import ./job { Job }
+import ./mill { Mill }
 import ./sample { blank_job, sample_job }
 import ./stem { Profile }
 
 live saved = storage.slot("job", sample_job(), on.outside_change: forget_history())
 var history = undo.History<Job>.new(max_steps: 200)
 
+pub data Harvest { mill: Mill, stems: List<CutStem> }
+
 // How the stems were cut before the latest edit, so that the page can show what it changed.
-pub var earlier: List<CutStem>? = none
+pub var earlier: Harvest? = none
 
 pub live job = @saved.value
 pub live mill = @job.mill
@@ -51,7 +54,7 @@ pub fn step_forward() {
 
 fn show(next: Job) {
   if next == @job { return }
-  @earlier = @stems
+  @earlier = Harvest { mill: @mill, stems: @stems }
   @saved.set(next)
 }
 

@@ -7,7 +7,7 @@ import ./pieces {
   Lengths, Piece, add_up, is_laid_out, lay_out, length_in_logs, length_in_waste, runs_to,
 }
 import ./stem { Profile }
-import ./units { Diameter, max_length }
+import ./units { Diameter, Position, max_length }
 
 // A log as the mill's scaler would write it down. Its `length` leaves out the trim.
 pub data Ticket { log: Log, length: Int, small_end: Diameter, liters: Liters, value: Cents }
@@ -67,12 +67,17 @@ pub fn CutStem.value(self) -> Int {
   @tickets.sum(ticket => Int(ticket.value))
 }
 
-// Whether the saw goes in at the same places, for the same grades.
-pub fn CutStem.is_cut_like(self, other: CutStem) -> Bool {
-  @logs().map(marks) == other.logs().map(marks)
-}
+// Where the saw goes in for a log, and for which grade. That's none if the grade has gone.
+pub data Mark { grade: Size?, start: Position, end: Position }
 
-fn marks(log: Log) -> (Int, Int, Int) { (log.cell.grade, log.start, log.end) }
+// The grades are numbered as they are `now`, so that cuts can be compared across an edit.
+pub fn CutStem.marks(self, cut_for: Mill, now: Mill) -> List<Mark> {
+  @logs().map(log => Mark {
+    grade: now.place_of(cut_for, log.cell.grade),
+    start: log.start,
+    end: log.end,
+  })
+}
 
 // A part of the price list. A grade, a row or a column that's none stands for all of them.
 pub data Area { grade: Size? = none, row: Size? = none, column: Size? = none }

@@ -32,13 +32,16 @@ test "with no stems there's no average price" {
   expect tally([]) == Tally {} and tally([]).average_price() is none
 }
 
+fn is_cut_alike(a: Mill, b: Mill, profile: Profile) -> Bool {
+  cut_stem(a, profile).marks(a, b) == cut_stem(b, profile).marks(b, b)
+}
+
 test "a new price isn't a new way of cutting" {
   var mill = small_mill()
-  before = cut_stem(mill, pole(620))
   mill.set_price(Cell { grade: 0, row: 0, column: 0 }, 101_00)
-  expect cut_stem(mill, pole(620)).is_cut_like(before)
+  expect is_cut_alike(small_mill(), mill, pole(620))
   mill.set_price(Cell { grade: 0, row: 0, column: 1 }, 200_00)
-  expect not cut_stem(mill, pole(620)).is_cut_like(before)
+  expect not is_cut_alike(small_mill(), mill, pole(620))
 }
 
 test "the sample gives logs of every grade, and leaves some lengths uncut" {
@@ -51,7 +54,7 @@ test "the sample gives logs of every grade, and leaves some lengths uncut" {
 test "the same cuts sold as another grade are a new way of cutting" {
   var mill = small_mill()
   mill.grades[1].lengths[0] = 300
-  before = cut_stem(mill, pole(300))
+  before = copy mill
   mill.set_price(Cell { grade: 1, row: 0, column: 0 }, 200_00)
-  expect not cut_stem(mill, pole(300)).is_cut_like(before)
+  expect not is_cut_alike(before, mill, pole(300))
 }

@@ -62,6 +62,12 @@ pub fn Mill.cells_of(self, grade: Size) -> List<Cell> {
   List.filled_by(count, i => Cell { grade, row: i / width, column: i % width })
 }
 
+// Where one of `earlier`'s grades is an edit later, or none if it has gone. An edit that adds or
+// removes a grade leaves the others as they were, and any other edit leaves them in their places.
+pub fn Mill.place_of(self, earlier: Mill, grade: Size) -> Size? {
+  if @grades.size == earlier.grades.size { grade } else { @grades.find(earlier.grades[grade]) }
+}
+
 // A cell that the mill doesn't have is left alone.
 pub fn Mill.set_price(edit self, cell: Cell, price: Price) {
   claim has_same_rules(self, old self)

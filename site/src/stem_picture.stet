@@ -1,5 +1,5 @@
 // A stem drawn to scale, with its logs, its waste and its defects.
-import ./harvest { Area, CutStem, Ticket }
+import ./harvest { Area, CutStem, Mark, Ticket }
 import ./mill { Mill }
 import ./outline { Scale }
 import ./words
@@ -57,13 +57,13 @@ pub fn log_name(mill: Mill, ticket: Ticket) -> Text {
 }
 
 // Where a stem's logs used to be, as a thin bar to go above its picture.
-pub view EarlierCuts(cut: CutStem, scale: Scale) {
+pub view EarlierCuts(marks: [Mark], scale: Scale) {
   <div class="earlier" aria-hidden="true">
-    for log in cut.logs() key log.start {
+    for mark in marks key mark.start {
       <span
-        class="grade-{log.cell.grade}"
-        style.left="{scale.across(log.start)}%"
-        style.width="{scale.across(log.end - log.start)}%"
+        class={if mark.grade is some(grade) { "grade-{grade}" } else { "grade-none" }}
+        style.left="{scale.across(mark.start)}%"
+        style.width="{scale.across(mark.end - mark.start)}%"
       ></span>
     }
   </div>

@@ -1,7 +1,7 @@
 // Every sample stem, cut for its best value.
 import ./board
 import ./desk
-import ./harvest { Area, CutStem }
+import ./harvest { Area, CutStem, Mark }
 import ./outline { Scale }
 import ./stem_picture { EarlierCuts, Legend, Ruler, StemPicture }
 import ./screens
@@ -45,7 +45,7 @@ view Line(index: Size, cut: CutStem, scale: Scale) {
   <li class="line" class.recut={@was is not none}>
     <button class="link name" on.click={screens.open_stem(index)}>{cut.profile.stem.name}</button>
     <div class="drawing">
-      if @was is some(earlier) { <EarlierCuts cut={earlier} scale={scale}/> }
+      if @was is some(earlier) { <EarlierCuts marks={earlier} scale={scale}/> }
       <StemPicture
         mill={desk.mill}
         cut={cut}
@@ -58,8 +58,9 @@ view Line(index: Size, cut: CutStem, scale: Scale) {
 }
 
 // Returns how this same stem was cut before the latest edit, if that was differently.
-fn cuts_before_edit(cut: CutStem) -> CutStem? {
+fn cuts_before_edit(cut: CutStem) -> List<Mark>? {
   earlier = try desk.earlier
-  was = try earlier.first_where(it => it.profile.stem == cut.profile.stem)
-  if was.is_cut_like(cut) { none } else { was }
+  was = try earlier.stems.first_where(it => it.profile.stem == cut.profile.stem)
+  marks = was.marks(earlier.mill, desk.mill)
+  if marks == cut.marks(desk.mill, desk.mill) { none } else { marks }
 }

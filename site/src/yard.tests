@@ -56,3 +56,12 @@ test "whichever grade is removed, renamed or brought back, just the stems that c
     expect tab.texts(css(".recut .name")) == changed.map(line => small_job().stems[line].name)
   }
 }
+
+test "the earlier logs keep their grades' colors when the grades move up" {
+  tab = open_job()
+  tab.click("Edit grade")
+  tab.click("Remove grade")
+
+  // The three sawlogs' grade has gone, and pulp is now the first.
+  expect [tab.count(css(".earlier .grade-none")), tab.count(css(".earlier .grade-0"))] == [3, 1]
+}
