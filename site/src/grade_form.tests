@@ -1,5 +1,5 @@
 import test_tabs { BrowserTab, css, open_tab, role }
-import ./page_helpers { open_job, prices, show_grade, totals, type_price }
+import ./page_helpers { cell_of, open_job, prices, show_grade, totals, type_price }
 
 with test_tabs
 
@@ -92,4 +92,29 @@ test "what's been typed for a grade outlasts a price that's changed in another t
   type_price(second, 0, 0, "110")
   first.click("Save")
   expect prices(first) == ["110.00", "90.00", ""]
+}
+
+test "the form says how to cap a size, and doing that caps it" {
+  tab = open_job()
+  tab.click("Edit grade")
+  expect tab.has_text(css("dialog"), "add a class and then clear its prices")
+  add_chip(tab, "classes", "30")
+  tab.click("Save")
+  expect totals(tab)[0] == "$96.00"
+  for column in 0..2 {
+    tab.click(cell_of("prices", 1, column))
+    tab.press("delete")
+  }
+
+  // Both stems are now too thick for sawlogs, and give two pulp logs each.
+  expect totals(tab)[0] == "$24.00"
+}
+
+test "the form warns that a comma isn't a decimal point" {
+  tab = open_job()
+  tab.click("Edit grade")
+  expect tab.has_text(css("dialog"), "Write 4.9, since 4,9 is two lengths.")
+  add_chip(tab, "lengths", "4,9")
+  tab.click("Save")
+  expect tab.texts(css(".prices thead th")) == ["Small end", "3.0 m", "4.0 m", "9.0 m"]
 }

@@ -23,6 +23,19 @@ test "an uncut length shows its least rise, and that rise gets it cut" {
   expect tab.is_visible("Every length of this grade is being cut.")
 }
 
+test "the rise is said to be the least that earns more, since a tie may be cut sooner" {
+  var job = small_job()
+  job.stems = [cone(400, 357, 357)]
+  tab = open_job(job: job)
+  settle(tab)
+  expect tab.texts(css(".needs .rise")) == ["+$20.02"]
+  expect tab.texts(css(".needs hgroup p")) == ["The least rise per m³ that makes it earn more."]
+
+  // At $120 a 3 m log earns the same $36 as one of 4 m, and a tie goes to the shorter.
+  type_price(tab, 0, 0, "120")
+  expect tab.texts(css(".yard .length")) == ["3.0"] and totals(tab)[0] == "$36.00"
+}
+
 test "the rise follows each edit" {
   tab = open_job()
   type_price(tab, 0, 1, "130")
