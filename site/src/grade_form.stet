@@ -46,10 +46,11 @@ pub view GradeForm(grade: Size?, on.close) {
       </h2>
       <label>"Name" <input maxlength="40" value={edit @name}/></label>
       <Chips id="lengths" label="Log lengths in meters" chosen={edit @lengths}>
-        "Press Enter after each one, or paste a row of them. Leave out the trim."
+        "Press Enter after each one, or paste a row of them. Leave out the trim. "
+        "Write 4.9, since 4,9 is two lengths."
       </Chips>
       <Chips id="classes" label="Small-end classes in centimeters" chosen={edit @classes}>
-        "The least diameter of each. To cap the size, add a class and leave its prices blank."
+        "The least diameter of each. To cap the size, add a class and then clear its prices."
       </Chips>
       <fieldset>
         <legend>"Defects that this grade forbids"</legend>

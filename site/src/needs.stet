@@ -17,7 +17,7 @@ pub view Needs() {
   <section class="panel needs" tabindex="-1">
     <header>
       <hgroup>
-        <h2>"Unwanted lengths"</h2><p>"The least rise per m³ to get it cut."</p>
+        <h2>"Unwanted lengths"</h2><p>"The least rise per m³ that makes it earn more."</p>
       </hgroup>
     </header>
     if desk.stems.is_empty() {
