@@ -1,7 +1,7 @@
 import test_tabs { css, open_tab }
 import ./fixtures { cone }
 import ./mill { Grade }
-import ./page_helpers { open_job, small_job, totals }
+import ./page_helpers { open_job, small_job, totals, type_price }
 
 with test_tabs
 
@@ -26,6 +26,12 @@ test "the largest stem at the highest price is worked out exactly" {
 
   // Each of the four logs is 176.715 m³, and earns $17,671,498.23.
   expect totals(open_job(job: job)) == ["$70,685,992.92", "706.860 m³", "$99,999.99", "0.00 m"]
+}
+
+test "the grades' shares and the latest gain say what they are, without a mouse" {
+  tab = open_job()
+  type_price(tab, 0, 1, "200")
+  expect tab.is_visible("Percentages are of the volume.") and tab.is_visible("Latest edit")
 }
 
 test "every screen fits a phone" {
