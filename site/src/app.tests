@@ -34,6 +34,15 @@ test "the grades' shares and the latest gain say what they are, without a mouse"
   expect tab.is_visible("Percentages are of the volume.") and tab.is_visible("Latest edit")
 }
 
+test "no screen keeps anything in a title, which only a mouse can bring up" {
+  tab = open_job()
+  type_price(tab, 0, 1, "200")
+  for screen in ["Prices", "Stems", "Crew guide"] {
+    tab.click(screen)
+    expect tab.texts(css("[title]")) == []
+  }
+}
+
 test "every screen fits a phone" {
   tab = open_tab("/")
   tab.resize(360, 740)
