@@ -33,6 +33,7 @@ pub view Pricing() {
       >
         <Icon name={icons.plus}/>"Add grade"
       </button>
+      <small class="key">"Percentages are of the volume."</small>
     </header>
     <tabs.Panel id="grades" class="boards">
       <PriceGrid/>
@@ -62,9 +63,7 @@ view GradeTabs() {
     view label(grade) {
       <span class="swatch grade-{grade}"></span>
       <span>{desk.mill.grades.get(grade)?.name else ""}</span>
-      <small title="Share of the volume">
-        {words.percent(tally(desk.stems, area: Area { grade }).liters, @all_liters)}
-      </small>
+      <small>{words.percent(tally(desk.stems, area: Area { grade }).liters, @all_liters)}</small>
     }
   </tabs.Tabs>
 }

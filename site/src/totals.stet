@@ -12,17 +12,15 @@ pub view Totals() {
     <div>
       <dt>"Value of {desk.stems.size.with_noun("stem", "stems")}"</dt>
       <dd>{words.money(@sold.value)}</dd>
-      if @gain != 0 {
-        <dd
-          class="badge gain"
-          class.success={@gain > 0}
-          class.danger={@gain < 0}
-          title="Since the latest edit"
-        >
+    </div>
+    if @gain != 0 {
+      <div class="latest">
+        <dt>"Latest edit"</dt>
+        <dd class="badge gain" class.success={@gain > 0} class.danger={@gain < 0}>
           {words.money_change(@gain)}
         </dd>
-      }
-    </div>
+      </div>
+    }
     <div>
       <dt>"In {@sold.logs.with_noun("log", "logs")}"</dt>
       <dd>"{words.cubic_meters(@sold.liters)} m³"</dd>
