@@ -124,6 +124,15 @@ fn first_that_fits(mill: Mill, profile: Profile, card: [Choice], at: Position) -
 fn Choice.log_at(self, mill: Mill, profile: Profile, at: Position) -> Log? {
   proved require @is_for(mill)
 
+  // The card's score rests on this: a line fits just where what's printed on it says.
+  claim every log: Log {
+    (result == log)
+      == (is_sound(mill, profile, log)
+        and (log.start, log.cell.grade, log.cell.column) == (at, @grade, @column)
+        and @least <= profile.diameters[log.end]
+        and not (@limit is some(limit) and profile.diameters[log.end] >= limit))
+  }
+
   log = try log_at(mill, profile, at, @grade, @column)
   if @least <= profile.diameters[log.end] < @ceiling() { log } else { none }
 }

@@ -112,6 +112,8 @@ pub fn Grade.blank(
   lengths: [LogLength],
   classes: [Diameter],
 ) -> Grade? {
+  claim if result is some(grade) { grade.name == name and grade.forbids == forbids }
+
   columns = rising(lengths)
   rows = rising(classes)
   if not (1 <= columns.size <= max_lengths and 1 <= rows.size <= max_classes) { return none }

@@ -25,6 +25,17 @@ pub proof fn no_log_is_below_its_class(mill: Mill, profile: Profile, at: Positio
   }
 }
 
+// A log is paid at the price of the highest class that its small end counts as reaching, and that
+// cell isn't blank. So a blank last row does cap a grade's size.
+pub proof fn no_log_is_sold_past_a_blank(mill: Mill, profile: Profile) {
+  claim every log in best_cuts(mill, profile) {
+    mill.grades[log.cell.grade].prices[log.cell.row][log.cell.column] > 0
+      and every row, least in mill.grades[log.cell.grade].classes {
+        (least <= profile.diameters[log.end]) == (row <= log.cell.row)
+      }
+  }
+}
+
 // The two mills differ only in their prices, and none of `higher`'s is below `lower`'s.
 pub spec fn pays_no_less(higher: Mill, lower: Mill) -> Bool {
   has_same_rules(higher, lower) and every cell: Cell { higher.price(cell) >= lower.price(cell) }

@@ -97,6 +97,15 @@ pub fn move_defect_start(stem: Stem, index: Size, from: Position) -> Stem {
         == (stem.defects[index].flaw, from)
   }
 
+  // Its end stays where it is, or else it's as long as before or runs to the top. So a slip here
+  // can't have wood sold as sound.
+  spec was = stem.defects[index]
+  claim succeeds == (from < stem.length())
+  claim if succeeds {
+    result.defects[index].to
+      == if from < was.to { was.to } else { min(from + (was.to - was.from), stem.length()) }
+  }
+
   defect = stem.defects[index]
   to = if from < defect.to { defect.to } else { min(from + defect.to - defect.from, stem.length()) }
   change_defect(stem, index, defect.flaw, from, to)

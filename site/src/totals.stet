@@ -5,7 +5,12 @@ import ./words
 
 pub view Totals() {
   live sold = tally(desk.stems)
-  live gain = if desk.earlier is some(earlier) { @sold.value - tally(earlier.stems).value } else { 0 }
+  live gain = if desk.earlier is some(earlier) {
+    @sold.value - tally(earlier.stems).value
+  } else {
+    0
+  }
+
   live lengths = total_lengths(desk.stems)
 
   <dl class="totals">
