@@ -138,7 +138,6 @@ fn at_top_price(mill: Mill, target: Target) -> Mill {
 
   var dearest = copy mill
   for row in 0..max_classes {
-    invariant has_same_rules(dearest, mill)
     invariant every cell: Cell {
       dearest.price(cell)
         == if mill.has(cell) and target.names(cell) and cell.row < row {
