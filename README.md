@@ -20,6 +20,25 @@ starts a blank one. It asks before it replaces a job of your own.
     stet prove
     stet release        # writes the site to site/dist
 
+## Questions for the owner
+
+1. **Should wood above a narrow place count at its real size?** Today a swelling counts as no
+   thicker than the wood below it, and the Stems screen says so. That undervalues such a stem, and
+   can get a log past a size cap: above a 39 cm neck, a 51 cm log is listed as a 39 cm pallet log,
+   which the sample's mill wouldn't buy. The alternative is to measure each log by itself.
+2. **Should a rise stop where the length first ties?** Today it goes on until the length earns more.
+   The sample's 3.1 m says +$2.06, and is cut from +$1.95 for no gain. A tie would be a few cents
+   less, but would hang on which of two equal cuttings the page prefers.
+3. **Should a low score stop a card, or be printed on it?** Today it's only shown beside the sheet,
+   and with no stems there's none. A card can't look ahead, so one price of $1,000 can take it down
+   to 65%. The alternative needs a share below which to warn.
+4. **Should the page ask before a corrected length or class takes the old one's prices?** Today it
+   goes by the rule below, so swapping 6.1 m for an unrelated 12 m gives that 6.1 m's prices.
+5. **Should a paste be more forgiving?** Today "$48.00" is refused. A block pasted on the classes'
+   names, where the cursor starts, loses its first column to them, and the grid says so.
+6. **Should the job outlast a crash of the browser?** Today the last minute's edits may not. Stet's
+   safer storage has other keys, so saved jobs would have to be moved.
+
 ## What the brief left open
 
 - Measures are metric, and prices are in dollars a cubic meter. Cuts fall on whole centimeters.
@@ -44,6 +63,8 @@ starts a blank one. It asks before it replaces a job of your own.
   half a percent. A line is left off if one above it fits wherever it would.
 - A job may have 6 grades, each of 12 lengths and 24 classes, and 100 stems of up to 100 m and
   300 cm. Prices go up to $99,999.99, and a rise stops there.
+- Tabs share one job. What's being typed in one starts again if another changes that grade's name,
+  lengths, classes or defects, or for a stem's fields, if another adds or removes a stem.
 
 ## The rules, and what's proved
 
@@ -55,12 +76,13 @@ These are proved for every price list and stem within those limits. The files ar
 | Wood between or beyond the logs is a saw cut if it's within a saw's width of one, and waste if it isn't. There's a full saw cut between any two logs. The three lengths that are reported are the sums of those pieces. | pieces.stet |
 | No log includes a defect that its grade forbids. | promises.stet |
 | No log is thinner, anywhere along it, than the class that it's paid for. | promises.stet |
+| A log is paid in the highest class that its small end reaches, and never at a blank cell. | promises.stet |
 | Raising a price, or filling in a blank one, never lowers a stem's best value. | promises.stet |
 | No other way of cutting a stem earns more than the one that's found. | cutting.stet |
-| Each log is listed with its column's length and its own small end, which is in its row's class. Its volume follows from its ends and that length, and its value is that volume at its cell's price, to the nearest cent. | harvest.stet, logs.stet |
+| Each log is listed with its column's length and its small end, which is in its row's class. Its volume follows from its ends and that length, and its value is that volume at its cell's price, to the nearest cent. | harvest.stet, logs.stet |
 | The counts, volumes and values in the grid of logs and in the totals are the sums of those logs. | harvest.stet |
 | A stem tapers evenly between its diameters, rounded down to a millimeter. | stem.stet |
-| Adding, changing or removing one diameter or defect leaves the others as they were. | stem.stet, stem_edits.stet |
+| Adding, changing or removing one diameter or defect leaves the others as they were. Moving a defect's start leaves its end, or past its end takes it along, as far as the top. | stem.stet, stem_edits.stet |
 | When a grade is edited, each cell gets the price that the rule above gives it, and is otherwise blank. | mill.stet |
 | A stem's rise makes it worth more and gets that log cut, and no smaller rise makes it worth more. If the page finds none, no rise would make it worth more. | rise.stet, proofs/rise.stet |
 | A stem is found to be beyond any price just when no prices for that length or cell, even in its blanks, would make it worth more. | rise.stet |
@@ -72,10 +94,15 @@ These are proved for every price list and stem within those limits. The files ar
 | Cutting a stem, finding a rise, and writing and scoring the card always end, and never panic. | harvest.stet, rise.stet, card.stet |
 
 Where the proofs stop:
+- A log's ends are the diameters that count, which above a narrow place are less than the real ones.
+  So a log is never below its class, but may really be above it, and worth more or less.
 - They take Smalian's formula as given. It's only tested, by hand and against floating point.
 - They cover the functions that work the figures out. That the page passes them the right job, and
   shows their answers in the right places, is only tested.
-- They don't say how long a search takes, and they trust Stet's own libraries.
+- They trust Stet's own libraries, and don't say how long a search takes. In Chromium, an edit took
+  0.1 s with 100 stems of 25 m and 18 lengths, and 3 s at every limit. Opening the crew guide took
+  up to 2 s with 100 stems, but held up the page for 17 to 31 s when six full grades also had every
+  other class blank.
 - The limits on a job are checked at run time, as it's typed or read from a file or the browser's
   storage. The totals and the card rely on the limit of 100 stems.
 
@@ -93,10 +120,14 @@ it to these shares, and other prices or stems may do worse:
 
 These are only tested too:
 - reading what's typed, and putting a grade's lengths and classes in order
+- that with no stems, the card never prefers a length to one of its grade that pays more in every
+  class
+- which changes to a diameter are refused
+- which stems are marked as recut
 - which cells count toward a length's or a grade's total
 - that the middle rise on offer is the one that wins half the stems
-- all that the page does and shows, including its forms, drawings, Undo, files and printout. The
-  printout was tried with Chromium's print styles, and not on paper
+- all that the page does and shows, including its forms, drawings, Undo, files, other tabs and
+  printout. The printout was tried with Chromium's print styles, and not on paper
 
 Two tests compare the code with plain models: the best value with a slow search of every cutting, on
 small generated stems, and a grade's prices after every change among six lengths and classes.
