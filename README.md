@@ -20,49 +20,48 @@ starts a blank one. It asks before it replaces a job of your own.
     stet prove
     stet release        # writes the site to site/dist
 
-## Questions for the owner
-
-1. **Should wood above a narrow place count at its real size?** Today a swelling counts as no
-   thicker than the wood below it, and the Stems screen says so. That undervalues such a stem, and
-   can get a log past a size cap: above a 39 cm neck, a 51 cm log is listed as a 39 cm pallet log,
-   which the sample's mill wouldn't buy. The alternative is to measure each log by itself.
-2. **Should a rise stop where the length first ties?** Today it goes on until the length earns more.
-   The sample's 3.1 m says +$2.06, and is cut from +$1.95 for no gain. A tie would be a few cents
-   less, but would hang on which of two equal cuttings the page prefers.
-3. **Should a low score stop a card, or be printed on it?** Today it's only shown beside the sheet,
-   and with no stems there's none. A card can't look ahead, so one price of $1,000 can take it down
-   to 65%. The alternative needs a share below which to warn.
-4. **Should the page ask before a corrected length or class takes the old one's prices?** Today it
-   goes by the rule below, so swapping 6.1 m for an unrelated 12 m gives that 6.1 m's prices.
-5. **Should a paste be more forgiving?** Today "$48.00" is refused. A block pasted on the classes'
-   names, where the cursor starts, loses its first column to them, and the grid says so.
-6. **Should the job outlast a crash of the browser?** Today the last minute's edits may not. Stet's
-   safer storage has other keys, so saved jobs would have to be moved.
-
 ## What the brief left open
 
 - Measures are metric, and prices are in dollars a cubic meter. Cuts fall on whole centimeters.
+- A price that's typed or pasted may have one dollar sign before it, and spaces around either. A
+  lone "-" is a blank, with or without the sign. A sign by itself is refused, and so is a comma.
+- A block of two or more columns that's pasted on the class names needs, in every row, one column
+  for the names, which is skipped, and one for each length. Any other is refused whole. An empty
+  line leaves its class as it was.
 - A log is paid on its nominal length, by Smalian's formula to the nearest liter, and then to the
   nearest cent. Its trim takes wood, and counts as part of the log, but isn't paid for.
 - A log is in the highest class that its small end reaches. If that cell is blank or 0, the mill
   doesn't buy it in that grade. So a blank last row caps a grade's size.
-- A stem tapers evenly between its diameters. A swelling counts as no thicker than the wood below.
+- A stem tapers evenly between its diameters. A swelling counts as no thicker than the wood below,
+  as on a harvester.
+- A log's *real small end* is the thinner of its two ends, trim included, on the taper as it was
+  entered. If that's in another class than the log is paid in, the Stems screen and the guide's
+  examples say so, as in "really 51 cm". If that class is blank for its length, they add that the
+  mill may refuse it, and it's counted beside the totals. No cut, value, rise or card depends on it.
 - A stem can't be shortened into a defect. The defect has to be shortened or removed first.
 - Logs are at least one saw cut apart. Waste costs nothing, and may be anywhere along the stem.
 - An *unwanted* length is one that no sample stem gives. Its rise is added to each of its prices
-  that isn't blank, and is the least at which cutting it earns *more*. Just below that, it may tie.
+  that isn't blank, and is the least at which cutting it earns *more*. Just below that, it may tie,
+  and so be cut for no gain.
 - When a grade is edited, a length or class that stays keeps its prices. So does one that's
   *corrected*: if as many were added as removed between two that stayed, or beyond the first or last
   that stayed, they pair off in order. Any other is new. So changing 4.9 m to 5.0 m keeps its prices
   if the same save adds 6.7 m, but not if it adds 5.2 m, since either could be the correction. A new
   length starts blank. A new class starts with the prices of the class that its least diameter used
-  to fall in, or blank if it's below them all.
+  to fall in, or blank if it's below them all. The page doesn't ask first, so swapping 6.1 m for an
+  unrelated 12 m gives that 6.1 m's prices.
 - The card lists the grades by their median price, or by what their logs fetch if that earns more.
   A grade's lengths go by their volume in the best cuts, and then by their highest price. Up to four
   lines then move ahead of their grade, or for one class ahead of everything, if each earns another
   half a percent. A line is left off if one above it fits wherever it would.
+- The card's share of the best value is printed on the sheet, rounded down to a tenth of a percent.
+  Under 90%, there's a warning beside the sheet and on it. If the card has lines but the stems give
+  no logs, both say that it hasn't been tried. If they give logs that come to $0.00, there's no share
+  and no warning. Nothing stops a card from being printed.
 - A job may have 6 grades, each of 12 lengths and 24 classes, and 100 stems of up to 100 m and
   300 cm. Prices go up to $99,999.99, and a rise stops there.
+- The job is kept in the browser's local storage, so a crash of the browser may lose the last
+  minute's edits.
 - Tabs share one job. What's being typed in one starts again if another changes that grade's name,
   lengths, classes or defects, or for a stem's fields, if another adds or removes a stem.
 
@@ -102,7 +101,7 @@ Where the proofs stop:
 - They trust Stet's own libraries, and don't say how long a search takes. In Chromium, an edit took
   0.1 s with 100 stems of 25 m and 18 lengths, and 3 s at every limit. Opening the crew guide took
   up to 2 s with 100 stems, but held up the page for 17 to 31 s when six full grades also had every
-  other class blank.
+  other class blank. That's left as it is, since no mill prices that way.
 - The limits on a job are checked at run time, as it's typed or read from a file or the browser's
   storage. The totals and the card rely on the limit of 100 stems.
 
