@@ -51,6 +51,11 @@ pub fn type_price(tab: BrowserTab, row: Int, column: Int, text: Str) {
   tab.press("enter")
 }
 
+// The cells go on the clipboard as a spreadsheet would put them there.
+pub fn paste_rows(tab: BrowserTab, rows: List<List<Text>>) {
+  tab.paste(css(".prices [role=grid]"), rows.map(row => "{row.join("\t")}\n").join(""))
+}
+
 pub fn show_grade(tab: BrowserTab, name: Str) {
   tab.click(css(".pricing [role=tab] span", text: name))
 }

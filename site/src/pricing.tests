@@ -1,5 +1,7 @@
 import test_tabs { css, open_blank_tab, open_tab }
-import ./page_helpers { begin_price, cell_of, open_job, prices, show_grade, totals, type_price }
+import ./page_helpers {
+  begin_price, cell_of, open_job, paste_rows, prices, show_grade, totals, type_price,
+}
 
 with test_tabs
 
@@ -57,6 +59,26 @@ test "a block from a spreadsheet lands from the cursor on" {
   tab.click(cell_of("prices", 1, 1))
   tab.paste(css(".prices [role=grid]"), "41\t42.5\n43\t\n")
   expect prices(tab) == ["32.00", "34.00", "35.00", "34.00", "41.00", "42.50", "", "43.00", ""]
+}
+
+test "prices that are pasted on the class names are refused, and leave nothing to undo" {
+  tab = open_tab("/")
+  show_grade(tab, "Pulp")
+  paste_rows(tab, [["41", "42", "43"], ["44", "45", "46"]])
+  expect prices(tab) == ["32.00", "34.00", "35.00", "34.00", "36.00", "37.00", "", "", ""]
+  expect tab.is_disabled("Undo")
+  expect tab.has_text(css("body"), "Click the first price and paste again.")
+
+  tab.click(cell_of("prices", 0, 0))
+  paste_rows(tab, [["41", "42", "43"], ["44", "45", "46"]])
+  expect prices(tab) == ["41.00", "42.00", "43.00", "44.00", "45.00", "46.00", "", "", ""]
+}
+
+test "a block that has the class names too can be pasted on them" {
+  tab = open_tab("/")
+  show_grade(tab, "Pulp")
+  paste_rows(tab, [["7-14", "41", "42", "43"], ["14-50", "44", "45", "46"]])
+  expect prices(tab) == ["41.00", "42.00", "43.00", "44.00", "45.00", "46.00", "", "", ""]
 }
 
 test "on a phone, a tap opens a price for typing" {
