@@ -1,0 +1,71 @@
+import json
+import test_tabs { BrowserTab, css }
+import ./job { Job }
+import ./mill { Grade }
+import ./page_helpers { cell_of, open_job, paste_rows, small_job }
+import ./units { Price }
+
+with test_tabs
+
+// Its first grade has three lengths and three classes.
+fn square_job() -> Job {
+  var job = small_job()
+  job.stems = []
+  job.mill.grades[0] = Grade {
+    ..job.mill.grades[0],
+    lengths: [300, 400, 500],
+    classes: [100, 200, 300],
+    prices: [[1_00, 2_00, 3_00], [4_00, 5_00, 6_00], [7_00, 8_00, 9_00]],
+  }
+
+  job
+}
+
+// Selects along a row. Here the class names are column 0.
+fn select(tab: BrowserTab, row: Int, from: Int, to: Int) {
+  tab.click(cell_of("prices", row, from - 1))
+  for _ in 0..(to - from).abs() {
+    tab.press(if to > from { "shift+right" } else { "shift+left" })
+  }
+}
+
+// What the rules make of a paste over the selection from `left` to `right` of the row `top`.
+fn after_paste(take job: Job, top: Int, left: Int, right: Int, block: List<List<Int>>) -> Job {
+  is_one_value = block.size == 1 and block[0].size == 1
+  rows = if is_one_value { [List.filled(right - left + 1, block[0][0])] } else { block }
+  if top + rows.size > 3 or rows.any(row => left + row.size > 4) { return job }
+  if left == 0 and not is_one_value and rows.any(row => row.size != 4) { return job }
+
+  for down, row in rows {
+    for across, dollars in row {
+      if left + across == 0 { continue }
+      job.mill.grades[0].prices[top + down][left + across - 1] = Price(dollars * 100)
+    }
+  }
+
+  job
+}
+
+test "wherever a block of any shape is pasted, each price goes under its own length, or none does" {
+  set_time_limit(120s)
+  (from, to) = each((0, 0), (1, 1), (3, 3), (0, 2), (2, 0), (2, 1))
+  var job = square_job(), next_price = 10
+  tab = open_job(job: job)
+
+  for first_width in 1..=5 {
+    for second_width in 0..=5 {
+      block = [first_width, second_width]
+        .filter(width => width > 0)
+        .map(width => List.filled_by(width, _ => {
+          next_price += 1
+          next_price
+        }))
+
+      top = (first_width + second_width) % 3
+      select(tab, top, from, to)
+      paste_rows(tab, block.map(row => row.map(dollars => "{dollars}")))
+      job = after_paste(job, top, min(from, to), max(from, to), block)
+      expect tab.stored(:local, "job") == json.encode(job)
+    }
+  }
+}
