@@ -1,10 +1,13 @@
 // Which grade's grids are showing, and the cell that the person is on.
+import browser
 import extra/data_table
 import extra/data_table/cells
+import extra/data_table/clipboard_text
 import extra/data_table/grid
+import widgets/toasts
 import ./desk
 import ./mill { Cell }
-import ./price_rows { PriceRow, column_of, columns, price_rows }
+import ./price_rows { PriceRow, column_of, columns, fits_on_names, price_rows }
 
 var chosen_grade: Size = 0
 
@@ -38,6 +41,22 @@ pub fn choose_grade(grade: Size) {
   // A price that's half typed belongs to the grade that's being left.
   if not @cursor.keep() { @cursor.cancel() }
   @chosen_grade = grade
+}
+
+// Keeps a block from reaching the grid if its prices could land under the wrong lengths.
+pub fn check_paste(event: ClipboardEvent) {
+  // A paste begins at the selection's left edge, wherever in it the cursor is.
+  is_on_names = @cursor.block?.left == 0
+  block = clipboard_text.read(event.clipboard_data?.get_data("text/plain") else "")
+  if not is_on_names or fits_on_names(block, @rules) { return }
+
+  event.prevent_default()
+  event.stop_propagation()
+  toasts.show(
+    "Nothing was pasted, since the columns don't line up. Click the first price and paste again.",
+    kind: :error,
+    duration: 10s,
+  )
 }
 
 fn save(edits: [grid.Edit<PriceRow>]) {

@@ -44,6 +44,13 @@ pub fn PriceRow.price(self, column: Size) -> Price {
 // Returns the length that a field is for, or none for the row's heading.
 pub fn column_of(field: Str) -> Size? { letters.find(field) }
 
+// Whether a block may be pasted on the class names, which swallow its first column. A row with no
+// name in it would have each of its prices moved one length to the left.
+pub fn fits_on_names(block: [List<Text>], grade: Grade) -> Bool {
+  block.all(row => row.size <= 1)
+    or block.all(row => row.size == 1 + grade.lengths.size or row == [""])
+}
+
 pub fn columns(grade: Grade, has_data: Bool = true) -> List<Column> {
   var all: List<Column> = [data_table.column("class", "Small end", sortable: false, width: 84)]
   for i, length in grade.lengths {

@@ -1,3 +1,5 @@
+import ./fixtures { small_mill }
+
 test "each of twelve lengths keeps its own price on the way to the table and back" {
   grade = Grade {
     name: "Wide",
@@ -13,4 +15,11 @@ test "each of twelve lengths keeps its own price on the way to the table and bac
     expect shown == (dollars_of(grade.prices[0][column])?.text() else "")
     expect column_of(heading.field) == column and row.price(column) == column * 7_05
   }
+}
+
+test "an empty line may be pasted on the names, but not a row that's only partly there" {
+  grade = small_mill().grades[0]
+  whole: List<Text> = ["20+", "41", ""]
+  expect fits_on_names([whole, [""], whole], grade) and fits_on_names([["41"], ["42"]], grade)
+  expect not fits_on_names([whole, ["41"]], grade) and not fits_on_names([["", ""], whole], grade)
 }

@@ -1,4 +1,5 @@
 // The grades' tabs, and the chosen grade's prices.
+import browser
 import icons { Icon }
 import extra/data_table/grid
 import widgets/tabs
@@ -77,7 +78,12 @@ view PriceGrid() {
       </hgroup>
       <button class="small" on.click={@form = :editing}>"Edit grade"</button>
     </header>
-    <div role="presentation" on.click={if event.touch { board.begin_typing() }}>
+    // An `on.paste` here would only run once the grid had saved the paste.
+    <div
+      role="presentation"
+      on.mount={element.on_paste(board.check_paste, capture: true)}
+      on.click={if event.touch { board.begin_typing() }}
+    >
       <grid.Grid table={board.table} cursor={board.cursor} label="Prices" class="matrix pin-first"/>
     </div>
   </section>
