@@ -1,19 +1,47 @@
 // The numbers that people type, and how they turn into the whole units that the rules use.
+import fields
+import unicode
 import ./mill { LogLength }
 import ./units { Diameter, Position, Price }
 
 pub type Meters = Decimal(2)
 pub type Centimeters = Decimal(1)
-pub type Dollars = Decimal(2) where 0 <= it <= 99_999.99, "must be from 0 to 99,999.99"
+type Amount = Decimal(2)
+data Number { amount: Amount }
+Number is fields.Fields
+
+// A sum as a mill's spreadsheet writes it, such as "48", "$ 48.00", or "-" for nothing. The grid
+// reads a cell by its type, so this serves both typing and pasting.
+pub data Quote { amount: Amount }
+
+pub Quote is Shown {
+  fn text(self) -> Text { @amount.text() }
+}
+
+pub Quote is FromText {
+  misfit = "This isn't in the right format."
+
+  fn read(text: Str) -> Quote? {
+    entry = unicode.trim(text)
+    figure = unicode.trim(entry.strip_prefix("$") else entry)
+    if figure == "-" { return Quote { amount: 0 } }
+
+    // Unlike `Amount.read`, this refuses "1.000", which may mean a thousand.
+    number = try fields.read<Number>(Map.of([figure], it => ("amount", it)))
+    Quote { amount: number.amount }
+  }
+}
+
+pub type Dollars = Quote where 0 <= it.amount <= 99_999.99, "must be from 0 to 99,999.99"
 
 // Why an entry can't be taken, as a sentence for the person who made it.
 pub data Refusal { reason: Text }
 
 // A blank entry and a zero both mean that the mill doesn't buy the log.
-pub fn price_of(entry: Dollars?) -> Price { entry?.units else 0 }
+pub fn price_of(entry: Dollars?) -> Price { entry?.amount.units else 0 }
 
 pub fn dollars_of(price: Price) -> Dollars? {
-  if price == 0 { none } else { Dollars.units(price) }
+  if price == 0 { none } else { Quote { amount: Amount.units(price) } }
 }
 
 pub fn position_of(entry: Meters) -> Position {

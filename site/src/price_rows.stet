@@ -60,6 +60,7 @@ pub fn columns(grade: Grade, has_data: Bool = true) -> List<Column> {
         "{words.meters(length)} m",
         sortable: false,
         width: 56,
+        numeric: has_data,
         has_data: has_data,
       )
     )

@@ -34,8 +34,9 @@ test "a cell that's cleared or set to zero isn't bought" {
 }
 
 test "what isn't a price changes nothing" {
+  set_time_limit(120s)
   tab = open_job()
-  for typed in ["lots", "-5", "100000", "1.234"] {
+  for typed in ["lots", "-5", "100000", "1.234", "$$48", "-48", "$-48", "48$", "$", "$1,000"] {
     type_price(tab, 0, 0, typed)
     expect tab.attribute(css(".prices input"), "aria-invalid") == "true"
     tab.press("escape")
@@ -79,6 +80,35 @@ test "a block that has the class names too can be pasted on them" {
   show_grade(tab, "Pulp")
   paste_rows(tab, [["7-14", "41", "42", "43"], ["14-50", "44", "45", "46"]])
   expect prices(tab) == ["41.00", "42.00", "43.00", "44.00", "45.00", "46.00", "", "", ""]
+}
+
+test "a mill's dollar signs and dashes can be pasted, as one step of Undo" {
+  tab = open_tab("/")
+  show_grade(tab, "Pulp")
+  tab.click(cell_of("prices", 0, 0))
+  paste_rows(tab, [["$41.00", " $ 42.5 ", "43"], ["-", "$-", "$0"]])
+  expect prices(tab) == ["41.00", "42.50", "43.00", "", "", "", "", "", ""]
+  tab.click("Undo")
+  expect prices(tab) == ["32.00", "34.00", "35.00", "34.00", "36.00", "37.00", "", "", ""]
+  expect tab.is_disabled("Undo")
+}
+
+test "a dollar sign or a dash can be typed" {
+  tab = open_job()
+  type_price(tab, 0, 0, "$48")
+  type_price(tab, 0, 1, "-")
+  expect prices(tab) == ["48.00", ""]
+}
+
+test "one cell that isn't a price stops the whole paste" {
+  tab = open_job()
+  tab.click(cell_of("prices", 0, 0))
+  for pasted in ["$$48", "-48", "$-48", "48$", "$100000"] {
+    paste_rows(tab, [["$41", pasted]])
+    expect prices(tab) == ["100.00", "90.00"] and tab.is_disabled("Undo")
+  }
+
+  expect tab.has_text(css(".prices"), "4.0 m: must be from 0 to 99,999.99")
 }
 
 test "on a phone, a tap opens a price for typing" {

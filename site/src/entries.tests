@@ -1,0 +1,52 @@
+import fields
+
+type Usd = Decimal(2) where 0 <= it <= 99_999.99
+
+// A grid's cell that takes a price, and one that only takes a plain number.
+data PriceCell { entry: Dollars? }
+data NumberCell { entry: Usd? }
+PriceCell is fields.Fields
+NumberCell is fields.Fields
+
+fn as_price(text: Str) -> Int? { price_of((try fields.read<PriceCell>(typed(text))).entry) }
+
+fn as_number(text: Str) -> Int? {
+  (try fields.read<NumberCell>(typed(text))).entry?.units else 0
+}
+
+fn typed(text: Str) -> Map<Text, Text> {
+  var cells = Map<Text, Text>()
+  cells["entry"] = text
+  cells
+}
+
+// Every way to write one to four of these in a row.
+fn entries() -> List<Text> {
+  pieces: List<Text> = ["", "$", "-", " ", "\u{a0}", "0", "48", "99999", ".", ",", "+", "e"]
+  pairs = pieces.flat_map(a => pieces.map(b => a + b))
+  pairs.flat_map(a => pairs.map(b => a + b))
+}
+
+test "a price is a plain number or a lone dash, after at most one dollar sign, and nothing else is" {
+  set_time_limit(120s)
+  for text in entries() {
+    marks = text.replace(" ", "").replace("\u{a0}", "")
+    expected = if marks is "-" | "$-" {
+      some(0)
+    } else if marks.starts_with("$") and marks != "$" {
+      as_number(text.cut('$').1 else "")
+    } else {
+      as_number(text)
+    }
+
+    expect (text, as_price(text)) == (text, expected)
+  }
+}
+
+test "a third decimal place is refused even if it's zero, since the point may mark thousands" {
+  expect as_price("1.000") is none and as_price("$1.250") is none
+}
+
+test "every price reads back as it's shown" (price: Price) {
+  expect as_price(dollars_of(price)?.text() else "") == price
+}
