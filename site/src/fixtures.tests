@@ -8,6 +8,14 @@ pub fn cone(length: Position, butt: Diameter, top: Diameter, defects: [Defect] =
   Stem.of("Test", readings, defects) else panic("a cone is a stem")
 }
 
+// It's narrowest a meter up, and its defects leave room for just one pallet log, above that.
+pub fn necked(neck: Diameter, swelling: Diameter, top: Diameter) -> Stem {
+  readings = [(0, 550), (100, neck), (200, swelling), (521, top)]
+    .map(((at, diameter)) => Reading { at, diameter })
+  defects = [Defect { flaw: :rot, from: 0, to: 200 }, Defect { flaw: :crook, from: 200, to: 521 }]
+  Stem.of("Necked", readings, defects) else panic("those readings rise")
+}
+
 // On this stem a meter of log is 100 liters, so values can be worked out by hand.
 pub fn pole(length: Position, defects: [Defect] = []) -> Profile {
   Profile(cone(length, 357, 357, defects: defects))
