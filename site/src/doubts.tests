@@ -1,9 +1,14 @@
+import random
 import test_tabs { BrowserTab, css, open_tab }
 import ./fixtures { necked }
+import ./harvest { cut_stem }
 import ./job { Job }
+import ./logs { Log }
+import ./mill { Mill }
 import ./page_helpers { open_job, show_grade, type_price }
 import ./sample { sample_job }
-import ./stem { Stem }
+import ./stem { Profile, Reading, Stem }
+import ./words
 
 with test_tabs
 
@@ -66,4 +71,70 @@ test "the sample has no marked log" {
   tab.click("Crew guide")
   expect tab.count(css(".marks li")) == 47 and tab.count(css(".doubt")) == 0
   expect refusals(tab) == []
+}
+
+// The sample's mill with a quarter of its prices rubbed out, and stems that swell and narrow at
+// random. They share three names, since nothing stops that.
+fn lumpy_job(seed: u64) -> Job {
+  var rng = random.new(seed), job = Job { ..sample_job(), stems: [] }
+  for grade in 0..job.mill.grades.size {
+    for cell in job.mill.cells_of(grade) {
+      if rng.below(4) == 0 { job.mill.set_price(cell, 0) }
+    }
+  }
+
+  for i in 0..12 {
+    readings = List.filled_by(7, n => Reading { at: n * 250, diameter: 120 + rng.below(12) * 40 })
+    job.stems.push(Stem.of("Lumpy {i % 3}", readings, []) else panic("those readings rise"))
+  }
+
+  job
+}
+
+// What should be said beside a log, worked out from the readings alone.
+fn remark(mill: Mill, stem: Stem, log: Log) -> Text {
+  ends = [log.start, log.end].map(at => {
+    n = min(at / 250, 5)
+    (below, above) = (stem.readings[n], stem.readings[n + 1])
+    below.diameter + ((above.diameter - below.diameter) * (at - below.at)).floor_div(250)
+  })
+
+  real = min(ends[0], ends[1])
+  grade = mill.grades[log.cell.grade]
+  row = grade.classes.count(least => least <= real) - 1
+
+  if grade.prices[row][log.cell.column] == 0 {
+    "really {words.centimeters(real)} cm, so the mill may refuse it"
+  } else if row != log.cell.row {
+    "really {words.centimeters(real)} cm"
+  } else {
+    ""
+  }
+}
+
+// What's said of each listed log, from the word "really" on.
+fn remarks_in(tab: BrowserTab, selector: Str) -> List<Text> {
+  tab.texts(css(selector)).map(text => text.cut_text("really").1.map(it => "really{it}") else "")
+}
+
+test "on any stems, just the logs that are really in another class are marked, and counted if it's blank" {
+  set_time_limit(120s)
+  job = lumpy_job(each(1, 2, 3, 4))
+  expected = job.stems.map(
+    stem => cut_stem(job.mill, Profile(stem)).logs().map(log => remark(job.mill, stem, log))
+  )
+  tab = open_job(job: job)
+  tab.click("Stems")
+  var names = List<Text>(), count = 0
+  for i, remarks in expected {
+    tab.click(css(".stems li:nth-child({i + 1}) button"))
+    expect remarks_in(tab, ".cuts td:first-child:not(:last-child)") == remarks
+    refused = remarks.count(it => it.contains("refuse"))
+    if refused > 0 { names.push(job.stems[i].name) }
+    count += refused
+  }
+
+  expect refusals(tab) == ["The mill may refuse {count} logs", "from {names.join(", ")}"]
+  tab.click("Crew guide")
+  expect remarks_in(tab, ".marks li") == expected.flat_map(remarks => remarks)
 }
