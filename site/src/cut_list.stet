@@ -1,6 +1,8 @@
 // One stem's logs from the butt up, and how its whole length is accounted for.
 import fields
 import extra/data_table
+import ./doubt_note { DoubtNote }
+import ./doubts { Doubt }
 import ./harvest { CutStem }
 import ./mill { Mill }
 import ./pieces { add_up }
@@ -15,6 +17,7 @@ data Line {
   volume: Text,
   price: Text,
   value: Text,
+  doubt: Doubt?,
 }
 
 Line is fields.Fields
@@ -28,6 +31,7 @@ fn lines(mill: Mill, cut: CutStem) -> List<Line> {
     volume: "{words.cubic_meters(ticket.liters)} m³",
     price: words.money(mill.price(ticket.log.cell)),
     value: words.money(ticket.value),
+    doubt: ticket.doubt,
   })
 }
 
@@ -54,6 +58,7 @@ pub view CutList(mill: Mill, cut: CutStem) {
     view cell(line, field) {
       if field == "log" { <span class="swatch grade-{line.grade}"></span> " " }
       {@table.cell_text(line, field)}
+      if field == "log" { <DoubtNote doubt={line.doubt}/> }
     }
   </data_table.Table>
   <p class="balance">

@@ -66,6 +66,12 @@ test "a log is no longer counted once its real class has a price for its own len
   expect tab.texts(css(".cuts .doubt")) == ["really 51 cm"]
 }
 
+test "on a phone, a log's value stays in sight beside its mark" {
+  tab = open_stems([necked(390, 520, 510)])
+  tab.resize(360, 740)
+  expect not [css("html"), css(".cuts .listing")].any(box => tab.overflows_horizontally(box))
+}
+
 test "the sample has no marked log" {
   tab = open_tab("/")
   tab.click("Crew guide")
@@ -134,7 +140,8 @@ test "on any stems, just the logs that are really in another class are marked, a
     count += refused
   }
 
-  expect refusals(tab) == ["The mill may refuse {count} logs", "from {names.join(", ")}"]
+  warning = ["The mill may refuse {count.with_noun("log", "logs")}", "from {names.join(", ")}"]
+  expect refusals(tab) == warning[..if count == 0 { 0 } else { 2 }]
   tab.click("Crew guide")
   expect remarks_in(tab, ".marks li") == expected.flat_map(remarks => remarks)
 }

@@ -10,8 +10,11 @@ pub fn cone(length: Position, butt: Diameter, top: Diameter, defects: [Defect] =
 
 // It's narrowest a meter up, and its defects leave room for just one pallet log, above that.
 pub fn necked(neck: Diameter, swelling: Diameter, top: Diameter) -> Stem {
-  readings = [(0, 550), (100, neck), (200, swelling), (521, top)]
-    .map(((at, diameter)) => Reading { at, diameter })
+  readings = [(0, 550), (100, neck), (200, swelling), (521, top)].map(((at, diameter)) => Reading {
+    at,
+    diameter,
+  })
+
   defects = [Defect { flaw: :rot, from: 0, to: 200 }, Defect { flaw: :crook, from: 200, to: 521 }]
   Stem.of("Necked", readings, defects) else panic("those readings rise")
 }

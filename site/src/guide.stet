@@ -3,6 +3,7 @@ import icons { Icon }
 import ./card { Choice, value_by_card, write_card }
 import ./card_table { CardTable }
 import ./desk
+import ./doubt_note { DoubtNote }
 import ./harvest { CutStem, tally }
 import ./mill { Mill }
 import ./outline { Scale }
@@ -111,6 +112,7 @@ view Example(cut: CutStem, card: [Choice], scale: Scale) {
         <li>
           <strong>"{words.tape(ticket.log.start)}–{words.tape(ticket.log.end)}"</strong>
           " {log_name(desk.mill, ticket)}"
+          <DoubtNote doubt={ticket.doubt}/>
         </li>
       }
     </ul>

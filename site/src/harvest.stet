@@ -1,5 +1,6 @@
 // The sample stems as they would be cut, and the totals that the page shows for them.
 import ./cutting { best_cuts, is_best }
+import ./doubts { Doubt, doubt_about, is_fair_warning }
 import ./job { max_stems }
 import ./logs { Cents, Liters, Log, is_sound, max_cents, max_liters, payment, smalian, worth }
 import ./mill { Cell, Mill }
@@ -10,7 +11,14 @@ import ./stem { Profile }
 import ./units { Diameter, Position, max_length }
 
 // A log as the mill's scaler would write it down. Its `length` leaves out the trim.
-pub data Ticket { log: Log, length: Int, small_end: Diameter, liters: Liters, value: Cents }
+pub data Ticket {
+  log: Log,
+  length: Int,
+  small_end: Diameter,
+  liters: Liters,
+  value: Cents,
+  doubt: Doubt?,
+}
 
 // The page only draws these, and only this file can make one. So every stem that it shows is
 // accounted for from butt to top, by the same logs as are on its tickets.
@@ -29,6 +37,10 @@ pub fn cut_stem(mill: Mill, profile: Profile) -> CutStem {
   claim result.value() == worth(mill, profile, result.logs())
   claim is_laid_out(result.pieces, result.logs(), mill.kerf, profile.stem.length())
   claim every ticket in result.tickets { is_scaled_right(mill, profile, ticket) }
+  claim every ticket in result.tickets {
+    is_fair_warning(mill, profile.stem, ticket.log, ticket.doubt)
+  }
+
   claim length_in_logs(result.pieces) == result.tickets.sum(ticket => ticket.length + mill.trim)
   claim never panics
   claim terminates
@@ -40,6 +52,7 @@ pub fn cut_stem(mill: Mill, profile: Profile) -> CutStem {
     small_end: profile.diameters[log.end],
     liters: log.liters(mill, profile),
     value: log.value(mill, profile),
+    doubt: doubt_about(mill, profile, log),
   })
 
   CutStem { profile, tickets, pieces: lay_out(mill, profile, logs) }
@@ -164,4 +177,24 @@ pub fn total_lengths(stems: [CutStem]) -> Lengths {
   claim result.waste == stems.sum(stem => length_in_waste(stem.pieces))
 
   add_up(stems.flat_map(stem => stem.pieces))
+}
+
+// How many logs the mill may refuse, and the names of the stems that they come from.
+pub data AtRisk { logs: Int, stems: List<Text> }
+
+pub fn at_risk(stems: [CutStem]) -> AtRisk {
+  claim result.logs == stems.sum(cut => cut.tickets.count(it => it.doubt?.may_be_refused == true))
+  claim result.stems
+    == stems
+      .filter(cut => cut.tickets.any(it => it.doubt?.may_be_refused == true))
+      .map(cut => cut.profile.stem.name)
+
+  var found = AtRisk { logs: 0, stems: [] }
+  for cut in stems {
+    count = cut.tickets.count(it => it.doubt?.may_be_refused == true)
+    found.logs += count
+    if count > 0 { found.stems.push(cut.profile.stem.name) }
+  }
+
+  found
 }

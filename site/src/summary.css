@@ -9,3 +9,6 @@
 .mill { display: flex; flex-wrap: wrap; align-items: center; gap: 0 0.75rem; }
 .mill button { color: var(--muted-foreground); font-weight: 400; }
 h2 { margin: 0; font-family: var(--font-heading); font-size: 1.45rem; overflow-wrap: anywhere; }
+
+/* This fits in the totals' row if it can, so that the grid doesn't move when it comes or goes. */
+.refusals { display: grid; margin: 0; font-size: 0.85rem; line-height: 1.35; overflow-wrap: anywhere; }

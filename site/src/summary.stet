@@ -1,6 +1,7 @@
 // The mill's name and settings, beside what the whole sample comes to.
 import icons { Icon }
 import ./desk
+import ./harvest { at_risk }
 import ./mill_form { MillForm }
 import ./totals { Totals }
 
@@ -15,7 +16,20 @@ pub view Summary() {
         "{desk.mill.kerf} cm saw cut, {desk.mill.trim} cm trim"
       </button>
     </div>
+    <Refusals/>
     <Totals/>
     if @is_editing { <MillForm on.close={@is_editing = false}/> }
   </div>
+}
+
+view Refusals() {
+  live risk = at_risk(desk.stems)
+
+  if @risk.logs > 0 {
+    <p class="refusals warning" role="status">
+      <strong>"The mill may refuse {@risk.logs.with_noun("log", "logs")}"</strong>
+      " "
+      <span>"from {@risk.stems.join(", ")}"</span>
+    </p>
+  }
 }

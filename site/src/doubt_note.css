@@ -1,0 +1,2 @@
+.doubt { font-style: italic; white-space: normal; }
+.doubt.warning { font-weight: 600; }
