@@ -1,7 +1,8 @@
-import test_tabs { css }
+import test_tabs { BrowserTab, css, open_tab }
 import ./fixtures { cone }
 import ./mill { Grade }
-import ./page_helpers { open_job, small_job }
+import ./page_helpers { open_job, show_grade, small_job, type_price }
+import ./sample { sample_job }
 
 with test_tabs
 
@@ -73,4 +74,59 @@ test "with no prices, the guide says that there's nothing to cut" {
   tab = open_job(job: job)
   tab.click("Crew guide")
   expect tab.has_text(css(".sheet"), "There are no prices yet") and tab.count(css(".score")) == 0
+  expect cautions(tab) == []
+}
+
+const weak = "This card loses much of the value at these prices."
+const untried = "This card hasn't been tried on any logs."
+
+// What the page warns of. The printout has to say the same, and nothing may stop it being printed.
+fn cautions(tab: BrowserTab) -> List<Text> {
+  beside = tab.texts(css("aside .caution"))
+  expect tab.is_enabled("Print") and printed(tab, ".caution") == beside
+  beside
+}
+
+fn printed(tab: BrowserTab, selector: Str) -> List<Text> {
+  tab.set_printing(true)
+  texts = tab.texts(css(".sheet {selector}"))
+  tab.set_printing(false)
+  texts
+}
+
+test "the sheet has the card's share, with or without the stems, and no dollars with it" {
+  tab = open_tab("/")
+  tab.click("Crew guide")
+  for _ in 0..2 {
+    expect printed(tab, ".share")
+      == ["On the sample stems, following this card keeps 98.7% of the best value."]
+    expect cautions(tab) == []
+    tab.click("Include the sample stems")
+  }
+
+  tab.click("Include the sample stems")
+  expect not tab.has_text(css(".sheet"), "$")
+}
+
+test "one dear price takes the card under 90%, and another doesn't quite" {
+  tab = open_tab("/")
+  type_price(tab, 2, 2, "1000")
+  tab.click("Crew guide")
+  expect printed(tab, ".share strong") == ["89.7%"] and cautions(tab) == [weak]
+
+  tab.click("Undo")
+  tab.click("Prices")
+  show_grade(tab, "Pallet")
+  type_price(tab, 2, 1, "1000")
+  tab.click("Crew guide")
+  expect printed(tab, ".share strong") == ["90.6%"] and cautions(tab) == []
+}
+
+test "with no stems, or none that gives a log, the card says that it hasn't been tried" {
+  var job = sample_job()
+  job.stems = [cone(100, 300, 200)][..each(0, 1)]
+  tab = open_job(job: job)
+  tab.click("Crew guide")
+  expect tab.count(css(".crew-card strong")) > 0 and cautions(tab) == [untried]
+  expect not tab.has_text(css(".guide"), "%")
 }
