@@ -1,3 +1,4 @@
+import json
 import test_tabs { BrowserTab, css, open_tab }
 import ./fixtures { cone }
 import ./mill { Grade }
@@ -129,4 +130,27 @@ test "with no stems, or none that gives a log, the card says that it hasn't been
   tab.click("Crew guide")
   expect tab.count(css(".crew-card strong")) > 0 and cautions(tab) == [untried]
   expect not tab.has_text(css(".guide"), "%")
+}
+
+test "at any price, the sheet has the share that's beside it, and warns just when it's under 90%" {
+  set_time_limit(120s)
+
+  // The best cuts are 3, 3 and 4 m. A card gets three of 3 m for $90, or else two of 4 m.
+  var job = small_job()
+  job.mill.grades.truncate(1)
+  job.stems = [cone(1002, 357, 357)]
+  tab = open_job(job: job)
+  tab.click("Crew guide")
+
+  // At $100.00 the card keeps exactly 90%, and at $100.03 it's a cent short.
+  for price in [75_00, 90_00, 99_97, 100_00, 100_03, 110_00, 120_00, 122_70, 122_75, 150_00] {
+    job.mill.grades[0].prices[0][1] = price
+    tab.store(:local, "job", json.encode(job))
+    four_meters = (price * 4 + 5) / 10
+    (kept, best) = (max(90_00, 2 * four_meters), 60_00 + four_meters)
+    expect tab.has_text(css(".score"), "{words.money(kept)} of the best {words.money(best)}.")
+    expect printed(tab, ".share strong") == tab.texts(css(".score strong"))
+    expected: List<Text> = if kept * 10 < best * 9 { [weak] } else { [] }
+    expect cautions(tab) == expected
+  }
 }
