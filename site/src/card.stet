@@ -147,6 +147,14 @@ pub fn value_by_card(mill: Mill, profile: Profile, card: [Choice]) -> Int {
   total_value(mill, profile, follow(mill, profile, card))
 }
 
+// Whether a card keeps under 90% of the best value.
+pub fn is_weak(by_card: Int, best: Int) -> Bool {
+  // The share is shown in tenths of a percent, rounded down, and the two must never disagree.
+  claim if by_card >= 0 and best > 0 { result == (by_card * 1000 / best < 900) }
+
+  by_card * 10 < best * 9
+}
+
 // The best-paid grade comes first. That's judged by its middle price, which no one cell can sway,
 // unless it earns more to go by what its logs fetch in the best cuts.
 pub fn write_card(mill: Mill, stems: [CutStem]) -> List<Choice> {

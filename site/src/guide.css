@@ -31,6 +31,10 @@ aside p { margin: 0; font-size: 0.9rem; }
 .sheet h2 { margin: 0; font-family: var(--font-heading); font-size: 2rem; }
 .sheet > header p { margin: 0; font-size: 1.1rem; overflow-wrap: anywhere; }
 
+.share { margin: 0.8rem 0 0; }
+/* A printer may leave out colors and backgrounds, so this stands out by its border and weight. */
+.sheet .caution { margin: 0.8rem 0 0; border: 2px solid; font-weight: 700; }
+
 .steps { margin: 1rem 0; padding-inline-start: 1.3rem; }
 .steps li { margin-block: 0.2rem; }
 .sheet :global(.crew-card) { font-size: 1.05rem; }

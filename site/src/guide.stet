@@ -1,6 +1,6 @@
 // The sheet that's printed for the crew: the cutting card, and the sample stems as examples.
 import icons { Icon }
-import ./card { Choice, value_by_card, write_card }
+import ./card { Choice, is_weak, value_by_card, write_card }
 import ./card_table { CardTable }
 import ./desk
 import ./doubt_note { DoubtNote }
@@ -15,7 +15,15 @@ var has_examples = true
 pub view Guide() {
   live card = write_card(desk.mill, desk.stems)
   live by_card = desk.profiles.sum(profile => value_by_card(desk.mill, profile, @card))
-  live best = tally(desk.stems).value
+  live sold = tally(desk.stems)
+  live best = @sold.value
+  live caution: Text? = if not @card.is_empty() and @sold.logs == 0 {
+    "This card hasn't been tried on any logs."
+  } else if is_weak(@by_card, @best) {
+    "This card loses much of the value at these prices."
+  } else {
+    none
+  }
 
   <div class="guide">
     <aside class="panel">
@@ -29,17 +37,30 @@ pub view Guide() {
           " On your stems, following it earns {words.money(@by_card)} of the best {words.money(@best)}."
         </p>
       }
+      <Caution text={@caution}/>
       <label><input type="checkbox" checked={edit @has_examples}/>"Include the sample stems"</label>
       <button class="primary" on.click={Window.print()}><Icon name={icons.printer}/>"Print"</button>
     </aside>
     <article class="sheet light">
       <header><h2>"Cutting guide"</h2><p>{desk.mill.name}</p></header>
+      if @best > 0 {
+        <p class="share">
+          "On the sample stems, following this card keeps "
+          <strong>{words.share_kept(@by_card, @best)}</strong>
+          " of the best value."
+        </p>
+      }
+      <Caution text={@caution}/>
       <Steps trim={desk.mill.trim}/>
       <CardTable mill={desk.mill} card={@card}/>
       <LeftOff mill={desk.mill} card={@card}/>
       if @has_examples and not desk.stems.is_empty() { <Examples card={@card}/> }
     </article>
   </div>
+}
+
+view Caution(text: Text?) {
+  if text is some(caution) { <p class="caution alert warning">{caution}</p> }
 }
 
 view Steps(trim: Int) {

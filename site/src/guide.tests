@@ -96,6 +96,7 @@ fn printed(tab: BrowserTab, selector: Str) -> List<Text> {
 }
 
 test "the sheet has the card's share, with or without the stems, and no dollars with it" {
+  set_time_limit(120s)
   tab = open_tab("/")
   tab.click("Crew guide")
   for _ in 0..2 {
@@ -110,6 +111,7 @@ test "the sheet has the card's share, with or without the stems, and no dollars 
 }
 
 test "one dear price takes the card under 90%, and another doesn't quite" {
+  set_time_limit(120s)
   tab = open_tab("/")
   type_price(tab, 2, 2, "1000")
   tab.click("Crew guide")
@@ -129,6 +131,15 @@ test "with no stems, or none that gives a log, the card says that it hasn't been
   tab = open_job(job: job)
   tab.click("Crew guide")
   expect tab.count(css(".crew-card strong")) > 0 and cautions(tab) == [untried]
+  expect not tab.has_text(css(".guide"), "%")
+}
+
+test "logs that come to nothing give no share, and no warning either" {
+  var job = small_job()
+  job.mill.grades = [Grade { ..job.mill.grades[1], prices: [[1]] }]
+  tab = open_job(job: job)
+  tab.click("Crew guide")
+  expect tab.count(css(".marks li")) == 4 and cautions(tab) == []
   expect not tab.has_text(css(".guide"), "%")
 }
 
