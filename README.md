@@ -9,8 +9,8 @@ and have been tried mostly in Chromium.
   how far each uncut length's price must rise. Pick any cell to ask the same of that cell alone.
 - **Stems.** Enter each stem's taper, and type its rotten or crooked stretches or drag along its
   picture to mark them.
-- **Crew guide.** Print a card of logs in order of preference. The page says how much of the best
-  value a crew would keep by following it.
+- **Crew guide.** Print a card of logs in order of preference. The sheet says how much of the best
+  value a crew would keep by following it, and warns if that's under 90%.
 
 It opens on a made-up mill and stand. The top bar has Undo, saves and opens the job as a file, and
 starts a blank one. It asks before it replaces a job of your own.
@@ -79,6 +79,7 @@ These are proved for every price list and stem within those limits. The files ar
 | Raising a price, or filling in a blank one, never lowers a stem's best value. | promises.stet |
 | No other way of cutting a stem earns more than the one that's found. | cutting.stet |
 | Each log is listed with its column's length and its small end, which is in its row's class. Its volume follows from its ends and that length, and its value is that volume at its cell's price, to the nearest cent. | harvest.stet, logs.stet |
+| A log is given its real small end just when that's in another class, and is found to be one that the mill may refuse just when that class is blank for its length. The count is of just those logs, and names just their stems. | doubts.stet, harvest.stet |
 | The counts, volumes and values in the grid of logs and in the totals are the sums of those logs. | harvest.stet |
 | A stem tapers evenly between its diameters, rounded down to a millimeter. | stem.stet |
 | Adding, changing or removing one diameter or defect leaves the others as they were. Moving a defect's start leaves its end, or past its end takes it along, as far as the top. | stem.stet, stem_edits.stet |
@@ -89,24 +90,27 @@ These are proved for every price list and stem within those limits. The files ar
 | A rise lowers no price, and changes none outside its length or cell. Raising a length leaves its blanks blank. | rise.stet |
 | The mill buys every size that a line of the card allows. Wherever a log that it buys could begin, some line fits. | card.stet, proofs/card.stet |
 | The card is scored on the cuts that its steps give: the first line that fits, or else move up. They obey the same rules of grade, class and saw cut. | card.stet |
+| A card is found to be weak just when its share, rounded down to a tenth of a percent, is under 90%. | card.stet |
 | Opening a file or starting again only replaces a job once you've agreed, unless it's the sample or the blank one, unchanged. | app.stet |
 | Cutting a stem, finding a rise, and writing and scoring the card always end, and never panic. | harvest.stet, rise.stet, card.stet |
 
 Where the proofs stop:
 - A log's ends are the diameters that count, which above a narrow place are less than the real ones.
-  So a log is never below its class, but may really be above it, and worth more or less.
+  So a log is never below its class, but may really be above it. It's then marked, but its value is
+  still that of the class that it's listed in.
 - They take Smalian's formula as given. It's only tested, by hand and against floating point.
 - They cover the functions that work the figures out. That the page passes them the right job, and
   shows their answers in the right places, is only tested.
 - They trust Stet's own libraries, and don't say how long a search takes. In Chromium, an edit took
-  0.1 s with 100 stems of 25 m and 18 lengths, and 3 s at every limit. Opening the crew guide took
-  up to 2 s with 100 stems, but held up the page for 17 to 31 s when six full grades also had every
-  other class blank. That's left as it is, since no mill prices that way.
+  0.1 s with 100 stems of 25 m and 18 lengths, and 3 s at every limit, where pasting a whole grid
+  took 14 s. Opening the crew guide took up to 3 s with 100 stems, but held up the page for 17 to
+  31 s when six full grades also had every other class blank. That's left as it is, since no mill
+  prices that way.
 - The limits on a job are checked at run time, as it's typed or read from a file or the browser's
   storage. The totals and the card rely on the limit of 100 stems.
 
 **How near the card comes to the best value is only tested.** It's a rule of thumb, and may not be
-the best card there is, so the page always gives its score. On the sample's stems, card.tests holds
+the best card there is, so the page gives its score. On the sample's stems, card.tests holds
 it to these shares, and other prices or stems may do worse:
 
 | The sample's prices | The card keeps at least |
@@ -118,7 +122,9 @@ it to these shares, and other prices or stems may do worse:
 | with any one grade scaled, in six steps from 30% to 400% | 95% |
 
 These are only tested too:
-- reading what's typed, and putting a grade's lengths and classes in order
+- reading what's typed or pasted, and putting a grade's lengths and classes in order
+- which cells a paste changes, and that a refused one changes nothing
+- when a card is said not to have been tried
 - that with no stems, the card never prefers a length to one of its grade that pays more in every
   class
 - which changes to a diameter are refused
@@ -128,14 +134,18 @@ These are only tested too:
 - all that the page does and shows, including its forms, drawings, Undo, files, other tabs and
   printout. The printout was tried with Chromium's print styles, and not on paper
 
-Two tests compare the code with plain models: the best value with a slow search of every cutting, on
-small generated stems, and a grade's prices after every change among six lengths and classes.
+Five tests compare the code with plain models:
+- the best value, with a slow search of every cutting, on small generated stems
+- a grade's prices, after every change among six lengths and classes
+- the saved job, after pasting blocks of one or two rows and up to five columns on six selections
+- what counts as a price, with the grid's own reading of a number, on short entries
+- the marks and the count that the page shows, on stems that swell and narrow at random
 
 ## The code
 
-The rules have no vars or views: units, stem, stem_edits, mill, logs, cutting, pieces, harvest,
-rise, ladder and card. The state is in desk (the job and Undo), board (the grid's cursor) and
-screens. The views begin at app.stet, and most have a style sheet and tests of the same name.
+The rules have no vars or views: units, stem, stem_edits, mill, logs, cutting, pieces, doubts,
+harvest, rise, ladder and card. The state is in desk (the job and Undo), board (the grid's cursor)
+and screens. The views begin at app.stet, and most have a style sheet and tests of the same name.
 
 The page uses Stet's look, extra/data_table and its grid, extra/undo, icons, uploads' file button,
 and the widgets for dialogs, toasts, tabs, menus, tooltips, shortcuts and MultiSelect. It leaves two
