@@ -45,17 +45,26 @@ pub fn choose_grade(grade: Size) {
 
 // Keeps a block from reaching the grid if its prices could land under the wrong lengths.
 pub fn check_paste(event: ClipboardEvent) {
+  explain_refusal.stop()
+
   // A paste begins at the selection's left edge, wherever in it the cursor is.
   is_on_names = @cursor.block?.left == 0
-  block = clipboard_text.read(event.clipboard_data?.get_data("text/plain") else "")
-  if not is_on_names or fits_on_names(block, @rules) { return }
+  pasted = clipboard_text.read(event.clipboard_data?.get_data("text/plain") else "")
+  if not is_on_names or fits_on_names(pasted, @rules) { return }
 
   event.prevent_default()
   event.stop_propagation()
-  toasts.show(
+  explain_refusal()
+}
+
+// Stopping this takes its toast away, so that it's never read as being about a later paste.
+action explain_refusal() {
+  restart if running
+
+  _ = await toasts.show_with_button(
     "Nothing was pasted, since the columns don't line up. Click the first price and paste again.",
+    "OK",
     kind: :error,
-    duration: 10s,
   )
 }
 

@@ -52,6 +52,9 @@ test "wherever a block of any shape is pasted, each price goes under its own len
   var job = square_job(), next_price = 10
   tab = open_job(job: job)
 
+  // The check on pastes has to come back with the grid.
+  for screen in ["Stems", "Prices"] { tab.click(screen) }
+
   for first_width in 1..=5 {
     for second_width in 0..=5 {
       block = [first_width, second_width]

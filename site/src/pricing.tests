@@ -73,6 +73,7 @@ test "prices that are pasted on the class names are refused, and leave nothing t
   tab.click(cell_of("prices", 0, 0))
   paste_rows(tab, [["41", "42", "43"], ["44", "45", "46"]])
   expect prices(tab) == ["41.00", "42.00", "43.00", "44.00", "45.00", "46.00", "", "", ""]
+  expect not tab.has_text(css("body"), "paste again")
 }
 
 test "a block that has the class names too can be pasted on them" {
