@@ -8,7 +8,8 @@ and have been tried mostly in Chromium.
   Every sample stem is recut after each edit, and a matching grid fills with the logs. Beside it is
   how far each uncut length's price must rise. Pick any cell to ask the same of that cell alone.
 - **Stems.** Enter each stem's taper, and type its rotten or crooked stretches or drag along its
-  picture to mark them.
+  picture to mark them. Say how many trees it stands for, so that the figures are those of the whole
+  sale. Or paste all the stems from a cruise sheet.
 - **Crew guide.** Print a card of logs in order of preference. The sheet says how much of the best
   value a crew would keep by following it, and warns if that's under 90%.
 
@@ -19,6 +20,37 @@ starts a blank one. It asks before it replaces a job of your own.
     stet test           # most of the page tests need Chromium
     stet prove
     stet release        # writes the site to site/dist
+
+## Trees
+
+- A stem stands for a whole number of trees, from 0 to 9,999. It's 1 for a new stem, and in jobs that
+  were saved without it. A duplicate keeps it.
+- A stem of n trees gives the sale's figures, rises and card just as n copies of it would. Its own
+  picture, logs and value are those of one tree, and changing the number recuts nothing.
+- A stem of 0 trees is cut and drawn, and marked as left out. It has no part in the figures, the
+  rises or the guide, and a picked cell's logs aren't outlined on it. The totals then say, for
+  instance, "8 trees from 8 of 10 stems".
+- The rises on offer are the least that win any tree, at least half of those that can be won, and
+  all of them. If one stem alone would give the log first, it's named.
+
+## The cruise sheet
+
+- Its columns are Stem, Trees, At (m), Diameter (cm), Defect and To (m), with tabs between them.
+  Anything further right is a fault, and missing cells at a row's end are blank.
+- A row gives a diameter at At, or "rot" or "crook" in any case from At to To, or both. A row that
+  gives neither is a fault, even if it has a name and trees. So is a To without a defect.
+- Rows with exactly the same name are one stem, in any order, and a blank name is that of the row
+  above. Stems come in the order in which they first appear. Rows that give a stem's trees have to
+  agree, and if none does, it has 1.
+- Spaces around a cell are skipped, and so is a line with only blank cells. So is the whole of the
+  first row that isn't blank, if it begins Stem, Trees, in any case. Line numbers count every line.
+- Names, numbers and stems have the same limits as when typed. A name has up to 30 characters, and a
+  number has no comma. Quotation marks are just part of a name.
+- Any fault refuses the whole sheet, as does having no stems. The first ten are listed, each with its
+  line or its stem, and the text stays to be put right.
+- Before anything changes, the page says how many stems and trees it read, and names each stem that
+  has a swelling. Adding them is refused if the job has exactly the same name. Adding or replacing is
+  refused past 100 stems, is one step of Undo, and leaves the mill alone.
 
 ## What the brief left open
 
@@ -40,7 +72,7 @@ starts a blank one. It asks before it replaces a job of your own.
   mill may refuse it, and it's counted beside the totals. No cut, value, rise or card depends on it.
 - A stem can't be shortened into a defect. The defect has to be shortened or removed first.
 - Logs are at least one saw cut apart. Waste costs nothing, and may be anywhere along the stem.
-- An *unwanted* length is one that no sample stem gives. Its rise is added to each of its prices
+- An *unwanted* length is one that none of the trees gives. Its rise is added to each of its prices
   that isn't blank, and is the least at which cutting it earns *more*. Just below that, it may tie,
   and so be cut for no gain.
 - When a grade is edited, a length or class that stays keeps its prices. So does one that's
@@ -55,7 +87,7 @@ starts a blank one. It asks before it replaces a job of your own.
   lines then move ahead of their grade, or for one class ahead of everything, if each earns another
   half a percent. A line is left off if one above it fits wherever it would.
 - The card's share of the best value is printed on the sheet, rounded down to a tenth of a percent.
-  Under 90%, there's a warning beside the sheet and on it. If the card has lines but the stems give
+  Under 90%, there's a warning beside the sheet and on it. If the card has lines but the trees give
   no logs, both say that it hasn't been tried. If they give logs that come to $0.00, there's no share
   and no warning. Nothing stops a card from being printed.
 - A job may have 6 grades, each of 12 lengths and 24 classes, and 100 stems of up to 100 m and
