@@ -2,7 +2,7 @@
 import fields
 import unicode
 import ./mill { LogLength }
-import ./units { Diameter, Position, Price }
+import ./units { Diameter, Position, Price, Trees }
 
 pub type Meters = Decimal(2)
 pub type Centimeters = Decimal(1)
@@ -52,6 +52,14 @@ pub fn diameter_of(entry: Centimeters) -> Diameter {
   Diameter.of(entry.units) else fail Refusal { reason: "A diameter has to be from 0.1 to 300 cm." }
 }
 
+data Count { trees: Trees }
+Count is fields.Fields
+
+pub fn read_trees(text: Str) -> Trees {
+  fields.read<Count>(Map.of([text], it => ("trees", it)))?.trees
+    else fail Refusal { reason: "Trees have to be a whole number from 0 to 9999, with no comma." }
+}
+
 // A length in meters, such as "4.9", as a mill's list would have it.
 pub fn read_log_length(text: Str) -> LogLength? {
   LogLength.of((try Meters.read(text.trim())).units)
@@ -68,3 +76,5 @@ expect read_diameter("24.5") == 245 and read_diameter("0") is none and read_diam
 expect position_of(100) == 10_000 and diameter_of(0.1) == 1
 expect position_of(-0.01) fails Refusal { .. }
 expect diameter_of(300.1) fails Refusal { .. }
+expect read_trees("0") == 0 and read_trees(" 9999 ") == 9999
+expect read_trees("1,200") fails Refusal { .. }

@@ -7,8 +7,11 @@
 
 .open { display: flex; flex-wrap: wrap; gap: 0.9rem; }
 .portrait { --picture-height: 6.5rem; flex: 1 0 100%; }
-.title { width: 12rem; margin-inline-end: auto; font-size: 1.1rem; font-weight: 600; }
+.title { width: 12rem; font-size: 1.1rem; font-weight: 600; }
 .title:not(:hover, :focus) { border-color: var(--border); }
+.count { display: flex; align-items: center; gap: 0.5rem; margin: 0 auto 0 0; }
+.count input { width: 4.5rem; text-align: end; }
+.each { margin: 0; color: var(--muted-foreground); font-size: 0.8rem; }
 .left { flex: 1 1 17rem; min-width: 0; }
 
 .right {
@@ -37,6 +40,7 @@ li button {
 li button:hover { background: var(--muted); }
 li button[aria-current=true] { background: color-mix(in oklab, var(--primary) 15%, transparent); }
 li span { display: grid; line-height: 1.3; overflow-wrap: anywhere; }
+li .worth { flex: none; text-align: end; }
 li small { color: var(--muted-foreground); }
 
 @media (max-width: 860px) {
@@ -44,5 +48,6 @@ li small { color: var(--muted-foreground); }
   ul { display: flex; overflow-x: auto; }
   li { flex: none; max-width: 42%; }
   li button { flex-wrap: wrap; gap: 0 0.75rem; }
+  li .worth { text-align: start; }
   .portrait { --picture-height: 4rem; }
 }

@@ -3,6 +3,7 @@ import icons { Icon }
 import widgets/toasts
 import ./cut_list { CutList }
 import ./desk
+import ./entries { read_trees }
 import ./marker { Marker }
 import ./outline { Scale }
 import ./screens
@@ -11,6 +12,7 @@ import ./stem_edits
 import ./stem_fields { Defects, Remove, Taper, change_stem }
 import ./stem_form { StemForm }
 import ./stem_picture { Legend, Ruler, StemPicture }
+import ./tree_count { TreeCount }
 import ./words
 
 pub view Stand() {
@@ -38,7 +40,10 @@ pub view Stand() {
                   "{words.meters(cut.profile.length())} m × {words.centimeters(cut.profile.diameters[0])} cm"
                 </small>
               </span>
-              {words.money(cut.value())}
+              <span class="worth">
+                {words.money(cut.value())}
+                <TreeCount trees={cut.profile.stem.trees}/>
+              </span>
             </button>
           </li>
         }
@@ -79,7 +84,12 @@ view OpenStem(index: Size) {
     <div class="right">
       <Defects key={@stem_count} index={index} stem={@cut.profile.stem}/>
       <section class="panel cuts">
-        <header><h2>"Best cuts: {words.money(@cut.value())}"</h2></header>
+        <header>
+          <h2>"Best cuts: {words.money(@cut.value())}"</h2>
+          <p class="each">
+            "For one tree. In the sale: " <TreeCount trees={@cut.profile.stem.trees}/>
+          </p>
+        </header>
         <CutList mill={desk.mill} cut={@cut}/>
       </section>
     </div>
@@ -89,6 +99,11 @@ view OpenStem(index: Size) {
 view StemHeader(index: Size, stem: Stem) {
   fn rename(name: Str) {
     if not name.is_blank() { desk.change(job => job.stems[index].name = name.trim()) }
+  }
+
+  fn set_trees(text: Str) {
+    trees = read_trees(text) catch refusal { return toasts.show(refusal.reason, kind: :error) }
+    desk.change(job => job.stems[index].trees = trees)
   }
 
   fn duplicate() {
@@ -111,6 +126,15 @@ view StemHeader(index: Size, stem: Stem) {
       value={stem.name}
       on.change={rename(value)}
     />
+    <label class="count">
+      "Trees"
+      <input
+        key={@stem_count}
+        inputmode="numeric"
+        value="{stem.trees}"
+        on.change={set_trees(value)}
+      />
+    </label>
     <Legend mill={desk.mill}/>
     <div>
       <button

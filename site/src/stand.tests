@@ -65,6 +65,7 @@ test "whichever field is being typed in when its stem goes, the next stem starts
   set_time_limit(120s)
   field = each(
     "Stem's name",
+    "Trees",
     "Place 2",
     "Diameter 2",
     "New place",
@@ -79,13 +80,14 @@ test "whichever field is being typed in when its stem goes, the next stem starts
   job.stems[1].name = "Next"
   tab = open_job(job: job)
   tab.click("Stems")
-  tab.type(field, "5.5")
+  typed = if field == "Trees" { "55" } else { "5.5" }
+  tab.type(field, typed)
 
   // Another tab removes the first stem.
   _ = job.stems.remove(0)
   tab.store(:local, "job", json.encode(job))
   tab.press("enter")
-  expect tab.value(field) != "5.5" and tab.stored(:local, "job") == json.encode(job)
+  expect tab.value(field) != typed and tab.stored(:local, "job") == json.encode(job)
 }
 
 test "a job holds a hundred stems" {
@@ -95,4 +97,36 @@ test "a job holds a hundred stems" {
   tab.click("Stems")
   tab.click("Duplicate stem")
   expect tab.is_disabled("Duplicate stem") and tab.is_disabled("Add stem")
+}
+
+test "a stem's trees are saved, duplicated and undone, and a new stem has one" {
+  tab = open_job()
+  tab.click("Stems")
+  enter(tab, "Trees", "1200")
+  tab.click("Duplicate stem")
+  expect tab.texts(css(".stems .trees")) == ["1,200 trees", "1 tree", "1,200 trees"]
+  enter(tab, "Trees", "0")
+  expect tab.texts(css(".cuts h2, .cuts .trees")) == ["Best cuts: $60.00", "0 trees, left out"]
+  tab.click("Undo")
+  expect tab.value("Trees") == "1200"
+  tab.click("Redo")
+
+  tab.click("Add stem")
+  tab.type("Length in meters", "3")
+  tab.type("Butt diameter in centimeters", "35.7")
+  enter(tab, "Top diameter in centimeters", "35.7")
+  tab.reload()
+  expect tab.texts(css(".yard .trees")) == ["1,200 trees", "1 tree", "0 trees, left out", "1 tree"]
+  expect tab.texts(css(".yard .value")) == ["$60.00", "$36.00", "$60.00", "$30.00"]
+}
+
+test "trees that aren't a whole number from 0 to 9,999 are refused, and the page says why" {
+  tab = open_job()
+  tab.click("Stems")
+  for text in ["10000", "-1", "2.5", "", "x"] {
+    enter(tab, "Trees", text)
+    expect tab.value("Trees") == "1" and tab.is_disabled("Undo")
+    expect tab.has_text(css(".toasts"), "a whole number from 0 to 9999")
+    tab.click("Dismiss")
+  }
 }

@@ -1,6 +1,6 @@
 // A sample stem, as the contractor measured it.
 import json { Json }
-import ./units { Diameter, Position }
+import ./units { Diameter, Position, Trees }
 
 pub table Flaw | label: Str {
   rot          | "Rot"
@@ -22,6 +22,7 @@ pub type Stem {
   pub name: Text,
   pub readonly readings: List<Reading>,
   pub readonly defects: List<Defect>,
+  pub trees: Trees = 1,
 }
   claim is_taper(@readings)
   claim every defect in @defects { defect.to <= @readings[@readings.size - 1].at }
@@ -36,7 +37,7 @@ fn is_taper(readings: [Reading]) -> Bool {
 
 // The readings may come in any order. Returns none unless one is at the butt, there's another
 // above it, no two share a place, and no defect goes past the top.
-pub fn Stem.of(name: Str, readings: [Reading], defects: [Defect]) -> Stem? {
+pub fn Stem.of(name: Str, readings: [Reading], defects: [Defect], trees: Trees = 1) -> Stem? {
   claim (result is none)
     == not (is_taper(readings.sorted_by(reading => reading.at)) and every defect in defects {
       any reading in readings { defect.to <= reading.at }
@@ -44,7 +45,9 @@ pub fn Stem.of(name: Str, readings: [Reading], defects: [Defect]) -> Stem? {
 
   // A log is only kept clear of the defects that the stem has, so none may be lost on the way in.
   claim if result is some(stem) {
-    stem.name == name and is_permutation(stem.readings, readings) and stem.defects == defects
+    (stem.name, stem.trees) == (name, trees)
+      and is_permutation(stem.readings, readings)
+      and stem.defects == defects
   }
 
   in_order = readings.sorted_by(reading => reading.at)
@@ -53,7 +56,7 @@ pub fn Stem.of(name: Str, readings: [Reading], defects: [Defect]) -> Stem? {
   top = in_order[in_order.size - 1].at
   if defects.any(defect => defect.to > top) { return none }
 
-  Stem { name, readings: in_order, defects }
+  Stem { name, readings: in_order, defects, trees }
 }
 
 pub fn Stem.length(self) -> Position { @readings[@readings.size - 1].at }

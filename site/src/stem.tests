@@ -43,3 +43,11 @@ test "a saved stem that makes no sense isn't read" {
   expect json.try_decode<Stem>(saved.replace("500", "0")) is none
   expect json.try_decode<Stem>(`{"name":"","readings":[],"defects":[]}`) is none
 }
+
+test "a stem that was saved without trees has one, and one with too many isn't read" {
+  earlier =
+    `{"name":"Fir","readings":[{"at":0,"diameter":300},{"at":500,"diameter":200}],"defects":[]`
+  expect json.try_decode<Stem>(earlier + "}")?.trees == 1
+  expect json.try_decode<Stem>(earlier + `,"trees":9999}`)?.trees == 9999
+  expect json.try_decode<Stem>(earlier + `,"trees":10000}`) is none
+}

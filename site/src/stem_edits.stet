@@ -15,16 +15,18 @@ pub fn cone(name: Str, length: Position, butt: Diameter, top: Diameter) -> Stem 
 
 // A reading beyond the top makes the stem longer.
 pub fn add_reading(stem: Stem, reading: Reading) -> Stem {
+  claim if succeeds { result.trees == stem.trees }
   claim if succeeds {
     is_permutation(result.readings, stem.readings + [reading]) and result.defects == stem.defects
   }
 
-  Stem.of(stem.name, stem.readings + [reading], stem.defects)
+  Stem.of(stem.name, stem.readings + [reading], stem.defects, trees: stem.trees)
     else fail Refusal { reason: "There's already a diameter at {words.tape(reading.at)} m." }
 }
 
 // A reading stays between its neighbors, so that its row doesn't move while it's being edited.
 pub fn change_reading(stem: Stem, index: Size, reading: Reading) -> Stem {
+  claim if succeeds { result.trees == stem.trees }
   claim if succeeds {
     is_permutation(result.readings, stem.readings.with_item_at(index, reading))
       and result.defects == stem.defects
@@ -45,6 +47,7 @@ pub fn change_reading(stem: Stem, index: Size, reading: Reading) -> Stem {
 
 // Without its last reading, the stem ends at the one before.
 pub fn remove_reading(stem: Stem, index: Size) -> Stem {
+  claim if succeeds { result.trees == stem.trees }
   claim if succeeds {
     is_permutation(result.readings, stem.readings[..index] + stem.readings[index + 1..])
       and result.defects == stem.defects
@@ -62,11 +65,12 @@ fn with_readings(stem: Stem, readings: [Reading]) -> Stem {
     }
   }
 
-  Stem.of(stem.name, readings, stem.defects)
+  Stem.of(stem.name, readings, stem.defects, trees: stem.trees)
     else fail Refusal { reason: "A stem needs a diameter at its butt and at its top." }
 }
 
 pub fn add_defect(stem: Stem, flaw: Flaw, from: Position, to: Position) -> Stem {
+  claim if succeeds { result.trees == stem.trees }
   claim succeeds == (from < to <= stem.length())
   claim if succeeds {
     result.readings == stem.readings
@@ -77,6 +81,7 @@ pub fn add_defect(stem: Stem, flaw: Flaw, from: Position, to: Position) -> Stem 
 }
 
 pub fn change_defect(stem: Stem, index: Size, flaw: Flaw, from: Position, to: Position) -> Stem {
+  claim if succeeds { result.trees == stem.trees }
   claim succeeds == (from < to <= stem.length())
   claim if succeeds {
     result.readings == stem.readings
@@ -90,6 +95,7 @@ pub fn change_defect(stem: Stem, index: Size, flaw: Flaw, from: Position, to: Po
 
 // A defect whose start is moved past its end goes along with it, and keeps its length.
 pub fn move_defect_start(stem: Stem, index: Size, from: Position) -> Stem {
+  claim if succeeds { result.trees == stem.trees }
   claim if succeeds {
     result.readings == stem.readings
       and result.defects == stem.defects.with_item_at(index, result.defects[index])
@@ -112,7 +118,7 @@ pub fn move_defect_start(stem: Stem, index: Size, from: Position) -> Stem {
 }
 
 pub fn remove_defect(stem: Stem, index: Size) -> Stem {
-  claim result.readings == stem.readings
+  claim result.readings == stem.readings and result.trees == stem.trees
   claim result.defects == stem.defects[..index] + stem.defects[index + 1..]
 
   with_defects(stem, stem.defects[..index] + stem.defects[index + 1..])
@@ -133,7 +139,9 @@ fn defect_on(stem: Stem, flaw: Flaw, from: Position, to: Position) -> Defect {
 fn with_defects(stem: Stem, defects: [Defect]) -> Stem {
   proved require every defect in defects { defect.to <= stem.length() }
   claim result.readings == stem.readings and result.defects == defects
+  claim result.trees == stem.trees
   claim never panics
 
-  Stem.of(stem.name, stem.readings, defects) else panic("its readings made a stem before")
+  Stem.of(stem.name, stem.readings, defects, trees: stem.trees)
+    else panic("its readings made a stem before")
 }

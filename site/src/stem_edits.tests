@@ -43,3 +43,17 @@ test "a defect's start stretches it, or past its end moves it" {
   expect move_defect_start(rotten(), 0, 900).defects == [Defect { flaw: :rot, from: 900, to: 1000 }]
   expect move_defect_start(rotten(), 0, 1000) fails Refusal { .. }
 }
+
+test "a stem keeps its trees through every edit" {
+  var stem = rotten()
+  stem.trees = 70
+  expect [
+    add_reading(stem, Reading { at: 100, diameter: 390 }),
+    change_reading(stem, 1, Reading { at: 500, diameter: 310 }),
+    remove_reading(stem, 1),
+    add_defect(stem, :crook, 0, 100),
+    change_defect(stem, 0, :crook, 0, 100),
+    move_defect_start(stem, 0, 100),
+    remove_defect(stem, 0),
+  ].all(edited => edited.trees == 70)
+}

@@ -20,9 +20,11 @@ li.line {
 }
 
 .recut { background: color-mix(in oklab, var(--primary) 8%, transparent); }
-.value { grid-area: value; text-align: end; font-weight: 600; }
+.worth { display: grid; grid-area: value; justify-items: end; line-height: 1.3; }
+.value { font-weight: 600; }
 
 @media (max-width: 640px) {
   .line { grid-template: "name value" "drawing drawing" / minmax(0, 1fr) auto; }
   li.line { padding-block: 0.4rem; }
+  .worth { display: flex; flex-direction: row-reverse; align-items: baseline; gap: 0.6rem; }
 }

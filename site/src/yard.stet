@@ -5,6 +5,7 @@ import ./harvest { Area, CutStem, Mark }
 import ./outline { Scale }
 import ./stem_picture { EarlierCuts, Legend, Ruler, StemPicture }
 import ./screens
+import ./tree_count { TreeCount }
 import ./words
 
 pub view Yard() {
@@ -53,7 +54,10 @@ view Line(index: Size, cut: CutStem, scale: Scale) {
         marked={board.cell.map(cell => Area.of(cell))}
       />
     </div>
-    <span class="value">{words.money(cut.value())}</span>
+    <div class="worth">
+      <span class="value">{words.money(cut.value())}</span>
+      <TreeCount trees={cut.profile.stem.trees}/>
+    </div>
   </li>
 }
 
