@@ -14,7 +14,7 @@ test "the page opens on a sample, with its stems already cut" {
 test "the totals are those of the logs" {
   tab = open_job()
   expect tab.texts(css(".totals dt"))
-    == ["Value of 2 stems", "In 4 logs", "Average per m³", "Waste"]
+    == ["Value of 2 trees from 2 stems", "In 4 logs", "Average per m³", "Waste"]
   expect totals(tab) == ["$96.00", "1.100 m³", "$87.27", "1.37 m"]
 }
 

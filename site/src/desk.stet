@@ -20,6 +20,9 @@ pub live mill = @job.mill
 pub live profiles = @job.stems.map(stem => Profile(stem))
 pub live stems = @profiles.map(profile => cut_stem(@mill, profile))
 
+// The stems that have a part in the sale.
+pub live counted = @stems.filter(cut => cut.trees() > 0)
+
 pub live is_unreadable = @saved.is_unreadable
 pub live can_undo = @history.can_undo()
 pub live can_redo = @history.can_redo()

@@ -1,4 +1,4 @@
-// The sample stems as they would be cut, and the totals that the page shows for them.
+// The sample stems as they would be cut, and the totals for all the trees that they stand for.
 import ./cutting { best_cuts, is_best }
 import ./doubts { Doubt, doubt_about, is_fair_warning }
 import ./job { max_stems }
@@ -8,7 +8,7 @@ import ./pieces {
   Lengths, Piece, add_up, is_laid_out, lay_out, length_in_logs, length_in_waste, runs_to,
 }
 import ./stem { Profile }
-import ./units { Diameter, Position, max_length }
+import ./units { Diameter, Position, max_length, max_trees }
 
 // A log as the mill's scaler would write it down. Its `length` leaves out the trim.
 pub data Ticket {
@@ -72,8 +72,11 @@ pub spec fn is_scaled_right(mill: Mill, profile: Profile, ticket: Ticket) -> Boo
     and ticket.value == payment(ticket.liters, mill.price(cell))
 }
 
+pub fn CutStem.trees(self) -> Int { @profile.stem.trees }
+
 pub fn CutStem.logs(self) -> List<Log> { @tickets.map(ticket => ticket.log) }
 
+// What one tree is worth.
 pub fn CutStem.value(self) -> Int {
   claim never panics
 
@@ -109,51 +112,50 @@ pub fn Area.has(self, cell: Cell) -> Bool {
 
 pub data Tally { logs: Int = 0, liters: Int = 0, value: Int = 0 }
 
-// Adds up the logs that are sold in one part of the price list.
+// Adds up the logs that all the trees give in one part of the price list.
 pub fn tally(stems: [CutStem], area: Area = Area {}) -> Tally {
   require stems.size <= max_stems
-  claim result.is_bounded(stems.size)
-  claim result.logs == stems.sum(stem => stem.sold_in(area).size)
-  claim result.liters == stems.sum(stem => stem.sold_in(area).sum(ticket => Int(ticket.liters)))
-  claim result.value == stems.sum(stem => stem.sold_in(area).sum(ticket => Int(ticket.value)))
-  claim if area == Area {} { result.value == stems.sum(stem => stem.value()) }
+  claim result.is_bounded(stems.size * max_trees)
+  claim result.logs == stems.sum(cut => cut.trees() * cut.sold_in(area).size)
+  claim result.liters
+    == stems.sum(cut => cut.trees() * cut.sold_in(area).sum(ticket => Int(ticket.liters)))
+  claim result.value
+    == stems.sum(cut => cut.trees() * cut.sold_in(area).sum(ticket => Int(ticket.value)))
+  claim if area == Area {} { result.value == stems.sum(cut => cut.trees() * cut.value()) }
   claim never panics
 
   var total = Tally {}
-  for at, stem in stems {
-    invariant total.is_bounded(at)
-    invariant total.liters
-      == stems[..at].sum(it => it.sold_in(area).sum(ticket => Int(ticket.liters)))
-    invariant total.value
-      == stems[..at].sum(it => it.sold_in(area).sum(ticket => Int(ticket.value)))
+  for at, cut in stems {
+    invariant total.is_bounded(at * max_trees)
 
-    spec before = total
-    for i, ticket in stem.tickets {
-      invariant 0 <= total.logs - before.logs <= i
-        and 0 <= total.liters - before.liters <= i * max_liters
-        and 0 <= total.value - before.value <= i * max_cents
-      invariant total.liters
-        == before.liters
-          + stem.tickets[..i].filter(it => area.has(it.log.cell)).sum(it => Int(it.liters))
-      invariant total.value
-        == before.value
-          + stem.tickets[..i].filter(it => area.has(it.log.cell)).sum(it => Int(it.value))
-
-      if not area.has(ticket.log.cell) { continue }
-      total.logs += 1
-      total.liters += ticket.liters
-      total.value += ticket.value
-    }
+    one = tally_one_tree(cut, area)
+    total.logs += cut.trees() * one.logs
+    total.liters += cut.trees() * one.liters
+    total.value += cut.trees() * one.value
   }
 
   total
 }
 
-// No more than this many stems could give, which keeps the sums far from overflowing.
-pub spec fn Tally.is_bounded(self, stems: Int) -> Bool {
-  0 <= @logs <= stems * max_length
-    and 0 <= @liters <= stems * max_length * max_liters
-    and 0 <= @value <= stems * max_length * max_cents
+fn tally_one_tree(cut: CutStem, area: Area) -> Tally {
+  claim result.is_bounded(1)
+  claim result.logs == cut.sold_in(area).size
+  claim result.liters == cut.sold_in(area).sum(ticket => Int(ticket.liters))
+  claim result.value == cut.sold_in(area).sum(ticket => Int(ticket.value))
+
+  sold = cut.tickets.filter(ticket => area.has(ticket.log.cell))
+  Tally {
+    logs: sold.size,
+    liters: sold.sum(ticket => Int(ticket.liters)),
+    value: sold.sum(ticket => Int(ticket.value)),
+  }
+}
+
+// No more than this many trees could give, which keeps the sums from overflowing.
+pub spec fn Tally.is_bounded(self, trees: Int) -> Bool {
+  0 <= @logs <= trees * max_length
+    and 0 <= @liters <= trees * max_length * max_liters
+    and 0 <= @value <= trees * max_length * max_cents
 }
 
 pub spec fn CutStem.sold_in(self, area: Area) -> [Ticket] {
@@ -170,30 +172,41 @@ pub fn Tally.average_price(self) -> Int? {
   if @liters > 0 { (@value * 1000 + @liters / 2) / @liters } else { none }
 }
 
+pub fn total_trees(stems: [CutStem]) -> Int { stems.sum(cut => cut.trees()) }
+
 pub fn total_lengths(stems: [CutStem]) -> Lengths {
   claim result.logs + result.saw_cuts + result.waste
-    == stems.sum(stem => Int(stem.profile.stem.length()))
-  claim result.logs == stems.sum(stem => length_in_logs(stem.pieces))
-  claim result.waste == stems.sum(stem => length_in_waste(stem.pieces))
+    == stems.sum(cut => cut.trees() * cut.profile.stem.length())
+  claim result.logs == stems.sum(cut => cut.trees() * length_in_logs(cut.pieces))
+  claim result.waste == stems.sum(cut => cut.trees() * length_in_waste(cut.pieces))
 
-  add_up(stems.flat_map(stem => stem.pieces))
+  var total = Lengths { logs: 0, saw_cuts: 0, waste: 0 }
+  for cut in stems {
+    one = add_up(cut.pieces)
+    total.logs += cut.trees() * one.logs
+    total.saw_cuts += cut.trees() * one.saw_cuts
+    total.waste += cut.trees() * one.waste
+  }
+
+  total
 }
 
 // How many logs the mill may refuse, and the names of the stems that they come from.
 pub data AtRisk { logs: Int, stems: List<Text> }
 
 pub fn at_risk(stems: [CutStem]) -> AtRisk {
-  claim result.logs == stems.sum(cut => cut.tickets.count(it => it.doubt?.may_be_refused == true))
+  claim result.logs
+    == stems.sum(cut => cut.trees() * cut.tickets.count(it => it.doubt?.may_be_refused == true))
   claim result.stems
     == stems
-      .filter(cut => cut.tickets.any(it => it.doubt?.may_be_refused == true))
+      .filter(cut => cut.trees() > 0 and cut.tickets.any(it => it.doubt?.may_be_refused == true))
       .map(cut => cut.profile.stem.name)
 
   var found = AtRisk { logs: 0, stems: [] }
   for cut in stems {
     count = cut.tickets.count(it => it.doubt?.may_be_refused == true)
-    found.logs += count
-    if count > 0 { found.stems.push(cut.profile.stem.name) }
+    found.logs += cut.trees() * count
+    if cut.trees() > 0 and count > 0 { found.stems.push(cut.profile.stem.name) }
   }
 
   found

@@ -1,6 +1,7 @@
 import json
 import test_tabs { BrowserTab, becomes_true, css, open_blank_tab, open_tab }
-import ./page_helpers { open_job, prices, small_job, totals, type_price }
+import ./page_helpers { open_job, prices, small_job, totals, type_price, with_trees }
+import ./sample { sample_job }
 
 with test_tabs
 
@@ -23,6 +24,18 @@ test "a downloaded job opens as it was" {
   expect prices(tab).all(price => price == "") and totals(tab)[0] == "$0.00"
   open_file(tab, tab.downloads()[0].body)
   expect becomes_true(2s, () => totals(tab)[0] == "$122.00")
+}
+
+test "a downloaded job keeps its trees" {
+  job = with_trees(sample_job(), [10, 60, 80, 210, 30, 140, 10, 270, 70, 120])
+  tab = open_job(job: job)
+  tab.click("Download")
+  choose(tab, "Load the sample")
+  tab.click("Replace")
+  expect totals(tab)[0] == "$1,263.34"
+  open_file(tab, tab.downloads()[0].body)
+  expect becomes_true(2s, () => totals(tab)[0] == "$65,994.90")
+  expect tab.stored(:local, "job") == json.encode(job)
 }
 
 test "Undo takes back loading the sample" {

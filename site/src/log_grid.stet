@@ -24,7 +24,7 @@ fn Measure.amount(self, sold: Tally) -> Int {
 
 fn Measure.text(self, sold: Tally) -> Text {
   match self {
-    :logs => "{sold.logs}"
+    :logs => sold.logs.with_commas()
     :volume => words.cubic_meters(sold.liters)
     :value => words.money(sold.value)
   }

@@ -4,7 +4,7 @@ import test_tabs { BrowserTab, css, open_blank_tab }
 import ./fixtures { cone, small_mill }
 import ./job { Job }
 import ./stem { Defect, Stem }
-import ./units { Position }
+import ./units { Position, Trees }
 
 // A meter of any of these stems is 100 liters. Ash gives two 3 m sawlogs for $60. Birch loses its
 // rotten butt, and gives a 3 m sawlog and a crooked pulp log for $36.
@@ -23,6 +23,12 @@ fn named_pole(name: Str, length: Position, defects: [Defect]) -> Stem {
   var stem = cone(length, 357, 357, defects: defects)
   stem.name = name
   stem
+}
+
+// The job with its stems standing for these numbers of trees, in order.
+pub fn with_trees(take job: Job, counts: [Trees]) -> Job {
+  for i, trees in counts { job.stems[i].trees = trees }
+  job
 }
 
 pub fn open_job(job: Job = small_job()) -> BrowserTab {

@@ -1,4 +1,4 @@
-// The mill's name and settings, beside what the whole sample comes to.
+// The mill's name and settings, beside what the whole sale comes to.
 import icons { Icon }
 import ./desk
 import ./harvest { at_risk }

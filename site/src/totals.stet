@@ -1,6 +1,6 @@
-// What the whole sample comes to.
+// What the whole sale comes to.
 import ./desk
-import ./harvest { tally, total_lengths }
+import ./harvest { tally, total_lengths, total_trees }
 import ./words
 
 pub view Totals() {
@@ -12,10 +12,16 @@ pub view Totals() {
   }
 
   live lengths = total_lengths(desk.stems)
+  live trees = total_trees(desk.stems).with_noun("tree", "trees")
+  live stems = desk.stems.size.with_noun("stem", "stems")
 
   <dl class="totals">
     <div>
-      <dt>"Value of {desk.stems.size.with_noun("stem", "stems")}"</dt>
+      <dt>
+        "Value of {@trees} from "
+        if desk.counted.size < desk.stems.size { "{desk.counted.size} of " }
+        {@stems}
+      </dt>
       <dd>{words.money(@sold.value)}</dd>
     </div>
     if @gain != 0 {

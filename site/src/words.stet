@@ -11,7 +11,9 @@ pub fn money_change(cents: Int) -> Text {
 }
 
 // A place on the tape, such as 4.90.
-pub fn tape(centimeters: Int) -> Text { "{centimeters / 100}.{(centimeters % 100).zero_pad(2)}" }
+pub fn tape(centimeters: Int) -> Text {
+  "{(centimeters / 100).with_commas()}.{(centimeters % 100).zero_pad(2)}"
+}
 
 // A log's length as a mill names it, such as 4.9 or 3.65.
 pub fn meters(centimeters: Int) -> Text {
@@ -63,7 +65,7 @@ expect [0, 5, 1234_50, -7_05].map(money) == ["$0.00", "$0.05", "$1,234.50", "−
 expect [3_20, -3_20].map(money_change) == ["+$3.20", "−$3.20"]
 expect [490, 365, 1000, 5].map(meters) == ["4.9", "3.65", "10.0", "0.05"]
 expect [240, 245].map(centimeters) == ["24", "24.5"]
-expect cubic_meters(1_045) == "1.045"
+expect cubic_meters(1_045) == "1.045" and tape(212_350) == "2,123.50"
 
 expect [(0, 0), (1, 300), (2, 3)].map(((part, whole)) => percent(part, whole))
   == ["0%", "<1%", "67%"]

@@ -43,6 +43,9 @@ pub view Yard() {
 view Line(index: Size, cut: CutStem, scale: Scale) {
   live was = cuts_before_edit(cut)
 
+  // The outlines show where the picked cell's logs come from, and a stem that's left out gives none.
+  live marked = if cut.trees() > 0 { board.cell.map(cell => Area.of(cell)) } else { none }
+
   <li class="line" class.recut={@was is not none}>
     <button class="link name" on.click={screens.open_stem(index)}>{cut.profile.stem.name}</button>
     <div class="drawing">
@@ -51,7 +54,7 @@ view Line(index: Size, cut: CutStem, scale: Scale) {
         mill={desk.mill}
         cut={cut}
         scale={scale}
-        marked={board.cell.map(cell => Area.of(cell))}
+        marked={@marked}
       />
     </div>
     <div class="worth">
