@@ -1,57 +1,57 @@
-// Each stem has its own least rise. Together they say how many stems a rise would win over.
-import ./units { Price }
+// Each stem has its own least rise. Together they say how many trees a rise would win over.
+import ./job { max_stems }
+import ./units { Price, Trees, max_price }
 
-// At this rise, `stems` of the sample stems would each give at least one of the logs.
-pub data Rung { rise: Price, stems: Int }
+// The least rise at which a stem, and so each of its trees, would give one of the logs.
+pub data Threshold { stem: Text, trees: Trees, rise: Price }
 
-// `rises` has each stem's least rise, or none if no rise would do. This returns the rises that win
-// the first stem, half of those that can be won, and all of them, leaving out repeats.
-pub fn rungs(rises: [Price?]) -> List<Rung> {
-  claim result.is_empty() == every rise in rises { rise is none }
+// At this rise, `trees` of the sale's trees would each give at least one of the logs.
+pub data Rung { rise: Price, trees: Int }
+
+// There's a threshold for each stem that some rise would win. This returns the rises that win the
+// first tree, half of those that can be won, and all of them, leaving out repeats.
+pub fn rungs(thresholds: [Threshold]) -> List<Rung> {
+  require thresholds.size <= max_stems
+  claim result.is_empty() == every it in thresholds { it.trees == 0 }
   claim if result.first() is some(first) {
-    rises.has(some(first.rise)) and every rise in rises { (rise else first.rise) >= first.rise }
+    every it in thresholds { it.trees == 0 or it.rise >= first.rise }
   }
 
   claim every rung in result {
-    rises.has(some(rung.rise))
-      and rung.stems == rises.count(rise => rise is some(least) and least <= rung.rise)
+    (any it in thresholds { it.trees > 0 and it.rise == rung.rise })
+      and rung.trees == thresholds.sum(it => if it.rise <= rung.rise { Int(it.trees) } else { 0 })
   }
 
   claim every i in 1..result.size { result[i - 1].rise < result[i].rise }
   claim if result.last() is some(last) {
-    every rise in rises { (rise else 0) <= last.rise }
+    every it in thresholds { it.trees == 0 or it.rise <= last.rise }
   }
 
   claim never panics
   claim terminates
 
-  in_order = rises.filter_map(rise => rise).sorted()
-  if in_order.is_empty() { return [] }
+  winnable = trees_won(thresholds, max_price)
+  if winnable == 0 { return [] }
 
-  first = in_order[0]
-  half = in_order[(in_order.size - 1) / 2]
-  last = in_order[in_order.size - 1]
+  first = least_to_win(thresholds, 1)
+  half = least_to_win(thresholds, (winnable + 1) / 2)
+  last = least_to_win(thresholds, winnable)
   var chosen: List<Price> = [first]
   if half > first { chosen.push(half) }
   if last > half { chosen.push(last) }
-  prove every rise in chosen {
-    in_order.count(least => least <= rise) == rises.count(it => it is some(least) and least <= rise)
-  } by {
-    counts_agree(rises, rise)
+  chosen.map(rise => Rung { rise, trees: trees_won(thresholds, rise) })
+}
+
+fn trees_won(thresholds: [Threshold], rise: Price) -> Int {
+  thresholds.sum(it => if it.rise <= rise { Int(it.trees) } else { 0 })
+}
+
+fn least_to_win(thresholds: [Threshold], trees: Int) -> Price {
+  var low: Price = 0, high: Price = max_price
+  while low < high {
+    middle = (low + high) / 2
+    if trees_won(thresholds, middle) >= trees { high = middle } else { low = middle + 1 }
   }
 
-  chosen.map(rise => Rung { rise, stems: in_order.count(least => least <= rise) })
+  low
 }
-
-proof fn counts_agree(rises: [Price?], rise: Price) {
-  claim rises.filter_map(it => it).count(least => least <= rise)
-    == rises.count(it => it is some(least) and least <= rise)
-
-  if rises.size > 0 { counts_agree(rises[..rises.size - 1], rise) }
-}
-
-expect rungs([]).is_empty() and rungs([none]).is_empty()
-expect rungs([500, none, 500]) == [Rung { rise: 500, stems: 2 }]
-
-expect rungs([900, 200, none, 700, 100, 400])
-  == [Rung { rise: 100, stems: 1 }, Rung { rise: 400, stems: 3 }, Rung { rise: 900, stems: 5 }]

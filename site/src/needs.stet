@@ -3,10 +3,9 @@ import widgets/toasts
 import ./board
 import ./desk
 import ./harvest { Area, tally }
-import ./ladder { Rung, rungs }
+import ./ladder { Rung, Threshold, rungs }
 import ./mill { Cell }
 import ./rise { Target, is_beyond_price, least_rise, raised }
-import ./units { Price }
 import ./words
 
 pub view Needs() {
@@ -22,6 +21,8 @@ pub view Needs() {
     </header>
     if desk.stems.is_empty() {
       <p class="muted">"Add a stem to find out."</p>
+    } else if desk.counted.is_empty() {
+      <p class="muted">"Every stem is left out. Give one some trees to find out."</p>
     } else {
       if @uncut.is_empty() {
         <p class="muted">"Every length of this grade is being cut."</p>
@@ -65,8 +66,8 @@ view Picked(cell: Cell) {
   }
 }
 
-// Each stem's least rise, and whether all the stems are beyond any price.
-data Findings { rises: List<Price?> = [], is_hopeless: Bool = true }
+// The least rise of each stem that has one, and whether all the stems are beyond any price.
+data Findings { thresholds: List<Threshold> = [], is_hopeless: Bool = true }
 
 view Need(target: Target, ...div) {
   var findings: Findings? = none
@@ -78,8 +79,16 @@ view Need(target: Target, ...div) {
     @findings = none
     await next_draw()
     var found = Findings {}, pause_at = Clock.monotonic() + 12ms
-    for profile in copy desk.profiles {
-      found.rises.push(least_rise(desk.mill, profile, target))
+    for cut in copy desk.counted {
+      profile = cut.profile
+      if least_rise(desk.mill, profile, target) is some(rise) {
+        found.thresholds.push(Threshold {
+          stem: profile.stem.name,
+          trees: profile.stem.trees,
+          rise,
+        })
+      }
+
       found.is_hopeless = found.is_hopeless and is_beyond_price(desk.mill, profile, target)
       if Clock.monotonic() > pause_at {
         await sleep(1ms)
@@ -93,15 +102,15 @@ view Need(target: Target, ...div) {
   <div class="need" ...>
     <h3>{name_of(target)}</h3>
     if @findings is some(known) {
-      <Answer target={target} rises={known.rises} is_hopeless={known.is_hopeless}/>
+      <Answer target={target} thresholds={known.thresholds} is_hopeless={known.is_hopeless}/>
     } else {
       <p class="muted">"Recutting…"</p>
     }
   </div>
 }
 
-view Answer(target: Target, rises: [Price?], is_hopeless: Bool) {
-  live steps = rungs(rises)
+view Answer(target: Target, thresholds: [Threshold], is_hopeless: Bool) {
+  live steps = rungs(thresholds)
 
   if @steps.first() is some(first) {
     <strong class="rise">{words.money_change(first.rise)}</strong>
@@ -112,12 +121,12 @@ view Answer(target: Target, rises: [Price?], is_hopeless: Bool) {
     >
       "Raise"
     </button>
-    <p class="first">"{first_to_change(rises, first)} would give it first."</p>
+    <p class="first">"{first_to_change(thresholds, first)} would give it first."</p>
     if @steps.size > 1 {
       <div class="more">
         for rung in @steps[1..] key rung.rise {
           <button class="small" on.click={raise(target, rung)}>
-            "{rung.stems} stems at {words.money_change(rung.rise)}"
+            "{rung.trees.with_noun("tree", "trees")} at {words.money_change(rung.rise)}"
           </button>
         }
       </div>
@@ -131,10 +140,10 @@ view Answer(target: Target, rises: [Price?], is_hopeless: Bool) {
   }
 }
 
-fn first_to_change(rises: [Price?], rung: Rung) -> Text {
-  if rung.stems > 1 { return "{rung.stems} stems" }
-  at = rises.find(some(rung.rise)) else panic("a rung is some stem's rise")
-  desk.job.stems.get(at)?.name else ""
+fn first_to_change(thresholds: [Threshold], first: Rung) -> Text {
+  [only] = thresholds.filter(it => it.rise == first.rise)
+    else return first.trees.with_noun("tree", "trees")
+  only.stem
 }
 
 fn raise(target: Target, rung: Rung) {

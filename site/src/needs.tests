@@ -1,7 +1,10 @@
 import test_tabs { BrowserTab, becomes_true, css, open_tab }
 import ./fixtures { cone }
 import ./mill { Grade }
-import ./page_helpers { cell_of, open_job, prices, show_grade, small_job, totals, type_price }
+import ./page_helpers {
+  cell_of, open_job, prices, show_grade, small_job, totals, type_price, with_trees,
+}
+import ./sample { sample_job }
 
 with test_tabs
 
@@ -53,7 +56,7 @@ test "a larger rise wins over more stems" {
   settle(tab)
   expect tab.texts(css(".needs .rise")) == ["+$22.52"]
     and tab.is_visible("Test would give it first.")
-  tab.click("2 stems at +$45.02")
+  tab.click("2 trees at +$45.02")
   expect tab.texts(css(".logs .sum")) == ["1", "3"]
 }
 
@@ -121,4 +124,45 @@ test "a double click raises one length, and not the next as well" {
   tab.double_click("Raise 3.1 m")
   tab.click("Undo")
   expect tab.is_disabled("Undo")
+}
+
+// The length, its least rise, what would give it first, and the other rises on offer.
+fn offer(tab: BrowserTab, place: Int) -> List<Text> {
+  settle(tab)
+  tab.texts(css(".needs .length:nth-child({place}) :is(h3, .rise, p, .more button)"))
+}
+
+test "the rises count trees, and one stem that gives the log first is named whatever its trees" {
+  tab = open_job(job: with_trees(sample_job(), [10, 60, 80, 210, 30, 140, 10, 270, 70, 120]))
+  expect offer(tab, 1) == [
+    "3.1 m",
+    "+$2.06",
+    "Stem 2 would give it first.",
+    "700 trees at +$20.42",
+    "1,000 trees at +$34.08",
+  ]
+}
+
+test "stems that tie for first are counted by their trees, and one that's left out doesn't tie" {
+  var job = small_job()
+  job.stems = [job.stems[0], cone(601, 357, 357)]
+  expect offer(open_job(job: with_trees(job, [1200, 34])), 1)
+    == ["4.0 m", "+$45.02", "1,234 trees would give it first."]
+  expect offer(open_job(job: with_trees(job, [0, 34])), 1)
+    == ["4.0 m", "+$45.02", "Test would give it first."]
+}
+
+test "a length that only the stems left out would give is unwanted, and they set no rise" {
+  tab = open_job(job: with_trees(sample_job(), [1, 1, 0, 1, 0]))
+  expect offer(tab, 2)[..3] == ["5.5 m", "+$0.77", "Stem 1 would give it first."]
+  expect offer(tab, 3)[..3] == ["6.1 m", "+$6.20", "Stem 4 would give it first."]
+}
+
+test "a stem that's left out holds out no hope, and with all left out the page says so" {
+  expect offer(open_job(job: with_trees(small_job(), [0, 5])), 1)
+    == ["4.0 m", "No price would get this from these stems."]
+  tab = open_job(job: with_trees(small_job(), [0, 0]))
+  expect tab.texts(css(".needs > p"))
+      == ["Every stem is left out. Give one some trees to find out."]
+    and tab.count(css(".needs .length")) == 0
 }
