@@ -271,11 +271,13 @@ fn ahead_of_all(mill: Mill, card: [Choice], choice: Choice) -> List<Choice> {
   without_shadowed(mill, [Choice { ..choice, limit }] + card)
 }
 
-fn earnings(mill: Mill, stems: [CutStem], card: [Choice]) -> Int {
-  proved require stems.size <= max_stems and every choice in card { choice.is_for(mill) }
+// What all the trees earn if the crew follows the card.
+pub fn earnings(mill: Mill, stems: [CutStem], card: [Choice]) -> Int {
+  require stems.size <= max_stems and every choice in card { choice.is_for(mill) }
+  claim result == stems.sum(cut => cut.trees() * value_by_card(mill, cut.profile, card))
   claim 0 <= result <= max_stems * max_length * max_cents
 
-  stems.sum(cut => value_by_card(mill, cut.profile, card))
+  stems.sum(cut => cut.trees() * value_by_card(mill, cut.profile, card))
 }
 
 // Everything that the mill buys: a choice for each unbroken run of prices down a column.

@@ -1,5 +1,5 @@
 import ./fixtures { Draw, cone, pole, small_mill }
-import ./harvest { cut_stem }
+import ./harvest { cut_stem, total_lengths }
 import ./mill { Cell, Grade }
 import ./rise { Target, raised }
 import ./sample { sample_job }
@@ -165,4 +165,31 @@ test "whichever grade of the sample pays best, the card keeps 95% of the best va
   (grade, percent) = (each(0..3), each(30, 60, 140, 170, 250, 400))
   for cell in mill.cells_of(grade) { mill.set_price(cell, mill.price(cell) * percent / 100) }
   expect share_kept(mill) >= 950
+}
+
+type Few = Int where 0 <= it <= 9
+
+test "stems of several trees, or none, give the same card and figures as that many copies" (
+  counts: [Few; 10],
+  cell: (Few, Few, Few),
+  price: Few,
+) {
+  set_time_limit(120s)
+
+  // One price is changed, so that some of the cards have exceptions.
+  changed = Cell { grade: cell.0 % 3, row: cell.1 % 3, column: cell.2 % 3 }
+  mill = sample_with(changed, price * 25_00)
+  var stems = List<CutStem>(), copies = List<CutStem>()
+  for i, stem in sample_job().stems {
+    copies.grow_by(counts[i], cut_stem(mill, Profile(stem)))
+    var several = copy stem
+    several.trees = counts[i]
+    stems.push(cut_stem(mill, Profile(several)))
+  }
+
+  card = write_card(mill, stems)
+  expect card == write_card(mill, copies)
+  expect earnings(mill, stems, card) == copies.sum(cut => value_by_card(mill, cut.profile, card))
+  expect tally(stems) == tally(copies) and total_lengths(stems) == total_lengths(copies)
+  expect tally(stems, area: Area.of(changed)) == tally(copies, area: Area.of(changed))
 }

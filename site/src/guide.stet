@@ -1,6 +1,6 @@
 // The sheet that's printed for the crew: the cutting card, and the sample stems as examples.
 import icons { Icon }
-import ./card { Choice, is_weak, value_by_card, write_card }
+import ./card { Choice, earnings, is_weak, value_by_card, write_card }
 import ./card_table { CardTable }
 import ./desk
 import ./doubt_note { DoubtNote }
@@ -8,14 +8,15 @@ import ./harvest { CutStem, tally }
 import ./mill { Mill }
 import ./outline { Scale }
 import ./stem_picture { StemPicture, log_name }
+import ./tree_count { TreeCount }
 import ./words
 
 var has_examples = true
 
 pub view Guide() {
-  live card = write_card(desk.mill, desk.stems)
-  live by_card = desk.profiles.sum(profile => value_by_card(desk.mill, profile, @card))
-  live sold = tally(desk.stems)
+  live card = write_card(desk.mill, desk.counted)
+  live by_card = earnings(desk.mill, desk.counted, @card)
+  live sold = tally(desk.counted)
   live best = @sold.value
   live caution: Text? = if not @card.is_empty() and @sold.logs == 0 {
     "This card hasn't been tried on any logs."
@@ -34,7 +35,7 @@ pub view Guide() {
       if @best > 0 {
         <p class="score">
           <strong>{words.share_kept(@by_card, @best)}</strong>
-          " On your stems, following it earns {words.money(@by_card)} of the best {words.money(@best)}."
+          " On your trees, following it earns {words.money(@by_card)} of the best {words.money(@best)}."
         </p>
       }
       <Caution text={@caution}/>
@@ -54,7 +55,7 @@ pub view Guide() {
       <Steps trim={desk.mill.trim}/>
       <CardTable mill={desk.mill} card={@card}/>
       <LeftOff mill={desk.mill} card={@card}/>
-      if @has_examples and not desk.stems.is_empty() { <Examples card={@card}/> }
+      if @has_examples and not desk.counted.is_empty() { <Examples card={@card}/> }
     </article>
   </div>
 }
@@ -102,14 +103,15 @@ fn left_off(mill: Mill, card: [Choice]) -> List<Text> {
 }
 
 view Examples(card: [Choice]) {
-  live scale = Scale.fitting(desk.profiles)
+  live scale = Scale.fitting(desk.counted.map(cut => cut.profile))
 
   <section class="examples">
     <h3>"The best cuts for the sample stems"</h3>
     <p class="muted">
-      "Looking ahead to a defect or to the top can beat the card. Marks are in meters from the butt."
+      "Looking ahead to a defect or to the top can beat the card. Each example is one tree, and "
+      "its marks are in meters from the butt."
     </p>
-    for i, cut in desk.stems key i { <Example cut={cut} card={card} scale={@scale}/> }
+    for i, cut in desk.counted key i { <Example cut={cut} card={card} scale={@scale}/> }
   </section>
 }
 
@@ -118,7 +120,7 @@ view Example(cut: CutStem, card: [Choice], scale: Scale) {
 
   <div class="example">
     <h4>
-      {cut.profile.stem.name}
+      <span>"{cut.profile.stem.name} " <TreeCount trees={cut.profile.stem.trees}/></span>
       <small>
         if @lead > 0 {
           "{words.money(@lead)} better than the card"

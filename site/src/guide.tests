@@ -1,8 +1,9 @@
 import json
 import test_tabs { BrowserTab, css, open_tab }
-import ./fixtures { cone }
+import ./fixtures { cone, necked }
+import ./job { Job }
 import ./mill { Grade }
-import ./page_helpers { open_job, show_grade, small_job, type_price }
+import ./page_helpers { open_job, show_grade, small_job, type_price, with_trees }
 import ./sample { sample_job }
 
 with test_tabs
@@ -164,4 +165,45 @@ test "at any price, the sheet has the share that's beside it, and warns just whe
     expected: List<Text> = if kept * 10 < best * 9 { [weak] } else { [] }
     expect cautions(tab) == expected
   }
+}
+
+fn open_guide(job: Job) -> BrowserTab {
+  tab = open_job(job: job)
+  tab.click("Crew guide")
+  tab
+}
+
+fn pulp_lines(tab: BrowserTab) -> List<Text> {
+  tab.texts(css(".crew-card td:nth-child(2)")).filter(log => log.starts_with("Pulp"))
+}
+
+test "the card is written and scored for the trees, and its examples show each stem once" {
+  set_time_limit(120s)
+  expect pulp_lines(open_guide(sample_job())) == ["Pulp 4.0 m", "Pulp 5.0 m", "Pulp 3.0 m"]
+
+  tab = open_guide(with_trees(sample_job(), [10, 60, 80, 210, 30, 140, 10, 270, 70, 120]))
+  expect tab.texts(css(".score strong, .share strong")) == ["98.1%", "98.1%"]
+  expect tab.has_text(css(".score"), "earns $64,764.10 of the best $65,994.90.")
+  expect pulp_lines(tab) == ["Pulp 4.0 m", "Pulp 3.0 m", "Pulp 5.0 m"]
+  expect tab.count(css(".example")) == 10 and tab.count(css(".marks li")) == 47
+  expect tab.texts(css(".example h4 > span"))[3] == "Stem 4 210 trees"
+}
+
+test "the card's share is the same with 9,999 trees to every stem" {
+  tab = open_guide(with_trees(sample_job(), [9999; 10]))
+  expect tab.texts(css(".score strong")) == ["98.7%"]
+}
+
+test "a stem that's left out has no part in the guide, even in the pictures' scale" {
+  tab = open_guide(with_trees(sample_job(), [1, 1, 0, 1, 0]))
+  expect tab.texts(css(".score strong")) == ["99.6%"] and tab.count(css(".example")) == 8
+  expect not ["Stem 3", "Stem 5"].any(name => tab.has_text(css(".guide"), name))
+
+  shorter = open_guide(with_trees(small_job(), [1, 0]))
+  expect shorter.count(css(".example svg[viewBox='0 0 601 100']")) == 1
+}
+
+test "with every stem left out, the card hasn't been tried, and has no examples" {
+  tab = open_guide(with_trees(Job { ..sample_job(), stems: [necked(390, 520, 510)] }, [0]))
+  expect cautions(tab) == [untried] and tab.count(css(".examples")) == 0
 }
