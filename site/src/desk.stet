@@ -17,8 +17,12 @@ pub var earlier: Harvest? = none
 
 pub live job = @saved.value
 pub live mill = @job.mill
-pub live profiles = @job.stems.map(stem => Profile(stem))
-pub live stems = @profiles.map(profile => cut_stem(@mill, profile))
+
+// Each stem is cut as one tree and gets its number afterward, so changing that recuts nothing.
+live single_trees = @job.stems.map(stem => stem.with_trees(1))
+live profiles = @single_trees.map(stem => Profile(stem))
+live cuts = @profiles.map(profile => cut_stem(@mill, profile))
+pub live stems = List.filled_by(@cuts.size, i => @cuts[i].with_trees(@job.stems[i].trees))
 
 // The stems that have a part in the sale.
 pub live counted = @stems.filter(cut => cut.trees() > 0)

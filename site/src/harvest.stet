@@ -8,7 +8,7 @@ import ./pieces {
   Lengths, Piece, add_up, is_laid_out, lay_out, length_in_logs, length_in_waste, runs_to,
 }
 import ./stem { Profile }
-import ./units { Diameter, Position, max_length, max_trees }
+import ./units { Diameter, Position, Trees, max_length, max_trees }
 
 // A log as the mill's scaler would write it down. Its `length` leaves out the trim.
 pub data Ticket {
@@ -73,6 +73,12 @@ pub spec fn is_scaled_right(mill: Mill, profile: Profile, ticket: Ticket) -> Boo
 }
 
 pub fn CutStem.trees(self) -> Int { @profile.stem.trees }
+
+pub fn CutStem.with_trees(self, trees: Trees) -> CutStem {
+  claim result.trees() == trees and result.tickets == @tickets and result.pieces == @pieces
+
+  CutStem { ..self, profile: @profile.with_trees(trees) }
+}
 
 pub fn CutStem.logs(self) -> List<Log> { @tickets.map(ticket => ticket.log) }
 

@@ -59,6 +59,8 @@ pub fn Stem.of(name: Str, readings: [Reading], defects: [Defect], trees: Trees =
   Stem { name, readings: in_order, defects, trees }
 }
 
+pub fn Stem.with_trees(self, trees: Trees) -> Stem { Stem { ..self, trees } }
+
 pub fn Stem.length(self) -> Position { @readings[@readings.size - 1].at }
 
 // Between two readings the stem tapers evenly. The answer is rounded down to a millimeter.
@@ -124,3 +126,7 @@ pub fn Profile.new(stem: Stem) -> Profile {
 }
 
 pub fn Profile.length(self) -> Position { @diameters.size - 1 }
+
+pub fn Profile.with_trees(self, trees: Trees) -> Profile {
+  Profile { ..self, stem: @stem.with_trees(trees) }
+}

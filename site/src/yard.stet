@@ -9,7 +9,7 @@ import ./tree_count { TreeCount }
 import ./words
 
 pub view Yard() {
-  live scale = Scale.fitting(desk.profiles)
+  live scale = Scale.fitting(desk.stems.map(cut => cut.profile))
   live recut = desk.stems.count(cut => cuts_before_edit(cut) is not none)
 
   <section class="panel yard" aria-label="Best cuts">
@@ -43,19 +43,15 @@ pub view Yard() {
 view Line(index: Size, cut: CutStem, scale: Scale) {
   live was = cuts_before_edit(cut)
 
-  // The outlines show where the picked cell's logs come from, and a stem that's left out gives none.
+  // The outlines show where the picked cell's logs come from, and a stem that's left out gives
+  // none.
   live marked = if cut.trees() > 0 { board.cell.map(cell => Area.of(cell)) } else { none }
 
   <li class="line" class.recut={@was is not none}>
     <button class="link name" on.click={screens.open_stem(index)}>{cut.profile.stem.name}</button>
     <div class="drawing">
       if @was is some(earlier) { <EarlierCuts marks={earlier} scale={scale}/> }
-      <StemPicture
-        mill={desk.mill}
-        cut={cut}
-        scale={scale}
-        marked={@marked}
-      />
+      <StemPicture mill={desk.mill} cut={cut} scale={scale} marked={@marked}/>
     </div>
     <div class="worth">
       <span class="value">{words.money(cut.value())}</span>
