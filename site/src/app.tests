@@ -1,7 +1,9 @@
 import test_tabs { css, open_tab }
 import ./fixtures { cone }
 import ./mill { Grade }
-import ./page_helpers { open_job, small_job, totals, type_price }
+import ./job { Job }
+import ./page_helpers { open_job, small_job, totals, type_price, with_trees }
+import ./sample { sample_job }
 
 with test_tabs
 
@@ -26,6 +28,41 @@ test "the largest stem at the highest price is worked out exactly" {
 
   // Each of the four logs is 176.715 m³, and earns $17,671,498.23.
   expect totals(open_job(job: job)) == ["$70,685,992.92", "706.860 m³", "$99,999.99", "0.00 m"]
+}
+
+// Each stem gives four logs of 176.715 m³, at $99,999.99.
+fn largest_sale() -> Job {
+  var job = small_job()
+  job.stems = List.filled(100, cone(10_000, 3000, 3000, trees: 9999))
+  job.mill.kerf = 0
+  job.mill.grades = [Grade { ..job.mill.grades[1], lengths: [2500], prices: [[99_999_99]] }]
+  job
+}
+
+test "the largest sale is worked out exactly" {
+  set_time_limit(120s)
+  tab = open_job(job: largest_sale())
+  expect totals(tab) == ["$70,678,924,320,708.00", "706,789,314.000 m³", "$99,999.99", "0.00 m"]
+  tab.click("Crew guide")
+  expect tab.texts(css(".score strong")) == ["100.0%"]
+}
+
+test "the figures for many trees fit a phone, and the latest gain covers none of them" {
+  set_time_limit(120s)
+  tab = open_job(job: each(with_trees(sample_job(), [9999; 10]), largest_sale()))
+  tab.resize(360, 740)
+  type_price(tab, 0, 0, "50000")
+  tab.click("$")
+  for screen in ["Prices", "Stems", "Crew guide"] {
+    tab.click(screen)
+    expect not [css("html"), css(".totals")].any(box => tab.overflows_horizontally(box))
+  }
+
+  gain = tab.bounding_box(css(".latest"))
+  for figure in [1, 3, 4, 5] {
+    box = tab.bounding_box(css(".totals > :nth-child({figure})"))
+    expect box.y + box.height <= gain.y or box.x + box.width <= gain.x
+  }
 }
 
 test "the grades' shares and the latest gain say what they are, without a mouse" {

@@ -1,11 +1,11 @@
 // Small mills and stems for the tests, written out or built from generated values.
 import ./mill { Grade, Mill }
 import ./stem { Defect, Flaw, Profile, Reading, Stem }
-import ./units { Diameter, Position }
+import ./units { Diameter, Position, Trees }
 
-pub fn cone(length: Position, butt: Diameter, top: Diameter, defects: [Defect] = []) -> Stem {
+pub fn cone(length: Position, butt: Diameter, top: Diameter, defects: [Defect] = [], trees: Trees = 1) -> Stem {
   readings = [Reading { at: 0, diameter: butt }, Reading { at: length, diameter: top }]
-  Stem.of("Test", readings, defects) else panic("a cone is a stem")
+  Stem.of("Test", readings, defects, trees: trees) else panic("a cone is a stem")
 }
 
 // It's narrowest a meter up, and its defects leave room for just one pallet log, above that.

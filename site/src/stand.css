@@ -7,7 +7,7 @@
 
 .open { display: flex; flex-wrap: wrap; gap: 0.9rem; }
 .portrait { --picture-height: 6.5rem; flex: 1 0 100%; }
-.title { width: 12rem; font-size: 1.1rem; font-weight: 600; }
+.title { flex: 1 1 8rem; width: 0; max-width: 12rem; font-size: 1.1rem; font-weight: 600; }
 .title:not(:hover, :focus) { border-color: var(--border); }
 .count { display: flex; align-items: center; gap: 0.5rem; margin: 0 auto 0 0; }
 .count input { width: 4.5rem; text-align: end; }

@@ -87,7 +87,7 @@ view OpenStem(index: Size) {
         <header>
           <h2>"Best cuts: {words.money(@cut.value())}"</h2>
           <p class="each">
-            "For one tree. In the sale: " <TreeCount trees={@cut.profile.stem.trees}/>
+            "This is one tree. The stem stands for " <TreeCount trees={@cut.profile.stem.trees}/>
           </p>
         </header>
         <CutList mill={desk.mill} cut={@cut}/>

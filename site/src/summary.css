@@ -3,7 +3,7 @@
   flex-wrap: wrap;
   align-items: center;
   justify-content: space-between;
-  gap: 0.75rem 7rem;
+  gap: 0.75rem 1rem;
 }
 
 .mill { display: flex; flex-wrap: wrap; align-items: center; gap: 0 0.75rem; }
