@@ -52,12 +52,29 @@ pub fn diameter_of(entry: Centimeters) -> Diameter {
   Diameter.of(entry.units) else fail Refusal { reason: "A diameter has to be from 0.1 to 300 cm." }
 }
 
-data Count { trees: Trees }
-Count is fields.Fields
+// These read a number just as a field of that type would.
+data Typed { trees: Trees? = none, meters: Meters? = none, centimeters: Centimeters? = none }
+Typed is fields.Fields
 
-pub fn read_trees(text: Str) -> Trees {
-  fields.read<Count>(Map.of([text], it => ("trees", it)))?.trees
+fn typed_as(field: Str, text: Str) -> Typed? {
+  fields.read<Typed>(Map.of([text], it => (field, it)))
+}
+
+pub fn trees_in(text: Str) -> Trees {
+  typed_as("trees", text)?.trees
     else fail Refusal { reason: "Trees have to be a whole number from 0 to 9999, with no comma." }
+}
+
+pub fn position_in(text: Str) -> Position {
+  position_of(typed_as("meters", text)?.meters else fail Refusal {
+    reason: "A place has to be a number of meters, with up to two decimals, such as 14.25.",
+  })
+}
+
+pub fn diameter_in(text: Str) -> Diameter {
+  diameter_of(typed_as("centimeters", text)?.centimeters else fail Refusal {
+    reason: "A diameter has to be a number of centimeters, with up to one decimal, such as 33.5.",
+  })
 }
 
 // A length in meters, such as "4.9", as a mill's list would have it.
@@ -76,5 +93,5 @@ expect read_diameter("24.5") == 245 and read_diameter("0") is none and read_diam
 expect position_of(100) == 10_000 and diameter_of(0.1) == 1
 expect position_of(-0.01) fails Refusal { .. }
 expect diameter_of(300.1) fails Refusal { .. }
-expect read_trees("0") == 0 and read_trees(" 9999 ") == 9999
-expect read_trees("1,200") fails Refusal { .. }
+expect trees_in("0") == 0 and trees_in(" 9999 ") == 9999
+expect trees_in("1,200") fails Refusal { .. }

@@ -3,11 +3,11 @@ import icons { Icon }
 import widgets/toasts
 import ./cut_list { CutList }
 import ./desk
-import ./entries { read_trees }
+import ./entries { trees_in }
 import ./marker { Marker }
 import ./outline { Scale }
 import ./screens
-import ./stem { Defect, Stem }
+import ./stem { Defect, Stem, max_name_size }
 import ./stem_edits
 import ./stem_fields { Defects, Remove, Taper, change_stem }
 import ./stem_form { StemForm }
@@ -102,7 +102,7 @@ view StemHeader(index: Size, stem: Stem) {
   }
 
   fn set_trees(text: Str) {
-    trees = read_trees(text) catch refusal { return toasts.show(refusal.reason, kind: :error) }
+    trees = trees_in(text) catch refusal { return toasts.show(refusal.reason, kind: :error) }
     desk.change(job => job.stems[index].trees = trees)
   }
 
@@ -122,7 +122,7 @@ view StemHeader(index: Size, stem: Stem) {
       key={@stem_count}
       class="title"
       aria-label="Stem's name"
-      maxlength="30"
+      maxlength={max_name_size}
       value={stem.name}
       on.change={rename(value)}
     />

@@ -2,6 +2,9 @@
 import json { Json }
 import ./units { Diameter, Position, Trees }
 
+// As a field's `maxlength` counts, in UTF-16 units.
+pub const max_name_size = 30
+
 pub table Flaw | label: Str {
   rot          | "Rot"
   crook        | "Crook"

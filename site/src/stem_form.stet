@@ -3,6 +3,7 @@ import widgets/dialog
 import ./desk
 import ./entries { Centimeters, Meters, diameter_of, position_of }
 import ./screens
+import ./stem { max_name_size }
 import ./stem_edits
 
 pub view StemForm(on.close) {
@@ -35,7 +36,7 @@ pub view StemForm(on.close) {
       <p class="muted">
         "Start with its two ends. You can add more diameters, and its defects, next."
       </p>
-      <label>"Name" <input maxlength="30" value={edit @name}/></label>
+      <label>"Name" <input maxlength={max_name_size} value={edit @name}/></label>
       <label>
         "Length in meters" <input autofocus inputmode="decimal" required value={edit @length}/>
       </label>
