@@ -38,6 +38,24 @@ pub fn small_mill() -> Mill {
   Mill { name: "Small", kerf: 1, trim: 0, grades: [sawlog, pulp] }
 }
 
+// The owner's sheet of seven lines, with a bar for each tab.
+const cruise_lines: List<Text> = [
+  "Stem|Trees|At|Diameter|Defect|To",
+  "A|120|0|42|Rot|1.2",
+  "||18|12||",
+  "||6|33||",
+  "B||0|30||",
+  "B||14.5|9.5||",
+  "A||8||crook|9",
+]
+
+// That sheet, with other text on some lines. Those count from 1.
+pub fn cruise_sheet(changes: [(Int, Str)] = []) -> Text {
+  var lines = copy cruise_lines
+  for (line, text) in changes { lines[line - 1] = text }
+  lines.join("\n").replace("|", "\t")
+}
+
 type Step = Int where 0 <= it <= 7
 type Spot = Int where 0 <= it <= 170
 
