@@ -66,6 +66,15 @@ pub fn Stem.with_trees(self, trees: Trees) -> Stem { Stem { ..self, trees } }
 
 pub fn Stem.length(self) -> Position { @readings[@readings.size - 1].at }
 
+// Whether a diameter is thicker than one below it, and so doesn't count in full.
+pub fn Stem.has_swelling(self) -> Bool {
+  claim result == any upper in 0..@readings.size {
+    any lower in 0..upper { @readings[lower].diameter < @readings[upper].diameter }
+  }
+
+  any i in 1..@readings.size { @readings[i - 1].diameter < @readings[i].diameter }
+}
+
 // Between two readings the stem tapers evenly. The answer is rounded down to a millimeter.
 pub fn Stem.diameter_at(self, at: Position) -> Diameter {
   claim every i in 1..@readings.size {

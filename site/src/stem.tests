@@ -37,6 +37,11 @@ test "a swelling counts as no thicker than the wood below it" {
   expect [50, 100, 200, 250, 275].map(at => profile.diameters[at]) == [275, 250, 250, 250, 235]
 }
 
+test "a stem has a swelling if it ever gets thicker, but not if it only stops narrowing" {
+  expect stem_of([reading(0, 300), reading(100, 250), reading(200, 251)]).has_swelling()
+  expect not stem_of([reading(0, 300), reading(100, 250), reading(200, 250)]).has_swelling()
+}
+
 test "a saved stem that makes no sense isn't read" {
   saved = json.encode(stem_of([reading(0, 300), reading(500, 200)]))
   expect json.try_decode<Stem>(saved) is not none

@@ -1,5 +1,6 @@
 // How measures and money are written on the page.
 import ./mill { Grade }
+import ./stem { Stem }
 
 pub fn money(cents: Int) -> Text {
   sign = if cents < 0 { "−" } else { "" }
@@ -37,6 +38,8 @@ pub fn class_name(grade: Grade, row: Size) -> Text {
     "{least}+ cm"
   }
 }
+
+pub fn names(stems: [Stem]) -> Text { stems.map(stem => "“{stem.name}”").join(", ") }
 
 pub fn defect_rule(grade: Grade) -> Text {
   if grade.forbids.is_empty() { return "Any defect" }
