@@ -5,6 +5,7 @@
   gap: 0.9rem;
 }
 
+.paste { width: 100%; margin-bottom: 0.5rem; }
 .open { display: flex; flex-wrap: wrap; gap: 0.9rem; }
 .portrait { --picture-height: 6.5rem; flex: 1 0 100%; }
 .title { flex: 1 1 8rem; width: 0; max-width: 12rem; font-size: 1.1rem; font-weight: 600; }

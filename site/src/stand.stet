@@ -1,6 +1,7 @@
 // The screen for the sample stems: a list of them, and the one that's open.
 import icons { Icon }
 import widgets/toasts
+import ./cruise_form { CruiseForm }
 import ./cut_list { CutList }
 import ./desk
 import ./entries { trees_in }
@@ -17,6 +18,7 @@ import ./words
 
 pub view Stand() {
   var is_adding = false
+  var is_pasting = false
 
   <div class="stand">
     <section class="panel stems" aria-label="Sample stems">
@@ -30,6 +32,9 @@ pub view Stand() {
           <Icon name={icons.plus}/>"Add stem"
         </button>
       </header>
+      <button class="small paste" on.click={@is_pasting = true}>
+        <Icon name={icons.clipboard_paste}/>"Paste a cruise sheet"
+      </button>
       <ul>
         for i, cut in desk.stems key i {
           <li>
@@ -55,6 +60,7 @@ pub view Stand() {
       <p class="panel empty">"There are no stems yet. Add a few that are typical of the stand."</p>
     }
     if @is_adding { <StemForm on.close={@is_adding = false}/> }
+    if @is_pasting { <CruiseForm on.close={@is_pasting = false}/> }
   </div>
 }
 
