@@ -10,8 +10,9 @@ import ./desk
 import ./job { Job }
 import ./sample { blank_job, sample_job }
 
-// A hundred closely measured stems take a small part of this, so a larger file is something else.
-const max_file_size = 2_000_000
+// A hundred stems with a diameter at every centimeter fit in this, so a larger file is something
+// else.
+const max_file_size = 30_000_000
 
 pub view JobMenu() {
   <uploads.FileButton

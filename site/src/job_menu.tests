@@ -38,6 +38,13 @@ test "a downloaded job keeps its trees" {
   expect tab.stored(:local, "job") == json.encode(job)
 }
 
+test "a file as large as a sheet of 100,000 rows would give can be opened again" {
+  set_time_limit(120s)
+  tab = open_tab("/")
+  open_file(tab, json.encode(small_job()) + " ".repeat(3_000_000))
+  expect becomes_true(2s, () => totals(tab)[0] == "$96.00")
+}
+
 test "Undo takes back loading the sample" {
   tab = open_job()
   choose(tab, "Load the sample")
