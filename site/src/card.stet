@@ -2,10 +2,12 @@
 // each cut they take the first one that fits.
 import ./harvest { Area, CutStem, tally }
 import ./job { max_stems }
-import ./logs { Log, is_cutting, is_sound, log_at, max_cents, total_value, worth }
+import ./logs {
+  Log, a_cutting_is_bounded, is_cutting, is_sound, log_at, max_stem_cents, total_value, worth,
+}
 import ./mill { Cell, Grade, Mill }
 import ./stem { Profile }
-import ./units { Diameter, Position, Price, max_diameter, max_length }
+import ./units { Diameter, Position, Price, max_diameter, max_trees }
 
 part proofs/card
 
@@ -140,11 +142,13 @@ fn Choice.log_at(self, mill: Mill, profile: Profile, at: Position) -> Log? {
 pub fn value_by_card(mill: Mill, profile: Profile, card: [Choice]) -> Int {
   require every choice in card { choice.is_for(mill) }
   claim result == worth(mill, profile, follow(mill, profile, card))
-  claim 0 <= result <= max_length * max_cents
+  claim 0 <= result <= max_stem_cents
   claim never panics
   claim terminates
 
-  total_value(mill, profile, follow(mill, profile, card))
+  logs = follow(mill, profile, card)
+  proof a_cutting_is_bounded(mill, profile, logs)
+  total_value(mill, profile, logs)
 }
 
 // Whether a card keeps under 90% of the best value.
@@ -209,7 +213,7 @@ fn with_exceptions(mill: Mill, stems: [CutStem], take plain: List<Choice>) -> Li
   var card = plain, earned = earnings(mill, stems, card)
   for _ in 0..max_exceptions {
     invariant every choice in card { choice.is_bought(mill) }
-      and 0 <= earned <= max_stems * max_length * max_cents
+      and 0 <= earned <= max_stems * max_trees * max_stem_cents
     invariant is_complete(mill, card)
 
     trials = exceptions.map(choice => ahead_of_its_grade(mill, card, choice))
@@ -275,7 +279,7 @@ fn ahead_of_all(mill: Mill, card: [Choice], choice: Choice) -> List<Choice> {
 pub fn earnings(mill: Mill, stems: [CutStem], card: [Choice]) -> Int {
   require stems.size <= max_stems and every choice in card { choice.is_for(mill) }
   claim result == stems.sum(cut => cut.trees() * value_by_card(mill, cut.profile, card))
-  claim 0 <= result <= max_stems * max_length * max_cents
+  claim 0 <= result <= max_stems * max_trees * max_stem_cents
 
   stems.sum(cut => cut.trees() * value_by_card(mill, cut.profile, card))
 }

@@ -8,6 +8,12 @@ import ./words
 pub type Cruise = read(List<Stem>) | refused(List<Fault>)
 
 pub fn read_cruise(text: Str) -> Cruise {
+  claim if result is :read(stems) {
+    read_rows(text).faults.is_empty()
+      and not stems.is_empty()
+      and is_whole(read_rows(text).rows, stems)
+  }
+
   sheet = read_rows(text)
   if sheet.rows.is_empty() {
     return :refused([Fault { line: none, reason: "The sheet has no stems." }])
@@ -24,13 +30,35 @@ pub fn read_cruise(text: Str) -> Cruise {
   :refused(faults.sorted_by(fault => fault.line else Int.max_value()))
 }
 
+// Each row has one stem of its name, and each stem has just what the rows of its name give.
+pub spec fn is_whole(rows: [Row], stems: [Stem]) -> Bool {
+  (every row in rows {
+    any stem in stems { stem.name == row.name }
+  })
+    and (every later in 0..stems.size {
+      every earlier in 0..later { stems[earlier].name != stems[later].name }
+    })
+    and every stem in stems { is_made_of(stem, rows.filter(row => row.name == stem.name)) }
+}
+
+pub spec fn is_made_of(stem: Stem, own: [Row]) -> Bool {
+  is_permutation(stem.readings, own.filter_map(row => row.reading))
+    and stem.defects == own.filter_map(row => row.defect)
+    and (every row in own { row.trees is none or row.trees == stem.trees })
+    and (stem.trees == 1 or any row in own { row.trees == stem.trees })
+}
+
 fn gather(rows: [Row]) -> List<Stem>? {
+  claim if result is some(stems) { is_whole(rows, stems) }
+
   var stems = List<Stem>()
   for name, own in rows.group_by(row => row.name) { stems.push(try stem_from(name, own)) }
   stems
 }
 
 fn stem_from(name: Str, own: [Row]) -> Stem? {
+  claim if result is some(stem) { stem.name == name and is_made_of(stem, own) }
+
   trees = own.first_where(row => row.trees is not none)?.trees else 1
   if own.any(row => row.trees is some(given) and given != trees) { return none }
 

@@ -2,7 +2,15 @@
 import fields
 import extra/data_table
 
-data Line { stem: Text = "", trees: Text = "", at: Text, diameter: Text = "", defect: Text = "", to: Text = "" }
+data Line {
+  stem: Text = "",
+  trees: Text = "",
+  at: Text,
+  diameter: Text = "",
+  defect: Text = "",
+  to: Text = "",
+}
+
 Line is fields.Fields
 
 const lines: List<Line> = [

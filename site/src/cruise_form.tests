@@ -2,7 +2,6 @@ import json
 import test_tabs { BrowserTab, css, open_tab }
 import ./fixtures { cruise_sheet }
 import ./page_helpers { open_job, small_job, totals }
-import ./sample { sample_job }
 
 with test_tabs
 

@@ -3,7 +3,13 @@ import ./mill { Grade, Mill }
 import ./stem { Defect, Flaw, Profile, Reading, Stem }
 import ./units { Diameter, Position, Trees }
 
-pub fn cone(length: Position, butt: Diameter, top: Diameter, defects: [Defect] = [], trees: Trees = 1) -> Stem {
+pub fn cone(
+  length: Position,
+  butt: Diameter,
+  top: Diameter,
+  defects: [Defect] = [],
+  trees: Trees = 1,
+) -> Stem {
   readings = [Reading { at: 0, diameter: butt }, Reading { at: length, diameter: top }]
   Stem.of("Test", readings, defects, trees: trees) else panic("a cone is a stem")
 }

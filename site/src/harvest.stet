@@ -2,7 +2,10 @@
 import ./cutting { best_cuts, is_best }
 import ./doubts { Doubt, doubt_about, is_fair_warning }
 import ./job { max_stems }
-import ./logs { Cents, Liters, Log, is_sound, max_cents, max_liters, payment, smalian, worth }
+import ./logs {
+  Cents, Liters, Log, a_cutting_is_bounded, is_sound, max_liters, max_stem_cents, payment, smalian,
+  worth,
+}
 import ./mill { Cell, Mill }
 import ./pieces {
   Lengths, Piece, add_up, is_laid_out, lay_out, length_in_logs, length_in_waste, runs_to,
@@ -30,6 +33,7 @@ pub type CutStem {
   claim runs_to(@pieces, @profile.stem.length())
   claim @pieces.filter_map(piece => piece.log()) == @tickets.map(ticket => ticket.log)
   claim @tickets.size <= max_length
+  claim @tickets.sum(ticket => Int(ticket.value)) <= max_stem_cents
 
 pub fn cut_stem(mill: Mill, profile: Profile) -> CutStem {
   claim result.profile == profile
@@ -46,6 +50,7 @@ pub fn cut_stem(mill: Mill, profile: Profile) -> CutStem {
   claim terminates
 
   logs = best_cuts(mill, profile)
+  proof a_cutting_is_bounded(mill, profile, logs)
   tickets = logs.map(log => Ticket {
     log,
     length: log.end - log.start - mill.trim,
@@ -161,7 +166,7 @@ fn tally_one_tree(cut: CutStem, area: Area) -> Tally {
 pub spec fn Tally.is_bounded(self, trees: Int) -> Bool {
   0 <= @logs <= trees * max_length
     and 0 <= @liters <= trees * max_length * max_liters
-    and 0 <= @value <= trees * max_length * max_cents
+    and 0 <= @value <= trees * max_stem_cents
 }
 
 pub spec fn CutStem.sold_in(self, area: Area) -> [Ticket] {

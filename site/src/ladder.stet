@@ -22,6 +22,8 @@ pub fn rungs(thresholds: [Threshold]) -> List<Rung> {
       and rung.trees == thresholds.sum(it => if it.rise <= rung.rise { Int(it.trees) } else { 0 })
   }
 
+  claim result.is_empty() or any rung in result { is_least_to_win_half(thresholds, rung.rise) }
+  claim every i in 1..result.size - 1 { is_least_to_win_half(thresholds, result[i].rise) }
   claim every i in 1..result.size { result[i - 1].rise < result[i].rise }
   claim if result.last() is some(last) {
     every it in thresholds { it.trees == 0 or it.rise <= last.rise }
@@ -42,13 +44,26 @@ pub fn rungs(thresholds: [Threshold]) -> List<Rung> {
   chosen.map(rise => Rung { rise, trees: trees_won(thresholds, rise) })
 }
 
-fn trees_won(thresholds: [Threshold], rise: Price) -> Int {
+// At least half of the trees that can be won are won at this rise, and at no smaller one.
+pub spec fn is_least_to_win_half(thresholds: [Threshold], rise: Price) -> Bool {
+  all = thresholds.sum(it => Int(it.trees))
+
+  2 * thresholds.sum(it => if it.rise <= rise { Int(it.trees) } else { 0 }) >= all
+    and 2 * thresholds.sum(it => if it.rise < rise { Int(it.trees) } else { 0 }) < all
+}
+
+fn trees_won(thresholds: [Threshold], rise: Int) -> Int {
   thresholds.sum(it => if it.rise <= rise { Int(it.trees) } else { 0 })
 }
 
 fn least_to_win(thresholds: [Threshold], trees: Int) -> Price {
+  proved require thresholds.size <= max_stems and 0 < trees <= trees_won(thresholds, max_price)
+  claim trees_won(thresholds, result - 1) < trees <= trees_won(thresholds, result)
+
   var low: Price = 0, high: Price = max_price
   while low < high {
+    invariant trees_won(thresholds, low - 1) < trees <= trees_won(thresholds, high)
+
     middle = (low + high) / 2
     if trees_won(thresholds, middle) >= trees { high = middle } else { low = middle + 1 }
   }

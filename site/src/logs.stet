@@ -1,10 +1,14 @@
 // What makes a log one that the mill will buy, and what it pays for it.
 import ./mill { Cell, Grade, Mill }
 import ./stem { Defect, Profile }
-import ./units { Diameter, Position, Price }
+import ./units { Diameter, Position, Price, max_length }
 
 pub const max_liters = 200_000
 pub const max_cents = 2_000_000_000
+
+// A centimeter of the thickest log is under 72 liters, and a liter is worth under $100.
+const max_cents_a_centimeter = 720_000
+pub const max_stem_cents = max_length * max_cents_a_centimeter
 
 // A log that's sold at one cell's price. From `start` to `end` is its length and its trim.
 pub data Log { cell: Cell, start: Position, end: Position }
@@ -109,4 +113,15 @@ pub proof fn logs_are_in_order(mill: Mill, profile: Profile, logs: [Log]) {
   }
 
   if logs.size > 1 { logs_are_in_order(mill, profile, logs[..logs.size - 1]) }
+}
+
+// This is what keeps the value of a million trees from overflowing.
+pub proof fn a_cutting_is_bounded(mill: Mill, profile: Profile, logs: [Log]) {
+  require is_cutting(mill, profile, logs)
+  claim worth(mill, profile, logs) <= (logs.last()?.end else 0) * max_cents_a_centimeter
+
+  if logs.last() is some(last) {
+    a_cutting_is_bounded(mill, profile, logs[..logs.size - 1])
+    prove last.liters(mill, profile) <= (last.end - last.start) * 72
+  }
 }
