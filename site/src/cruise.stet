@@ -1,6 +1,6 @@
 // Makes the stems of a cruise sheet out of its rows, or else says all that's wrong with it.
 import ./cruise_rows { Fault, Row, read_rows }
-import ./stem { Stem }
+import ./stem { Stem, is_stem }
 import ./units { Position }
 import ./words
 
@@ -8,11 +8,10 @@ import ./words
 pub type Cruise = read(List<Stem>) | refused(List<Fault>)
 
 pub fn read_cruise(text: Str) -> Cruise {
-  claim if result is :read(stems) {
-    read_rows(text).faults.is_empty()
-      and not stems.is_empty()
-      and is_whole(read_rows(text).rows, stems)
-  }
+  spec rows = read_rows(text).rows
+  claim (result is :read(_))
+    == (read_rows(text).faults.is_empty() and not rows.is_empty() and all_make_stems(rows))
+  claim if result is :read(stems) { is_whole(rows, stems) }
 
   sheet = read_rows(text)
   if sheet.rows.is_empty() {
@@ -48,7 +47,19 @@ pub spec fn is_made_of(stem: Stem, own: [Row]) -> Bool {
     and (stem.trees == 1 or any row in own { row.trees == stem.trees })
 }
 
+pub spec fn all_make_stems(rows: [Row]) -> Bool {
+  every row in rows { make_a_stem(rows.filter(other => other.name == row.name)) }
+}
+
+// The rows agree on their trees, and are within the limits of a stem that's typed.
+pub spec fn make_a_stem(own: [Row]) -> Bool {
+  (every a in own {
+    every b in own { a.trees is none or b.trees is none or a.trees == b.trees }
+  }) and is_stem(own.filter_map(row => row.reading), own.filter_map(row => row.defect))
+}
+
 fn gather(rows: [Row]) -> List<Stem>? {
+  claim (result is none) == not all_make_stems(rows)
   claim if result is some(stems) { is_whole(rows, stems) }
 
   var stems = List<Stem>()
@@ -57,6 +68,7 @@ fn gather(rows: [Row]) -> List<Stem>? {
 }
 
 fn stem_from(name: Str, own: [Row]) -> Stem? {
+  claim (result is none) == not make_a_stem(own)
   claim if result is some(stem) { stem.name == name and is_made_of(stem, own) }
 
   trees = own.first_where(row => row.trees is not none)?.trees else 1

@@ -81,6 +81,8 @@ pub fn CutStem.trees(self) -> Int { @profile.stem.trees }
 
 pub fn CutStem.with_trees(self, trees: Trees) -> CutStem {
   claim result.trees() == trees and result.tickets == @tickets and result.pieces == @pieces
+  claim result.profile.diameters == @profile.diameters
+  claim result.profile.stem.with_trees(@profile.stem.trees) == @profile.stem
 
   CutStem { ..self, profile: @profile.with_trees(trees) }
 }

@@ -38,13 +38,16 @@ fn is_taper(readings: [Reading]) -> Bool {
     and every i in 1..readings.size { readings[i - 1].at < readings[i].at }
 }
 
+pub spec fn is_stem(readings: [Reading], defects: [Defect]) -> Bool {
+  is_taper(readings.sorted_by(reading => reading.at)) and every defect in defects {
+    any reading in readings { defect.to <= reading.at }
+  }
+}
+
 // The readings may come in any order. Returns none unless one is at the butt, there's another
 // above it, no two share a place, and no defect goes past the top.
 pub fn Stem.of(name: Str, readings: [Reading], defects: [Defect], trees: Trees = 1) -> Stem? {
-  claim (result is none)
-    == not (is_taper(readings.sorted_by(reading => reading.at)) and every defect in defects {
-      any reading in readings { defect.to <= reading.at }
-    })
+  claim (result is none) == not is_stem(readings, defects)
 
   // A log is only kept clear of the defects that the stem has, so none may be lost on the way in.
   claim if result is some(stem) {
