@@ -1,7 +1,7 @@
 import json
 import test_tabs { BrowserTab, css, open_tab }
 import ./fixtures { cruise_sheet }
-import ./page_helpers { open_job, small_job, totals }
+import ./page_helpers { enter, open_job, small_job, totals }
 
 with test_tabs
 
@@ -69,7 +69,8 @@ test "91 stems can't be added to ten but can replace them, and 101 can do neithe
   tab = sample_with_sheet(good_stems(101))
   expect tab.is_disabled("Add to my stems") and tab.is_disabled("Replace my stems")
   expect tab.has_text(css(".obstacle"), "at most 100 stems")
-  tab.type("Cruise sheet", good_stems(91))
+  tab.click("Cancel")
+  paste_sheet(tab, good_stems(91))
   expect tab.is_disabled("Add to my stems") and tab.has_text(css(".obstacle"), "would make 101")
   tab.click("Replace my stems")
   expect tab.is_visible("Value of 182 trees from 91 stems")
@@ -144,6 +145,23 @@ test "what another tab does while a sheet is open is kept, and can stop the shee
   tab.click("Add to my stems")
   saved = json.decode<Job>(tab.stored(:local, "job") else "")
   expect saved.mill == job.mill and saved.stems.map(stem => stem.name) == ["Ash", "Beech", "A", "B"]
+}
+
+test "a sheet takes a number just when its field does" {
+  set_time_limit(120s)
+  tab = open_job()
+  tab.click("Stems")
+  for text in [
+    "7", "7.", ".5", "+7", "07", "7e0", "7.5", "7.50", "7.25", "7.500", "7,5", "0", "-7", "101",
+  ] {
+    for (field, row) in [("Place 2", "{text}\t20"), ("Diameter 2", "5\t{text}")] {
+      enter(tab, field, text)
+      is_typed = tab.is_enabled("Undo")
+      if is_typed { tab.click("Undo") }
+      expect (field, text, read_cruise("A\t\t0\t30\n\t\t{row}") is :read(_))
+        == (field, text, is_typed)
+    }
+  }
 }
 
 test "the dialog fits a phone" {
