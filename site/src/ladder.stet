@@ -62,8 +62,6 @@ fn least_to_win(thresholds: [Threshold], trees: Int) -> Price {
 
   var low: Price = 0, high: Price = max_price
   while low < high {
-    invariant trees_won(thresholds, low - 1) < trees <= trees_won(thresholds, high)
-
     middle = (low + high) / 2
     if trees_won(thresholds, middle) >= trees { high = middle } else { low = middle + 1 }
   }

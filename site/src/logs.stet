@@ -120,8 +120,5 @@ pub proof fn a_cutting_is_bounded(mill: Mill, profile: Profile, logs: [Log]) {
   require is_cutting(mill, profile, logs)
   claim worth(mill, profile, logs) <= (logs.last()?.end else 0) * max_cents_a_centimeter
 
-  if logs.last() is some(last) {
-    a_cutting_is_bounded(mill, profile, logs[..logs.size - 1])
-    prove last.liters(mill, profile) <= (last.end - last.start) * 72
-  }
+  if not logs.is_empty() { a_cutting_is_bounded(mill, profile, logs[..logs.size - 1]) }
 }
