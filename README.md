@@ -95,7 +95,7 @@ starts a blank one. It asks before it replaces a job of your own.
 - The job is kept in the browser's local storage, so a crash of the browser may lose the last
   minute's edits.
 - Tabs share one job. What's being typed in one starts again if another changes that grade's name,
-  lengths, classes or defects, or for a stem's fields, if another adds or removes a stem.
+  lengths, classes or defects, or for a stem's fields, if another changes how many stems there are.
 
 ## The rules, and what's proved
 
@@ -111,18 +111,22 @@ These are proved for every price list and stem within those limits. The files ar
 | Raising a price, or filling in a blank one, never lowers a stem's best value. | promises.stet |
 | No other way of cutting a stem earns more than the one that's found. | cutting.stet |
 | Each log is listed with its column's length and its small end, which is in its row's class. Its volume follows from its ends and that length, and its value is that volume at its cell's price, to the nearest cent. | harvest.stet, logs.stet |
-| A log is given its real small end just when that's in another class, and is found to be one that the mill may refuse just when that class is blank for its length. The count is of just those logs, and names just their stems. | doubts.stet, harvest.stet |
-| The counts, volumes and values in the grid of logs and in the totals are the sums of those logs. | harvest.stet |
+| A log is given its real small end just when that's in another class, and is found to be one that the mill may refuse just when that class is blank for its length. The count is of just those logs, once for each tree, and names just their stems, unless they're left out. | doubts.stet, harvest.stet |
+| The counts, volumes and values in the grid of logs and in the totals are the sums of those logs, once for each tree. | harvest.stet |
+| Those figures, the waste, the number of logs that may be refused and what any card earns are just what they would be with n copies of each stem of n trees, even when n is 0. | copies.stet |
 | A stem tapers evenly between its diameters, rounded down to a millimeter. | stem.stet |
-| Adding, changing or removing one diameter or defect leaves the others as they were. Moving a defect's start leaves its end, or past its end takes it along, as far as the top. | stem.stet, stem_edits.stet |
+| Adding, changing or removing one diameter or defect leaves the others, and the stem's trees, as they were. Moving a defect's start leaves its end, or past its end takes it along, as far as the top. | stem.stet, stem_edits.stet |
 | When a grade is edited, each cell gets the price that the rule above gives it, and is otherwise blank. | mill.stet |
 | A stem's rise makes it worth more and gets that log cut, and no smaller rise makes it worth more. If the page finds none, no rise would make it worth more. | rise.stet, proofs/rise.stet |
 | A stem is found to be beyond any price just when no prices for that length or cell, even in its blanks, would make it worth more. | rise.stet |
-| The first rise that's offered is the least of the stems' own, and the last is the greatest. Each counts the stems whose own rise it reaches, and each of those then gives the log. | ladder.stet, proofs/rise.stet |
+| The first rise that's offered is the least of the stems' own, leaving out those of 0 trees, and the last is the greatest. The least that wins at least half of their trees is offered too, and no other. Each counts the trees of the stems whose own rise it reaches, and each of those then gives the log. | ladder.stet, proofs/rise.stet |
 | A rise lowers no price, and changes none outside its length or cell. Raising a length leaves its blanks blank. | rise.stet |
 | The mill buys every size that a line of the card allows. Wherever a log that it buys could begin, some line fits. | card.stet, proofs/card.stet |
 | The card is scored on the cuts that its steps give: the first line that fits, or else move up. They obey the same rules of grade, class and saw cut. | card.stet |
 | A card is found to be weak just when its share, rounded down to a tenth of a percent, is under 90%. | card.stet |
+| Once a sheet's lines are read as rows, it's taken just when it has some, none is at fault, and each name's rows agree on their trees and make a stem. There's then one stem for each name, with just the diameters, defects and trees that its rows give. Reading the lines is only tested. | cruise.stet |
+| A stem is found to have a swelling just when one of its diameters is thicker than one below it. | stem.stet |
+| A sheet's stems are all added after the job's, or all replace them, and the mill stays as it was. That's refused just when it would pass 100 stems, or add a name that the job has. So a sheet can't be added twice running. | job.stet |
 | Opening a file or starting again only replaces a job once you've agreed, unless it's the sample or the blank one, unchanged. | app.stet |
 | Cutting a stem, finding a rise, and writing and scoring the card always end, and never panic. | harvest.stet, rise.stet, card.stet |
 
@@ -137,9 +141,11 @@ Where the proofs stop:
   0.1 s with 100 stems of 25 m and 18 lengths, and 3 s at every limit, where pasting a whole grid
   took 14 s. Opening the crew guide took up to 3 s with 100 stems, but held up the page for 17 to
   31 s when six full grades also had every other class blank. That's left as it is, since no mill
-  prices that way.
+  prices that way. Changing a stem's trees took 20 ms at every limit. A sheet of 2,600 rows took
+  0.1 s to read and 0.5 s to take in. One of 100,000 took 3 s and 5 s, and was then so large that
+  changing a stem's trees did work out the same cuts again, in 2 s.
 - The limits on a job are checked at run time, as it's typed or read from a file or the browser's
-  storage. The totals and the card rely on the limit of 100 stems.
+  storage. The totals and the card rely on the limits of 100 stems and 9,999 trees.
 
 **How near the card comes to the best value is only tested.** It's a rule of thumb, and may not be
 the best card there is, so the page gives its score. On the sample's stems, card.tests holds
@@ -155,6 +161,9 @@ it to these shares, and other prices or stems may do worse:
 
 These are only tested too:
 - reading what's typed or pasted, and putting a grade's lengths and classes in order
+- that the card's lines for stems of n trees are those for n copies
+- which stem is named as giving a log first, and that the guide leaves out stems of 0 trees
+- the order of a sheet's stems, and the faults that are listed for one that's refused
 - which cells a paste changes, and that a refused one changes nothing
 - when a card is said not to have been tried
 - that with no stems, the card never prefers a length to one of its grade that pays more in every
@@ -162,26 +171,33 @@ These are only tested too:
 - which changes to a diameter are refused
 - which stems are marked as recut
 - which cells count toward a length's or a grade's total
-- that the middle rise on offer is the one that wins half the stems
 - all that the page does and shows, including its forms, drawings, Undo, files, other tabs and
   printout. The printout was tried with Chromium's print styles, and not on paper
 
-Five tests compare the code with plain models:
+Eight tests compare the code with plain models:
 - the best value, with a slow search of every cutting, on small generated stems
 - a grade's prices, after every change among six lengths and classes
 - the saved job, after pasting blocks of one or two rows and up to five columns on six selections
 - what counts as a price, with the grid's own reading of a number, on short entries
 - the marks and the count that the page shows, on stems that swell and narrow at random
+- the card and the totals, with those for copies of the sample's stems, up to nine of each
+- the rises on offer, with a sorted list that has an entry for each tree
+- the stems of 2,000 sheets whose rows are mixed together, about half of them faulty
 
 ## The code
 
 The rules have no vars or views: units, stem, stem_edits, mill, logs, cutting, pieces, doubts,
-harvest, rise, ladder and card. The state is in desk (the job and Undo), board (the grid's cursor)
-and screens. The views begin at app.stet, and most have a style sheet and tests of the same name.
+harvest, rise, ladder, card, cruise_rows, cruise and job. The state is in desk (the job and Undo),
+board (the grid's cursor) and screens. The views begin at app.stet, and most have a style sheet and
+tests of the same name.
 
 The page uses Stet's look, extra/data_table and its grid, extra/undo, icons, uploads' file button,
-and the widgets for dialogs, toasts, tabs, menus, tooltips, shortcuts and MultiSelect. It leaves two
+and the widgets for dialogs, toasts, tabs, menus, tooltips, shortcuts and MultiSelect. It leaves four
 parts that might have fitted:
 - The taper and the defects are rows of plain fields, and not a data_table grid. That checks an
   entry against its own row, and these have to be checked against their neighbors and the stem.
 - There's no extra/sortable, since the order of stems and grades only ever settles a tie.
+- A cruise sheet is pasted in a plain field, and not extra/code_view's, which has line numbers. That
+  keeps Tab for itself until Escape, which closes the dialog, so no key would reach the buttons.
+- Its rows aren't split by data_table's clipboard_text. That joins the lines between two quotation
+  marks into one cell, which could swallow rows and would put the line numbers out.
