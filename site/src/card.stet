@@ -277,7 +277,7 @@ fn ahead_of_all(mill: Mill, card: [Choice], choice: Choice) -> List<Choice> {
 
 // What all the trees earn if the crew follows the card.
 pub fn earnings(mill: Mill, stems: [CutStem], card: [Choice]) -> Int {
-  require stems.size <= max_stems and every choice in card { choice.is_for(mill) }
+  proved require stems.size <= max_stems and every choice in card { choice.is_for(mill) }
   claim 0 <= result <= max_stems * max_trees * max_stem_cents
 
   stems.sum(cut => cut.trees() * value_by_card(mill, cut.profile, card))
