@@ -52,6 +52,27 @@ starts a blank one. It asks before it replaces a job of your own.
   has a swelling. Adding them is refused if the job has exactly the same name. Adding or replacing is
   refused past 100 stems, is one step of Undo, and leaves the mill alone.
 
+## Handling
+
+**An open question: should the card leave out logs that don't cover their handling?** For now it
+doesn't. It keeps its rule that some line fits wherever the mill would buy a log, and a crew has no
+prices to tell which logs lose money. Those logs count against its score, so a high cost can make it
+weak.
+
+- "Mill and saw" has one handling cost for every log, from $0.00 to $99.99. It's typed as a price is,
+  so a blank or a dash is $0.00. Anything else is refused with a reason, and nothing in that form is
+  saved. It's $0.00 in the sample, in a blank job, and in jobs that were saved without it.
+- A log's *value* is what the mill pays for it, less that cost. Every value on the page is made of
+  those, and the mill's prices stay as they were typed.
+- The best cuts and the rises go by that value, so changing the cost recuts the stems. A higher cost
+  favors fewer and longer logs. A log that would lose money is left as waste, and one that just
+  breaks even may be cut.
+- The card's earnings and its share may be below zero. If they are, the warning beside the sheet and
+  on it says that the card loses money, even if the best cuts give no logs.
+- Unless the cost is $0.00, it's shown beside the saw cut and trim, and the totals give the whole
+  sale's handling. They, a stem's list of logs and the grid of logs in dollars say that their values
+  are after handling.
+
 ## What the brief left open
 
 - Measures are metric, and prices are in dollars a cubic meter. Cuts fall on whole centimeters.
@@ -87,9 +108,9 @@ starts a blank one. It asks before it replaces a job of your own.
   lines then move ahead of their grade, or for one class ahead of everything, if each earns another
   half a percent. A line is left off if one above it fits wherever it would.
 - The card's share of the best value is printed on the sheet, rounded down to a tenth of a percent.
-  Under 90%, there's a warning beside the sheet and on it. If the card has lines but the trees give
-  no logs, both say that it hasn't been tried. If they give logs that come to $0.00, there's no share
-  and no warning. Nothing stops a card from being printed.
+  Under 90%, there's a warning beside the sheet and on it. If the card has lines but cuts no logs
+  from the trees, both say that it hasn't been tried. If the best cuts come to $0.00, there's no
+  share, and no warning unless the card loses money. Nothing stops a card from being printed.
 - A job may have 6 grades, each of 12 lengths and 24 classes, and 100 stems of up to 100 m and
   300 cm. Prices go up to $99,999.99, and a rise stops there.
 - The job is kept in the browser's local storage, so a crash of the browser may lose the last
