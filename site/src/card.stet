@@ -3,7 +3,8 @@
 import ./harvest { Area, CutStem, tally }
 import ./job { max_stems }
 import ./logs {
-  Log, a_cutting_is_bounded, is_cutting, is_sound, log_at, max_stem_cents, total_value, worth,
+  Log, a_cutting_is_bounded, is_cutting, is_sound, log_at, max_stem_cents, max_stem_loss,
+  total_value, worth,
 }
 import ./mill { Cell, Grade, Mill }
 import ./stem { Profile }
@@ -142,7 +143,7 @@ fn Choice.log_at(self, mill: Mill, profile: Profile, at: Position) -> Log? {
 pub fn value_by_card(mill: Mill, profile: Profile, card: [Choice]) -> Int {
   require every choice in card { choice.is_for(mill) }
   claim result == worth(mill, profile, follow(mill, profile, card))
-  claim 0 <= result <= max_stem_cents
+  claim -max_stem_loss <= result <= max_stem_cents
   claim never panics
   claim terminates
 
@@ -213,7 +214,7 @@ fn with_exceptions(mill: Mill, stems: [CutStem], take plain: List<Choice>) -> Li
   var card = plain, earned = earnings(mill, stems, card)
   for _ in 0..max_exceptions {
     invariant every choice in card { choice.is_bought(mill) }
-      and 0 <= earned <= max_stems * max_trees * max_stem_cents
+      and -max_stems * max_trees * max_stem_loss <= earned <= max_stems * max_trees * max_stem_cents
     invariant is_complete(mill, card)
 
     trials = exceptions.map(choice => ahead_of_its_grade(mill, card, choice))
@@ -278,7 +279,7 @@ fn ahead_of_all(mill: Mill, card: [Choice], choice: Choice) -> List<Choice> {
 // What all the trees earn if the crew follows the card.
 pub fn earnings(mill: Mill, stems: [CutStem], card: [Choice]) -> Int {
   proved require stems.size <= max_stems and every choice in card { choice.is_for(mill) }
-  claim 0 <= result <= max_stems * max_trees * max_stem_cents
+  claim -max_stems * max_trees * max_stem_loss <= result <= max_stems * max_trees * max_stem_cents
 
   stems.sum(cut => cut.trees() * value_by_card(mill, cut.profile, card))
 }

@@ -13,6 +13,7 @@ data Choice { value: Int, log: Log? }
 // Ties are settled from the butt up: a log before waste, then the earlier grade and shorter length.
 pub fn best_cuts(mill: Mill, profile: Profile) -> List<Log> {
   claim is_best(mill, profile, result)
+  claim every log in result { log.value(mill, profile) >= 0 }
   claim result.size <= profile.length()
   claim never panics
   claim terminates

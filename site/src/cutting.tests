@@ -1,9 +1,10 @@
 import ./fixtures { Draw, pole, small_mill }
 import ./logs { total_value }
 import ./stem { Defect }
+import ./units { Handling }
 
-fn spans(profile: Profile) -> List<(Int, Int)> {
-  best_cuts(small_mill(), profile).map(log => (Int(log.start), Int(log.end)))
+fn spans(profile: Profile, handling: Handling = 0) -> List<(Int, Int)> {
+  best_cuts(Mill { ..small_mill(), handling }, profile).map(log => (Int(log.start), Int(log.end)))
 }
 
 test "a cheaper length is cut where it uses more of the stem" {
@@ -26,6 +27,18 @@ test "a stem that's too short or rotten right through gives no logs" {
   expect spans(pole(900, defects: [Defect { flaw: :rot, from: 0, to: 900 }])).is_empty()
 }
 
+test "handling makes fewer and longer logs the best, once it outweighs their lower price" {
+  // Three 3 m logs fetch $90, and two of 4 m fetch $72.
+  expect spans(pole(902), handling: 17_99) == [(0, 300), (301, 601), (602, 902)]
+  expect spans(pole(902), handling: 18_01) == [(0, 400), (401, 801)]
+}
+
+test "a log that just covers its handling is cut, and one that's a cent short is left" {
+  // The pulp log fetches $6.
+  expect spans(pole(250), handling: 6_00) == [(0, 200)]
+  expect spans(pole(250), handling: 6_01).is_empty()
+}
+
 // Tries every cutting. It shares no code with `best_cuts`, and works its volumes out in floats.
 fn slow_best(mill: Mill, profile: Profile, from: Int) -> Int {
   var best = 0
@@ -43,7 +56,7 @@ fn slow_best(mill: Mill, profile: Profile, from: Int) -> Int {
         liters = (0.392699 * (large * large + small * small) * F64(length) / 100_000.0).round()
         cents = (liters * F64(grade.prices[classes_reached - 1][column]) / 1000.0).round()
         rest = slow_best(mill, profile, end + mill.kerf)
-        best = max(best, (cents.to_int() else panic("it's small")) + rest)
+        best = max(best, (cents.to_int() else panic("it's small")) - mill.handling + rest)
       }
     }
   }

@@ -73,6 +73,7 @@ pub data Draw {
   shortened_by: Step,
   kerf: Step,
   trim: Step,
+  handling: Step,
 }
 
 pub fn Draw.mill(self) -> Mill {
@@ -94,7 +95,9 @@ pub fn Draw.mill(self) -> Mill {
     prices: [[price[4], price[5]], [price[6], price[7]]],
   }
 
-  Mill { name: "Drawn", kerf: @kerf % 4, trim: @trim % 3, grades: [clean, rough] }
+  // Three of the eight steps cost nothing, and the last costs more than most logs fetch.
+  handling = [0, 0, 0, 1, 75, 4_00, 12_00, 30_00][@handling]
+  Mill { name: "Drawn", kerf: @kerf % 4, trim: @trim % 3, handling, grades: [clean, rough] }
 }
 
 pub fn Draw.profile(self) -> Profile {

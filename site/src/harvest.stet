@@ -13,7 +13,8 @@ import ./pieces {
 import ./stem { Profile }
 import ./units { Diameter, Position, Trees, max_length, max_trees }
 
-// A log as the mill's scaler would write it down. Its `length` leaves out the trim.
+// A log as the mill's scaler would write it down. Its `length` leaves out the trim, and its
+// `value` is after handling. Only the best cuts get tickets, and none of those loses money.
 pub data Ticket {
   log: Log,
   length: Int,
@@ -64,7 +65,7 @@ pub fn cut_stem(mill: Mill, profile: Profile) -> CutStem {
 }
 
 // The ticket has the length that heads its column, and a small end that's in its row's class. Its
-// volume and its value follow from its own figures, at its cell's price.
+// volume and its value follow from its own figures, at its cell's price and less the handling.
 pub spec fn is_scaled_right(mill: Mill, profile: Profile, ticket: Ticket) -> Bool {
   cell = ticket.log.cell
 
@@ -74,7 +75,7 @@ pub spec fn is_scaled_right(mill: Mill, profile: Profile, ticket: Ticket) -> Boo
     and mill.grades[cell.grade].is_in_class(ticket.small_end, cell.row)
     and ticket.liters
       == smalian(profile.diameters[ticket.log.start], ticket.small_end, ticket.length)
-    and ticket.value == payment(ticket.liters, mill.price(cell))
+    and ticket.value == payment(ticket.liters, mill.price(cell)) - mill.handling
 }
 
 pub fn CutStem.trees(self) -> Int { @profile.stem.trees }

@@ -1,7 +1,7 @@
-// What makes a log one that the mill will buy, and what it pays for it.
+// What makes a log one that the mill will buy, what it pays for it, and what that leaves.
 import ./mill { Cell, Grade, Mill }
 import ./stem { Defect, Profile }
-import ./units { Diameter, Position, Price, max_length }
+import ./units { Diameter, Position, Price, max_handling, max_length }
 
 pub const max_liters = 200_000
 pub const max_cents = 2_000_000_000
@@ -9,6 +9,9 @@ pub const max_cents = 2_000_000_000
 // A centimeter of the thickest log is under 72 liters, and a liter is worth under $100.
 const max_cents_a_centimeter = 720_000
 pub const max_stem_cents = max_length * max_cents_a_centimeter
+
+// A stem has at most a log to a centimeter, and no log loses more than its handling.
+pub const max_stem_loss = max_length * max_handling
 
 // A log that's sold at one cell's price. From `start` to `end` is its length and its trim.
 pub data Log { cell: Cell, start: Position, end: Position }
@@ -85,18 +88,19 @@ pub fn payment(liters: Liters, price: Price) -> Cents {
   (liters * price + 500) / 1000
 }
 
-pub fn Log.value(self, mill: Mill, profile: Profile) -> Cents {
-  payment(@liters(mill, profile), mill.price(@cell))
+// What's left of the mill's payment after handling. For a small log, that may be less than nothing.
+pub fn Log.value(self, mill: Mill, profile: Profile) -> Int {
+  payment(@liters(mill, profile), mill.price(@cell)) - mill.handling
 }
 
 pub fn total_value(mill: Mill, profile: Profile, logs: [Log]) -> Int {
   claim result == worth(mill, profile, logs)
 
-  logs.sum(log => Int(log.value(mill, profile)))
+  logs.sum(log => log.value(mill, profile))
 }
 
 pub spec fn worth(mill: Mill, profile: Profile, logs: [Log]) -> Int {
-  logs.sum(log => Int(log.value(mill, profile)))
+  logs.sum(log => log.value(mill, profile))
 }
 
 // One way to cut a stem: sound logs from the butt up, with room for the saw between them.

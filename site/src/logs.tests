@@ -25,6 +25,12 @@ test "a log is paid for to the nearest cent" {
   expect payment(5, 1_00) == 1 and payment(4, 1_00) == 0
 }
 
+test "a log's value is what the mill pays less the handling, even if that's a loss" {
+  mill = Mill { ..small_mill(), handling: 7_25 }
+  values = [0, 1].map(grade => log_at(mill, pole(300), 0, grade, 0)?.value(mill, pole(300)))
+  expect values == [some(22_75), some(-1_25)]
+}
+
 test "trim takes up wood but isn't paid for" {
   mill = Mill { ..small_mill(), trim: 10 }
   expect log_at(mill, pole(309), 0, 0, 0) is none

@@ -1,7 +1,7 @@
 // A mill's price list: for each grade, a grid of log lengths against small-end diameters.
 import json { Json }
 import ./stem { Flaw }
-import ./units { Diameter, Price }
+import ./units { Diameter, Handling, Price }
 
 pub const max_grades = 6
 pub const max_lengths = 12
@@ -37,8 +37,8 @@ fn is_rising<T: Ordered>(values: [T]) -> Bool {
 }
 
 // `kerf` is the wood that one saw cut takes. `trim` is the unpaid extra length that the mill wants
-// on every log.
-pub data Mill { name: Text, kerf: Kerf, trim: Trim, grades: List<Grade> }
+// on every log. `handling` is the contractor's own cost, and comes off what each log is paid.
+pub data Mill { name: Text, kerf: Kerf, trim: Trim, handling: Handling = 0, grades: List<Grade> }
   where 1 <= grades.size <= max_grades
 
 pub Mill is Json
@@ -82,6 +82,7 @@ pub fn Mill.set_price(edit self, cell: Cell, price: Price) {
 pub spec fn has_same_rules(a: Mill, b: Mill) -> Bool {
   a.kerf == b.kerf
     and a.trim == b.trim
+    and a.handling == b.handling
     and a.grades.size == b.grades.size
     and every g in 0..a.grades.size {
       a.grades[g].forbids == b.grades[g].forbids

@@ -178,10 +178,10 @@ fn break_even(mill: Mill, profile: Profile, target: Target, logs: [Log], value: 
   var low: Price = 0, high: Price = max_price
   while low < high {
     middle = (low + high) / 2
-    earned = logs.sum(
+    paid = logs.sum(
       log => Int(payment(log.liters(mill, profile), raised_price(mill, target, middle, log.cell)))
     )
-    if earned > value { high = middle } else { low = middle + 1 }
+    if paid - logs.size * mill.handling > value { high = middle } else { low = middle + 1 }
   }
 
   low

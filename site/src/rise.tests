@@ -18,6 +18,16 @@ test "two logs together can pay sooner than one" {
   expect least_rise(small_mill(), pole(902), four_meters) == 112_52 - 90_00
 }
 
+test "a rise has to make up for the handling of each log, before and after" {
+  // Three 3 m logs leave $75. Two of 4 m beat that once each fetches $42.51.
+  expect least_rise(Mill { ..small_mill(), handling: 5_00 }, pole(902), four_meters)
+    == 106_27 - 90_00
+
+  // With nothing worth cutting, 400 liters have to fetch a cent more than their handling.
+  expect least_rise(Mill { ..small_mill(), handling: 99_99 }, pole(400), four_meters)
+    == 249_99 - 90_00
+}
+
 test "no price gets a log from a stem that has no room for it" {
   crooked = pole(700, defects: [Defect { flaw: :crook, from: 340, to: 360 }])
   expect least_rise(small_mill(), crooked, four_meters) is none
