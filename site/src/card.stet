@@ -155,7 +155,7 @@ pub fn value_by_card(mill: Mill, profile: Profile, card: [Choice]) -> Int {
 // Whether a card keeps under 90% of the best value.
 pub fn is_weak(by_card: Int, best: Int) -> Bool {
   // The share is shown in tenths of a percent, rounded down, and the two must never disagree.
-  claim if by_card >= 0 and best > 0 { result == (by_card * 1000 / best < 900) }
+  claim if best > 0 { result == ((by_card * 1000).floor_div(best) < 900) }
 
   by_card * 10 < best * 9
 }
@@ -221,7 +221,7 @@ fn with_exceptions(mill: Mill, stems: [CutStem], take plain: List<Choice>) -> Li
       + exceptions.map(choice => ahead_of_all(mill, card, choice))
     (value, best) =
       trials.map(trial => (earnings(mill, stems, trial), trial)).max_by(trial => trial.0) else break
-    if value <= earned + earned / 200 { break }
+    if value <= earned + earned.abs() / 200 { break }
     (earned, card) = (value, best)
   }
 
@@ -329,7 +329,7 @@ fn middle_price(grade: Grade) -> Int {
   prices.get(prices.size / 2) else 0
 }
 
-// Each grade's average price in the best cuts, or 0 if they have none of it.
+// Each grade's average price in the best cuts, after handling, or 0 if they have none of it.
 fn prices_fetched(mill: Mill, stems: [CutStem]) -> List<Int> {
   proved require stems.size <= max_stems
   claim result.size == mill.grades.size and every price in result { price >= 0 }

@@ -49,6 +49,22 @@ test "a length that only pays on thick wood goes first, for thick wood alone" {
     == [(400, 450), (300, 200), (200, 80)]
 }
 
+test "a line that earns no more isn't moved up, even on a card that loses money" {
+  var mill = Mill { ..small_mill(), handling: 20_00 }
+  mill.grades[0] = Grade {
+    ..mill.grades[0],
+    lengths: [300],
+    classes: [200, 300],
+    prices: [[100_00], [100_00]],
+  }
+
+  // The one sawlog leaves $10, and each of the five pulp logs from the thin stem loses over $18.
+  stems = [pole(300), Profile(cone(1004, 150, 150))].map(profile => cut_stem(mill, profile))
+  card = write_card(mill, stems)
+  expect earnings(mill, stems, card) == 10_00 + 5 * (1_05 - 20_00)
+  expect card.map(choice => (choice.length(mill), choice.least)) == [(300, 200), (200, 80)]
+}
+
 test "a blank class splits a length into two ranges of diameter" {
   var mill = small_mill()
   mill.grades = [
@@ -165,6 +181,11 @@ test "whichever grade of the sample pays best, the card keeps 95% of the best va
   (grade, percent) = (each(0..3), each(30, 60, 140, 170, 250, 400))
   for cell in mill.cells_of(grade) { mill.set_price(cell, mill.price(cell) * percent / 100) }
   expect share_kept(mill) >= 950
+}
+
+test "the sample's card keeps less of the best value as handling costs more" {
+  (handling, floor) = each((50, 987), (2_00, 980), (5_00, 940), (12_00, 810), (20_00, 480))
+  expect share_kept(Mill { ..sample_job().mill, handling }) >= floor
 }
 
 type Few = Int where 0 <= it <= 9

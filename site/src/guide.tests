@@ -3,7 +3,7 @@ import test_tabs { BrowserTab, css, open_tab }
 import ./fixtures { cone, necked }
 import ./job { Job }
 import ./mill { Grade }
-import ./page_helpers { open_job, show_grade, small_job, type_price, with_trees }
+import ./page_helpers { open_job, show_grade, small_job, type_price, with_handling, with_trees }
 import ./sample { sample_job }
 
 with test_tabs
@@ -80,6 +80,7 @@ test "with no prices, the guide says that there's nothing to cut" {
 }
 
 const weak = "This card loses much of the value at these prices."
+const losing = "This card loses money after handling."
 const untried = "This card hasn't been tried on any logs."
 
 // What the page warns of. The printout has to say the same, and nothing may stop it being printed.
@@ -206,4 +207,31 @@ test "a stem that's left out has no part in the guide, even in the pictures' sca
 test "with every stem left out, the card hasn't been tried, and has no examples" {
   tab = open_guide(with_trees(Job { ..sample_job(), stems: [necked(390, 520, 510)] }, [0]))
   expect cautions(tab) == [untried] and tab.count(css(".examples")) == 0
+}
+
+test "the card's figures are after handling, and a log that doesn't cover it counts against them" {
+  // At $8 the three sawlogs leave $22 each. The card also cuts Birch's pulp log, which loses $2.
+  tab = open_guide(with_handling(small_job(), 8_00))
+  expect tab.texts(css(".score"))
+    == ["96.9% On your trees, following it earns $64.00 of the best $66.00."]
+  expect tab.texts(css(".example small")) == ["The card does as well", "$2.00 better than the card"]
+  expect tab.has_text(css("aside"), "after handling") and cautions(tab) == []
+  expect not open_guide(small_job()).has_text(css(".guide"), "handling")
+}
+
+test "a card that earns nothing is weak, and one that earns less is said to lose money" {
+  // The card cuts three sawlogs that fetch $30 each, and a pulp log that fetches $6.
+  (cost, earned, best, share, caution) =
+    each((24_00, "$0.00", "$18.00", "0.0%", weak), (24_01, "−$0.04", "$17.97", "−0.3%", losing))
+  var job = with_handling(small_job(), cost)
+  job.mill.grades[0].prices[0][1] = 0
+  tab = open_guide(job)
+  expect tab.has_text(css(".score"), "earns {earned} of the best {best}.")
+  expect printed(tab, ".share strong") == [share] and cautions(tab) == [caution]
+}
+
+test "if no log covers its handling, the card has no share, and isn't said to be untried" {
+  tab = open_guide(with_handling(small_job(), 99_99))
+  expect tab.has_text(css(".score"), "earns −$") and tab.has_text(css(".score"), "best $0.00.")
+  expect cautions(tab) == [losing] and not tab.has_text(css(".guide"), "%")
 }

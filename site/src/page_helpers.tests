@@ -4,7 +4,7 @@ import test_tabs { BrowserTab, css, open_blank_tab }
 import ./fixtures { cone, small_mill }
 import ./job { Job }
 import ./stem { Defect, Stem }
-import ./units { Position, Trees }
+import ./units { Handling, Position, Trees }
 
 // A meter of any of these stems is 100 liters. Ash gives two 3 m sawlogs for $60. Birch loses its
 // rotten butt, and gives a 3 m sawlog and a crooked pulp log for $36.
@@ -28,6 +28,11 @@ fn named_pole(name: Str, length: Position, defects: [Defect]) -> Stem {
 // The job with its stems standing for these numbers of trees, in order.
 pub fn with_trees(take job: Job, counts: [Trees]) -> Job {
   for i, trees in counts { job.stems[i].trees = trees }
+  job
+}
+
+pub fn with_handling(take job: Job, cost: Handling) -> Job {
+  job.mill.handling = cost
   job
 }
 
