@@ -53,7 +53,7 @@ test "two tabs share the job, and neither undoes or overwrites the other's edit"
   expect prices(first) == ["120.00", "95.00"] and prices(second) == ["120.00", "95.00"]
 }
 
-type Entry = mill_name | kerf | trim | price | grade_name | new_grade | new_stem
+type Entry = mill_name | kerf | trim | handling | price | grade_name | new_grade | new_stem
 
 // Types an entry, and leaves it one press of Enter from being saved.
 fn begin(tab: BrowserTab, entry: Entry) {
@@ -61,6 +61,7 @@ fn begin(tab: BrowserTab, entry: Entry) {
     :mill_name => fill(tab, "Mill and saw", [("Mill's name", "Big Pine")])
     :kerf => fill(tab, "Mill and saw", [(css("#kerf"), "2")])
     :trim => fill(tab, "Mill and saw", [(css("#trim"), "30")])
+    :handling => fill(tab, "Mill and saw", [(css("#handling"), "1.25")])
     :price => begin_price(tab, 0, 0, "110")
     :grade_name => fill(tab, "Edit grade", [("Name", "Prime")])
     :new_grade =>
@@ -90,6 +91,7 @@ fn saved_with(entries: [Entry]) -> Text {
       :mill_name => made.mill.name = "Big Pine"
       :kerf => made.mill.kerf = 2
       :trim => made.mill.trim = 30
+      :handling => made.mill.handling = 1_25
       :price => made.mill.grades[0].prices[0][0] = 110_00
       :grade_name => made.mill.grades[0].name = "Prime"
       :new_grade => made.mill.grades.push(Grade {

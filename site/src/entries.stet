@@ -2,7 +2,7 @@
 import fields
 import unicode
 import ./mill { LogLength }
-import ./units { Diameter, Position, Price, Trees }
+import ./units { Diameter, Handling, Position, Price, Trees }
 
 pub type Meters = Decimal(2)
 pub type Centimeters = Decimal(1)
@@ -53,7 +53,13 @@ pub fn diameter_of(entry: Centimeters) -> Diameter {
 }
 
 // These read a number just as a field of that type would.
-data Typed { trees: Trees? = none, meters: Meters? = none, centimeters: Centimeters? = none }
+data Typed {
+  trees: Trees? = none,
+  meters: Meters? = none,
+  centimeters: Centimeters? = none,
+  dollars: Dollars? = none,
+}
+
 Typed is fields.Fields
 
 fn typed_as(field: Str, text: Str) -> Typed? {
@@ -63,6 +69,16 @@ fn typed_as(field: Str, text: Str) -> Typed? {
 pub fn trees_in(text: Str) -> Trees {
   typed_as("trees", text)?.trees
     else fail Refusal { reason: "Trees have to be a whole number from 0 to 9999, with no comma." }
+}
+
+// A cost is typed as a price is, so a blank or a dash is nothing.
+pub fn handling_in(text: Str) -> Handling {
+  if typed_as("dollars", text) is some(typed)
+      and Handling.of(price_of(typed.dollars)) is some(cost) {
+    return cost
+  }
+
+  fail Refusal { reason: "Handling has to be from $0.00 to $99.99, with up to two decimals." }
 }
 
 pub fn position_in(text: Str) -> Position {

@@ -50,3 +50,14 @@ test "a third decimal place is refused even if it's zero, since the point may ma
 test "every price reads back as it's shown" (price: Price) {
   expect as_price(dollars_of(price)?.text() else "") == price
 }
+
+test "a handling cost is taken just when it's a price of under $100" {
+  set_time_limit(120s)
+  for text in entries() + ["99.99", "$ 99.99", "100", "0.505", "0.500", "1,5", "-0.01", "abc"] {
+    if as_price(text) is some(price) and price < 100_00 {
+      expect (text, handling_in(text)) == (text, price)
+    } else {
+      expect handling_in(text) fails Refusal { .. }
+    }
+  }
+}

@@ -1,5 +1,6 @@
-import test_tabs { css, open_tab }
-import ./page_helpers { open_job }
+import test_tabs { becomes_true, css, open_tab }
+import ./page_helpers { open_job, set_handling, totals, with_handling }
+import ./sample { sample_job }
 
 with test_tabs
 
@@ -41,4 +42,45 @@ test "renaming the mill doesn't put back the trim that another tab has changed" 
   second.click("Save")
   first.click("Save")
   expect second.texts(css(".mill h2, .mill button")) == ["Big Pine", "1 cm saw cut, 30 cm trim"]
+}
+
+test "the handling cost may have a dollar sign, and a blank or a dash is nothing" {
+  tab = open_tab("/")
+  for nothing in ["", "-"] {
+    set_handling(tab, "$0.50")
+    expect totals(tab)[0] == "$1,239.84"
+    expect tab.texts(css(".mill button")) == ["1 cm saw cut, 10 cm trim, $0.50 handling per log"]
+    set_handling(tab, nothing)
+    expect totals(tab)[0] == "$1,263.34"
+    expect tab.texts(css(".mill button")) == ["1 cm saw cut, 10 cm trim"]
+  }
+}
+
+test "any other handling cost is refused with a reason, and nothing in the form is saved" {
+  tab = open_job(job: with_handling(sample_job(), 50))
+  saved = tab.stored(:local, "job")
+  for typed in ["100", "-1", "0.505", "abc", "$"] {
+    tab.click("Mill and saw")
+    expect tab.value(css("#handling")) == "0.50" and tab.count(css("dialog .alert")) == 0
+    tab.type(css("#trim"), "30")
+    tab.type(css("#handling"), typed)
+    tab.click("Save")
+    expect tab.texts(css("dialog .alert"))
+      == ["Handling has to be from $0.00 to $99.99, with up to two decimals."]
+    tab.click("Cancel")
+  }
+
+  expect tab.stored(:local, "job") == saved and tab.is_disabled("Undo")
+}
+
+test "a new handling cost recuts the stems, and the rises follow it" {
+  tab = open_job()
+  set_handling(tab, "6.01")
+
+  // Birch's pulp log fetches $6. Ash's two 3 m logs leave $47.98, so one of 4 m has to fetch $54.
+  expect tab.texts(css(".recut .name")) == ["Birch"]
+  expect tab.texts(css(".yard .length")) == ["3.0", "3.0", "3.0"]
+  expect becomes_true(5s, () => tab.texts(css(".needs .rise")) == ["+$44.99"])
+  tab.click("Raise 4.0 m")
+  expect tab.texts(css(".yard .length")) == ["4.0", "3.0"] and tab.texts(css(".gain")) == ["+$0.01"]
 }

@@ -75,3 +75,8 @@ pub fn enter(tab: BrowserTab, field: Str, text: Str) {
   tab.type(field, text)
   tab.press("enter")
 }
+
+pub fn set_handling(tab: BrowserTab, text: Str) {
+  tab.click("Mill and saw")
+  enter(tab, css("#handling"), text)
+}

@@ -4,6 +4,7 @@ import ./desk
 import ./harvest { at_risk }
 import ./mill_form { MillForm }
 import ./totals { Totals }
+import ./words
 
 pub view Summary() {
   var is_editing = false
@@ -13,7 +14,10 @@ pub view Summary() {
       <h2>{desk.mill.name}</h2>
       <button class="ghost small" aria-label="Mill and saw" on.click={@is_editing = true}>
         <Icon name={icons.pencil}/>
-        "{desk.mill.kerf} cm saw cut, {desk.mill.trim} cm trim"
+        <span>
+          "{desk.mill.kerf} cm saw cut, {desk.mill.trim} cm trim"
+          if desk.mill.handling > 0 { ", {words.money(desk.mill.handling)} handling per log" }
+        </span>
       </button>
     </div>
     <Refusals/>
