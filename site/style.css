@@ -146,7 +146,7 @@ footer .apart { margin-inline-end: auto; }
 .listing :is(th, td) { max-width: none; height: 2.1rem; padding: 0 0.35rem; white-space: nowrap; }
 .listing thead th { background: var(--card); }
 .listing .doubt { display: block; padding-bottom: 0.2rem; font-size: 0.9em; }
-.balance { margin: 0.75rem 0 0; font-size: 0.9rem; }
+.handling, .balance { margin: 0.75rem 0 0; font-size: 0.9rem; }
 
 @media screen and (max-width: 480px) {
   .matrix { font-size: 0.78rem; }

@@ -2,7 +2,7 @@ import test_tabs { css, open_tab }
 import ./fixtures { cone }
 import ./mill { Grade }
 import ./job { Job }
-import ./page_helpers { open_job, small_job, totals, type_price, with_trees }
+import ./page_helpers { open_job, small_job, totals, set_handling, type_price, with_trees }
 import ./sample { sample_job }
 
 with test_tabs
@@ -62,6 +62,20 @@ test "the figures for many trees fit a phone, and the latest gain covers none of
   for figure in [1, 3, 4, 5] {
     box = tab.bounding_box(css(".totals > :nth-child({figure})"))
     expect box.y + box.height <= gain.y or box.x + box.width <= gain.x
+  }
+}
+
+test "the handling fits a phone, even at its highest on the largest sale" {
+  set_time_limit(120s)
+  tab = open_job(job: each(sample_job(), largest_sale()))
+  tab.resize(320, 640)
+  set_handling(tab, "99.99")
+  for screen in ["Prices", "Stems", "Crew guide"] {
+    tab.click(screen)
+    expect tab.has_text(css(".totals"), "of handling")
+    for box in ["html", ".mill", ".mill button", ".totals"] {
+      expect (box, tab.overflows_horizontally(css(box))) == (box, false)
+    }
   }
 }
 

@@ -1,7 +1,7 @@
 import json
 import test_tabs { BrowserTab, css, open_tab }
 import ./fixtures { cruise_sheet }
-import ./page_helpers { enter, open_job, small_job, totals }
+import ./page_helpers { enter, open_job, set_handling, small_job, totals }
 
 with test_tabs
 
@@ -46,6 +46,18 @@ test "a sheet is read before anything changes, and replaces the stems in one ste
   tab.click("Stems")
   tab.click("Undo")
   expect is_unchanged(tab)
+}
+
+test "a sheet leaves the handling cost alone, and its stems are valued after it" {
+  set_time_limit(120s)
+  tab = open_tab("/")
+  set_handling(tab, "12")
+  paste_sheet(tab, "A\t1\t0\t30\n\t\t5.00\t30")
+  tab.click("Replace my stems")
+  expect tab.texts(css(".mill button")) == ["1 cm saw cut, 10 cm trim, $12.00 handling per log"]
+  expect tab.texts(css(".cuts td:is(:first-child, :last-child)")) == ["Sawlog 4.9 m", "$27.44"]
+  tab.click("Crew guide")
+  expect tab.has_text(css(".score"), "earns $27.44 of the best $27.44.")
 }
 
 test "a sheet is added after the stems in one step of Undo, but not twice" {

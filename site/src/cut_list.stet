@@ -51,7 +51,11 @@ pub view CutList(mill: Mill, cut: CutStem) {
   <data_table.Table
     table={@table}
     label="Logs"
-    empty="The mill buys nothing from this stem."
+    empty={if mill.handling > 0 {
+      "The mill buys nothing from this stem that would cover its handling."
+    } else {
+      "The mill buys nothing from this stem."
+    }}
     cards={false}
     class="listing"
   >
@@ -61,6 +65,9 @@ pub view CutList(mill: Mill, cut: CutStem) {
       if field == "log" { <DoubtNote doubt={line.doubt}/> }
     }
   </data_table.Table>
+  if mill.handling > 0 {
+    <p class="handling muted">"Values are after handling, at {words.money(mill.handling)} per log."</p>
+  }
   <p class="balance">
     "{words.tape(@lengths.logs)} m of logs + {words.tape(@lengths.saw_cuts)} m of saw cuts + "
     "{words.tape(@lengths.waste)} m of waste = "

@@ -37,7 +37,9 @@ pub view Guide() {
       if @best > 0 or @by_card < 0 {
         <p class="score">
           if @best > 0 { <strong>{words.share_kept(@by_card, @best)}</strong> }
-          " On your trees, following it earns {words.money(@by_card)} of the best {words.money(@best)}."
+          " On your trees, following it earns "
+          <span class="earned">{words.money(@by_card)}</span>
+          " of the best {words.money(@best)}."
         </p>
         if desk.mill.handling > 0 {
           <p class="muted">

@@ -188,6 +188,13 @@ pub fn Tally.average_price(self) -> Int? {
 
 pub fn total_trees(stems: [CutStem]) -> Int { stems.sum(cut => cut.trees()) }
 
+// What it costs to handle all the trees' logs.
+pub fn total_handling(mill: Mill, stems: [CutStem]) -> Int {
+  require stems.size <= max_stems
+
+  tally(stems).logs * mill.handling
+}
+
 pub fn total_lengths(stems: [CutStem]) -> Lengths {
   claim result.logs + result.saw_cuts + result.waste
     == stems.sum(cut => cut.trees() * cut.profile.stem.length())

@@ -1,6 +1,6 @@
 import json
 import test_tabs { BrowserTab, becomes_true, css, open_blank_tab, open_tab }
-import ./page_helpers { open_job, prices, small_job, totals, type_price, with_trees }
+import ./page_helpers { open_job, prices, set_handling, small_job, totals, type_price, with_trees }
 import ./sample { sample_job }
 
 with test_tabs
@@ -36,6 +36,28 @@ test "a downloaded job keeps its trees" {
   open_file(tab, tab.downloads()[0].body)
   expect becomes_true(2s, () => totals(tab)[0] == "$65,994.90")
   expect tab.stored(:local, "job") == json.encode(job)
+}
+
+test "handling counts each tree's logs, and outlasts a reload and a download" {
+  set_time_limit(120s)
+  tab = open_job(job: with_trees(sample_job(), [1, 100, 1, 1, 1, 1, 0]))
+  set_handling(tab, "0.50")
+  tab.reload()
+  expect_sale_after_handling(tab)
+
+  tab.click("Download")
+  choose(tab, each("Load the sample", "Start a blank job"))
+  tab.click("Replace")
+  expect tab.texts(css(".mill button")) == ["1 cm saw cut, 10 cm trim"]
+  open_file(tab, tab.downloads()[0].body)
+  expect becomes_true(2s, () => tab.has_text(css(".totals"), "handling"))
+  expect_sale_after_handling(tab)
+}
+
+fn expect_sale_after_handling(tab: BrowserTab) {
+  expect totals(tab)[0] == "$14,230.43" and tab.is_visible("In 536 logs")
+  expect tab.is_visible("Value of 108 trees from 9 of 10 stems, after $268.00 of handling")
+  expect tab.texts(css(".yard .value"))[1] == "$134.48"
 }
 
 test "a file as large as a sheet of 100,000 rows would give can be opened again" {

@@ -57,7 +57,16 @@ pub view LogGrid() {
 
   <section class="panel logs">
     <header>
-      <hgroup><h2>"Logs produced"</h2><p>{@measure.caption}</p></hgroup>
+      <hgroup>
+        <h2>"Logs produced"</h2>
+        <p>
+          if @measure == :value and desk.mill.handling > 0 {
+            "Their value after handling."
+          } else {
+            {@measure.caption}
+          }
+        </p>
+      </hgroup>
       <div class="segmented" role="group" aria-label="Measure">
         for choice in Measure.all {
           <button class="small" aria-pressed={choice == @measure} on.click={@measure = choice}>

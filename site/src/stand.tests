@@ -1,7 +1,8 @@
 import json
 import test_tabs { css }
 import ./fixtures { cone }
-import ./page_helpers { enter, open_job, small_job, totals }
+import ./page_helpers { enter, open_job, set_handling, small_job, totals, with_handling }
+import ./sample { sample_job }
 
 with test_tabs
 
@@ -19,6 +20,26 @@ test "a stem opens from its name, with each log's figures and its whole length a
   expect tab.texts(css(".cuts h2")) == ["Best cuts: $36.00"]
   expect tab.texts(css(".balance"))
     == ["5.20 m of logs + 0.03 m of saw cuts + 1.17 m of waste = 6.40 m"]
+}
+
+test "a stem's logs are listed at the mill's prices, and their values are after handling" {
+  tab = open_job(job: with_handling(sample_job(), 50))
+  expect tab.texts(css(".yard .value"))[0] == "$221.90"
+  tab.click("Stems")
+  expect tab.texts(css(".cuts h2")) == ["Best cuts: $221.90"]
+  expect tab.texts(css(".cuts td:nth-child(6)"))
+    == ["$91.61", "$68.26", "$44.19", "$15.99", "$1.85"]
+  expect tab.texts(css(".cuts td:nth-child(5)"))[0] == "$122.00"
+  expect tab.texts(css(".cuts .handling")) == ["Values are after handling, at $0.50 per log."]
+  set_handling(tab, "")
+  expect not tab.has_text(css(".cuts"), "handling")
+}
+
+test "if none of a stem's logs covers its handling, the mill isn't just said to buy nothing" {
+  tab = open_job(job: with_handling(small_job(), 99_99))
+  tab.click("Stems")
+  expect tab.is_visible("The mill buys nothing from this stem that would cover its handling.")
+  expect totals(tab) == ["$0.00", "0.000 m³", "–", "12.41 m"]
 }
 
 test "a new stem is refused until it makes sense, and then opens" {

@@ -1,6 +1,6 @@
 // What the whole sale comes to.
 import ./desk
-import ./harvest { tally, total_lengths, total_trees }
+import ./harvest { tally, total_handling, total_lengths, total_trees }
 import ./words
 
 pub view Totals() {
@@ -11,6 +11,7 @@ pub view Totals() {
     0
   }
 
+  live handling = total_handling(desk.mill, desk.stems)
   live lengths = total_lengths(desk.stems)
   live trees = total_trees(desk.stems).with_noun("tree", "trees")
   live stems = desk.stems.size.with_noun("stem", "stems")
@@ -21,6 +22,7 @@ pub view Totals() {
         "Value of {@trees} from "
         if desk.counted.size < desk.stems.size { "{desk.counted.size} of " }
         {@stems}
+        if desk.mill.handling > 0 { ", after {words.money(@handling)} of handling" }
       </dt>
       <dd>{words.money(@sold.value)}</dd>
     </div>

@@ -2,7 +2,9 @@ import json
 import test_tabs { BrowserTab, css, open_tab }
 import ./fixtures { necked }
 import ./job { Job }
-import ./page_helpers { cell_of, enter, open_job, small_job, totals, type_price, with_trees }
+import ./page_helpers {
+  cell_of, enter, open_job, set_handling, small_job, totals, type_price, with_handling, with_trees,
+}
 import ./sample { sample_job }
 
 with test_tabs
@@ -76,4 +78,39 @@ test "the logs that the mill may refuse are counted for each tree, and so not at
   enter(tab, "Trees", "0")
   expect totals(tab) == ["$0.00", "0.000 m³", "–", "0.00 m"]
   expect not tab.has_text(css(".summary"), "refuse")
+}
+
+test "the totals are after handling and say what it comes to, until one Undo takes it back" {
+  tab = open_tab("/")
+  set_handling(tab, "0.50")
+  expect labels(tab)[..3]
+    == ["Value of 10 trees from 10 stems, after $23.50 of handling", "Latest edit", "In 47 logs"]
+  expect totals(tab)[..3] == ["$1,239.84", "12.306 m³", "$100.75"]
+  expect tab.texts(css(".gain")) == ["−$23.50"]
+
+  tab.click("Undo")
+  expect totals(tab)[0] == "$1,263.34" and tab.is_disabled("Undo")
+  expect not tab.has_text(css(".summary"), "handling")
+}
+
+test "a sample job that was saved before there was handling opens as it did" {
+  tab = open_job()
+  earlier = json.encode(sample_job()).replace(`"handling":0,`, "")
+  expect not earlier.contains("handling")
+  tab.store(:local, "job", earlier)
+  tab.reload()
+  expect totals(tab)[0] == "$1,263.34" and not tab.has_text(css("main"), "can't be read")
+}
+
+test "the grid of logs and the picked cell are after handling, but the prices are as typed" {
+  tab = open_job(job: with_handling(sample_job(), 50))
+  tab.click(cell_of("prices", 5, 3))
+  expect tab.texts(cell_of("prices", 5, 3)) == ["122.00"]
+  expect tab.texts(css(".picked p")) == ["4 logs, 3.252 m³, $394.75. Outlined on the stems below."]
+  tab.click("$")
+  expect tab.texts(cell_of("logs", 5, 3)) == ["$394.75"]
+  expect tab.texts(css(".logs hgroup p")) == ["Their value after handling."]
+  set_handling(tab, "0")
+  expect tab.texts(cell_of("logs", 5, 3)) == ["$396.75"]
+  expect tab.texts(css(".logs hgroup p")) == ["What the mill would pay."]
 }
