@@ -51,11 +51,13 @@ pub view CutList(mill: Mill, cut: CutStem) {
   <data_table.Table
     table={@table}
     label="Logs"
-    empty={if mill.handling > 0 {
-      "The mill buys nothing from this stem that would cover its handling."
-    } else {
-      "The mill buys nothing from this stem."
-    }}
+    empty={
+      if mill.handling > 0 {
+        "The mill buys nothing from this stem that would cover its handling."
+      } else {
+        "The mill buys nothing from this stem."
+      }
+    }
     cards={false}
     class="listing"
   >
@@ -66,7 +68,9 @@ pub view CutList(mill: Mill, cut: CutStem) {
     }
   </data_table.Table>
   if mill.handling > 0 {
-    <p class="handling muted">"Values are after handling, at {words.money(mill.handling)} per log."</p>
+    <p class="handling muted">
+      "Values are after handling, at {words.money(mill.handling)} per log."
+    </p>
   }
   <p class="balance">
     "{words.tape(@lengths.logs)} m of logs + {words.tape(@lengths.saw_cuts)} m of saw cuts + "

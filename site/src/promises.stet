@@ -1,9 +1,9 @@
 // What must never happen to someone who cuts as the page says, stated from their side.
 import ./cutting { best_cuts }
-import ./logs { Log, is_cutting, worth }
+import ./logs { Log, is_cutting, payment, worth }
 import ./mill { Cell, Mill, has_same_rules }
 import ./stem { Profile }
-import ./units { Position }
+import ./units { Handling, Position }
 
 // No centimeter of a log is in a defect that its grade forbids.
 pub proof fn no_log_has_a_forbidden_defect(mill: Mill, profile: Profile, at: Int) {
@@ -34,6 +34,34 @@ pub proof fn no_log_is_sold_past_a_blank(mill: Mill, profile: Profile) {
         (least <= profile.diameters[log.end]) == (row <= log.cell.row)
       }
   }
+}
+
+// Nobody is told to cut a log that costs more to handle than the mill pays for it.
+pub proof fn no_log_is_cut_at_a_loss(mill: Mill, profile: Profile) {
+  claim every log in best_cuts(mill, profile) {
+    payment(log.liters(mill, profile), mill.price(log.cell)) >= mill.handling
+  }
+}
+
+// Whether they're the best cuts or the card's, logs are worth what the mill pays less the handling
+// of each. So with no cost, they're worth just what it pays.
+pub proof fn handling_comes_off_each_log_once(mill: Mill, profile: Profile, logs: [Log]) {
+  claim worth(mill, profile, logs)
+    == logs.sum(log => Int(payment(log.liters(mill, profile), mill.price(log.cell))))
+      - logs.size * mill.handling
+}
+
+// A higher cost never makes a stem look better to bid on.
+pub proof fn more_handling_never_raises_the_value(
+  mill: Mill,
+  profile: Profile,
+  handling: Handling,
+) {
+  require handling >= mill.handling
+
+  spec costlier = Mill { ..mill, handling }
+  claim worth(costlier, profile, best_cuts(costlier, profile))
+    <= worth(mill, profile, best_cuts(mill, profile))
 }
 
 // The two mills differ only in their prices, and none of `higher`'s is below `lower`'s.
