@@ -13,6 +13,8 @@ and have been tried mostly in Chromium.
 - **Crew guide.** Print a card of logs in order of preference. The sheet says how much of the best
   value a crew would keep by following it, and warns if that's under 90%.
 
+Values are after your own handling cost per log, if you give one under "Mill and saw".
+
 It opens on a made-up mill and stand. The top bar has Undo, saves and opens the job as a file, and
 starts a blank one. It asks before it replaces a job of your own.
 
@@ -103,10 +105,10 @@ weak.
   length starts blank. A new class starts with the prices of the class that its least diameter used
   to fall in, or blank if it's below them all. The page doesn't ask first, so swapping 6.1 m for an
   unrelated 12 m gives that 6.1 m's prices.
-- The card lists the grades by their median price, or by what their logs fetch if that earns more.
-  A grade's lengths go by their volume in the best cuts, and then by their highest price. Up to four
-  lines then move ahead of their grade, or for one class ahead of everything, if each earns another
-  half a percent. A line is left off if one above it fits wherever it would.
+- The card lists the grades by their median price, or by what their logs fetch after handling if
+  that earns more. A grade's lengths go by their volume in the best cuts, and then by their highest
+  price. Up to four lines then move ahead of their grade, or for one class ahead of everything, if
+  each earns another half a percent. A line is left off if one above it fits wherever it would.
 - The card's share of the best value is printed on the sheet, rounded down to a tenth of a percent.
   Under 90%, there's a warning beside the sheet and on it. If the card has lines but cuts no logs
   from the trees, both say that it hasn't been tried. If the best cuts come to $0.00, there's no
@@ -120,7 +122,8 @@ weak.
 
 ## The rules, and what's proved
 
-These are proved for every price list and stem within those limits. The files are in site/src.
+These are proved for every price list, handling cost and stem within those limits. The files are in
+site/src.
 
 | Rule | Where |
 |-|-|
@@ -130,8 +133,11 @@ These are proved for every price list and stem within those limits. The files ar
 | No log is thinner, anywhere along it, than the class that it's paid for. | promises.stet |
 | A log is paid in the highest class that its small end reaches, and never at a blank cell. | promises.stet |
 | Raising a price, or filling in a blank one, never lowers a stem's best value. | promises.stet |
-| No other way of cutting a stem earns more than the one that's found. | cutting.stet |
-| Each log is listed with its column's length and its small end, which is in its row's class. Its volume follows from its ends and that length, and its value is that volume at its cell's price, to the nearest cent. | harvest.stet, logs.stet |
+| No other way of cutting a stem earns more after handling than the one that's found. | cutting.stet |
+| No log of the best cuts costs more to handle than the mill pays for it. A higher handling cost never raises a stem's best value. | promises.stet |
+| Any logs, the card's included, are worth what the mill pays for them, less one handling cost for each. So at $0.00 they're worth just what it pays. | promises.stet |
+| The sale's handling is that cost for each log of each tree. It and the sale's value add up exactly to what the mill pays for those logs. | harvest.stet |
+| Each log is listed with its column's length and its small end, which is in its row's class. Its volume follows from its ends and that length, and its value is that volume at its cell's price, to the nearest cent, less the handling cost. | harvest.stet, logs.stet |
 | A log is given its real small end just when that's in another class, and is found to be one that the mill may refuse just when that class is blank for its length. The count is of just those logs, once for each tree, and names just their stems, unless they're left out. | doubts.stet, harvest.stet |
 | The counts, volumes and values in the grid of logs and in the totals are the sums of those logs, once for each tree. | harvest.stet |
 | Those figures, the waste, the number of logs that may be refused and what any card earns are just what they would be with n copies of each stem of n trees, even when n is 0. | copies.stet |
@@ -164,7 +170,8 @@ Where the proofs stop:
   31 s when six full grades also had every other class blank. That's left as it is, since no mill
   prices that way. Changing a stem's trees took 20 ms at every limit. A sheet of 2,600 rows took
   0.1 s to read and 0.5 s to take in. One of 100,000 took 3 s and 5 s, and was then so large that
-  changing a stem's trees did work out the same cuts again, in 2 s.
+  changing a stem's trees did work out the same cuts again, in 2 s. Changing the handling cost recuts
+  every stem, which took 8 s at every limit, on a machine where opening that job took 9 to 14 s.
 - The limits on a job are checked at run time, as it's typed or read from a file or the browser's
   storage. The totals and the card rely on the limits of 100 stems and 9,999 trees.
 
@@ -179,6 +186,7 @@ it to these shares, and other prices or stems may do worse:
 | with any one cell at $123, $200 or $1,000 | 96%, 92% or 65% |
 | with any one length raised by $20, $40, $60 or $150 | 95% |
 | with any one grade scaled, in six steps from 30% to 400% | 95% |
+| with handling at $0.50, $2, $5, $12 or $20 | 98.7%, 98%, 94%, 81% or 48% |
 
 These are only tested too:
 - reading what's typed or pasted, and putting a grade's lengths and classes in order
@@ -186,7 +194,8 @@ These are only tested too:
 - which stem is named as giving a log first, and that the guide leaves out stems of 0 trees
 - the order of a sheet's stems, and the faults that are listed for one that's refused
 - which cells a paste changes, and that a refused one changes nothing
-- when a card is said not to have been tried
+- when a card is said not to have been tried, or to lose money
+- that a handling cost of $0.00 settles ties and orders the card as before there was one
 - that with no stems, the card never prefers a length to one of its grade that pays more in every
   class
 - which changes to a diameter are refused
@@ -195,11 +204,12 @@ These are only tested too:
 - all that the page does and shows, including its forms, drawings, Undo, files, other tabs and
   printout. The printout was tried with Chromium's print styles, and not on paper
 
-Eight tests compare the code with plain models:
-- the best value, with a slow search of every cutting, on small generated stems
+Nine tests compare the code with plain models:
+- the best value, with a slow search of every cutting, on small generated stems and handling costs
 - a grade's prices, after every change among six lengths and classes
 - the saved job, after pasting blocks of one or two rows and up to five columns on six selections
 - what counts as a price, with the grid's own reading of a number, on short entries
+- what counts as a handling cost, with what counts as a price, on those entries
 - the marks and the count that the page shows, on stems that swell and narrow at random
 - the card and the totals, with those for copies of the sample's stems, up to nine of each
 - the rises on offer, with a sorted list that has an entry for each tree
