@@ -122,7 +122,7 @@ weak.
 
 ## The rules, and what's proved
 
-These are proved for every price list, handling cost and stem within those limits. The files are in
+These are proved for every price list, handling cost and stem within a job's limits. The files are in
 site/src.
 
 | Rule | Where |
@@ -138,40 +138,34 @@ site/src.
 | Any logs, the card's included, are worth what the mill pays for them, less one handling cost for each. So at $0.00 they're worth just what it pays. | promises.stet |
 | The sale's handling is that cost for each log of each tree. It and the sale's value add up exactly to what the mill pays for those logs. | harvest.stet |
 | Each log is listed with its column's length and its small end, which is in its row's class. Its volume follows from its ends and that length, and its value is that volume at its cell's price, to the nearest cent, less the handling cost. | harvest.stet, logs.stet |
-| A log is given its real small end just when that's in another class, and is found to be one that the mill may refuse just when that class is blank for its length. The count is of just those logs, once for each tree, and names just their stems, unless they're left out. | doubts.stet, harvest.stet |
-| The counts, volumes and values in the grid of logs and in the totals are the sums of those logs, once for each tree. | harvest.stet |
+| A log is marked with its real small end just when that's in another class. It's marked as one that the mill may refuse just when that class is blank for its length. Just those logs are counted, once for each tree, and their stems are named unless they have 0 trees. | doubts.stet, harvest.stet |
+| The counts, volumes and values in the grid of logs and in the totals are the sums of the best cuts' logs, once for each tree. | harvest.stet |
 | Those figures, the waste, the number of logs that may be refused and what any card earns are just what they would be with n copies of each stem of n trees, even when n is 0. | copies.stet |
 | A stem tapers evenly between its diameters, rounded down to a millimeter. | stem.stet |
 | Adding, changing or removing one diameter or defect leaves the others, and the stem's trees, as they were. Moving a defect's start leaves its end, or past its end takes it along, as far as the top. | stem.stet, stem_edits.stet |
-| When a grade is edited, each cell gets the price that the rule above gives it, and is otherwise blank. | mill.stet |
+| When a grade is edited, each cell gets the price that's described under "What the brief left open", and is otherwise blank. | mill.stet |
 | A stem's rise makes it worth more and gets that log cut, and no smaller rise makes it worth more. If the page finds none, no rise would make it worth more. | rise.stet, proofs/rise.stet |
 | A stem is found to be beyond any price just when no prices for that length or cell, even in its blanks, would make it worth more. | rise.stet |
-| The first rise that's offered is the least of the stems' own, leaving out those of 0 trees, and the last is the greatest. The least that wins at least half of their trees is offered too, and no other. Each counts the trees of the stems whose own rise it reaches, and each of those then gives the log. | ladder.stet, proofs/rise.stet |
-| A rise lowers no price, and changes none outside its length or cell. Raising a length leaves its blanks blank. | rise.stet |
+| The rises on offer are the least that win one tree, at least half of those that can be won, and all of them. A rise wins a stem's trees once it reaches that stem's own rise, and each of them then gives the log. | ladder.stet, proofs/rise.stet |
+| A rise lowers no price, and changes none outside its length or cell. Raising a length leaves its blanks blank. That the whole rise is added to each of its prices is only tested. | rise.stet |
 | The mill buys every size that a line of the card allows. Wherever a log that it buys could begin, some line fits. | card.stet, proofs/card.stet |
 | The card is scored on the cuts that its steps give: the first line that fits, or else move up. They obey the same rules of grade, class and saw cut. | card.stet |
 | A card is found to be weak just when its share, rounded down to a tenth of a percent, is under 90%. | card.stet |
 | Once a sheet's lines are read as rows, it's taken just when it has some, none is at fault, and each name's rows agree on their trees and make a stem. There's then one stem for each name, with just the diameters, defects and trees that its rows give. Reading the lines is only tested. | cruise.stet |
 | A stem is found to have a swelling just when one of its diameters is thicker than one below it. | stem.stet |
 | A sheet's stems are all added after the job's, or all replace them, and the mill stays as it was. That's refused just when it would pass 100 stems, or add a name that the job has. So a sheet can't be added twice running. | job.stet |
-| Opening a file or starting again only replaces a job once you've agreed, unless it's the sample or the blank one, unchanged. | app.stet |
+| Opening a file or starting again only replaces a job once you've agreed, unless it's the sample or the blank one, unchanged. Telling whether it's unchanged is only tested. | app.stet |
 | Cutting a stem, finding a rise, and writing and scoring the card always end, and never panic. | harvest.stet, rise.stet, card.stet |
 
 Where the proofs stop:
-- A log's ends are the diameters that count, which above a narrow place are less than the real ones.
-  So a log is never below its class, but may really be above it. It's then marked, but its value is
-  still that of the class that it's listed in.
+- They count a swelling as no thicker than the wood below it. So above a narrow place, a log is never
+  below its class, but may really be above it. It's then marked, but the best cuts, the values, the
+  rises and the card all go by the thinner size. The mill may pay more for that log or refuse it, and
+  a crew that measures it may take another line of the card, and so keep a different share.
 - They take Smalian's formula as given. It's only tested, by hand and against floating point.
 - They cover the functions that work the figures out. That the page passes them the right job, and
   shows their answers in the right places, is only tested.
-- They trust Stet's own libraries, and don't say how long a search takes. In Chromium, an edit took
-  0.1 s with 100 stems of 25 m and 18 lengths, and 3 s at every limit, where pasting a whole grid
-  took 14 s. Opening the crew guide took up to 3 s with 100 stems, but held up the page for 17 to
-  31 s when six full grades also had every other class blank. That's left as it is, since no mill
-  prices that way. Changing a stem's trees took 20 ms at every limit. A sheet of 2,600 rows took
-  0.1 s to read and 0.5 s to take in. One of 100,000 took 3 s and 5 s, and was then so large that
-  changing a stem's trees did work out the same cuts again, in 2 s. Changing the handling cost recuts
-  every stem, which took 8 s at every limit, on a machine where opening that job took 9 to 14 s.
+- They trust Stet's own libraries, and don't say how long anything takes. Some times are given below.
 - The limits on a job are checked at run time, as it's typed or read from a file or the browser's
   storage. The totals and the card rely on the limits of 100 stems and 9,999 trees.
 
@@ -214,6 +208,30 @@ Nine tests compare the code with plain models:
 - the card and the totals, with those for copies of the sample's stems, up to nine of each
 - the rises on offer, with a sorted list that has an entry for each tree
 - the stems of 2,000 sheets whose rows are mixed together, about half of them faulty
+
+## How long it takes
+
+These were measured in Chromium, and not all on one machine.
+
+| What | With | Time |
+|-|-|-|
+| An edit | 100 stems of 25 m, and 18 lengths | 0.1 s |
+| An edit | every limit | 3 s |
+| Pasting a whole grid | every limit | 14 s |
+| Changing the handling cost, which recuts every stem | every limit | 8 s |
+| Changing a stem's trees | every limit | 20 ms |
+| Opening the job | every limit | 9 to 14 s |
+| The unwanted lengths' rises, which start again after each edit | 100 stems, and the sample's mill | 1 s |
+| The same | 100 stems, and 72 lengths | 47 s |
+| The same | every limit | 225 s |
+| Opening the crew guide | 100 stems | up to 3 s |
+| The same | six full grades too, with every other class blank | 17 to 31 s |
+| Reading a cruise sheet, and then taking it in | 2,600 rows | 0.1 s and 0.5 s |
+| The same | 100,000 rows | 3 s and 5 s |
+
+The page still answers while the rises are worked out, with pauses of up to 2 s. The slow guide holds
+it up, but is left as it is, since no mill prices that way. After the sheet of 100,000 rows, the job
+was so large that changing a stem's trees did work out the same cuts again, in 2 s.
 
 ## The code
 
