@@ -51,3 +51,73 @@ README.md names each of these as a choice or a gap, but each could hurt a user.
    lengths, 11 unwanted lengths all said "Recutting…" for 47 s. At every limit, 8 of them did for
    225 s. The page still answers meanwhile, but each edit starts them again. With the sample's mill,
    the same 100 stems took about 1 s.
+
+## 2027-01-09, of 18208f0
+
+This review looked where the one above didn't, mostly at touch, the keys and the Stems screen. It
+found three bugs, and the first loses prices in ordinary use on a phone or tablet. The code hasn't
+changed since that review, so its bug and questions stand. All of this was done on the built page, in
+Chromium. Touch was emulated, and no real phone was tried.
+
+**Tried, and found right.**
+- The rises of 142 picked cells against a separate model, with handling, trees, and other saw cuts and
+  trims.
+- Copying and clearing cells, pasting blanks, and blocks that run off the grid or into an open entry.
+- A grade's lengths when they're pasted, repeated, or saved without Enter.
+- A stem's fields with odd numbers, or left for Undo or Duplicate, or while another tab removes a row.
+- Scrolling over a stem's picture and double taps, on a phone.
+- A grade of 24 classes and 12 lengths, a stem of 193 logs, a slow load, a saved job that's cut short,
+  German and Arabic browsers, and the guide's print styles in dark mode.
+
+### Bug 1: on a touch screen, a typed price is lost when a cell in another row is tapped
+
+**Input.** On the sample, with a touch screen, tap Sawlog 3.7 m at 20–24 cm, and change 78.00 to `99`.
+Then tap the cell below it.
+
+**Right answer.** The price is 99.00, and the sale is $1,276.99. That's what happens with a mouse, with
+Enter, or with a tap in the same row or outside the grid.
+
+**What it did.** The cell went back to 78.00 with no message, and the sale stayed at $1,263.34. From
+one cell, a tap on each of the 35 cells in other rows lost the price, class names included. It
+happened at a phone's size and a tablet's, and in a scratch page test that used `tab.tap`.
+
+In a blank job, tapping down the 4.9 m column to type 76, 92, 104, 114, 120 and 122, and then pressing
+Enter, saved only the 122. Filling the grid row by row kept every price.
+
+### Bug 2: pinching to zoom on a stem's picture marks it as rotten
+
+**Input.** On a phone 390 px wide, open the sample's Stem 1. Put two fingers on the middle of its
+picture, 40 px apart, and spread them sideways to 170 px.
+
+**Right answer.** The stem stays as it was, since a pinch isn't a drag along it. The same pinch on the
+mill's name zooms the page.
+
+**What it did.** It didn't zoom, and saved rot from 6.80 to 11.70 m. The sale fell from $1,263.34 to
+$1,189.59. A tap that slid by 2 px also saved rot, from 10.60 to 10.70 m, for a sale of $1,249.67. The
+rot is drawn and listed, so it can be seen and removed.
+
+### Bug 3: a stem's entry is refused without a word if it's left for another stem or screen
+
+**Input.** On the sample's Stem 1, which is 26.40 m long, change the end of its rot to `26.5`. Without
+pressing Enter, click Stem 2 or Crew guide.
+
+**Right answer.** The page says that the entry was refused. A click on the mill's name instead gives
+"The stem ends at 26.40 m." A refused `3,5`, or 12000 trees, is still reported after a click on Stem 2.
+A valid entry is saved by that click, so silence looks like success.
+
+**What it did.** It said nothing, and the rot still ended at 1.40 m. So a stem that was meant to be
+rotten throughout still counted for $224.40. Changing its top's place to `20`, which is below the
+diameter before it, was dropped in the same way.
+
+### For the owner to decide
+
+1. **A pasted row of headings is taken as prices, if the block fits.** In Pallet, click the first
+   class name. Paste the row `Small end, 2.5, 3.1, 3.7` and its three priced rows under it, with tabs
+   for the commas. 13–18 cm becomes $2.50, $3.10 and $3.70, the other prices move down a class, and
+   the cap at 40 cm is gone. The page says "Changed 12 cells. 4 cells can't be edited." README.md says
+   that the names are skipped, so nothing checks them.
+2. **Tab stays in a row's last cell, so the next price replaces it.** Type seven prices from Sawlog's
+   first cell, with Tab after each. The seventh replaces the sixth, and the second row is unchanged.
+3. **A half-entered defect can pass to another stem.** Type a new defect on Stem 1. In another tab,
+   replace the ten stems with a sheet of ten others. Back in the first, Enter adds it to the new first
+   stem. README.md only has the fields start again when the number of stems changes.
