@@ -43,6 +43,15 @@ pub fn open_job(job: Job = small_job()) -> BrowserTab {
   tab
 }
 
+pub fn open_on_phone(job: Job) -> BrowserTab {
+  tab = open_blank_tab()
+  tab.add_touch_screen()
+  tab.resize(390, 800)
+  tab.store(:local, "job", json.encode(job))
+  tab.visit("/")
+  tab
+}
+
 pub fn totals(tab: BrowserTab) -> List<Text> { tab.texts(css(".totals dd:not(.gain)")) }
 
 // Rows and columns count from 0, and leave out the headings.

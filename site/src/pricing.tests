@@ -1,7 +1,8 @@
 import test_tabs { css, open_blank_tab, open_tab }
 import ./page_helpers {
-  begin_price, cell_of, open_job, paste_rows, prices, show_grade, totals, type_price,
+  begin_price, cell_of, open_job, open_on_phone, paste_rows, prices, show_grade, totals, type_price,
 }
+import ./sample { sample_job }
 
 with test_tabs
 
@@ -120,4 +121,42 @@ test "on a phone, a tap opens a price for typing" {
   tab.type(css(".prices input"), "70")
   tab.tap(cell_of("prices", 0, 2))
   expect tab.value(css(".prices input")) == "72.00" and prices(tab)[1] == "70.00"
+}
+
+test "on a phone, a tap on the cell below saves a price, as one step of Undo" {
+  tab = open_on_phone(sample_job())
+  tab.tap(cell_of("prices", 1, 1))
+  tab.type(css(".prices input"), "99")
+  tab.tap(cell_of("prices", 2, 1))
+  expect prices(tab)[7] == "99.00" and totals(tab)[0] == "$1,276.99"
+  tab.tap("Undo")
+  expect totals(tab)[0] == "$1,263.34" and tab.is_disabled("Undo")
+}
+
+test "on a phone, a tap on the cell below says that a price was refused" {
+  tab = open_on_phone(sample_job())
+  tab.tap(cell_of("prices", 1, 1))
+  tab.type(css(".prices input"), "99,5")
+  tab.tap(cell_of("prices", 2, 1))
+  expect prices(tab)[7] == "78.00" and tab.is_disabled("Undo")
+  expect tab.texts(css(".toasts")) == ["“99,5” wasn't kept. 3.7 m: This isn't in the right format."]
+}
+
+test "on a phone, every price is kept while tapping down a column" {
+  set_time_limit(120s)
+  var job = sample_job()
+  for grade in 0..3 {
+    for cell in job.mill.cells_of(grade) { job.mill.set_price(cell, 0) }
+  }
+
+  tab = open_on_phone(job)
+  for row, dollars in [76, 92, 104, 114, 120, 122] {
+    tab.tap(cell_of("prices", row, 3))
+    tab.type(css(".prices input"), "{dollars}")
+  }
+
+  tab.press("enter")
+  expect tab.texts(css(".prices td:nth-child(5)"))
+    == ["76.00", "92.00", "104.00", "114.00", "120.00", "122.00"]
+  expect totals(tab)[0] == "$1,184.25" and tab.is_visible("In 27 logs")
 }
