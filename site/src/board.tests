@@ -2,7 +2,7 @@ import json
 import test_tabs { BrowserTab, css }
 import ./job { Job }
 import ./mill { Grade }
-import ./page_helpers { cell_of, open_job, paste_rows, small_job }
+import ./page_helpers { Pointer, cell_of, open_job, paste_rows, small_job }
 import ./units { Price }
 
 with test_tabs
@@ -70,5 +70,47 @@ test "wherever a block of any shape is pasted, each price goes under its own len
       job = after_paste(job, top, min(from, to), max(from, to), block)
       expect tab.stored(:local, "job") == json.encode(job)
     }
+  }
+}
+
+// What can be pressed to leave the middle price. Column -1 has the class names.
+fn ways_out() -> List<Text> {
+  var ways: List<Text> = [
+    cell_of("logs", 1, 2),
+    cell_of("logs", 2, 1),
+    css(".pricing [role=tab] span", text: "Pulp"),
+    css(".mill h2"),
+    "Stems",
+    "Crew guide",
+    "Enter some stems",
+  ]
+
+  for row in 0..3 {
+    for column in -1..3 {
+      if (row, column) != (1, 1) { ways.push(cell_of("prices", row, column)) }
+    }
+  }
+
+  ways
+}
+
+test "however a price is left, it's saved in its own cell, or the page says that it was refused" {
+  set_time_limit(120s)
+  (pointer, is_valid) = (each(Pointer.all), each(true, false))
+  var expected = square_job()
+  if is_valid { expected.mill.grades[0].prices[1][1] = 99_00 }
+
+  tab = open_job(job: square_job())
+  for way in ways_out() {
+    pointer.press(tab, cell_of("prices", 1, 1))
+    if pointer == :mouse { tab.press("enter") }
+    tab.type(css(".prices input"), if is_valid { "99" } else { "99,5" })
+    pointer.press(tab, way)
+    is_told = ["wasn't kept", "isn't in the right format"].any(it => tab.has_text(css("body"), it))
+    expect (way, tab.stored(:local, "job"), is_told)
+      == (way, some(json.encode(expected)), not is_valid)
+
+    tab.store(:local, "job", json.encode(square_job()))
+    tab.reload()
   }
 }

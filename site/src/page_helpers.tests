@@ -36,6 +36,16 @@ pub fn with_handling(take job: Job, cost: Handling) -> Job {
   job
 }
 
+// A mouse and a finger send a page different events, in a different order.
+pub type Pointer = finger | mouse
+
+pub fn Pointer.press(self, tab: BrowserTab, target: Str) {
+  match self {
+    :finger => tab.tap(target)
+    :mouse => tab.click(target)
+  }
+}
+
 pub fn open_job(job: Job = small_job()) -> BrowserTab {
   tab = open_blank_tab()
   tab.store(:local, "job", json.encode(job))
