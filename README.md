@@ -23,6 +23,11 @@ starts a blank one. It asks before it replaces a job of your own.
     stet prove
     stet release        # writes the site to site/dist
 
+## Entries
+
+- A price is saved when it's left, by touch, mouse or key. If it's refused, the page says so, where
+  you then are. Going to another cell or grade drops it, and otherwise it stays open to be corrected.
+
 ## Trees
 
 - A stem stands for a whole number of trees, from 0 to 9,999. It's 1 for a new stem, and in jobs that

@@ -8,6 +8,7 @@ import widgets/toasts
 import ./desk
 import ./mill { Cell }
 import ./price_rows { PriceRow, column_of, columns, fits_on_names, price_rows }
+import ./screens
 
 var chosen_grade: Size = 0
 
@@ -29,6 +30,7 @@ pub live cell: Cell? = if @cursor.cell is some(at) and at.column > 0 {
 }
 
 pub fn go_to(target: Cell) {
+  leave_entry()
   @cursor.go_to(cells.Cell { line: target.row, column: target.column + 1 })
 }
 
@@ -37,10 +39,34 @@ pub fn begin_typing() {
   if @cursor.editing is none { _ = @cursor.begin() }
 }
 
+// The grid would report a refused price itself, but a tap's new entry clears that message at once.
+pub fn check_press(press: MouseEvent) {
+  other_cell = press.target?.as<Element>()?.closest("td:not(:has(input))")
+  if other_cell is not none { leave_entry() }
+}
+
 pub fn choose_grade(grade: Size) {
-  // A price that's half typed belongs to the grade that's being left.
-  if not @cursor.keep() { @cursor.cancel() }
+  leave_entry()
   @chosen_grade = grade
+}
+
+// Saves the price that's being typed, or else drops it and says why.
+fn leave_entry() {
+  if @cursor.keep() { return }
+  report_refusal()
+  @cursor.cancel()
+}
+
+// A refused price waits to be corrected, but the grid's own message is out of sight.
+task report_refusal_elsewhere {
+  run while screens.screen != :prices
+
+  if not @cursor.keep() { report_refusal() }
+}
+
+fn report_refusal() {
+  entry = @cursor.editing else return
+  toasts.show("“{entry.text}” wasn't kept. {entry.problem else ""}", kind: :error)
 }
 
 // Keeps a block from reaching the grid if its prices could land under the wrong lengths.

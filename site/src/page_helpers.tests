@@ -64,6 +64,11 @@ pub fn open_on_phone(job: Job) -> BrowserTab {
 
 pub fn totals(tab: BrowserTab) -> List<Text> { tab.texts(css(".totals dd:not(.gain)")) }
 
+// Each toast's text, without its button.
+pub fn errors(tab: BrowserTab) -> List<Text> {
+  tab.texts(css(".toasts [data-kind=error]")).map(toast => toast.replace(" ×", ""))
+}
+
 // Rows and columns count from 0, and leave out the headings.
 pub fn cell_of(grid: Str, row: Int, column: Int) -> Text {
   css(".{grid} tr[aria-rowindex='{row + 2}'] > :nth-child({column + 2})")

@@ -78,10 +78,17 @@ view PriceGrid() {
       </hgroup>
       <button class="small" on.click={@form = :editing}>"Edit grade"</button>
     </header>
-    // An `on.paste` here would only run once the grid had saved the paste.
+    // An `on.paste` or an `on.mousedown` here would only run once the grid had acted on it.
+    //
+    // A tap's mousedown comes after its pointerup, so the grid takes it for a drag that never ends.
+    // The next finger would extend that drag, which drops the price that's being typed.
     <div
       role="presentation"
-      on.mount={element.on_paste(board.check_paste, capture: true)}
+      on.mount={
+        element.on_paste(board.check_paste, capture: true)
+        element.on_mousedown(board.check_press, capture: true)
+      }
+      on.pointerenter={if event.touch { board.cursor.end_drag() }}
       on.click={if event.touch { board.begin_typing() }}
     >
       <grid.Grid table={board.table} cursor={board.cursor} label="Prices" class="matrix pin-first"/>

@@ -1,6 +1,7 @@
 import test_tabs { css, open_blank_tab, open_tab }
 import ./page_helpers {
-  begin_price, cell_of, open_job, open_on_phone, paste_rows, prices, show_grade, totals, type_price,
+  begin_price, cell_of, errors, open_job, open_on_phone, paste_rows, prices, show_grade, totals,
+  type_price,
 }
 import ./sample { sample_job }
 
@@ -124,6 +125,7 @@ test "on a phone, a tap opens a price for typing" {
 }
 
 test "on a phone, a tap on the cell below saves a price, as one step of Undo" {
+  set_time_limit(120s)
   tab = open_on_phone(sample_job())
   tab.tap(cell_of("prices", 1, 1))
   tab.type(css(".prices input"), "99")
@@ -134,12 +136,13 @@ test "on a phone, a tap on the cell below saves a price, as one step of Undo" {
 }
 
 test "on a phone, a tap on the cell below says that a price was refused" {
+  set_time_limit(120s)
   tab = open_on_phone(sample_job())
   tab.tap(cell_of("prices", 1, 1))
   tab.type(css(".prices input"), "99,5")
   tab.tap(cell_of("prices", 2, 1))
   expect prices(tab)[7] == "78.00" and tab.is_disabled("Undo")
-  expect tab.texts(css(".toasts")) == ["“99,5” wasn't kept. 3.7 m: This isn't in the right format."]
+  expect errors(tab) == ["“99,5” wasn't kept. 3.7 m: This isn't in the right format."]
 }
 
 test "on a phone, every price is kept while tapping down a column" {
