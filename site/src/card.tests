@@ -183,8 +183,9 @@ test "whichever grade of the sample pays best, the card keeps 95% of the best va
   expect share_kept(mill) >= 950
 }
 
-test "the sample's card keeps less of the best value as handling costs more" {
-  (handling, floor) = each((50, 987), (2_00, 980), (5_00, 940), (12_00, 810), (20_00, 480))
+test "the sample's card stays near the best value as handling costs more" {
+  (handling, floor) =
+    each((50, 987), (2_00, 980), (5_00, 970), (12_00, 900), (20_00, 900), (40_00, 900))
   expect share_kept(Mill { ..sample_job().mill, handling }) >= floor
 }
 

@@ -5,6 +5,7 @@ import ./job { Job }
 import ./mill { Grade }
 import ./page_helpers { open_job, show_grade, small_job, type_price, with_handling, with_trees }
 import ./sample { sample_job }
+import ./units { Handling }
 
 with test_tabs
 
@@ -234,4 +235,72 @@ test "if no log covers its handling, the card has no share, and isn't said to be
   tab = open_guide(with_handling(small_job(), 99_99))
   expect tab.has_text(css(".score"), "earns −$") and tab.has_text(css(".score"), "best $0.00.")
   expect cautions(tab) == [losing] and not tab.has_text(css(".guide"), "%")
+}
+
+// Each line's log and small end.
+fn lines(tab: BrowserTab) -> List<Text> {
+  tab.texts(css(".crew-card td:is(:nth-child(2), :nth-child(4))"))
+    .chunks(2)
+    .map(cells => cells.join(": "))
+}
+
+test "with no handling cost, the sample's card allows every size that the mill buys" {
+  tab = open_guide(sample_job())
+  expect lines(tab) == [
+    "Sawlog 4.9 m: 16 cm and up",
+    "Sawlog 4.3 m: 16 cm and up",
+    "Sawlog 3.7 m: 16 cm and up",
+    "Sawlog 3.1 m: 16 cm and up",
+    "Pallet 3.1 m: 13 to under 40 cm",
+    "Pallet 2.5 m: 13 to under 40 cm",
+    "Pallet 3.7 m: 13 to under 40 cm",
+    "Pulp 4.0 m: 7 to under 50 cm",
+    "Pulp 5.0 m: 7 to under 50 cm",
+    "Pulp 3.0 m: 7 to under 50 cm",
+  ]
+  expect tab.texts(css(".earned")) == ["$1,248.03"]
+}
+
+test "at $5, the sample's card leaves out the small logs that wouldn't cover it" {
+  tab = open_guide(with_handling(sample_job(), 5_00))
+  expect tab.has_text(css(".score"), "of the best $1,070.96.")
+  expect lines(tab).has("Sawlog 3.1 m: 20 cm and up")
+  expect lines(tab).filter(line => line.starts_with("Pulp")).sorted() == [
+    "Pulp 3.0 m: 25 to under 50 cm",
+    "Pulp 4.0 m: 21 to under 50 cm",
+    "Pulp 5.0 m: 19 to under 50 cm",
+  ]
+}
+
+test "at $40, the sample's card has only sawlogs, and no warning" {
+  tab = open_guide(with_handling(sample_job(), 40_00))
+  expect tab.has_text(css(".score"), "of the best $408.32.") and cautions(tab) == []
+  expect not lines(tab).is_empty() and lines(tab).all(line => line.starts_with("Sawlog"))
+}
+
+// With no taper, 13.9 cm fetches $2.66, 14 cm $7.70, 25 cm $4.90 and 26 cm $5.30.
+fn one_length_job(handling: Handling) -> Job {
+  var job = with_handling(sample_job(), handling)
+  job.mill.grades = [
+    Grade {
+      ..job.mill.grades[2],
+      lengths: [500],
+      classes: [70, 140, 200, 500],
+      prices: [[35_00], [100_00], [20_00], [0]],
+    },
+  ]
+
+  job
+}
+
+test "a length has two lines if the sizes between them wouldn't cover their handling" {
+  expect lines(open_guide(one_length_job(5_00)))
+    == ["Pulp 5.0 m: 14 to under 20 cm", "Pulp 5.0 m: 26 to under 50 cm"]
+}
+
+test "if there are prices but no line is left, the sheet says why" {
+  tab = open_guide(one_length_job(40_00))
+  expect tab.count(css(".crew-card strong")) == 0
+  expect printed(tab, ".crew-card")[0].contains("No size is sure to cover its handling")
+  expect not tab.has_text(css(".sheet"), "no prices")
 }
