@@ -96,6 +96,13 @@ test "the card never beats the best cuts" (draw: Draw) {
   expect value_by_card(mill, profile, card_for(mill, [profile])) <= cut_stem(mill, profile).value()
 }
 
+test "on any stem, no log that the card cuts loses money" (sample: Draw, other: Draw) {
+  (mill, profile) = (sample.mill(), other.profile())
+  for log in follow(mill, profile, card_for(mill, [sample.profile()])) {
+    expect log.value(mill, profile) >= 0
+  }
+}
+
 // The other length pays more in every class that this one is bought in.
 fn is_outbid(grade: Grade, column: Size, other: Size) -> Bool {
   grade.prices.all(row => row[column] == 0 or row[other] > row[column])

@@ -1,5 +1,8 @@
 // What must never happen to someone who cuts as the page says, stated from their side.
+import ./card { follow, write_card }
 import ./cutting { best_cuts }
+import ./harvest { CutStem }
+import ./job { max_stems }
 import ./logs { Log, is_cutting, payment, worth }
 import ./mill { Cell, Mill, has_same_rules }
 import ./stem { Profile }
@@ -39,6 +42,14 @@ pub proof fn no_log_is_sold_past_a_blank(mill: Mill, profile: Profile) {
 // Nobody is told to cut a log that costs more to handle than the mill pays for it.
 pub proof fn no_log_is_cut_at_a_loss(mill: Mill, profile: Profile) {
   claim every log in best_cuts(mill, profile) {
+    payment(log.liters(mill, profile), mill.price(log.cell)) >= mill.handling
+  }
+}
+
+// Nor is a crew that follows the card, even on a stem that's unlike those it was written for.
+pub proof fn the_card_cuts_no_log_at_a_loss(mill: Mill, stems: [CutStem], profile: Profile) {
+  require stems.size <= max_stems
+  claim every log in follow(mill, profile, write_card(mill, stems)) {
     payment(log.liters(mill, profile), mill.price(log.cell)) >= mill.handling
   }
 }
