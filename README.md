@@ -61,11 +61,6 @@ starts a blank one. It asks before it replaces a job of your own.
 
 ## Handling
 
-**An open question: should the card leave out logs that don't cover their handling?** For now it
-doesn't. It keeps its rule that some line fits wherever the mill would buy a log, and a crew has no
-prices to tell which logs lose money. Those logs count against its score, so a high cost can make it
-weak.
-
 - "Mill and saw" has one handling cost for every log, from $0.00 to $99.99. It's typed as a price is,
   so a blank or a dash is $0.00. Anything else is refused with a reason, and nothing in that form is
   saved. It's $0.00 in the sample, in a blank job, and in jobs that were saved without it.
@@ -74,8 +69,12 @@ weak.
 - The best cuts and the rises go by that value, so changing the cost recuts the stems. A higher cost
   favors fewer and longer logs. A log that would lose money is left as waste, and one that just
   breaks even may be cut.
-- The card's earnings and its share may be below zero. If they are, the warning beside the sheet and
-  on it says that the card loses money, even if the best cuts give no logs.
+- A crew has no prices, so a line of the card allows a small end only if a log of that length and
+  size, with no taper, would fetch at least the cost. **That passes over a few tapered logs that
+  would just have paid.** The best cuts still take them.
+- A least small end that has to rise goes to the first whole centimeter, or start of a class, that
+  pays. So a length may have several lines, or none. If there are prices but no line is left, the
+  sheet says that no size is sure to cover its handling.
 - Unless the cost is $0.00, it's shown beside the saw cut and trim, and the totals give the whole
   sale's handling. They, a stem's list of logs and the grid of logs in dollars say that their values
   are after handling.
@@ -115,9 +114,9 @@ weak.
   price. Up to four lines then move ahead of their grade, or for one class ahead of everything, if
   each earns another half a percent. A line is left off if one above it fits wherever it would.
 - The card's share of the best value is printed on the sheet, rounded down to a tenth of a percent.
-  Under 90%, there's a warning beside the sheet and on it. If the card has lines but cuts no logs
-  from the trees, both say that it hasn't been tried. If the best cuts come to $0.00, there's no
-  share, and no warning unless the card loses money. Nothing stops a card from being printed.
+  Under 90%, there's a warning beside the sheet and on it. If the card has lines but the best
+  cuts give no logs, both say that it hasn't been tried. If they come to $0.00, there's no share.
+  Nothing stops a card from being printed.
 - A job may have 6 grades, each of 12 lengths and 24 classes, and 100 stems of up to 100 m and
   300 cm. Prices go up to $99,999.99, and a rise stops there.
 - The job is kept in the browser's local storage, so a crash of the browser may lose the last
@@ -153,7 +152,9 @@ site/src.
 | A stem is found to be beyond any price just when no prices for that length or cell, even in its blanks, would make it worth more. | rise.stet |
 | The rises on offer are the least that win one tree, at least half of those that can be won, and all of them. A rise wins a stem's trees once it reaches that stem's own rise, and each of them then gives the log. | ladder.stet, proofs/rise.stet |
 | A rise lowers no price, and changes none outside its length or cell. Raising a length leaves its blanks blank. That the whole rise is added to each of its prices is only tested. | rise.stet |
-| The mill buys every size that a line of the card allows. Wherever a log that it buys could begin, some line fits. | card.stet, proofs/card.stet |
+| The mill buys every size that a line of the card allows, and with no taper it would cover its handling. The sizes that are left in a class run from its start or its first whole centimeter that pays, and the card allows no others. | paying.stet, proofs/card.stet |
+| Wherever a log of a size that's left could begin, some line fits. With no handling cost, that's any log that the mill buys. | card.stet, proofs/card.stet |
+| No log that the card cuts is worth less than $0.00, on any stem. So a card never earns less than that. | promises.stet, card.stet |
 | The card is scored on the cuts that its steps give: the first line that fits, or else move up. They obey the same rules of grade, class and saw cut. | card.stet |
 | A card is found to be weak just when its share, rounded down to a tenth of a percent, is under 90%. | card.stet |
 | Once a sheet's lines are read as rows, it's taken just when it has some, none is at fault, and each name's rows agree on their trees and make a stem. There's then one stem for each name, with just the diameters, defects and trees that its rows give. Reading the lines is only tested. | cruise.stet |
@@ -185,7 +186,7 @@ it to these shares, and other prices or stems may do worse:
 | with any one cell at $123, $200 or $1,000 | 96%, 92% or 65% |
 | with any one length raised by $20, $40, $60 or $150 | 95% |
 | with any one grade scaled, in six steps from 30% to 400% | 95% |
-| with handling at $0.50, $2, $5, $12 or $20 | 98.7%, 98%, 94%, 81% or 48% |
+| with handling at $0.50, $2, $5, $12, $20 or $40 | 98.6%, 98%, 98%, 97%, 95% or 95% |
 
 These are only tested too:
 - reading what's typed or pasted, and putting a grade's lengths and classes in order
@@ -193,7 +194,7 @@ These are only tested too:
 - which stem is named as giving a log first, and that the guide leaves out stems of 0 trees
 - the order of a sheet's stems, and the faults that are listed for one that's refused
 - which cells a paste changes, and that a refused one changes nothing
-- when a card is said not to have been tried, or to lose money
+- when a card is said not to have been tried, and why one has no lines
 - that a handling cost of $0.00 settles ties and orders the card as before there was one
 - that with no stems, the card never prefers a length to one of its grade that pays more in every
   class
@@ -241,9 +242,9 @@ was so large that changing a stem's trees did work out the same cuts again, in 2
 ## The code
 
 The rules have no vars or views: units, stem, stem_edits, mill, logs, cutting, pieces, doubts,
-harvest, rise, ladder, card, cruise_rows, cruise and job. The state is in desk (the job and Undo),
-board (the grid's cursor) and screens. The views begin at app.stet, and most have a style sheet and
-tests of the same name.
+harvest, rise, ladder, paying, card, cruise_rows, cruise and job. The state is in desk (the job and
+Undo), board (the grid's cursor) and screens. The views begin at app.stet, and most have a style
+sheet and tests of the same name.
 
 The page uses Stet's look, extra/data_table and its grid, extra/undo, icons, uploads' file button,
 and the widgets for dialogs, toasts, tabs, menus, tooltips, shortcuts and MultiSelect. It leaves four

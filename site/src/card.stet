@@ -3,10 +3,11 @@
 import ./harvest { Area, CutStem, tally }
 import ./job { max_stems }
 import ./logs {
-  Log, a_cutting_is_bounded, is_cutting, is_sound, log_at, max_stem_cents, max_stem_loss,
+  Log, a_cutting_is_bounded, is_cutting, is_sound, log_at, max_stem_cents, payment, smalian,
   total_value, worth,
 }
 import ./mill { Cell, Grade, Mill }
+import ./paying { a_thick_enough_log_pays, is_left, least_paying }
 import ./stem { Profile }
 import ./units { Diameter, Position, Price, max_diameter, max_trees }
 
@@ -39,35 +40,36 @@ fn Choice.is_for(self, mill: Mill) -> Bool {
   @grade < mill.grades.size and @column < mill.grades[@grade].lengths.size
 }
 
-// The crew has no price list. So the mill has to buy every small end that a line allows.
-pub spec fn Choice.is_bought(self, mill: Mill) -> Bool {
+// The crew has no price list. So the mill has to buy every small end that a line allows, and for
+// enough to cover its handling.
+pub spec fn Choice.pays(self, mill: Mill) -> Bool {
   if not @is_for(mill) { return false }
   rules = mill.grades[@grade]
 
   rules.classes[0] <= @least < @ceiling() and every row in 0..rules.classes.size {
     if rules.classes[row] < @ceiling()
         and (row + 1 == rules.classes.size or @least < rules.classes[row + 1]) {
-      rules.prices[row][@column] > 0
+      least_paying(mill, Cell { grade: @grade, row, column: @column }) is some(least)
+        and least <= max(@least, rules.classes[row])
     }
   }
 }
 
-// Each cell that has a price is on the card, or else a line is there that fits wherever it would.
+// Each cell's paying sizes are on the card, or else a line is there that fits wherever they would.
 pub spec fn is_complete(mill: Mill, card: [Choice]) -> Bool {
   every cell: Cell {
-    mill.price(cell) == 0 or any line in card { line.stands_for(mill, cell) }
+    least_paying(mill, cell) is none or any line in card { line.stands_for(mill, cell) }
   }
 }
 
 pub spec fn Choice.stands_for(self, mill: Mill, cell: Cell) -> Bool {
-  if not mill.has(cell) { return false }
-  classes = mill.grades[cell.grade].classes
+  least = least_paying(mill, cell) else return false
 
   shadows(mill, self, Choice {
     grade: cell.grade,
     column: cell.column,
-    least: classes[cell.row],
-    limit: classes.get(cell.row + 1),
+    least,
+    limit: mill.grades[cell.grade].classes.get(cell.row + 1),
   })
 }
 
@@ -143,12 +145,14 @@ fn Choice.log_at(self, mill: Mill, profile: Profile, at: Position) -> Log? {
 pub fn value_by_card(mill: Mill, profile: Profile, card: [Choice]) -> Int {
   require every choice in card { choice.is_for(mill) }
   claim result == worth(mill, profile, follow(mill, profile, card))
-  claim -max_stem_loss <= result <= max_stem_cents
+  claim result <= max_stem_cents
+  claim if every choice in card { choice.pays(mill) } { result >= 0 }
   claim never panics
   claim terminates
 
   logs = follow(mill, profile, card)
   proof a_cutting_is_bounded(mill, profile, logs)
+  proof paying_lines_cut_paying_logs(mill, profile, card)
   total_value(mill, profile, logs)
 }
 
@@ -164,7 +168,7 @@ pub fn is_weak(by_card: Int, best: Int) -> Bool {
 // unless it earns more to go by what its logs fetch in the best cuts.
 pub fn write_card(mill: Mill, stems: [CutStem]) -> List<Choice> {
   require stems.size <= max_stems
-  claim every choice in result { choice.is_bought(mill) }
+  claim every choice in result { choice.pays(mill) }
   claim is_complete(mill, result)
   claim never panics
   claim terminates
@@ -186,7 +190,7 @@ fn plain_card(mill: Mill, stems: [CutStem], pay: [Int]) -> List<Choice> {
   proved require stems.size <= max_stems
     and pay.size == mill.grades.size
     and every it in pay { it >= 0 }
-  claim every choice in result { choice.is_bought(mill) }
+  claim every choice in result { choice.pays(mill) }
   claim is_complete(mill, result)
 
   ranked = all_choices(mill).sorted_by(
@@ -205,23 +209,23 @@ fn plain_card(mill: Mill, stems: [CutStem], pay: [Int]) -> List<Choice> {
 // A length that only pays well on some wood is lost in that order. So a few such lines are moved
 // up, for as long as each earns at least another half a percent.
 fn with_exceptions(mill: Mill, stems: [CutStem], take plain: List<Choice>) -> List<Choice> {
-  proved require stems.size <= max_stems and every choice in plain { choice.is_bought(mill) }
+  proved require stems.size <= max_stems and every choice in plain { choice.pays(mill) }
   proved require is_complete(mill, plain)
-  claim every choice in result { choice.is_bought(mill) }
+  claim every choice in result { choice.pays(mill) }
   claim is_complete(mill, result)
 
   exceptions = best_sellers(mill, stems)
   var card = plain, earned = earnings(mill, stems, card)
   for _ in 0..max_exceptions {
-    invariant every choice in card { choice.is_bought(mill) }
-      and -max_stems * max_trees * max_stem_loss <= earned <= max_stems * max_trees * max_stem_cents
+    invariant every choice in card { choice.pays(mill) }
+      and 0 <= earned <= max_stems * max_trees * max_stem_cents
     invariant is_complete(mill, card)
 
     trials = exceptions.map(choice => ahead_of_its_grade(mill, card, choice))
       + exceptions.map(choice => ahead_of_all(mill, card, choice))
     (value, best) =
       trials.map(trial => (earnings(mill, stems, trial), trial)).max_by(trial => trial.0) else break
-    if value <= earned + earned.abs() / 200 { break }
+    if value <= earned + earned / 200 { break }
     (earned, card) = (value, best)
   }
 
@@ -231,7 +235,7 @@ fn with_exceptions(mill: Mill, stems: [CutStem], take plain: List<Choice>) -> Li
 // A choice for each of the cells that the best cuts earn most from, for its class and those above.
 fn best_sellers(mill: Mill, stems: [CutStem]) -> List<Choice> {
   proved require stems.size <= max_stems
-  claim every choice in result { choice.is_bought(mill) }
+  claim every choice in result { choice.pays(mill) }
 
   var sellers = List<(Int, Choice)>()
   for choice in all_choices(mill) { sellers.append(sales_by_class(mill, stems, choice)) }
@@ -242,12 +246,14 @@ fn best_sellers(mill: Mill, stems: [CutStem]) -> List<Choice> {
 
 // What the best cuts earn from each of a choice's classes, beside the choice from that class up.
 fn sales_by_class(mill: Mill, stems: [CutStem], choice: Choice) -> List<(Int, Choice)> {
-  proved require stems.size <= max_stems and choice.is_bought(mill)
-  claim every sale in result { sale.0 > 0 and sale.1.is_bought(mill) }
+  proved require stems.size <= max_stems and choice.pays(mill)
+  claim every sale in result { sale.0 > 0 and sale.1.pays(mill) }
 
   var sales = List<(Int, Choice)>()
-  for row, least in mill.grades[choice.grade].classes {
-    if not (choice.least <= least < choice.ceiling()) { continue }
+  rules = mill.grades[choice.grade]
+  for row, start in rules.classes {
+    least = max(start, choice.least)
+    if least >= choice.ceiling() or not rules.is_in_class(least, row) { continue }
     value = tally(stems, area: Area { grade: choice.grade, row, column: choice.column }).value
     if value > 0 { sales.push((value, Choice { ..choice, least })) }
   }
@@ -257,8 +263,8 @@ fn sales_by_class(mill: Mill, stems: [CutStem], choice: Choice) -> List<(Int, Ch
 
 // For a length that pays well from some size up.
 fn ahead_of_its_grade(mill: Mill, card: [Choice], choice: Choice) -> List<Choice> {
-  proved require choice.is_bought(mill) and every line in card { line.is_bought(mill) }
-  claim every line in result { line.is_bought(mill) }
+  proved require choice.pays(mill) and every line in card { line.pays(mill) }
+  claim every line in result { line.pays(mill) }
   claim if is_complete(mill, card) { is_complete(mill, result) }
 
   at = card.find_where(other => other.grade == choice.grade) else 0
@@ -268,8 +274,8 @@ fn ahead_of_its_grade(mill: Mill, card: [Choice], choice: Choice) -> List<Choice
 // For one cell that outbids the other grades. The line is narrowed to that class, or it would take
 // thicker wood too, at a price that isn't special.
 fn ahead_of_all(mill: Mill, card: [Choice], choice: Choice) -> List<Choice> {
-  proved require choice.is_bought(mill) and every line in card { line.is_bought(mill) }
-  claim every line in result { line.is_bought(mill) }
+  proved require choice.pays(mill) and every line in card { line.pays(mill) }
+  claim every line in result { line.pays(mill) }
   claim if is_complete(mill, card) { is_complete(mill, result) }
 
   limit = mill.grades[choice.grade].classes.first_where(least => least > choice.least)
@@ -278,38 +284,35 @@ fn ahead_of_all(mill: Mill, card: [Choice], choice: Choice) -> List<Choice> {
 
 // What all the trees earn if the crew follows the card.
 pub fn earnings(mill: Mill, stems: [CutStem], card: [Choice]) -> Int {
-  proved require stems.size <= max_stems and every choice in card { choice.is_for(mill) }
-  claim -max_stems * max_trees * max_stem_loss <= result <= max_stems * max_trees * max_stem_cents
+  proved require stems.size <= max_stems and every choice in card { choice.pays(mill) }
+  claim 0 <= result <= max_stems * max_trees * max_stem_cents
 
   stems.sum(cut => cut.trees() * value_by_card(mill, cut.profile, card))
 }
 
-// Everything that the mill buys: a choice for each unbroken run of prices down a column.
+// Everything that's sure to pay: a choice for each unbroken run of such sizes down a column.
 fn all_choices(mill: Mill) -> List<Choice> {
-  claim every choice in result { choice.is_bought(mill) }
+  claim every choice in result { choice.pays(mill) }
   claim is_complete(mill, result)
 
   var choices = List<Choice>()
   for grade, rules in mill.grades {
-    invariant every choice in choices { choice.is_bought(mill) }
+    invariant every choice in choices { choice.pays(mill) }
     invariant is_complete_before(mill, choices, grade, 0, 0)
 
     for column in 0..rules.lengths.size {
-      invariant every choice in choices { choice.is_bought(mill) }
+      invariant every choice in choices { choice.pays(mill) }
       invariant is_complete_before(mill, choices, grade, column, 0)
 
-      for row, least in rules.classes {
-        invariant every choice in choices { choice.is_bought(mill) }
+      for row in 0..rules.classes.size {
+        invariant every choice in choices { choice.pays(mill) }
         invariant is_complete_before(mill, choices, grade, column, row)
-        invariant if row > 0 and rules.prices[row - 1][column] > 0 {
-          choices.last() is some(last)
-            and (last.grade, last.column, last.limit) == (grade, column, rules.classes.get(row))
-        }
 
-        if rules.prices[row][column] == 0 { continue }
+        least = least_paying(mill, Cell { grade, row, column }) else continue
         limit = rules.classes.get(row + 1)
         spec before = choices
-        if row > 0 and rules.prices[row - 1][column] > 0 {
+        if choices.last() is some(last)
+            and (last.grade, last.column, last.limit) == (grade, column, some(least)) {
           choices[choices.size - 1].limit = limit
         } else {
           choices.push(Choice { grade, column, least, limit })

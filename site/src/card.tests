@@ -49,8 +49,8 @@ test "a length that only pays on thick wood goes first, for thick wood alone" {
     == [(400, 450), (300, 200), (200, 80)]
 }
 
-test "a line that earns no more isn't moved up, even on a card that loses money" {
-  var mill = Mill { ..small_mill(), handling: 20_00 }
+test "a line that earns no more isn't moved up" {
+  var mill = Mill { ..small_mill(), handling: 1_00 }
   mill.grades[0] = Grade {
     ..mill.grades[0],
     lengths: [300],
@@ -58,11 +58,26 @@ test "a line that earns no more isn't moved up, even on a card that loses money"
     prices: [[100_00], [100_00]],
   }
 
-  // The one sawlog leaves $10, and each of the five pulp logs from the thin stem loses over $18.
+  // There's one sawlog, and five pulp logs from the thin stem. At 14 cm, one would fetch $0.93.
   stems = [pole(300), Profile(cone(1004, 150, 150))].map(profile => cut_stem(mill, profile))
   card = write_card(mill, stems)
-  expect earnings(mill, stems, card) == 10_00 + 5 * (1_05 - 20_00)
-  expect card.map(choice => (choice.length(mill), choice.least)) == [(300, 200), (200, 80)]
+  expect earnings(mill, stems, card) == 29_00 + 5 * (1_05 - 1_00)
+  expect card.map(choice => (choice.length(mill), choice.least)) == [(300, 200), (200, 150)]
+}
+
+test "a line can move up for a class whose smallest sizes don't cover their handling" {
+  var mill = Mill { ..small_mill(), handling: 8_00 }
+  mill.grades[0].prices = [[100_00, 100_00]]
+  mill.grades[1] = Grade {
+    ..mill.grades[1],
+    lengths: [150],
+    classes: [80, 400, 500],
+    prices: [[400_00], [1_00], [1_00]],
+  }
+
+  // At 13 cm, the short log is 20 liters and fetches just $8.
+  card = card_for(mill, [pole(603), Profile(cone(1203, 450, 450)), Profile(cone(1203, 450, 450))])
+  expect card[0] == Choice { grade: 1, column: 0, least: 130, limit: 400 }
 }
 
 test "a blank class splits a length into two ranges of diameter" {
@@ -192,7 +207,7 @@ test "whichever grade of the sample pays best, the card keeps 95% of the best va
 
 test "the sample's card stays near the best value as handling costs more" {
   (handling, floor) =
-    each((50, 987), (2_00, 980), (5_00, 970), (12_00, 900), (20_00, 900), (40_00, 900))
+    each((50, 986), (2_00, 980), (5_00, 980), (12_00, 970), (20_00, 950), (40_00, 950))
   expect share_kept(Mill { ..sample_job().mill, handling }) >= floor
 }
 

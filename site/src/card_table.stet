@@ -34,12 +34,19 @@ pub view CardTable(mill: Mill, card: [Choice]) {
     data_table.column("defects", "Defects", sortable: false),
   ]
   live lines = List.filled_by(card.size, place => line_for(mill, place, card[place]))
+  live has_prices = mill.grades.any(grade => grade.prices.any(row => row.any(price => price > 0)))
   live table = data_table.table(@lines, line => line.order, @columns, is_paged: false)
 
   <data_table.Table
     table={@table}
     label="Cutting card"
-    empty="There are no prices yet, so there's nothing to cut."
+    empty={
+      if @has_prices {
+        "No size is sure to cover its handling, so there's nothing to cut."
+      } else {
+        "There are no prices yet, so there's nothing to cut."
+      }
+    }
     cards={false}
     class="listing crew-card"
   >

@@ -33,11 +33,11 @@ pub proof fn the_figures_are_those_of_copies(stems: [CutStem], area: Area) {
 }
 
 pub proof fn a_card_earns_what_it_would_on_copies(mill: Mill, stems: [CutStem], card: [Choice]) {
-  require stems.size <= max_stems and every choice in card { choice.is_bought(mill) }
+  require stems.size <= max_stems and every choice in card { choice.pays(mill) }
   claim earnings(mill, stems, card)
     == each_tree(stems).sum(tree => value_by_card(mill, tree.profile, card))
 
-  sum_of_copies(stems, tree => if every choice in card { choice.is_bought(mill) } {
+  sum_of_copies(stems, tree => if every choice in card { choice.pays(mill) } {
     value_by_card(mill, tree.profile, card)
   } else {
     0

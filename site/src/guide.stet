@@ -18,9 +18,7 @@ pub view Guide() {
   live by_card = earnings(desk.mill, desk.counted, @card)
   live sold = tally(desk.counted)
   live best = @sold.value
-  live caution: Text? = if @by_card < 0 {
-    "This card loses money after handling."
-  } else if not @card.is_empty() and @sold.logs == 0 {
+  live caution: Text? = if not @card.is_empty() and @sold.logs == 0 {
     "This card hasn't been tried on any logs."
   } else if is_weak(@by_card, @best) {
     "This card loses much of the value at these prices."
@@ -34,16 +32,16 @@ pub view Guide() {
       <p>
         "Nobody can weigh every cutting at the stump, so this card turns the prices into one simple order."
       </p>
-      if @best > 0 or @by_card < 0 {
+      if @best > 0 {
         <p class="score">
-          if @best > 0 { <strong>{words.share_kept(@by_card, @best)}</strong> }
+          <strong>{words.share_kept(@by_card, @best)}</strong>
           " On your trees, following it earns "
           <span class="earned">{words.money(@by_card)}</span>
           " of the best {words.money(@best)}."
         </p>
         if desk.mill.handling > 0 {
           <p class="muted">
-            "That's after handling. The card cuts a log even if it won't cover that."
+            "That's after handling. The card leaves out any size that isn't sure to cover it."
           </p>
         }
       }

@@ -81,7 +81,6 @@ test "with no prices, the guide says that there's nothing to cut" {
 }
 
 const weak = "This card loses much of the value at these prices."
-const losing = "This card loses money after handling."
 const untried = "This card hasn't been tried on any logs."
 
 // What the page warns of. The printout has to say the same, and nothing may stop it being printed.
@@ -210,31 +209,27 @@ test "with every stem left out, the card hasn't been tried, and has no examples"
   expect cautions(tab) == [untried] and tab.count(css(".examples")) == 0
 }
 
-test "the card's figures are after handling, and a log that doesn't cover it counts against them" {
-  // At $8 the three sawlogs leave $22 each. The card also cuts Birch's pulp log, which loses $2.
+test "the card's figures are after handling, and it leaves a log that doesn't cover that" {
+  // At $8 the three sawlogs leave $22 each. Birch's pulp log would lose $2.
   tab = open_guide(with_handling(small_job(), 8_00))
   expect tab.texts(css(".score"))
-    == ["96.9% On your trees, following it earns $64.00 of the best $66.00."]
-  expect tab.texts(css(".example small")) == ["The card does as well", "$2.00 better than the card"]
+    == ["100.0% On your trees, following it earns $66.00 of the best $66.00."]
+  expect tab.texts(css(".example small")) == ["The card does as well", "The card does as well"]
   expect tab.has_text(css("aside"), "after handling") and cautions(tab) == []
   expect not open_guide(small_job()).has_text(css(".guide"), "handling")
 }
 
-test "a card that earns nothing is weak, and one that earns less is said to lose money" {
-  // The card cuts three sawlogs that fetch $30 each, and a pulp log that fetches $6.
-  (cost, earned, best, share, caution) =
-    each((24_00, "$0.00", "$18.00", "0.0%", weak), (24_01, "−$0.04", "$17.97", "−0.3%", losing))
-  var job = with_handling(small_job(), cost)
-  job.mill.grades[0].prices[0][1] = 0
-  tab = open_guide(job)
-  expect tab.has_text(css(".score"), "earns {earned} of the best {best}.")
-  expect printed(tab, ".share strong") == [share] and cautions(tab) == [caution]
+test "a card that passes over the only log that would have paid earns nothing, and is weak" {
+  // The log fetches $29.50, but with no taper it would fetch $21.20.
+  tab = open_guide(with_handling(Job { ..small_job(), stems: [cone(300, 400, 300)] }, 25_00))
+  expect tab.has_text(css(".score"), "earns $0.00 of the best $4.50.")
+  expect printed(tab, ".share strong") == ["0.0%"] and cautions(tab) == [weak]
 }
 
-test "if no log covers its handling, the card has no share, and isn't said to be untried" {
+test "if only logs that are thicker than the stems would pay, the card hasn't been tried" {
   tab = open_guide(with_handling(small_job(), 99_99))
-  expect tab.has_text(css(".score"), "earns −$") and tab.has_text(css(".score"), "best $0.00.")
-  expect cautions(tab) == [losing] and not tab.has_text(css(".guide"), "%")
+  expect not lines(tab).is_empty() and tab.count(css(".score")) == 0
+  expect cautions(tab) == [untried] and not tab.has_text(css(".guide"), "%")
 }
 
 // Each line's log and small end.
@@ -300,7 +295,7 @@ test "a length has two lines if the sizes between them wouldn't cover their hand
 
 test "if there are prices but no line is left, the sheet says why" {
   tab = open_guide(one_length_job(40_00))
-  expect tab.count(css(".crew-card strong")) == 0
+  expect lines(tab) == [] and cautions(tab) == []
   expect printed(tab, ".crew-card")[0].contains("No size is sure to cover its handling")
   expect not tab.has_text(css(".sheet"), "no prices")
 }

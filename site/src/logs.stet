@@ -1,7 +1,7 @@
 // What makes a log one that the mill will buy, what it pays for it, and what that leaves.
 import ./mill { Cell, Grade, Mill }
 import ./stem { Defect, Profile }
-import ./units { Diameter, Position, Price, max_handling, max_length }
+import ./units { Diameter, Position, Price, max_length }
 
 pub const max_liters = 200_000
 pub const max_cents = 2_000_000_000
@@ -9,9 +9,6 @@ pub const max_cents = 2_000_000_000
 // A centimeter of the thickest log is under 72 liters, and a liter is worth under $100.
 const max_cents_a_centimeter = 720_000
 pub const max_stem_cents = max_length * max_cents_a_centimeter
-
-// A stem has at most a log to a centimeter, and no log loses more than its handling.
-pub const max_stem_loss = max_length * max_handling
 
 // A log that's sold at one cell's price. From `start` to `end` is its length and its trim.
 pub data Log { cell: Cell, start: Position, end: Position }

@@ -1,5 +1,5 @@
 // What must never happen to someone who cuts as the page says, stated from their side.
-import ./card { follow, write_card }
+import ./card { follow, paying_lines_cut_paying_logs, write_card }
 import ./cutting { best_cuts }
 import ./harvest { CutStem }
 import ./job { max_stems }
@@ -52,6 +52,8 @@ pub proof fn the_card_cuts_no_log_at_a_loss(mill: Mill, stems: [CutStem], profil
   claim every log in follow(mill, profile, write_card(mill, stems)) {
     payment(log.liters(mill, profile), mill.price(log.cell)) >= mill.handling
   }
+
+  paying_lines_cut_paying_logs(mill, profile, write_card(mill, stems))
 }
 
 // Whether they're the best cuts or the card's, logs are worth what the mill pays less the handling

@@ -59,16 +59,11 @@ pub fn percent(part: Int, whole: Int) -> Text {
 
 // To a tenth of a percent, rounded down, so that 100% means all of it.
 pub fn share_kept(part: Int, whole: Int) -> Text {
-  tenths = (part * 1000).floor_div(whole)
-  sign = if tenths < 0 { "−" } else { "" }
-  "{sign}{(tenths.abs() / 10).with_commas()}.{tenths.abs() % 10}%"
+  tenths = part * 1000 / whole
+  "{tenths / 10}.{tenths % 10}%"
 }
 
 expect share_kept(9_999, 10_000) == "99.9%"
-
-expect [-1, -1_235, -123_450].map(part => share_kept(part, 10_000))
-  == ["−0.1%", "−12.4%", "−1,234.5%"]
-
 expect [0, 5, 1234_50, -7_05].map(money) == ["$0.00", "$0.05", "$1,234.50", "−$7.05"]
 expect [3_20, -3_20].map(money_change) == ["+$3.20", "−$3.20"]
 expect [490, 365, 1000, 5].map(meters) == ["4.9", "3.65", "10.0", "0.05"]

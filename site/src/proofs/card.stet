@@ -1,10 +1,42 @@
-// Why a crew that follows the card never passes over a log that the mill would buy.
+// Why a crew that follows the card never passes over a size that's sure to pay.
 part of card
 
-// Wherever a log could be cut and sold, some line of the card fits.
+// A line allows a small end only if the mill buys it, and it would pay with no taper.
+pub proof fn every_size_on_the_card_pays(mill: Mill, stems: [CutStem], small_end: Diameter) {
+  require stems.size <= max_stems
+  claim every line in write_card(mill, stems) {
+    if line.least <= small_end < line.ceiling() {
+      mill.grades[line.grade].row_for(small_end) is some(row)
+        and is_left(mill, Cell { grade: line.grade, row, column: line.column }, small_end)
+        and payment(
+          smalian(small_end, small_end, line.length(mill)),
+          mill.grades[line.grade].prices[row][line.column],
+        ) >= mill.handling
+    }
+  }
+}
+
+pub proof fn paying_lines_cut_paying_logs(mill: Mill, profile: Profile, card: [Choice]) {
+  require every line in card { line.is_for(mill) }
+  claim if every line in card { line.pays(mill) } {
+    every log in follow(mill, profile, card) { log.value(mill, profile) >= 0 }
+  }
+
+  if every line in card { line.pays(mill) } {
+    prove every log in follow(mill, profile, card) { log.value(mill, profile) >= 0 } by {
+      prove first_that_fits(mill, profile, card, log.start) == log
+      a_thick_enough_log_pays(mill, profile, log)
+    }
+  }
+}
+
+// Wherever a log of a size that's left could begin, some line of the card fits.
 pub proof fn the_card_wastes_no_log(mill: Mill, stems: [CutStem], profile: Profile, log: Log) {
   require stems.size <= max_stems and is_sound(mill, profile, log)
+  require mill.handling == 0 or is_left(mill, log.cell, profile.diameters[log.end])
   claim first_that_fits(mill, profile, write_card(mill, stems), log.start) is not none
+
+  prove is_left(mill, log.cell, profile.diameters[log.end])
 
   if write_card(mill, stems).first_where(it => it.stands_for(mill, log.cell)) is some(line) {
     a_line_fits_where_its_cell_would(mill, profile, line, log)
@@ -12,7 +44,8 @@ pub proof fn the_card_wastes_no_log(mill: Mill, stems: [CutStem], profile: Profi
 }
 
 proof fn a_line_fits_where_its_cell_would(mill: Mill, profile: Profile, line: Choice, log: Log) {
-  require is_sound(mill, profile, log) and line.is_bought(mill) and line.stands_for(mill, log.cell)
+  require is_sound(mill, profile, log) and line.pays(mill) and line.stands_for(mill, log.cell)
+  require is_left(mill, log.cell, profile.diameters[log.end])
   claim line.log_at(mill, profile, log.start) is not none
 
   // The line's log ends no higher up the stem, so it's no thinner, and has no other defects.
@@ -23,7 +56,7 @@ proof fn a_line_fits_where_its_cell_would(mill: Mill, profile: Profile, line: Ch
 // The card is complete for the cells that come before this grade, column and row.
 spec fn is_complete_before(mill: Mill, card: [Choice], grade: Int, column: Int, row: Int) -> Bool {
   every cell: Cell {
-    if mill.price(cell) > 0
+    if least_paying(mill, cell) is not none
         and (cell.grade < grade
           or (cell.grade == grade
             and (cell.column < column or (cell.column == column and cell.row < row)))) {
