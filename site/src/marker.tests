@@ -1,5 +1,6 @@
 import test_tabs { BrowserTab, css }
-import ./page_helpers { open_job }
+import ./page_helpers { open_job, open_on_phone, totals }
+import ./sample { sample_job }
 
 with test_tabs
 
@@ -52,4 +53,31 @@ test "a click, Escape or an interrupted touch marks nothing" {
   expect tab.count(css(".stretch")) == 1
   tab.cancel_touch()
   expect tab.count(css(".stretch")) == 0 and tab.is_disabled("Undo")
+}
+
+fn slide_finger(tab: BrowserTab, from: F64, to: F64) {
+  tab.finger_down(css(".marker"), from, 50.0)
+  tab.finger_move(css(".marker"), to, 50.0)
+  tab.finger_up()
+}
+
+test "on a phone, a pinch or a tap that slides marks nothing, but a drag does" {
+  set_time_limit(120s)
+  tab = open_on_phone(sample_job())
+  tab.tap("Stems")
+  width = tab.bounding_box(css(".marker")).width
+  middle = width / 2.0
+  tab.finger_down(css(".marker"), middle - 20.0, 50.0)
+  tab.finger_down(css(".marker"), middle + 20.0, 50.0, finger: 2)
+  tab.finger_move(css(".marker"), middle - 85.0, 50.0)
+  tab.finger_move(css(".marker"), middle + 85.0, 50.0, finger: 2)
+  tab.finger_up()
+  tab.finger_up(finger: 2)
+  expect totals(tab)[0] == "$1,263.34"
+
+  for slide in [2.0, 9.0] { slide_finger(tab, middle, middle + slide) }
+  expect totals(tab)[0] == "$1,263.34" and tab.is_disabled("Undo")
+
+  slide_finger(tab, width * 10.0 / 26.4, width * 14.0 / 26.4)
+  expect totals(tab)[0] == "$1,201.16"
 }
