@@ -1,5 +1,6 @@
 import test_tabs { BrowserTab, css }
-import ./page_helpers { open_job, open_on_phone, totals }
+import ./fixtures { cone }
+import ./page_helpers { Pointer, open_job, open_on_phone, small_job, totals }
 import ./sample { sample_job }
 
 with test_tabs
@@ -80,4 +81,61 @@ test "on a phone, a pinch or a tap that slides marks nothing, but a drag does" {
 
   slide_finger(tab, width * 10.0 / 26.4, width * 14.0 / 26.4)
   expect totals(tab)[0] == "$1,201.16"
+}
+
+// On this stem, even one pixel is long enough to be a stretch.
+fn open_long_stem() -> BrowserTab {
+  var job = small_job()
+  job.stems = [cone(10_000, 400, 300)]
+  tab = open_on_phone(job)
+  tab.tap("Stems")
+  tab
+}
+
+test "a press of either kind marks a stretch just when it moves 10 px, in either direction" {
+  set_time_limit(120s)
+  pointer = each(Pointer.all)
+  tab = open_long_stem()
+  for slide in [0.0, 1.0, -2.0, 5.0, 9.0, -9.0, 10.0, -10.0, 60.0] {
+    match pointer {
+      :finger => slide_finger(tab, 100.0, 100.0 + slide)
+      :mouse => {
+        tab.point_at(css(".marker"), 100.0, 50.0)
+        tab.pointer_down()
+        tab.point_at(css(".marker"), 100.0 + slide, 50.0)
+        tab.pointer_up()
+      }
+    }
+
+    expect (slide, tab.is_enabled("Undo")) == (slide, slide.abs() >= 10.0)
+    if tab.is_enabled("Undo") { tab.click("Undo") }
+  }
+}
+
+test "a drag marks nothing if a second finger is down for any of it, on the picture or off it" {
+  set_time_limit(120s)
+  place = each(css(".marker"), css(".mill h2"))
+  tab = open_long_stem()
+
+  // The drag has four steps. The second finger lands before one, and lifts before the same one or a
+  // later one, or at the end.
+  for lands in 0..4 {
+    for lifts in max(lands, 1)..=4 {
+      for step in 0..=4 {
+        if step == lands { tab.finger_down(place, 10.0, 10.0, finger: 2) }
+        if step == lifts { tab.finger_up(finger: 2) }
+        match step {
+          0 => tab.finger_down(css(".marker"), 100.0, 50.0)
+          1 | 2 => tab.finger_move(css(".marker"), 100.0 + 40.0 * F64(step), 50.0)
+          3 => tab.finger_up()
+          else => {}
+        }
+      }
+
+      expect (lands, lifts, tab.is_disabled("Undo")) == (lands, lifts, true)
+    }
+  }
+
+  slide_finger(tab, 100.0, 180.0)
+  expect tab.is_enabled("Undo")
 }
