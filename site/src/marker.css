@@ -1,4 +1,9 @@
-.marker { position: relative; cursor: crosshair; touch-action: pan-y; user-select: none; }
+.marker {
+  position: relative;
+  cursor: crosshair;
+  touch-action: pan-y pinch-zoom;
+  user-select: none;
+}
 
 .stretch {
   position: absolute;

@@ -1,4 +1,5 @@
 // Lets the person drag along a stem's picture to mark a rotten or crooked stretch.
+import browser
 import ./outline { Scale }
 import ./stem { Defect, Flaw }
 import ./units { Position }
@@ -6,22 +7,30 @@ import ./words
 
 var flaw = Flaw.rot
 
-data Drag { pointer: Int, began: Position, now: Position }
+// A press has to move this many pixels along the stem to be a drag, since a tap often slides.
+const least_drag = 10.0
+
+data Drag { pointer: Int, pressed_x: F64, began: Position, now: Position, has_moved: Bool = false }
 
 // `children` is the picture, in which the stem has to fill the width.
 pub view Marker(scale: Scale, children: view(), on.mark: Defect) {
   var drag: Drag? = none
-  live stretch = @drag.map(it => (min(it.began, it.now), max(it.began, it.now)))
+  live stretch: (Position, Position)? = if @drag is some(held) and held.has_moved {
+    (min(held.began, held.now), max(held.began, held.now))
+  } else {
+    none
+  }
 
   fn begin(press: PointerEvent) {
     if press.button != 0 or @drag is not none { return }
     at = place_under(press, scale)
-    @drag = Drag { pointer: press.id, began: at, now: at }
+    @drag = Drag { pointer: press.id, pressed_x: press.client_x, began: at, now: at }
   }
 
   fn follow(move: PointerEvent) {
     if @drag is some(held) and held.pointer == move.id {
-      @drag = Drag { ..held, now: place_under(move, scale) }
+      has_moved = held.has_moved or (move.client_x - held.pressed_x).abs() >= least_drag
+      @drag = Drag { ..held, now: place_under(move, scale), has_moved }
     }
   }
 
@@ -29,6 +38,11 @@ pub view Marker(scale: Scale, children: view(), on.mark: Defect) {
     if @drag?.pointer != lift.id { return }
     if @stretch is some((from, to)) and from < to { on.mark(Defect { flaw: @flaw, from, to }) }
     @drag = none
+  }
+
+  // The window hears a press after `begin` does, so it doesn't matter which finger is on the stem.
+  fn give_up_on_second_finger(press: browser.PointerEvent) {
+    if not press.is_primary { @drag = none }
   }
 
   task give_up_on_escape {
@@ -40,6 +54,7 @@ pub view Marker(scale: Scale, children: view(), on.mark: Defect) {
 
   <div
     class="marker"
+    on.mount={window.on_pointerdown(give_up_on_second_finger)}
     on.pointerdown={begin(event)}
     on.pointermove={follow(event)}
     on.pointerup={finish(event)}
