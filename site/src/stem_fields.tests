@@ -1,5 +1,5 @@
 import test_tabs { BrowserTab, css, open_tab }
-import ./page_helpers { enter, open_job }
+import ./page_helpers { enter, errors, open_job, totals }
 
 with test_tabs
 
@@ -92,4 +92,32 @@ test "what's been typed for a stem that's removed doesn't pass to the next" {
   first.press("enter")
   expect first.texts(css(".stems small")) == ["6.4 m × 35.7 cm"]
   expect first.count(css(".defects .alert")) == 0 and first.value("End of new defect") == ""
+}
+
+fn stem_2() -> Text { css(".stems strong", text: "Stem 2") }
+
+fn leave_stem_1(field: Str, text: Str, way_out: Str) -> BrowserTab {
+  tab = open_tab("/")
+  tab.click("Stems")
+  tab.type(field, text)
+  tab.click(way_out)
+  tab
+}
+
+test "rot that ends past the top is reported on the stem or screen that it's left for" {
+  set_time_limit(120s)
+  tab = leave_stem_1("End of defect 1", "26.5", each(stem_2(), "Crew guide"))
+  expect errors(tab) == ["Stem 1's entry wasn't kept. The stem ends at 26.40 m."]
+  expect totals(tab)[0] == "$1,263.34" and tab.is_disabled("Undo")
+}
+
+test "a top that's below the diameter before it is reported on the next stem" {
+  tab = leave_stem_1("Place 6", "20", stem_2())
+  expect errors(tab) == ["Stem 1's entry wasn't kept. That has to be past 21.10 m."]
+  expect totals(tab)[0] == "$1,263.34" and tab.is_disabled("Undo")
+}
+
+test "rot that ends at the top is saved with no complaint when it's left" {
+  tab = leave_stem_1("End of defect 1", "26.4", stem_2())
+  expect errors(tab) == [] and totals(tab)[0] == "$1,038.94"
 }
