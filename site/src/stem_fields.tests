@@ -1,5 +1,5 @@
 import test_tabs { BrowserTab, css, open_tab }
-import ./page_helpers { enter, errors, open_job, totals }
+import ./page_helpers { Pointer, enter, errors, open_job, totals }
 
 with test_tabs
 
@@ -120,4 +120,61 @@ test "a top that's below the diameter before it is reported on the next stem" {
 test "rot that ends at the top is saved with no complaint when it's left" {
   tab = leave_stem_1("End of defect 1", "26.4", stem_2())
   expect errors(tab) == [] and totals(tab)[0] == "$1,038.94"
+}
+
+// Each of Birch's fields, with an entry that it takes and one that it refuses.
+const birch_entries = [
+  ("Trees", "55", "12000"),
+  ("Place 2", "8.25", "0.5"),
+  ("Diameter 2", "30.5", "301"),
+  ("Start of defect 1", "0.25", "7"),
+  ("End of defect 1", "1.25", "7"),
+  ("Stem's name", "Oak", " "),
+]
+
+// Types in one of Birch's fields and leaves it, and then comes back to a page that's loaded afresh.
+// Returns whether the entry was kept, and whether the page had said that Birch's entry wasn't.
+fn leave(tab: BrowserTab, field: Str, text: Str, pointer: Pointer, way_out: Str) -> (Bool, Bool) {
+  tab.type(field, text)
+  pointer.press(tab, way_out)
+  is_told = errors(tab).any(error => error.starts_with("Birch's entry wasn't kept. "))
+  tab.reload()
+  tab.click(css(".yard li:nth-child(2) .name"))
+  (tab.value(field) == text, is_told)
+}
+
+fn ways_out() -> List<Text> {
+  [css(".stems strong", text: "Ash"), "Crew guide", "Duplicate stem"]
+}
+
+test "however a stem's field is left, its entry is saved, or the page says whose was refused" {
+  set_time_limit(120s)
+  (pointer, way_out) = (each(Pointer.all), each(ways_out()))
+  tab = open_birch()
+  for (field, valid, refused) in birch_entries {
+    for text in [refused, "", valid] {
+      expect (field, text, leave(tab, field, text, pointer, way_out))
+        == (field, text, (text == valid, text != valid))
+    }
+  }
+}
+
+test "a diameter or defect that's typed but never added is reported when its stem is left" {
+  set_time_limit(120s)
+  (pointer, way_out) = (each(Pointer.all), each(ways_out()))
+  tab = open_birch()
+  for field in ["New place", "New diameter", "Start of new defect", "End of new defect"] {
+    text = if field.starts_with("New") { "3" } else { "3,5" }
+    expect (field, leave(tab, field, text, pointer, way_out)) == (field, (false, true))
+  }
+}
+
+test "nothing is reported on leaving a stem whose new diameter and defect were added" {
+  tab = open_birch()
+  tab.type("New place", "2")
+  enter(tab, "New diameter", "30")
+  tab.type("Start of new defect", "2")
+  enter(tab, "End of new defect", "3")
+  tab.click("Crew guide")
+  expect errors(tab) == []
 }
