@@ -27,6 +27,9 @@ starts a blank one. It asks before it replaces a job of your own.
 
 - A price is saved when it's left, by touch, mouse or key. If it's refused, the page says so, where
   you then are. Going to another cell or grade drops it, and otherwise it stays open to be corrected.
+- A stem's field is saved as it's left. If it's refused, even for being blank, the page says why, where
+  you then are. It names the stem, unless the entry wasn't a number. A new diameter or defect is only
+  saved by its button or Enter, and the page says so if its stem is left first.
 - A press on a stem's picture marks nothing until it has moved 10 px along the stem. A second finger,
   anywhere on the page, calls the marking off, and a pinch zooms.
 

@@ -10,7 +10,7 @@ import ./outline { Scale }
 import ./screens
 import ./stem { Defect, Stem, max_name_size }
 import ./stem_edits
-import ./stem_fields { Defects, Remove, Taper, change_stem }
+import ./stem_fields { Defects, Remove, Taper, change_stem, report_lost_entry }
 import ./stem_form { StemForm }
 import ./stem_picture { Legend, Ruler, StemPicture }
 import ./tree_count { TreeCount }
@@ -104,11 +104,12 @@ view OpenStem(index: Size) {
 
 view StemHeader(index: Size, stem: Stem) {
   fn rename(name: Str) {
-    if not name.is_blank() { desk.change(job => job.stems[index].name = name.trim()) }
+    if name.is_blank() { return report_lost_entry(stem, "A stem needs a name.") }
+    desk.change(job => job.stems[index].name = name.trim())
   }
 
   fn set_trees(text: Str) {
-    trees = trees_in(text) catch refusal { return toasts.show(refusal.reason, kind: :error) }
+    trees = trees_in(text) catch refusal { return report_lost_entry(stem, refusal.reason) }
     desk.change(job => job.stems[index].trees = trees)
   }
 

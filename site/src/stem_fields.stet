@@ -1,5 +1,6 @@
 // The fields for a stem's taper and defects. Each entry is kept as the person leaves it.
 import icons { Icon }
+import widgets/toasts
 import ./desk
 import ./entries { Centimeters, Meters, Refusal, diameter_of, position_of }
 import ./stem { Flaw, Profile, Reading, Stem }
@@ -13,13 +14,28 @@ pub fn change_stem(index: Size, make_change: fn(Stem) -> Stem fails Refusal) -> 
   none
 }
 
+// A field saves as it's left, which may be for another stem or screen. So its refusal has to be
+// shown there, and name the stem.
+pub fn report_lost_entry(stem: Stem, reason: Str) {
+  toasts.show("{stem.name}'s entry wasn't kept. {reason}", kind: :error)
+}
+
+// A field that isn't optional would go back from a blank without a word.
+fn filled<T: Copy>(entry: T?) -> T { entry else fail Refusal { reason: "It can't be blank." } }
+
 pub view Taper(index: Size, profile: Profile) {
   var problem: Text? = none
   var new_at: Meters? = none
   var new_diameter: Centimeters? = none
+  var is_adding = false
 
   fn apply(make_change: fn(Stem) -> Stem fails Refusal) {
     @problem = change_stem(index, make_change)
+  }
+
+  fn enter(make_change: fn(Stem) -> Stem fails Refusal) {
+    apply(make_change)
+    if @problem is some(reason) { report_lost_entry(profile.stem, reason) }
   }
 
   fn add() {
@@ -29,7 +45,7 @@ pub view Taper(index: Size, profile: Profile) {
       diameter: diameter_of(diameter),
     }))
 
-    if @problem is none { (@new_at, @new_diameter) = (none, none) }
+    if @problem is none { (@new_at, @new_diameter, @is_adding) = (none, none, false) }
     Window.focus("new-reading")
   }
 
@@ -46,19 +62,19 @@ pub view Taper(index: Size, profile: Profile) {
           inputmode="decimal"
           aria-label="Place {row + 1}"
           disabled={row == 0}
-          value={Meters.units(reading.at)}
-          on.change={apply(it => stem_edits.change_reading(it, row, Reading {
+          value={some(Meters.units(reading.at))}
+          on.change={enter(it => stem_edits.change_reading(it, row, Reading {
             ..reading,
-            at: position_of(value),
+            at: position_of(filled(value)),
           }))}
         />
         <input
           inputmode="decimal"
           aria-label="Diameter {row + 1}"
-          value={Centimeters.units(reading.diameter)}
-          on.change={apply(it => stem_edits.change_reading(it, row, Reading {
+          value={some(Centimeters.units(reading.diameter))}
+          on.change={enter(it => stem_edits.change_reading(it, row, Reading {
             ..reading,
-            diameter: diameter_of(value),
+            diameter: diameter_of(filled(value)),
           }))}
         />
         if row > 0 and profile.stem.readings.size > 2 {
@@ -74,7 +90,7 @@ pub view Taper(index: Size, profile: Profile) {
         </p>
       }
     }
-    <form class="entry" on.submit={add()}>
+    <NewRow stem={profile.stem} noun="diameter" is_begun={edit @is_adding} on.add={add()}>
       <input
         id="new-reading"
         inputmode="decimal"
@@ -90,10 +106,7 @@ pub view Taper(index: Size, profile: Profile) {
         required
         value={edit @new_diameter}
       />
-      <button class="icon" aria-label="Add diameter" data-tip="Add">
-        <Icon name={icons.plus}/>
-      </button>
-    </form>
+    </NewRow>
     if @problem is some(reason) { <p class="alert danger" role="alert">{reason}</p> }
   </section>
 }
@@ -103,15 +116,21 @@ pub view Defects(index: Size, stem: Stem) {
   var new_flaw = Flaw.rot
   var new_from: Meters? = none
   var new_to: Meters? = none
+  var is_adding = false
 
   fn apply(make_change: fn(Stem) -> Stem fails Refusal) {
     @problem = change_stem(index, make_change)
   }
 
+  fn enter(make_change: fn(Stem) -> Stem fails Refusal) {
+    apply(make_change)
+    if @problem is some(reason) { report_lost_entry(stem, reason) }
+  }
+
   fn add() {
     (some(from), some(to)) = (@new_from, @new_to) else return
     apply(it => stem_edits.add_defect(it, @new_flaw, position_of(from), position_of(to)))
-    if @problem is none { (@new_from, @new_to) = (none, none) }
+    if @problem is none { (@new_from, @new_to, @is_adding) = (none, none, false) }
   }
 
   <section class="panel defects" tabindex="-1">
@@ -125,22 +144,28 @@ pub view Defects(index: Size, stem: Stem) {
         <select
           aria-label="Defect {row + 1}"
           value={defect.flaw}
-          on.change={apply(it => stem_edits.change_defect(it, row, value, defect.from, defect.to))}
+          on.change={enter(it => stem_edits.change_defect(it, row, value, defect.from, defect.to))}
         >
           <FlawOptions/>
         </select>
         <input
           inputmode="decimal"
           aria-label="Start of defect {row + 1}"
-          value={Meters.units(defect.from)}
-          on.change={apply(it => stem_edits.move_defect_start(it, row, position_of(value)))}
+          value={some(Meters.units(defect.from))}
+          on.change={enter(it => stem_edits.move_defect_start(it, row, position_of(filled(value))))}
         />
         <input
           inputmode="decimal"
           aria-label="End of defect {row + 1}"
-          value={Meters.units(defect.to)}
-          on.change={apply(
-            it => stem_edits.change_defect(it, row, defect.flaw, defect.from, position_of(value))
+          value={some(Meters.units(defect.to))}
+          on.change={enter(
+            it => stem_edits.change_defect(
+              it,
+              row,
+              defect.flaw,
+              defect.from,
+              position_of(filled(value)),
+            )
           )}
         />
         <Remove
@@ -149,7 +174,7 @@ pub view Defects(index: Size, stem: Stem) {
         />
       </div>
     }
-    <form class="entry" on.submit={add()}>
+    <NewRow stem={stem} noun="defect" is_begun={edit @is_adding} on.add={add()}>
       <select aria-label="New defect" value={edit @new_flaw}><FlawOptions/></select>
       <input
         inputmode="decimal"
@@ -165,10 +190,24 @@ pub view Defects(index: Size, stem: Stem) {
         required
         value={edit @new_to}
       />
-      <button class="icon" aria-label="Add defect" data-tip="Add"><Icon name={icons.plus}/></button>
-    </form>
+    </NewRow>
     if @problem is some(reason) { <p class="alert danger" role="alert">{reason}</p> }
   </section>
+}
+
+// Unlike the rows above it, this isn't saved by being left.
+view NewRow(stem: Stem, noun: Str, edit is_begun: Bool, children: view(), on.add) {
+  task report_if_left {
+    _exit =
+      on_exit(() => if @is_begun { report_lost_entry(stem, "The new {noun} hadn't been added.") })
+
+    await until false
+  }
+
+  <form class="entry" on.input={@is_begun = true} on.submit={on.add()}>
+    children()
+    <button class="icon" aria-label="Add {noun}" data-tip="Add"><Icon name={icons.plus}/></button>
+  </form>
 }
 
 view FlawOptions() {

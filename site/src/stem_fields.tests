@@ -122,13 +122,18 @@ test "rot that ends at the top is saved with no complaint when it's left" {
   expect errors(tab) == [] and totals(tab)[0] == "$1,038.94"
 }
 
+test "a place that isn't a number is reported on the next stem" {
+  tab = leave_stem_1("Place 6", "26,5", stem_2())
+  expect tab.has_text(css("body"), "Place 6: This isn't valid.") and tab.is_disabled("Undo")
+}
+
 // Each of Birch's fields, with an entry that it takes and one that it refuses.
 const birch_entries = [
   ("Trees", "55", "12000"),
   ("Place 2", "8.25", "0.5"),
   ("Diameter 2", "30.5", "301"),
-  ("Start of defect 1", "0.25", "7"),
-  ("End of defect 1", "1.25", "7"),
+  ("Start of defect 1", "0.25", "9"),
+  ("End of defect 1", "1.25", "9"),
   ("Stem's name", "Oak", " "),
 ]
 
