@@ -1,7 +1,7 @@
-import test_tabs { css, open_blank_tab, open_tab }
+import test_tabs { BrowserTab, css, open_blank_tab, open_tab }
 import ./page_helpers {
-  begin_price, cell_of, errors, open_job, open_on_phone, paste_rows, prices, show_grade, totals,
-  type_price,
+  begin_price, cell_of, enter, errors, open_job, open_on_phone, paste_rows, prices, show_grade,
+  totals, type_price,
 }
 import ./sample { sample_job }
 
@@ -162,4 +162,40 @@ test "on a phone, every price is kept while tapping down a column" {
   expect tab.texts(css(".prices td:nth-child(5)"))
     == ["76.00", "92.00", "104.00", "114.00", "120.00", "122.00"]
   expect totals(tab)[0] == "$1,184.25" and tab.is_visible("In 27 logs")
+}
+
+// Sawlog 3.7 m at 20–24 cm is left open, with an entry that has been refused.
+fn open_with_refused_price() -> BrowserTab {
+  tab = open_tab("/")
+  type_price(tab, 1, 1, "99,5")
+  tab
+}
+
+test "a refused price is dropped when its grade gets a new length, in this tab or another" {
+  set_time_limit(120s)
+  tab = open_with_refused_price()
+  editor = if each(false, true) { open_tab("/") } else { tab }
+  editor.click("Edit grade")
+  enter(editor, css("#lengths"), "2.5")
+  editor.click("Save")
+  expect tab.count(css(".prices input")) == 0 and not tab.has_text(css(".prices"), "format")
+  expect prices(tab)[7..10] == ["", "68.00", "78.00"] and totals(tab)[0] == "$1,263.34"
+}
+
+test "a refused price is dropped when its grade is removed, in this tab or another" {
+  set_time_limit(120s)
+  tab = open_with_refused_price()
+  editor = if each(false, true) { open_tab("/") } else { tab }
+  editor.click("Edit grade")
+  editor.click("Remove grade")
+  expect tab.count(css(".prices input")) == 0
+  expect prices(tab)[4] == "58.00" and totals(tab)[0] == "$662.69"
+}
+
+test "a refused price can be corrected in its own cell, if nothing else has changed" {
+  tab = open_with_refused_price()
+  tab.click("Edit grade")
+  tab.click("Cancel")
+  enter(tab, css(".prices input"), "99.5")
+  expect prices(tab)[7] == "99.50" and totals(tab)[0] == "$1,277.51"
 }
