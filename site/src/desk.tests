@@ -2,7 +2,9 @@ import json
 import test_tabs { BrowserTab, css, open_tab }
 import ./fixtures { cone }
 import ./mill { Grade }
-import ./page_helpers { begin_price, cell_of, open_job, prices, small_job, totals, type_price }
+import ./page_helpers {
+  begin_price, cell_of, open_job, prices, replace_job, small_job, totals, type_price,
+}
 
 with test_tabs
 
@@ -116,6 +118,18 @@ test "whichever entry is under way while another tab makes all the others, every
   tab.store(:local, "job", saved_with(Entry.all.filter(other => other != entry)))
   tab.press("enter")
   expect tab.stored(:local, "job") == saved_with(Entry.all)
+}
+
+test "whichever form is being filled in when another tab opens a job, none of it goes in that job" {
+  set_time_limit(120s)
+  var other = small_job()
+  other.stems.reverse()
+  tab = open_job()
+  begin(tab, each(Entry.all))
+
+  replace_job(open_tab("/"), other)
+  tab.press("enter")
+  expect tab.stored(:local, "job") == json.encode(other)
 }
 
 test "the stems are still recut when the browser can't save" {

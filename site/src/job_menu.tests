@@ -1,14 +1,9 @@
 import json
 import test_tabs { BrowserTab, becomes_true, css, open_blank_tab, open_tab }
-import ./page_helpers { open_job, prices, set_handling, small_job, totals, type_price, with_trees }
+import ./page_helpers { open_file, open_job, prices, set_handling, small_job, totals, type_price, with_trees }
 import ./sample { sample_job }
 
 with test_tabs
-
-fn open_file(tab: BrowserTab, contents: [u8]) {
-  tab.add_file("job.json", "application/json", contents)
-  tab.type(css("input[type=file]"), "job.json")
-}
 
 fn choose(tab: BrowserTab, item: Str) {
   tab.click("Start again")

@@ -1,6 +1,6 @@
 // Opens the page on a small job, whose figures can be worked out by hand.
 import json
-import test_tabs { BrowserTab, css, open_blank_tab }
+import test_tabs { BrowserTab, becomes_true, css, open_blank_tab }
 import ./fixtures { cone, small_mill }
 import ./job { Job }
 import ./stem { Defect, Stem }
@@ -60,6 +60,18 @@ pub fn open_on_phone(job: Job) -> BrowserTab {
   tab.store(:local, "job", json.encode(job))
   tab.visit("/")
   tab
+}
+
+pub fn open_file(tab: BrowserTab, contents: [u8]) {
+  tab.add_file("job.json", "application/json", contents)
+  tab.type(css("input[type=file]"), "job.json")
+}
+
+// Opens a job from a file, in place of one of the person's own.
+pub fn replace_job(tab: BrowserTab, job: Job) {
+  open_file(tab, json.encode(job).bytes)
+  expect becomes_true(2s, () => tab.is_visible("Replace"))
+  tab.click("Replace")
 }
 
 pub fn totals(tab: BrowserTab) -> List<Text> { tab.texts(css(".totals dd:not(.gain)")) }

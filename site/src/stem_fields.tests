@@ -1,5 +1,5 @@
 import test_tabs { BrowserTab, css, open_tab }
-import ./page_helpers { Pointer, enter, errors, open_job, totals }
+import ./page_helpers { Pointer, enter, errors, open_job, replace_job, small_job, totals }
 
 with test_tabs
 
@@ -92,6 +92,17 @@ test "what's been typed for a stem that's removed doesn't pass to the next" {
   first.press("enter")
   expect first.texts(css(".stems small")) == ["6.4 m × 35.7 cm"]
   expect first.count(css(".defects .alert")) == 0 and first.value("End of new defect") == ""
+}
+
+test "what's been typed for a stem doesn't pass to one in another job" {
+  tab = open_birch()
+  tab.type("Start of new defect", "2")
+  tab.type("End of new defect", "3")
+  var other = small_job()
+  other.stems.reverse()
+  replace_job(tab, other)
+  expect tab.value("End of new defect") == ""
+  expect errors(tab) == ["Birch's entry wasn't kept. The new defect hadn't been added."]
 }
 
 fn stem_2() -> Text { css(".stems strong", text: "Stem 2") }
