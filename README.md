@@ -27,6 +27,9 @@ starts a blank one. It asks before it replaces a job of your own.
 
 - A price is saved when it's left, by touch, mouse or key. If it's refused, the page says so, where
   you then are. Going to another cell or grade drops it, and otherwise it stays open to be corrected.
+- An open price is dropped, with a message, if any tab changes its grade's lengths or classes,
+  removes that grade or one before it, or undoes such a change.
+- Opening a job in any tab, or undoing that, drops whatever is being typed, in dialogs too.
 - A stem's field is saved as it's left. If it's refused, even for being blank, the page says why, where
   you then are. It names the stem, unless the entry wasn't a number. A new diameter or defect is only
   saved by its button or Enter, and the page says so if its stem is left first.
@@ -126,8 +129,8 @@ starts a blank one. It asks before it replaces a job of your own.
   300 cm. Prices go up to $99,999.99, and a rise stops there.
 - The job is kept in the browser's local storage, so a crash of the browser may lose the last
   minute's edits.
-- Tabs share one job. What's being typed in one starts again if another changes that grade's name,
-  lengths, classes or defects, or for a stem's fields, if another changes how many stems there are.
+- Tabs share one job. "Edit grade" starts again in one if another changes that grade's name, lengths,
+  classes or defects, and a stem's fields do if another changes how many stems there are.
 
 ## The rules, and what's proved
 

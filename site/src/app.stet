@@ -53,7 +53,8 @@ view Page() {
       </tabs.Tabs>
       <Toolbar/>
     </header>
-    <main>
+    // Nothing that was typed for one job may be saved in another.
+    <main key={desk.job_number}>
       if desk.is_unreadable {
         <p class="alert warning" role="alert">
           "The job that this browser saved can't be read, so this is the sample."

@@ -6,7 +6,7 @@ import extra/data_table/clipboard_text
 import extra/data_table/grid
 import widgets/toasts
 import ./desk
-import ./mill { Cell }
+import ./mill { Cell, Mill }
 import ./price_rows { PriceRow, column_of, columns, fits_on_names, price_rows }
 import ./screens
 
@@ -21,6 +21,15 @@ pub live table =
 
 pub live cursor =
   grid.cursor(@table, can_edit: (_, field) => column_of(field) is not none, on.edit: save(value))
+
+live refusal = @cursor.editing?.problem else ""
+
+data Showing { job_number: Int, mill: Mill, grade: Size }
+live showing = Showing { job_number: desk.job_number, mill: desk.mill, grade: @grade }
+var showed = @showing
+
+// This goes up whenever the grid's cells become those of other prices, even if they look the same.
+pub var grid_number = 0
 
 // The table's first column has the classes' names, and isn't a cell of the price list.
 pub live cell: Cell? = if @cursor.cell is some(at) and at.column > 0 {
@@ -52,21 +61,38 @@ pub fn choose_grade(grade: Size) {
 
 // Saves the price that's being typed, or else drops it and says why.
 fn leave_entry() {
-  if @cursor.keep() { return }
-  report_refusal()
-  @cursor.cancel()
+  if not @cursor.keep() { drop_entry(@refusal) }
 }
 
 // A refused price waits to be corrected, but the grid's own message is out of sight.
 task report_refusal_elsewhere {
   run while screens.screen != :prices
 
-  if not @cursor.keep() { report_refusal() }
+  if not @cursor.keep() { report_loss(@refusal) }
 }
 
-fn report_refusal() {
+// An entry only knows its row and column, which may now be those of another price.
+task drop_stray_entry {
+  restart on @showing
+
+  is_same_grid = (@showing.job_number, @showing.grade) == (@showed.job_number, @showed.grade)
+    and @showing.mill.keeps_grid(@showed.mill, @showed.grade)
+  @showed = @showing
+  if is_same_grid { return }
+
+  @grid_number += 1
+  drop_entry("The grid has changed.")
+}
+
+fn drop_entry(reason: Str) {
+  if @cursor.editing is none { return }
+  report_loss(reason)
+  @cursor.cancel()
+}
+
+fn report_loss(reason: Str) {
   entry = @cursor.editing else return
-  toasts.show("“{entry.text}” wasn't kept. {entry.problem else ""}", kind: :error)
+  toasts.show("“{entry.text}” wasn't kept. {reason}", kind: :error)
 }
 
 // Keeps a block from reaching the grid if its prices could land under the wrong lengths.

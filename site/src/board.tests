@@ -190,3 +190,11 @@ test "whatever changes under a refused price, it's corrected in its own cell or 
     expect tab.stored(:local, "job") == json.encode(job)
   }
 }
+
+test "what's been typed in Edit grade doesn't pass to a grade that looks the same" {
+  tab = open_job(job: twin_job())
+  tab.click("Edit grade")
+  tab.type("Name", "Prime")
+  Change.remove_grade.make(open_tab("/"))
+  expect tab.value("Name") == "Sawlog"
+}

@@ -8,7 +8,11 @@ import ./sample { blank_job, sample_job }
 import ./stem { Profile }
 
 live saved = storage.slot("job", sample_job(), on.outside_change: forget_history())
-var history = undo.History<Job>.new(max_steps: 200)
+live saved_number = storage.slot("job-number", 0, shows_notice: false)
+var history = undo.History<Version>.new(max_steps: 200)
+
+// Two jobs can look alike. So each that's opened has a new number, which every tab hears of.
+data Version { number: Int, job: Job }
 
 pub data Harvest { mill: Mill, stems: List<CutStem> }
 
@@ -16,6 +20,7 @@ pub data Harvest { mill: Mill, stems: List<CutStem> }
 pub var earlier: Harvest? = none
 
 pub live job = @saved.value
+pub live job_number = @saved_number.value
 pub live mill = @job.mill
 
 // Each stem is cut as one tree and gets its number afterward, so changing that recuts nothing.
@@ -33,8 +38,8 @@ pub live can_redo = @history.can_redo()
 
 // Every edit goes through here, and is one step of Undo.
 pub fn change(make_change: fn(edit Job)) {
-  var next = copy @job
-  @history.change(edit next, make_change)
+  var next = current()
+  @history.change(edit next, it => make_change(edit it.job))
   show(next)
 }
 
@@ -43,26 +48,30 @@ pub fn is_untouched() -> Bool { @job == sample_job() or @job == blank_job() }
 
 // There's no sense in comparing one job's cuts with another's.
 pub fn open(other: Job) {
-  change(it => it = other)
+  @history.record(current())
+  show(Version { number: @job_number + 1, job: other })
   @earlier = none
 }
 
 pub fn step_back() {
-  var next = copy @job
+  var next = current()
   @history.undo(edit next)
   show(next)
 }
 
 pub fn step_forward() {
-  var next = copy @job
+  var next = current()
   @history.redo(edit next)
   show(next)
 }
 
-fn show(next: Job) {
-  if next == @job { return }
+fn current() -> Version { Version { number: @job_number, job: @job } }
+
+fn show(next: Version) {
+  if next.number != @job_number { @saved_number.set(next.number) }
+  if next.job == @job { return }
   @earlier = Harvest { mill: @mill, stems: @stems }
-  @saved.set(next)
+  @saved.set(next.job)
 }
 
 // Otherwise Undo would erase what was done in another tab.

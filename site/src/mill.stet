@@ -68,6 +68,20 @@ pub fn Mill.place_of(self, earlier: Mill, grade: Size) -> Size? {
   if @grades.size == earlier.grades.size { grade } else { @grades.find(earlier.grades[grade]) }
 }
 
+// Whether one of `earlier`'s grades is still in its place, with each cell where it was. A tab may
+// hear of several edits at once, so a grade that changed while another was added has stayed too.
+pub fn Mill.keeps_grid(self, earlier: Mill, grade: Size) -> Bool {
+  now = @grades.get(grade) else return false
+  before = earlier.grades[grade]
+  is_in_place = if @place_of(earlier, grade) is some(place) {
+    place == grade
+  } else {
+    @grades.size > earlier.grades.size
+  }
+
+  is_in_place and now.lengths == before.lengths and now.classes == before.classes
+}
+
 // A cell that the mill doesn't have is left alone.
 pub fn Mill.set_price(edit self, cell: Cell, price: Price) {
   claim has_same_rules(self, old self)

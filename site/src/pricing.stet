@@ -18,7 +18,7 @@ var form = Form.closed
 
 pub view Pricing() {
   // The grade's form starts again if another tab changes any of these, but not for a price.
-  live layout = (board.rules.name, board.rules.forbids, board.rules.lengths, board.rules.classes)
+  live layout = (board.rules.name, board.rules.forbids, board.grid_number)
 
   <section
     class="pricing grade-{board.grade}"
