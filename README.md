@@ -132,6 +132,24 @@ starts a blank one. It asks before it replaces a job of your own.
 - Tabs share one job. "Edit grade" starts again in one if another changes that grade's name, lengths,
   classes or defects, and a stem's fields do if another changes how many stems there are.
 
+## Limits
+
+REVIEWS.md has an example of each.
+
+- **The card's share assumes that the crew ignores swellings,** though its steps tell them to check
+  the small end. A crew that measures one may cut other logs, or none, and the share doesn't say so.
+- **One narrow place lowers the value of all the wood above it.** Those logs are marked with their
+  real size, but the totals don't say how much more they might fetch.
+- **Editing a grade's classes can remove its size cap without a word.** If one save moves the blank
+  last class and adds another, both may count as new, and start with prices. Check the last row.
+- **The rises are slow for a large mill.** With 100 stems they take 47 s for 72 lengths, and 225 s at
+  every limit. Each edit starts them again.
+- **A pasted row of length headings is taken as prices if the block fits.** The rows under it then
+  move down a class, which can remove a cap. Leave the headings out.
+- **Tab stays in a row's last cell,** so the next price that's typed replaces that one.
+- **A half-entered defect or diameter passes to another stem if a cruise sheet replaces the stems with
+  just as many,** in this tab or another. It's saved there if it's then added.
+
 ## The rules, and what's proved
 
 These are proved for every price list, handling cost and stem within a job's limits. The files are in
@@ -208,6 +226,8 @@ These are only tested too:
   class
 - which changes to a diameter are refused
 - which stems are marked as recut
+- that an entry is saved where it was typed, or else reported, and what marks a stem's picture. Touch
+  was emulated in Chromium, and no real phone was tried. That a pinch zooms was only seen by eye
 - which cells count toward a length's or a grade's total
 - all that the page does and shows, including its forms, drawings, Undo, files, other tabs and
   printout. The printout was tried with Chromium's print styles, and not on paper
