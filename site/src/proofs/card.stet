@@ -24,7 +24,6 @@ pub proof fn paying_lines_cut_paying_logs(mill: Mill, profile: Profile, card: [C
 
   if every line in card { line.pays(mill) } {
     prove every log in follow(mill, profile, card) { log.value(mill, profile) >= 0 } by {
-      prove first_that_fits(mill, profile, card, log.start) == log
       a_thick_enough_log_pays(mill, profile, log)
     }
   }
