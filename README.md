@@ -223,7 +223,7 @@ These are only tested too:
 - when a card is said not to have been tried, and why one has no lines
 - that a handling cost of $0.00 settles ties and orders the card as before there was one
 - that with no stems, the card never prefers a length to one of its grade that pays more in every
-  class
+  class, where that one is sure to cover its handling
 - which changes to a diameter are refused
 - which stems are marked as recut
 - that an entry is saved where it was typed, or else reported, and what marks a stem's picture. Touch

@@ -123,6 +123,12 @@ fn is_outbid(grade: Grade, column: Size, other: Size) -> Bool {
   grade.prices.all(row => row[column] == 0 or row[other] > row[column])
 }
 
+// Whether a log of a size that's left could begin here.
+fn has_paying_log(mill: Mill, profile: Profile, at: Position, grade: Size, column: Size) -> Bool {
+  log = log_at(mill, profile, at, grade, column) else return false
+  least_paying(mill, log.cell) is some(least) and least <= profile.diameters[log.end]
+}
+
 test "with no stems to go by, a crew never takes a length if one that outbids it fits" (
   draw: Draw,
 ) {
@@ -130,10 +136,16 @@ test "with no stems to go by, a crew never takes a length if one that outbids it
   for log in follow(mill, profile, card_for(mill, [])) {
     grade = mill.grades[log.cell.grade]
     expect every other in 0..grade.lengths.size {
-      log_at(mill, profile, log.start, log.cell.grade, other) is none
+      not has_paying_log(mill, profile, log.start, log.cell.grade, other)
         or not is_outbid(grade, log.cell.column, other)
     }
   }
+}
+
+test "a length that pays less a cubic meter is taken where the dearer one is too short to pay" {
+  // The sawlog of 3 m would fetch $30, and the one of 4 m fetches $36.
+  mill = Mill { ..small_mill(), handling: 33_00 }
+  expect follow(mill, pole(400), card_for(mill, [])).map(log => log.end) == [400]
 }
 
 test "a longer log stays on the card if it can take a defect that those above it can't" {
