@@ -1,6 +1,8 @@
 import json
 import test_tabs { BrowserTab, becomes_true, css, open_blank_tab, open_tab }
-import ./page_helpers { open_file, open_job, prices, set_handling, small_job, totals, type_price, with_trees }
+import ./page_helpers {
+  open_file, open_job, prices, set_handling, small_job, totals, type_price, with_trees,
+}
 import ./sample { sample_job }
 
 with test_tabs
