@@ -138,8 +138,9 @@ fn Choice.log_at(self, mill: Mill, profile: Profile, at: Position) -> Log? {
         and not (@limit is some(limit) and profile.diameters[log.end] >= limit))
   }
 
-  log = try log_at(mill, profile, at, @grade, @column)
-  if @least <= profile.diameters[log.end] < @ceiling() { log } else { none }
+  // Most lines are the wrong size for most places, and that's the quickest thing to check.
+  small_end = try profile.diameters.get(at + @length(mill) + mill.trim)
+  if @least <= small_end < @ceiling() { log_at(mill, profile, at, @grade, @column) } else { none }
 }
 
 pub fn value_by_card(mill: Mill, profile: Profile, card: [Choice]) -> Int {
