@@ -26,15 +26,16 @@ starts a blank one. It asks before it replaces a job of your own.
 ## Entries
 
 - A price is saved when it's left, by touch, mouse or key. If it's refused, the page says so, where
-  you then are. Going to another cell or grade drops it, and otherwise it stays open to be corrected.
+  you then are. Going to another cell or grade drops it, and otherwise it stays open to be
+  corrected.
 - An open price is dropped, with a message, if any tab changes its grade's lengths or classes,
   removes that grade or one before it, or undoes such a change.
 - Opening a job in any tab, or undoing that, drops whatever is being typed, in dialogs too.
-- A stem's field is saved as it's left. If it's refused, even for being blank, the page says why, where
-  you then are. It names the stem, unless the entry wasn't a number. A new diameter or defect is only
-  saved by its button or Enter, and the page says so if its stem is left first.
-- A press on a stem's picture marks nothing until it has moved 10 px along the stem. A second finger,
-  anywhere on the page, calls the marking off, and a pinch zooms.
+- A stem's field is saved as it's left. If it's refused, even for being blank, the page says why,
+  where you then are. It names the stem, unless the entry wasn't a number. A new diameter or defect
+  is only saved by its button or Enter, and the page says so if its stem is left first.
+- A press on a stem's picture marks nothing until it has moved 10 px along the stem. A second
+  finger, anywhere on the page, calls the marking off, and a pinch zooms.
 
 ## Trees
 
@@ -129,8 +130,8 @@ starts a blank one. It asks before it replaces a job of your own.
   300 cm. Prices go up to $99,999.99, and a rise stops there.
 - The job is kept in the browser's local storage, so a crash of the browser may lose the last
   minute's edits.
-- Tabs share one job. "Edit grade" starts again in one if another changes that grade's name, lengths,
-  classes or defects, and a stem's fields do if another changes how many stems there are.
+- Tabs share one job. "Edit grade" starts again in one if another changes that grade's name,
+  lengths, classes or defects, and a stem's fields do if another changes how many stems there are.
 
 ## Limits
 
@@ -142,13 +143,13 @@ REVIEWS.md has an example of each.
   real size, but the totals don't say how much more they might fetch.
 - **Editing a grade's classes can remove its size cap without a word.** If one save moves the blank
   last class and adds another, both may count as new, and start with prices. Check the last row.
-- **The rises are slow for a large mill.** With 100 stems they take 47 s for 72 lengths, and 225 s at
-  every limit. Each edit starts them again.
+- **The rises are slow for a large mill.** With 100 stems they take 47 s for 72 lengths, and 225 s
+  at every limit. Each edit starts them again.
 - **A pasted row of length headings is taken as prices if the block fits.** The rows under it then
   move down a class, which can remove a cap. Leave the headings out.
 - **Tab stays in a row's last cell,** so the next price that's typed replaces that one.
-- **A half-entered defect or diameter passes to another stem if a cruise sheet replaces the stems with
-  just as many,** in this tab or another. It's saved there if it's then added.
+- **A half-entered defect or diameter passes to another stem if a cruise sheet replaces the stems
+  with just as many,** in this tab or another. It's saved there if it's then added.
 
 ## The rules, and what's proved
 
@@ -226,8 +227,9 @@ These are only tested too:
   class, where that one is sure to cover its handling
 - which changes to a diameter are refused
 - which stems are marked as recut
-- that an entry is saved where it was typed, or else reported, and what marks a stem's picture. Touch
-  was emulated in Chromium, and no real phone was tried. That a pinch zooms was only seen by eye
+- that an entry is saved where it was typed, or else reported, and what marks a stem's picture.
+  Touch was emulated in Chromium, and no real phone was tried. That a pinch zooms was only seen by
+  eye
 - which cells count toward a length's or a grade's total
 - all that the page does and shows, including its forms, drawings, Undo, files, other tabs and
   printout. The printout was tried with Chromium's print styles, and not on paper
@@ -260,6 +262,7 @@ These were measured in Chromium, and not all on one machine.
 | The same | every limit | 225 s |
 | Opening the crew guide | 100 stems | up to 3 s |
 | The same | six full grades too, with every other class blank | 17 to 31 s |
+| The same | six full grades, each class of which only just covers its handling | 11 s |
 | Reading a cruise sheet, and then taking it in | 2,600 rows | 0.1 s and 0.5 s |
 | The same | 100,000 rows | 3 s and 5 s |
 
@@ -271,8 +274,8 @@ was so large that changing a stem's trees did work out the same cuts again, in 2
 
 The rules have no vars or views: units, stem, stem_edits, mill, logs, cutting, pieces, doubts,
 harvest, rise, ladder, paying, card, cruise_rows, cruise and job. The state is in desk (the job and
-Undo), board (the grid's cursor) and screens. The views begin at app.stet, and most have a style
-sheet and tests of the same name.
+Undo), board (the grid's cursor and entry) and screens. The views begin at app.stet, and most have a
+style sheet and tests of the same name.
 
 The page uses Stet's look, extra/data_table and its grid, extra/undo, icons, uploads' file button,
 and the widgets for dialogs, toasts, tabs, menus, tooltips, shortcuts and MultiSelect. It leaves four
