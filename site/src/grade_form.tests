@@ -118,3 +118,34 @@ test "the form warns that a comma isn't a decimal point" {
   tab.click("Save")
   expect tab.texts(css(".prices thead th")) == ["Small end", "3.0 m", "4.0 m", "9.0 m"]
 }
+
+test "a length or a class may end in extra zeros, but in no other extra digit" {
+  tab = open_tab("/")
+  tab.click("Edit grade")
+  add_chip(tab, "classes", "22.55")
+  tab.click("Save")
+  expect tab.texts(css("dialog .alert")) == ["“22.55” isn't a diameter from 0.1 to 300 cm."]
+  tab.press_in(css("#classes"), "backspace")
+  add_chip(tab, "classes", "22.50")
+  add_chip(tab, "lengths", "2.500")
+  tab.click("Save")
+  expect tab.texts(css(".prices thead th"))[..3] == ["Small end", "2.5 m", "3.1 m"]
+  expect tab.texts(css(".prices td:first-child"))[1..3] == ["20–22.5 cm", "22.5–24 cm"]
+}
+
+test "a mill holds six grades" {
+  set_time_limit(120s)
+  tab = open_tab("/")
+  for name in ["Fourth", "Fifth", "Sixth"] {
+    expect tab.is_enabled("Add grade")
+    tab.click("Add grade")
+    tab.type("Name", name)
+    add_chip(tab, "lengths", "6")
+    add_chip(tab, "classes", "15")
+    tab.click("Save")
+  }
+
+  expect tab.is_disabled("Add grade")
+  tab.click("Undo")
+  expect tab.is_enabled("Add grade")
+}

@@ -3,7 +3,9 @@ import test_tabs { BrowserTab, css, open_tab }
 import ./fixtures { cone, necked }
 import ./job { Job }
 import ./mill { Grade }
-import ./page_helpers { open_job, show_grade, small_job, type_price, with_handling, with_trees }
+import ./page_helpers {
+  open_job, show_grade, small_job, totals, type_price, with_handling, with_trees,
+}
 import ./sample { sample_job }
 import ./units { Handling }
 
@@ -298,4 +300,30 @@ test "if there are prices but no line is left, the sheet says why" {
   expect lines(tab) == [] and cautions(tab) == []
   expect printed(tab, ".crew-card")[0].contains("No size is sure to cover its handling")
   expect not tab.has_text(css(".sheet"), "no prices")
+}
+
+test "at $20, the sample's card starts with a line for one class, and names the lengths it leaves off" {
+  tab = open_guide(with_handling(sample_job(), 20_00))
+  expect tab.texts(css(".score"))
+    == ["95.5% On your trees, following it earns $671.48 of the best $702.39."]
+  expect lines(tab).size == 11
+  expect lines(tab)[..4] == [
+    "Sawlog 6.1 m: 28 to under 32 cm",
+    "Sawlog 5.5 m: 24 cm and up",
+    "Sawlog 4.9 m: 24 cm and up",
+    "Sawlog 6.1 m: 23 cm and up",
+  ]
+  expect tab.texts(css(".left-off")) == ["Not on the card: Pallet 2.5 m, Pulp 3.0 m."]
+}
+
+test "with no trim, and a grade that forbids nothing, the sheet asks for neither" {
+  var job = sample_job()
+  job.mill.trim = 0
+  job.mill.grades[0].forbids = []
+  tab = open_guide(job)
+  expect totals(tab)[0] == "$1,405.16" and tab.is_visible("In 49 logs")
+  expect tab.texts(css(".earned")) == ["$1,394.15"]
+  expect tab.texts(css(".crew-card td"))[..5]
+    == ["1", "Sawlog 4.9 m", "4.90 m", "16 cm and up", "Any defect"]
+  expect not tab.has_text(css(".steps"), "trim")
 }

@@ -110,3 +110,10 @@ test "a saved job that can't be read is said to be so" {
   tab.visit("/")
   expect tab.has_text(css("main"), "can't be read") and tab.is_visible("Alder Creek Mill")
 }
+
+test "loading the job that's already open says so, and leaves nothing to undo" {
+  tab = open_tab("/")
+  choose(tab, "Load the sample")
+  expect tab.has_text(css(".toasts"), "That's the job that is already open.")
+  expect tab.is_disabled("Undo")
+}

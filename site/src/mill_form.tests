@@ -1,5 +1,5 @@
 import test_tabs { becomes_true, css, open_tab }
-import ./page_helpers { open_job, set_handling, totals, with_handling }
+import ./page_helpers { enter, open_job, set_handling, totals, with_handling }
 import ./sample { sample_job }
 
 with test_tabs
@@ -83,4 +83,11 @@ test "a new handling cost recuts the stems, and the rises follow it" {
   expect becomes_true(5s, () => tab.texts(css(".needs .rise")) == ["+$44.99"])
   tab.click("Raise 4.0 m")
   expect tab.texts(css(".yard .length")) == ["4.0", "3.0"] and tab.texts(css(".gain")) == ["+$0.01"]
+}
+
+test "a mill with a blank name is called Unnamed mill" {
+  tab = open_tab("/")
+  tab.click("Mill and saw")
+  enter(tab, "Mill's name", "")
+  expect tab.texts(css(".mill h2")) == ["Unnamed mill"]
 }

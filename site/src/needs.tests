@@ -166,3 +166,27 @@ test "a stem that's left out holds out no hope, and with all left out the page s
       == ["Every stem is left out. Give one some trees to find out."]
     and tab.count(css(".needs .length")) == 0
 }
+
+test "raising one of the sample's lengths adds the rise to each of its prices, but not to its blank" {
+  set_time_limit(120s)
+  tab = open_tab("/")
+  expect offer(tab, 2)
+    == ["6.1 m", "+$1.44", "Stem 3 would give it first.", "5 trees at +$8.21", "9 trees at +$13.64"]
+  tab.click("Raise 6.1 m")
+  expect tab.has_text(css(".toasts"), "Raised 6.1 m by $1.44 per m³.")
+  expect tab.texts(css(".prices td:last-child"))
+    == ["", "81.44", "95.44", "105.44", "111.44", "113.44"]
+  expect totals(tab)[..2] == ["$1,263.35", "12.315 m³"]
+}
+
+test "raising one of the sample's blank cells leaves the rest of its length alone" {
+  set_time_limit(120s)
+  tab = open_tab("/")
+  tab.click(cell_of("prices", 0, 5))
+  expect becomes_true(5s, () => tab.texts(css(".picked .rise")) == ["+$70.95"])
+  expect tab.texts(css(".picked p")) == ["Stem 1 would give it first."]
+  tab.click("Raise 6.1 m at 16–20 cm")
+  expect tab.texts(css(".prices td:last-child"))
+    == ["70.95", "80.00", "94.00", "104.00", "110.00", "112.00"]
+  expect totals(tab)[..2] == ["$1,263.35", "12.307 m³"]
+}

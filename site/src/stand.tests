@@ -1,5 +1,5 @@
 import json
-import test_tabs { css }
+import test_tabs { css, open_tab }
 import ./fixtures { cone }
 import ./page_helpers { enter, open_job, set_handling, small_job, totals, with_handling }
 import ./sample { sample_job }
@@ -150,4 +150,18 @@ test "trees that aren't a whole number from 0 to 9,999 are refused, and the page
     expect tab.has_text(css(".toasts"), "a whole number from 0 to 9999")
     tab.click("Dismiss")
   }
+}
+
+test "a new stem with a blank name gets the next number that isn't taken" {
+  tab = open_tab("/")
+  tab.click("Stems")
+  tab.click("Remove stem")
+  tab.click("Add stem")
+  tab.type("Name", "")
+  tab.type("Length in meters", "12")
+  tab.type("Butt diameter in centimeters", "34")
+  enter(tab, "Top diameter in centimeters", "18")
+  expect tab.value("Stem's name") == "Stem 11" and totals(tab)[0] == "$1,097.70"
+  expect tab.texts(css(".cuts td:is(:first-child, :last-child)"))
+    == ["Sawlog 4.9 m", "$38.06", "Sawlog 4.9 m", "$20.70"]
 }

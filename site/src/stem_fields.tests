@@ -9,6 +9,12 @@ fn open_birch() -> BrowserTab {
   tab
 }
 
+fn open_stem_1() -> BrowserTab {
+  tab = open_tab("/")
+  tab.click("Stems")
+  tab
+}
+
 fn logs(tab: BrowserTab) -> List<Text> { tab.texts(css(".cuts td:nth-child(2)")) }
 
 test "a new length or diameter recuts the stem" {
@@ -108,8 +114,7 @@ test "what's been typed for a stem doesn't pass to one in another job" {
 fn stem_2() -> Text { css(".stems strong", text: "Stem 2") }
 
 fn leave_stem_1(field: Str, text: Str, way_out: Str) -> BrowserTab {
-  tab = open_tab("/")
-  tab.click("Stems")
+  tab = open_stem_1()
   tab.type(field, text)
   tab.click(way_out)
   tab
@@ -193,4 +198,28 @@ test "nothing is reported on leaving a stem whose new diameter and defect were a
   enter(tab, "End of new defect", "3")
   tab.click("Crew guide")
   expect errors(tab) == []
+}
+
+test "a stem's diameter has one decimal at most, even if the second is a zero" {
+  tab = open_stem_1()
+  enter(tab, "Diameter 2", "45.50")
+  expect totals(tab)[0] == "$1,263.34" and tab.is_disabled("Undo")
+  enter(tab, "Diameter 2", "45.5")
+  expect totals(tab)[0] == "$1,260.18"
+}
+
+test "a new defect that's refused stays to be corrected, with no notice" {
+  tab = open_stem_1()
+  tab.type("Start of new defect", "20")
+  enter(tab, "End of new defect", "27")
+  expect tab.texts(css(".defects .alert")) == ["The stem ends at 26.40 m."] and errors(tab) == []
+  expect tab.value("End of new defect") == "27" and totals(tab)[0] == "$1,263.34"
+}
+
+test "a change to a defect that's refused goes back, with a notice too" {
+  tab = open_stem_1()
+  enter(tab, "End of defect 1", "27")
+  expect tab.texts(css(".defects .alert")) == ["The stem ends at 26.40 m."]
+  expect errors(tab) == ["Stem 1's entry wasn't kept. The stem ends at 26.40 m."]
+  expect tab.value("End of defect 1") == "1.40" and totals(tab)[0] == "$1,263.34"
 }
