@@ -7,7 +7,7 @@ import ./logs {
   total_value, worth,
 }
 import ./mill { Cell, Grade, Mill }
-import ./paying { a_thick_enough_log_pays, is_left, least_paying }
+import ./paying { a_thick_enough_log_pays, is_paying_size, least_paying }
 import ./stem { Profile }
 import ./units { Diameter, Position, Price, max_diameter, max_trees }
 
@@ -18,17 +18,17 @@ const max_exceptions = 4
 const cells_tried = 12
 
 // One length of one grade, with a small end of at least `least`, and under `limit` if it has one.
-pub data Choice { grade: Size, column: Size, least: Diameter, limit: Diameter? }
+pub data Line { grade: Size, column: Size, least: Diameter, limit: Diameter? }
 
 // Every small end is below this.
-fn Choice.ceiling(self) -> Int {
+fn Line.ceiling(self) -> Int {
   if @limit is some(limit) { limit } else { max_diameter + 1 }
 }
 
-pub fn Choice.length(self, mill: Mill) -> Int { mill.grades[@grade].lengths[@column] }
+pub fn Line.length(self, mill: Mill) -> Int { mill.grades[@grade].lengths[@column] }
 
 // The most that its length is paid, in any class.
-fn Choice.top_price(self, mill: Mill) -> Price {
+fn Line.top_price(self, mill: Mill) -> Price {
   proved require @is_for(mill)
 
   var top: Price = 0
@@ -36,13 +36,13 @@ fn Choice.top_price(self, mill: Mill) -> Price {
   top
 }
 
-fn Choice.is_for(self, mill: Mill) -> Bool {
+fn Line.is_for(self, mill: Mill) -> Bool {
   @grade < mill.grades.size and @column < mill.grades[@grade].lengths.size
 }
 
 // The crew has no price list. So the mill has to buy every small end that a line allows, and for
 // enough to cover its handling.
-pub spec fn Choice.pays(self, mill: Mill) -> Bool {
+pub spec fn Line.pays(self, mill: Mill) -> Bool {
   if not @is_for(mill) { return false }
   rules = mill.grades[@grade]
 
@@ -56,16 +56,16 @@ pub spec fn Choice.pays(self, mill: Mill) -> Bool {
 }
 
 // Each cell's paying sizes are on the card, or else a line is there that fits wherever they would.
-pub spec fn is_complete(mill: Mill, card: [Choice]) -> Bool {
+pub spec fn is_complete(mill: Mill, card: [Line]) -> Bool {
   every cell: Cell {
     least_paying(mill, cell) is none or any line in card { line.stands_for(mill, cell) }
   }
 }
 
-pub spec fn Choice.stands_for(self, mill: Mill, cell: Cell) -> Bool {
+pub spec fn Line.stands_for(self, mill: Mill, cell: Cell) -> Bool {
   least = least_paying(mill, cell) else return false
 
-  shadows(mill, self, Choice {
+  shadows(mill, self, Line {
     grade: cell.grade,
     column: cell.column,
     least,
@@ -74,8 +74,8 @@ pub spec fn Choice.stands_for(self, mill: Mill, cell: Cell) -> Bool {
 }
 
 // Cuts a stem as a crew would. Where nothing fits, they move up the stem until something does.
-pub fn follow(mill: Mill, profile: Profile, card: [Choice]) -> List<Log> {
-  require every choice in card { choice.is_for(mill) }
+pub fn follow(mill: Mill, profile: Profile, card: [Line]) -> List<Log> {
+  require every line in card { line.is_for(mill) }
   claim is_cutting(mill, profile, result) and result.size <= profile.length()
   claim every log in result { first_that_fits(mill, profile, card, log.start) == log }
   claim every at in 0..profile.length() {
@@ -87,7 +87,7 @@ pub fn follow(mill: Mill, profile: Profile, card: [Choice]) -> List<Log> {
   claim terminates
 
   // Trying each centimeter of a top that's too short for any log would be most of the work.
-  shortest = card.map(choice => choice.length(mill)).min() else return []
+  shortest = card.map(line => line.length(mill)).min() else return []
   var logs = List<Log>(), at = 0
   while at + shortest + mill.trim <= profile.length() {
     invariant logs.is_empty() or logs[logs.size - 1].end + mill.kerf <= at
@@ -109,9 +109,9 @@ pub fn follow(mill: Mill, profile: Profile, card: [Choice]) -> List<Log> {
   logs
 }
 
-fn first_that_fits(mill: Mill, profile: Profile, card: [Choice], at: Position) -> Log? {
-  proved require every choice in card { choice.is_for(mill) }
-  claim (result is none) == every choice in card { choice.log_at(mill, profile, at) is none }
+fn first_that_fits(mill: Mill, profile: Profile, card: [Line], at: Position) -> Log? {
+  proved require every line in card { line.is_for(mill) }
+  claim (result is none) == every line in card { line.log_at(mill, profile, at) is none }
   claim if result is some(log) {
     any i in 0..card.size {
       card[i].log_at(mill, profile, at) == log
@@ -119,14 +119,14 @@ fn first_that_fits(mill: Mill, profile: Profile, card: [Choice], at: Position) -
     }
   }
 
-  for choice in card {
-    if choice.log_at(mill, profile, at) is some(log) { return log }
+  for line in card {
+    if line.log_at(mill, profile, at) is some(log) { return log }
   }
 
   none
 }
 
-fn Choice.log_at(self, mill: Mill, profile: Profile, at: Position) -> Log? {
+fn Line.log_at(self, mill: Mill, profile: Profile, at: Position) -> Log? {
   proved require @is_for(mill)
 
   // The card's score rests on this: a line fits just where what's printed on it says.
@@ -143,11 +143,11 @@ fn Choice.log_at(self, mill: Mill, profile: Profile, at: Position) -> Log? {
   if @least <= small_end < @ceiling() { log_at(mill, profile, at, @grade, @column) } else { none }
 }
 
-pub fn value_by_card(mill: Mill, profile: Profile, card: [Choice]) -> Int {
-  require every choice in card { choice.is_for(mill) }
+pub fn value_by_card(mill: Mill, profile: Profile, card: [Line]) -> Int {
+  require every line in card { line.is_for(mill) }
   claim result == worth(mill, profile, follow(mill, profile, card))
   claim result <= max_stem_cents
-  claim if every choice in card { choice.pays(mill) } { result >= 0 }
+  claim if every line in card { line.pays(mill) } { result >= 0 }
   claim never panics
   claim terminates
 
@@ -167,9 +167,9 @@ pub fn is_weak(by_card: Int, best: Int) -> Bool {
 
 // The best-paid grade comes first. That's judged by its middle price, which no one cell can sway,
 // unless it earns more to go by what its logs fetch in the best cuts.
-pub fn write_card(mill: Mill, stems: [CutStem]) -> List<Choice> {
+pub fn write_card(mill: Mill, stems: [CutStem]) -> List<Line> {
   require stems.size <= max_stems
-  claim every choice in result { choice.pays(mill) }
+  claim every line in result { line.pays(mill) }
   claim is_complete(mill, result)
   claim never panics
   claim terminates
@@ -187,20 +187,20 @@ pub fn write_card(mill: Mill, stems: [CutStem]) -> List<Choice> {
 
 // The grades in order of their `pay`, and within a grade the lengths that the best cuts use most.
 // Where the stems don't settle that, the prices do.
-fn plain_card(mill: Mill, stems: [CutStem], pay: [Int]) -> List<Choice> {
+fn plain_card(mill: Mill, stems: [CutStem], pay: [Int]) -> List<Line> {
   proved require stems.size <= max_stems
     and pay.size == mill.grades.size
     and every it in pay { it >= 0 }
-  claim every choice in result { choice.pays(mill) }
+  claim every line in result { line.pays(mill) }
   claim is_complete(mill, result)
 
-  ranked = all_choices(mill).sorted_by(
-    choice => (
-      -pay[choice.grade],
-      choice.grade,
-      -tally(stems, area: Area { grade: choice.grade, column: choice.column }).liters,
-      -choice.top_price(mill),
-      -choice.length(mill),
+  ranked = all_lines(mill).sorted_by(
+    line => (
+      -pay[line.grade],
+      line.grade,
+      -tally(stems, area: Area { grade: line.grade, column: line.column }).liters,
+      -line.top_price(mill),
+      -line.length(mill),
     )
   )
 
@@ -209,21 +209,21 @@ fn plain_card(mill: Mill, stems: [CutStem], pay: [Int]) -> List<Choice> {
 
 // A length that only pays well on some wood is lost in that order. So a few such lines are moved
 // up, for as long as each earns at least another half a percent.
-fn with_exceptions(mill: Mill, stems: [CutStem], take plain: List<Choice>) -> List<Choice> {
-  proved require stems.size <= max_stems and every choice in plain { choice.pays(mill) }
+fn with_exceptions(mill: Mill, stems: [CutStem], take plain: List<Line>) -> List<Line> {
+  proved require stems.size <= max_stems and every line in plain { line.pays(mill) }
   proved require is_complete(mill, plain)
-  claim every choice in result { choice.pays(mill) }
+  claim every line in result { line.pays(mill) }
   claim is_complete(mill, result)
 
   exceptions = best_sellers(mill, stems)
   var card = plain, earned = earnings(mill, stems, card)
   for _ in 0..max_exceptions {
-    invariant every choice in card { choice.pays(mill) }
+    invariant every line in card { line.pays(mill) }
       and 0 <= earned <= max_stems * max_trees * max_stem_cents
     invariant is_complete(mill, card)
 
-    trials = exceptions.map(choice => ahead_of_its_grade(mill, card, choice))
-      + exceptions.map(choice => ahead_of_all(mill, card, choice))
+    trials = exceptions.map(line => ahead_of_its_grade(mill, card, line))
+      + exceptions.map(line => ahead_of_all(mill, card, line))
     (value, best) =
       trials.map(trial => (earnings(mill, stems, trial), trial)).max_by(trial => trial.0) else break
     if value <= earned + earned / 200 { break }
@@ -233,98 +233,98 @@ fn with_exceptions(mill: Mill, stems: [CutStem], take plain: List<Choice>) -> Li
   card
 }
 
-// A choice for each of the cells that the best cuts earn most from, for its class and those above.
-fn best_sellers(mill: Mill, stems: [CutStem]) -> List<Choice> {
+// A line for each of the cells that the best cuts earn most from, for its class and those above.
+fn best_sellers(mill: Mill, stems: [CutStem]) -> List<Line> {
   proved require stems.size <= max_stems
-  claim every choice in result { choice.pays(mill) }
+  claim every line in result { line.pays(mill) }
 
-  var sellers = List<(Int, Choice)>()
-  for choice in all_choices(mill) { sellers.append(sales_by_class(mill, stems, choice)) }
+  var sellers = List<(Int, Line)>()
+  for line in all_lines(mill) { sellers.append(sales_by_class(mill, stems, line)) }
   sellers.sort_by(seller => -seller.0)
   sellers.truncate(cells_tried)
   sellers.map(seller => seller.1)
 }
 
-// What the best cuts earn from each of a choice's classes, beside the choice from that class up.
-fn sales_by_class(mill: Mill, stems: [CutStem], choice: Choice) -> List<(Int, Choice)> {
-  proved require stems.size <= max_stems and choice.pays(mill)
+// What the best cuts earn from each of a line's classes, beside the line from that class up.
+fn sales_by_class(mill: Mill, stems: [CutStem], line: Line) -> List<(Int, Line)> {
+  proved require stems.size <= max_stems and line.pays(mill)
   claim every sale in result { sale.0 > 0 and sale.1.pays(mill) }
 
-  var sales = List<(Int, Choice)>()
-  rules = mill.grades[choice.grade]
+  var sales = List<(Int, Line)>()
+  rules = mill.grades[line.grade]
   for row, start in rules.classes {
-    least = max(start, choice.least)
-    if least >= choice.ceiling() or not rules.is_in_class(least, row) { continue }
-    value = tally(stems, area: Area { grade: choice.grade, row, column: choice.column }).value
-    if value > 0 { sales.push((value, Choice { ..choice, least })) }
+    least = max(start, line.least)
+    if least >= line.ceiling() or not rules.is_in_class(least, row) { continue }
+    value = tally(stems, area: Area { grade: line.grade, row, column: line.column }).value
+    if value > 0 { sales.push((value, Line { ..line, least })) }
   }
 
   sales
 }
 
 // For a length that pays well from some size up.
-fn ahead_of_its_grade(mill: Mill, card: [Choice], choice: Choice) -> List<Choice> {
-  proved require choice.pays(mill) and every line in card { line.pays(mill) }
-  claim every line in result { line.pays(mill) }
+fn ahead_of_its_grade(mill: Mill, card: [Line], line: Line) -> List<Line> {
+  proved require line.pays(mill) and every other in card { other.pays(mill) }
+  claim every other in result { other.pays(mill) }
   claim if is_complete(mill, card) { is_complete(mill, result) }
 
-  at = card.find_where(other => other.grade == choice.grade) else 0
-  without_shadowed(mill, card[..at] + [choice] + card[at..])
+  at = card.find_where(other => other.grade == line.grade) else 0
+  without_shadowed(mill, card[..at] + [line] + card[at..])
 }
 
 // For one cell that outbids the other grades. The line is narrowed to that class, or it would take
 // thicker wood too, at a price that isn't special.
-fn ahead_of_all(mill: Mill, card: [Choice], choice: Choice) -> List<Choice> {
-  proved require choice.pays(mill) and every line in card { line.pays(mill) }
-  claim every line in result { line.pays(mill) }
+fn ahead_of_all(mill: Mill, card: [Line], line: Line) -> List<Line> {
+  proved require line.pays(mill) and every other in card { other.pays(mill) }
+  claim every other in result { other.pays(mill) }
   claim if is_complete(mill, card) { is_complete(mill, result) }
 
-  limit = mill.grades[choice.grade].classes.first_where(least => least > choice.least)
-  without_shadowed(mill, [Choice { ..choice, limit }] + card)
+  limit = mill.grades[line.grade].classes.first_where(least => least > line.least)
+  without_shadowed(mill, [Line { ..line, limit }] + card)
 }
 
 // What all the trees earn if the crew follows the card.
-pub fn earnings(mill: Mill, stems: [CutStem], card: [Choice]) -> Int {
-  proved require stems.size <= max_stems and every choice in card { choice.pays(mill) }
+pub fn earnings(mill: Mill, stems: [CutStem], card: [Line]) -> Int {
+  proved require stems.size <= max_stems and every line in card { line.pays(mill) }
   claim 0 <= result <= max_stems * max_trees * max_stem_cents
 
   stems.sum(cut => cut.trees() * value_by_card(mill, cut.profile, card))
 }
 
-// Everything that's sure to pay: a choice for each unbroken run of such sizes down a column.
-fn all_choices(mill: Mill) -> List<Choice> {
-  claim every choice in result { choice.pays(mill) }
+// Everything that's sure to pay: a line for each unbroken run of such sizes down a column.
+fn all_lines(mill: Mill) -> List<Line> {
+  claim every line in result { line.pays(mill) }
   claim is_complete(mill, result)
 
-  var choices = List<Choice>()
+  var lines = List<Line>()
   for grade, rules in mill.grades {
-    invariant every choice in choices { choice.pays(mill) }
-    invariant is_complete_before(mill, choices, grade, 0, 0)
+    invariant every line in lines { line.pays(mill) }
+    invariant is_complete_before(mill, lines, grade, 0, 0)
 
     for column in 0..rules.lengths.size {
-      invariant every choice in choices { choice.pays(mill) }
-      invariant is_complete_before(mill, choices, grade, column, 0)
+      invariant every line in lines { line.pays(mill) }
+      invariant is_complete_before(mill, lines, grade, column, 0)
 
       for row in 0..rules.classes.size {
-        invariant every choice in choices { choice.pays(mill) }
-        invariant is_complete_before(mill, choices, grade, column, row)
+        invariant every line in lines { line.pays(mill) }
+        invariant is_complete_before(mill, lines, grade, column, row)
 
         least = least_paying(mill, Cell { grade, row, column }) else continue
         limit = rules.classes.get(row + 1)
-        spec before = choices
-        if choices.last() is some(last)
+        spec before = lines
+        if lines.last() is some(last)
             and (last.grade, last.column, last.limit) == (grade, column, some(least)) {
-          choices[choices.size - 1].limit = limit
+          lines[lines.size - 1].limit = limit
         } else {
-          choices.push(Choice { grade, column, least, limit })
+          lines.push(Line { grade, column, least, limit })
         }
 
-        proof one_more_cell(mill, before, choices, Cell { grade, row, column })
+        proof one_more_cell(mill, before, lines, Cell { grade, row, column })
       }
     }
   }
 
-  choices
+  lines
 }
 
 // The median of the prices that aren't blank.
@@ -346,15 +346,15 @@ fn prices_fetched(mill: Mill, stems: [CutStem]) -> List<Int> {
   prices
 }
 
-// A crew would never get as far as a choice that comes after a shorter and less fussy one.
-fn without_shadowed(mill: Mill, ranked: [Choice]) -> List<Choice> {
-  proved require every choice in ranked { choice.is_for(mill) }
-  claim every choice in result { ranked.has(choice) }
+// A crew would never get as far as a line that comes after a shorter and less fussy one.
+fn without_shadowed(mill: Mill, ranked: [Line]) -> List<Line> {
+  proved require every line in ranked { line.is_for(mill) }
+  claim every line in result { ranked.has(line) }
   claim if is_complete(mill, ranked) { is_complete(mill, result) }
 
-  var card = List<Choice>()
-  for choice in ranked {
-    if not card.any(earlier => shadows(mill, earlier, choice)) { card.push(choice) }
+  var card = List<Line>()
+  for line in ranked {
+    if not card.any(earlier => shadows(mill, earlier, line)) { card.push(line) }
   }
 
   proof shadows_keep_it_complete(mill, ranked, card)
@@ -362,7 +362,7 @@ fn without_shadowed(mill: Mill, ranked: [Choice]) -> List<Choice> {
 }
 
 // A shorter log has a thicker small end, so one with a limit may not fit where the longer one does.
-fn shadows(mill: Mill, earlier: Choice, later: Choice) -> Bool {
+fn shadows(mill: Mill, earlier: Line, later: Line) -> Bool {
   earlier.is_for(mill)
     and later.is_for(mill)
     and earlier.length(mill) <= later.length(mill)

@@ -6,11 +6,11 @@ import ./sample { sample_job }
 import ./stem { Defect }
 import ./units { Price }
 
-fn card_for(mill: Mill, profiles: [Profile]) -> List<Choice> {
+fn card_for(mill: Mill, profiles: [Profile]) -> List<Line> {
   write_card(mill, profiles.map(profile => cut_stem(mill, profile)))
 }
 
-fn lengths(card: [Choice]) -> List<Int> { card.map(choice => choice.length(small_mill())) }
+fn lengths(card: [Line]) -> List<Int> { card.map(line => line.length(small_mill())) }
 
 test "the most-cut length comes first, and one that could never be reached is left off" {
   expect lengths(card_for(small_mill(), [pole(400), pole(701)])) == [400, 300, 200]
@@ -20,7 +20,7 @@ test "the most-cut length comes first, and one that could never be reached is le
 test "the best-paid grade comes first, wherever it is in the list" {
   var mill = small_mill()
   mill.grades.reverse()
-  expect card_for(mill, []).map(choice => choice.grade) == [1, 0]
+  expect card_for(mill, []).map(line => line.grade) == [1, 0]
 }
 
 test "a length that pays next to nothing doesn't go first for being the longest" {
@@ -33,7 +33,7 @@ test "a length that pays next to nothing doesn't go first for being the longest"
 
   // There are no sample stems yet, or only one that's too thin for a sawlog.
   card = card_for(mill, [Profile(cone(600, 150, 100))][..each(0, 1)])
-  expect card.map(choice => choice.length(mill)) == [400, 300, 200]
+  expect card.map(line => line.length(mill)) == [400, 300, 200]
 }
 
 test "a length that only pays on thick wood goes first, for thick wood alone" {
@@ -45,8 +45,7 @@ test "a length that only pays on thick wood goes first, for thick wood alone" {
   }
 
   card = card_for(mill, [pole(1203), pole(1203), Profile(cone(400, 500, 500))])
-  expect card.map(choice => (choice.length(mill), choice.least))
-    == [(400, 450), (300, 200), (200, 80)]
+  expect card.map(line => (line.length(mill), line.least)) == [(400, 450), (300, 200), (200, 80)]
 }
 
 test "a line that earns no more isn't moved up" {
@@ -62,7 +61,7 @@ test "a line that earns no more isn't moved up" {
   stems = [pole(300), Profile(cone(1004, 150, 150))].map(profile => cut_stem(mill, profile))
   card = write_card(mill, stems)
   expect earnings(mill, stems, card) == 29_00 + 5 * (1_05 - 1_00)
-  expect card.map(choice => (choice.length(mill), choice.least)) == [(300, 200), (200, 150)]
+  expect card.map(line => (line.length(mill), line.least)) == [(300, 200), (200, 150)]
 }
 
 test "a line can move up for a class whose smallest sizes don't cover their handling" {
@@ -77,7 +76,7 @@ test "a line can move up for a class whose smallest sizes don't cover their hand
 
   // At 13 cm, the short log is 20 liters and fetches just $8.
   card = card_for(mill, [pole(603), Profile(cone(1203, 450, 450)), Profile(cone(1203, 450, 450))])
-  expect card[0] == Choice { grade: 1, column: 0, least: 130, limit: 400 }
+  expect card[0] == Line { grade: 1, column: 0, least: 130, limit: 400 }
 }
 
 test "a blank class splits a length into two ranges of diameter" {
@@ -89,8 +88,7 @@ test "a blank class splits a length into two ranges of diameter" {
       prices: [[30_00], [35_00], [0], [20_00]],
     },
   ]
-  expect card_for(mill, []).map(choice => (choice.least, choice.limit))
-    == [(80, some(200)), (300, none)]
+  expect card_for(mill, []).map(line => (line.least, line.limit)) == [(80, some(200)), (300, none)]
 }
 
 test "a crew takes the first log that fits, and moves up past rot" {
@@ -123,7 +121,7 @@ fn is_outbid(grade: Grade, column: Size, other: Size) -> Bool {
   grade.prices.all(row => row[column] == 0 or row[other] > row[column])
 }
 
-// Whether a log of a size that's left could begin here.
+// Whether a log of a paying size could begin here.
 fn has_paying_log(mill: Mill, profile: Profile, at: Position, grade: Size, column: Size) -> Bool {
   log = log_at(mill, profile, at, grade, column) else return false
   least_paying(mill, log.cell) is some(least) and least <= profile.diameters[log.end]
@@ -151,7 +149,7 @@ test "a length that pays less a cubic meter is taken where the dearer one is too
 test "a longer log stays on the card if it can take a defect that those above it can't" {
   var mill = small_mill()
   mill.grades[1] = Grade { ..mill.grades[1], lengths: [500], classes: [200] }
-  expect card_for(mill, [pole(601)]).map(choice => choice.length(mill)) == [300, 500]
+  expect card_for(mill, [pole(601)]).map(line => line.length(mill)) == [300, 500]
 }
 
 test "a longer log stays on the card if the shorter one above it can be too thick" {
@@ -187,8 +185,8 @@ test "the sample's card keeps over 98% of the best value, in a few lines" {
 test "one dear pallet log goes first for its own class, and the rest of its grade stays put" {
   mill = sample_with(Cell { grade: 1, row: 0, column: 2 }, each(122_00, 123_00))
   card = card_for(mill, sample_job().stems.map(stem => Profile(stem)))
-  expect card[0] == Choice { grade: 1, column: 2, least: 130, limit: 180 }
-  expect card[1..].map(choice => choice.grade).is_sorted()
+  expect card[0] == Line { grade: 1, column: 2, least: 130, limit: 180 }
+  expect card[1..].map(line => line.grade).is_sorted()
   expect share_kept(mill) >= 970
 }
 

@@ -1,22 +1,22 @@
 // The cutting card, as a table that can be read at arm's length.
 import fields
 import extra/data_table
-import ./card { Choice }
+import ./card { Line }
 import ./mill { Mill }
 import ./words
 
-data Line { order: Text, grade: Size, log: Text, cut_at: Text, small_end: Text, defects: Text }
-Line is fields.Fields
+data Row { order: Text, grade: Size, log: Text, cut_at: Text, small_end: Text, defects: Text }
+Row is fields.Fields
 
-fn line_for(mill: Mill, place: Size, choice: Choice) -> Line {
-  rules = mill.grades[choice.grade]
-  least = words.centimeters(choice.least)
-  Line {
+fn row_for(mill: Mill, place: Size, line: Line) -> Row {
+  rules = mill.grades[line.grade]
+  least = words.centimeters(line.least)
+  Row {
     order: "{place + 1}",
-    grade: choice.grade,
-    log: "{rules.name} {words.meters(choice.length(mill))} m",
-    cut_at: "{words.tape(choice.length(mill) + mill.trim)} m",
-    small_end: if choice.limit is some(limit) {
+    grade: line.grade,
+    log: "{rules.name} {words.meters(line.length(mill))} m",
+    cut_at: "{words.tape(line.length(mill) + mill.trim)} m",
+    small_end: if line.limit is some(limit) {
       "{least} to under {words.centimeters(limit)} cm"
     } else {
       "{least} cm and up"
@@ -25,7 +25,7 @@ fn line_for(mill: Mill, place: Size, choice: Choice) -> Line {
   }
 }
 
-pub view CardTable(mill: Mill, card: [Choice]) {
+pub view CardTable(mill: Mill, card: [Line]) {
   live columns = [
     data_table.column("order", "Try", sortable: false),
     data_table.column("log", "Log", sortable: false),
@@ -33,9 +33,9 @@ pub view CardTable(mill: Mill, card: [Choice]) {
     data_table.column("small_end", "Small end", sortable: false),
     data_table.column("defects", "Defects", sortable: false),
   ]
-  live lines = List.filled_by(card.size, place => line_for(mill, place, card[place]))
+  live rows = List.filled_by(card.size, place => row_for(mill, place, card[place]))
   live has_prices = mill.grades.any(grade => grade.prices.any(row => row.any(price => price > 0)))
-  live table = data_table.table(@lines, line => line.order, @columns, is_paged: false)
+  live table = data_table.table(@rows, row => row.order, @columns, is_paged: false)
 
   <data_table.Table
     table={@table}
@@ -50,14 +50,14 @@ pub view CardTable(mill: Mill, card: [Choice]) {
     cards={false}
     class="listing crew-card"
   >
-    view cell(line, field) {
+    view cell(row, field) {
       match field {
         "log" => {
-          <span class="swatch grade-{line.grade}"></span>
-          " {line.log}"
+          <span class="swatch grade-{row.grade}"></span>
+          " {row.log}"
         }
-        "cut_at" => <strong>{line.cut_at}</strong>
-        else => "{@table.cell_text(line, field)}"
+        "cut_at" => <strong>{row.cut_at}</strong>
+        else => "{@table.cell_text(row, field)}"
       }
     }
   </data_table.Table>

@@ -1,5 +1,5 @@
 // A stem of n trees counts exactly as n copies of it would, even when n is 0.
-import ./card { Choice, earnings, value_by_card }
+import ./card { Line, earnings, value_by_card }
 import ./harvest { Area, CutStem, at_risk, tally, total_lengths, total_trees }
 import ./job { max_stems }
 import ./mill { Mill }
@@ -32,12 +32,12 @@ pub proof fn the_figures_are_those_of_copies(stems: [CutStem], area: Area) {
   sum_of_copies(stems, tree => tree.tickets.count(it => it.doubt?.may_be_refused == true))
 }
 
-pub proof fn a_card_earns_what_it_would_on_copies(mill: Mill, stems: [CutStem], card: [Choice]) {
-  require stems.size <= max_stems and every choice in card { choice.pays(mill) }
+pub proof fn a_card_earns_what_it_would_on_copies(mill: Mill, stems: [CutStem], card: [Line]) {
+  require stems.size <= max_stems and every line in card { line.pays(mill) }
   claim earnings(mill, stems, card)
     == each_tree(stems).sum(tree => value_by_card(mill, tree.profile, card))
 
-  sum_of_copies(stems, tree => if every choice in card { choice.pays(mill) } {
+  sum_of_copies(stems, tree => if every line in card { line.pays(mill) } {
     value_by_card(mill, tree.profile, card)
   } else {
     0

@@ -12,13 +12,13 @@ import ./words
 
 const max_faults_shown = 10
 
-type Choice = add | replace
+type Placement = add | replace
 
 // What the job would become, or why it can't.
 type Offer = allowed(Job) | refused(Text)
 
-fn offer(job: Job, stems: [Stem], choice: Choice) -> Offer {
-  next = match choice {
+fn offer(job: Job, stems: [Stem], placement: Placement) -> Offer {
+  next = match placement {
     :add => job.adding(stems)
     :replace => job.replacing(stems)
   } catch refusal {

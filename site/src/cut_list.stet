@@ -9,7 +9,7 @@ import ./pieces { add_up }
 import ./stem_picture { log_name }
 import ./words
 
-data Line {
+data Row {
   grade: Size,
   log: Text,
   tape: Text,
@@ -20,10 +20,10 @@ data Line {
   doubt: Doubt?,
 }
 
-Line is fields.Fields
+Row is fields.Fields
 
-fn lines(mill: Mill, cut: CutStem) -> List<Line> {
-  cut.tickets.map(ticket => Line {
+fn rows_of(mill: Mill, cut: CutStem) -> List<Row> {
+  cut.tickets.map(ticket => Row {
     grade: ticket.log.cell.grade,
     log: log_name(mill, ticket),
     tape: "{words.tape(ticket.log.start)}–{words.tape(ticket.log.end)} m",
@@ -44,8 +44,8 @@ pub view CutList(mill: Mill, cut: CutStem) {
     data_table.column("price", "Per m³", sortable: false, numeric: true),
     data_table.column("value", "Value", sortable: false, numeric: true),
   ]
-  live rows = lines(mill, cut)
-  live table = data_table.table(@rows, line => line.tape, @columns, is_paged: false)
+  live rows = rows_of(mill, cut)
+  live table = data_table.table(@rows, row => row.tape, @columns, is_paged: false)
   live lengths = add_up(cut.pieces)
 
   <data_table.Table
@@ -61,10 +61,10 @@ pub view CutList(mill: Mill, cut: CutStem) {
     cards={false}
     class="listing"
   >
-    view cell(line, field) {
-      if field == "log" { <span class="swatch grade-{line.grade}"></span> " " }
-      {@table.cell_text(line, field)}
-      if field == "log" { <DoubtNote doubt={line.doubt}/> }
+    view cell(row, field) {
+      if field == "log" { <span class="swatch grade-{row.grade}"></span> " " }
+      {@table.cell_text(row, field)}
+      if field == "log" { <DoubtNote doubt={row.doubt}/> }
     }
   </data_table.Table>
   if mill.handling > 0 {

@@ -1,6 +1,6 @@
 // The sheet that's printed for the crew: the cutting card, and the sample stems as examples.
 import icons { Icon }
-import ./card { Choice, earnings, is_weak, value_by_card, write_card }
+import ./card { Line, earnings, is_weak, value_by_card, write_card }
 import ./card_table { CardTable }
 import ./desk
 import ./doubt_note { DoubtNote }
@@ -89,7 +89,7 @@ view Steps(trim: Int) {
   </ol>
 }
 
-view LeftOff(mill: Mill, card: [Choice]) {
+view LeftOff(mill: Mill, card: [Line]) {
   live names = left_off(mill, card)
 
   if not @names.is_empty() {
@@ -97,11 +97,11 @@ view LeftOff(mill: Mill, card: [Choice]) {
   }
 }
 
-fn left_off(mill: Mill, card: [Choice]) -> List<Text> {
+fn left_off(mill: Mill, card: [Line]) -> List<Text> {
   var names = List<Text>()
   for grade, rules in mill.grades {
     for column, length in rules.lengths {
-      if card.any(choice => choice.grade == grade and choice.column == column) { continue }
+      if card.any(line => line.grade == grade and line.column == column) { continue }
       names.push("{rules.name} {words.meters(length)} m")
     }
   }
@@ -109,7 +109,7 @@ fn left_off(mill: Mill, card: [Choice]) -> List<Text> {
   names
 }
 
-view Examples(card: [Choice]) {
+view Examples(card: [Line]) {
   live scale = Scale.fitting(desk.counted.map(cut => cut.profile))
 
   <section class="examples">
@@ -122,7 +122,7 @@ view Examples(card: [Choice]) {
   </section>
 }
 
-view Example(cut: CutStem, card: [Choice], scale: Scale) {
+view Example(cut: CutStem, card: [Line], scale: Scale) {
   live lead = cut.value() - value_by_card(desk.mill, cut.profile, card)
 
   <div class="example">

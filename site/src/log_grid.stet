@@ -30,16 +30,16 @@ fn Measure.text(self, sold: Tally) -> Text {
   }
 }
 
-// The line with no row has each length's total.
-data Line { row: Size?, class: Text }
-Line is fields.Fields
+// The last one has no `row`, and gives each length's total.
+data ClassRow { row: Size?, class: Text }
+ClassRow is fields.Fields
 
 var measure = Measure.logs
 
-live lines = List.filled_by(board.rules.classes.size, row => Line {
+live class_rows = List.filled_by(board.rules.classes.size, row => ClassRow {
   row,
   class: words.class_name(board.rules, row),
-}) + [Line { row: none, class: "All" }]
+}) + [ClassRow { row: none, class: "All" }]
 
 // The fullest cell gets the strongest color.
 live fullest = desk.mill.cells_of(board.grade)
@@ -49,8 +49,8 @@ live fullest = desk.mill.cells_of(board.grade)
 
 pub view LogGrid() {
   live table = data_table.table(
-    @lines,
-    line => line.class,
+    @class_rows,
+    class_row => class_row.class,
     columns(board.rules, has_data: false),
     is_paged: false,
   )
@@ -76,9 +76,9 @@ pub view LogGrid() {
       </div>
     </header>
     <data_table.Table table={@table} label="Logs produced" cards={false} class="matrix pin-first">
-      view cell(line, field) {
+      view cell(class_row, field) {
         if column_of(field) is some(column) {
-          if line.row is some(row) {
+          if class_row.row is some(row) {
             <Square cell={Cell { grade: board.grade, row, column }}/>
           } else {
             <strong class="sum">
@@ -86,7 +86,7 @@ pub view LogGrid() {
             </strong>
           }
         } else {
-          {line.class}
+          {class_row.class}
         }
       }
     </data_table.Table>

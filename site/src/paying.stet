@@ -12,9 +12,9 @@ fn covers_handling(mill: Mill, cell: Cell, small_end: Diameter) -> Bool {
   payment(liters, mill.price(cell)) >= mill.handling
 }
 
-// The sizes that are left to a crew run from the start of a class, or from a whole centimeter in
-// it, that pays.
-pub spec fn is_left(mill: Mill, cell: Cell, small_end: Diameter) -> Bool {
+// A cell's paying sizes run up from the start of its class, or else from the first whole centimeter
+// in it, that covers the handling.
+pub spec fn is_paying_size(mill: Mill, cell: Cell, small_end: Diameter) -> Bool {
   if mill.price(cell) == 0 { return false }
   start = mill.grades[cell.grade].classes[cell.row]
 
@@ -23,14 +23,14 @@ pub spec fn is_left(mill: Mill, cell: Cell, small_end: Diameter) -> Bool {
   }
 }
 
-// Returns the least size that's left in a cell, or none if it has none.
+// Returns a cell's least paying size, or none if it has none.
 pub fn least_paying(mill: Mill, cell: Cell) -> Diameter? {
   claim if result is some(least) {
-    is_left(mill, cell, least) and covers_handling(mill, cell, least)
+    is_paying_size(mill, cell, least) and covers_handling(mill, cell, least)
   }
 
   claim every small_end: Diameter {
-    if is_left(mill, cell, small_end) { result is some(least) and least <= small_end }
+    if is_paying_size(mill, cell, small_end) { result is some(least) and least <= small_end }
   }
 
   if mill.price(cell) == 0 { return none }

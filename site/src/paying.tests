@@ -2,7 +2,7 @@ import ./fixtures { small_mill }
 import ./mill { Grade }
 import ./units { Handling }
 
-// The least size that's left in each class, of a 5 m log at $20. With no taper it fetches $4.90 at
+// The least paying size in each class, of a 5 m log at $20. With no taper it fetches $4.90 at
 // 25 cm, $5.10 at 25.5 cm and $5.30 at 26 cm.
 fn leasts(classes: List<Diameter>, handling: Handling) -> List<Diameter?> {
   var mill = Mill { ..small_mill(), handling }
@@ -22,10 +22,10 @@ test "a class that pays from its start keeps it, and one that ends too soon has 
   expect leasts([200, 260], 5_00) == [none, some(260)]
 }
 
-test "a size that just breaks even is left in" {
+test "a size that just breaks even is a paying size" {
   expect leasts([200], 4_90) == [some(250)] and leasts([200], 4_91) == [some(260)]
 }
 
-test "with no handling cost, even a size that fetches nothing is left in" {
+test "with no handling cost, even a size that fetches nothing is a paying size" {
   expect leasts([1, 3000], 0) == [some(1), some(3000)]
 }

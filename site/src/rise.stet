@@ -1,4 +1,4 @@
-// How far a price has to rise before it pays to cut a log that's being passed over.
+// How far a price has to rise before it earns more to cut a log that's being passed over.
 import ./cutting { best_cuts, is_best }
 import ./logs { Log, is_cutting, is_sound, payment, total_value, worth }
 import ./mill { Cell, Grade, Mill, has_same_rules, max_classes }
@@ -67,17 +67,19 @@ fn raised_price(mill: Mill, target: Target, rise: Price, cell: Cell) -> Price {
 }
 
 // Whether the rise makes the stem worth more than it is now.
-pub spec fn pays(mill: Mill, profile: Profile, target: Target, rise: Price) -> Bool {
+pub spec fn earns_more(mill: Mill, profile: Profile, target: Target, rise: Price) -> Bool {
   higher = raised(mill, target, rise)
   worth(higher, profile, best_cuts(higher, profile))
     > worth(mill, profile, best_cuts(mill, profile))
 }
 
-// Returns the least rise that pays, to the cent, or none if no rise would.
+// Returns the least rise that earns more, to the cent, or none if no rise would.
 pub fn least_rise(mill: Mill, profile: Profile, target: Target) -> Price? {
-  claim (result is none) == not pays(mill, profile, target, max_price)
+  claim (result is none) == not earns_more(mill, profile, target, max_price)
   claim if result is some(rise) {
-    rise > 0 and pays(mill, profile, target, rise) and not pays(mill, profile, target, rise - 1)
+    rise > 0
+      and earns_more(mill, profile, target, rise)
+      and not earns_more(mill, profile, target, rise - 1)
   }
 
   claim never panics
@@ -86,10 +88,11 @@ pub fn least_rise(mill: Mill, profile: Profile, target: Target) -> Price? {
   present = total_value(mill, profile, best_cuts(mill, profile))
   var better = try better_cuts(raised(mill, target, max_price), profile, present)
   var too_little: Price = 0, enough: Price = max_price
-  proof no_rise_does_not_pay(mill, profile, target)
+  proof the_same_prices_earn_no_more(mill, profile, target)
   while enough - too_little > 1 {
     // The answer is always above `too_little`, and no higher than `enough`.
-    invariant pays(mill, profile, target, enough) and not pays(mill, profile, target, too_little)
+    invariant earns_more(mill, profile, target, enough)
+      and not earns_more(mill, profile, target, too_little)
 
     // Recutting is the slow part. Halving would take 24 recuts, and this guess takes about four.
     guess = break_even(mill, profile, target, better, present)

@@ -35,12 +35,12 @@ pub view Yard() {
       <div class="line"><div class="drawing"><Ruler scale={@scale}/></div></div>
     }
     <ol>
-      for i, cut in desk.stems key i { <Line index={i} cut={cut} scale={@scale}/> }
+      for i, cut in desk.stems key i { <StemRow index={i} cut={cut} scale={@scale}/> }
     </ol>
   </section>
 }
 
-view Line(index: Size, cut: CutStem, scale: Scale) {
+view StemRow(index: Size, cut: CutStem, scale: Scale) {
   live was = cuts_before_edit(cut)
 
   // The outlines show where the picked cell's logs come from, and a stem that's left out gives

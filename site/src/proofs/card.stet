@@ -7,7 +7,7 @@ pub proof fn every_size_on_the_card_pays(mill: Mill, stems: [CutStem], small_end
   claim every line in write_card(mill, stems) {
     if line.least <= small_end < line.ceiling() {
       mill.grades[line.grade].row_for(small_end) is some(row)
-        and is_left(mill, Cell { grade: line.grade, row, column: line.column }, small_end)
+        and is_paying_size(mill, Cell { grade: line.grade, row, column: line.column }, small_end)
         and payment(
           smalian(small_end, small_end, line.length(mill)),
           mill.grades[line.grade].prices[row][line.column],
@@ -16,7 +16,7 @@ pub proof fn every_size_on_the_card_pays(mill: Mill, stems: [CutStem], small_end
   }
 }
 
-pub proof fn paying_lines_cut_paying_logs(mill: Mill, profile: Profile, card: [Choice]) {
+pub proof fn paying_lines_cut_paying_logs(mill: Mill, profile: Profile, card: [Line]) {
   require every line in card { line.is_for(mill) }
   claim if every line in card { line.pays(mill) } {
     every log in follow(mill, profile, card) { log.value(mill, profile) >= 0 }
@@ -29,22 +29,22 @@ pub proof fn paying_lines_cut_paying_logs(mill: Mill, profile: Profile, card: [C
   }
 }
 
-// Wherever a log of a size that's left could begin, some line of the card fits.
+// Wherever a log of a paying size could begin, some line of the card fits.
 pub proof fn the_card_wastes_no_log(mill: Mill, stems: [CutStem], profile: Profile, log: Log) {
   require stems.size <= max_stems and is_sound(mill, profile, log)
-  require mill.handling == 0 or is_left(mill, log.cell, profile.diameters[log.end])
+  require mill.handling == 0 or is_paying_size(mill, log.cell, profile.diameters[log.end])
   claim first_that_fits(mill, profile, write_card(mill, stems), log.start) is not none
 
-  prove is_left(mill, log.cell, profile.diameters[log.end])
+  prove is_paying_size(mill, log.cell, profile.diameters[log.end])
 
   if write_card(mill, stems).first_where(it => it.stands_for(mill, log.cell)) is some(line) {
     a_line_fits_where_its_cell_would(mill, profile, line, log)
   }
 }
 
-proof fn a_line_fits_where_its_cell_would(mill: Mill, profile: Profile, line: Choice, log: Log) {
+proof fn a_line_fits_where_its_cell_would(mill: Mill, profile: Profile, line: Line, log: Log) {
   require is_sound(mill, profile, log) and line.pays(mill) and line.stands_for(mill, log.cell)
-  require is_left(mill, log.cell, profile.diameters[log.end])
+  require is_paying_size(mill, log.cell, profile.diameters[log.end])
   claim line.log_at(mill, profile, log.start) is not none
 
   // The line's log ends no higher up the stem, so it's no thinner, and has no other defects.
@@ -53,7 +53,7 @@ proof fn a_line_fits_where_its_cell_would(mill: Mill, profile: Profile, line: Ch
 }
 
 // The card is complete for the cells that come before this grade, column and row.
-spec fn is_complete_before(mill: Mill, card: [Choice], grade: Int, column: Int, row: Int) -> Bool {
+spec fn is_complete_before(mill: Mill, card: [Line], grade: Int, column: Int, row: Int) -> Bool {
   every cell: Cell {
     if least_paying(mill, cell) is not none
         and (cell.grade < grade
@@ -65,7 +65,7 @@ spec fn is_complete_before(mill: Mill, card: [Choice], grade: Int, column: Int, 
 }
 
 // Each line still stands for what it did, and the last now stands for this cell.
-proof fn one_more_cell(mill: Mill, before: [Choice], after: [Choice], cell: Cell) {
+proof fn one_more_cell(mill: Mill, before: [Line], after: [Line], cell: Cell) {
   require is_complete_before(mill, before, cell.grade, cell.column, cell.row)
   require before.size <= after.size
     and every i in 0..before.size { shadows(mill, after[i], before[i]) }
@@ -73,11 +73,10 @@ proof fn one_more_cell(mill: Mill, before: [Choice], after: [Choice], cell: Cell
   claim is_complete_before(mill, after, cell.grade, cell.column, cell.row + 1)
 }
 
-proof fn shadows_keep_it_complete(mill: Mill, ranked: [Choice], card: [Choice]) {
-  require (every choice in ranked { choice.is_for(mill) })
-    and every line in card { line.is_for(mill) }
-  require every choice in ranked {
-    any line in card { shadows(mill, line, choice) }
+proof fn shadows_keep_it_complete(mill: Mill, ranked: [Line], card: [Line]) {
+  require (every line in ranked { line.is_for(mill) }) and every line in card { line.is_for(mill) }
+  require every line in ranked {
+    any kept in card { shadows(mill, kept, line) }
   }
 
   claim if is_complete(mill, ranked) { is_complete(mill, card) }

@@ -1,14 +1,14 @@
-// Why the least rise that pays is the point at which the log gets cut.
+// Why the least rise that earns more is the point at which the log gets cut.
 part of rise
 
-// Once a rise pays, the stem's best cuts include one of the logs whose price was raised.
-pub proof fn a_rise_that_pays_gets_the_log_cut(
+// Once a rise earns more, the stem's best cuts include one of the logs whose price was raised.
+pub proof fn a_rise_that_earns_more_gets_the_log_cut(
   mill: Mill,
   profile: Profile,
   target: Target,
   rise: Price,
 ) {
-  require pays(mill, profile, target, rise)
+  require earns_more(mill, profile, target, rise)
   claim any log in best_cuts(raised(mill, target, rise), profile) { target.covers(mill, log.cell) }
 
   higher = raised(mill, target, rise)
@@ -21,16 +21,16 @@ pub proof fn a_rise_that_pays_gets_the_log_cut(
   }
 }
 
-// If a rise doesn't pay, no smaller one does.
-pub proof fn no_smaller_rise_pays(
+// If a rise doesn't earn more, no smaller one does.
+pub proof fn no_smaller_rise_earns_more(
   mill: Mill,
   profile: Profile,
   target: Target,
   rise: Price,
   smaller: Price,
 ) {
-  require smaller <= rise and not pays(mill, profile, target, rise)
-  claim not pays(mill, profile, target, smaller)
+  require smaller <= rise and not earns_more(mill, profile, target, rise)
+  claim not earns_more(mill, profile, target, smaller)
 
   raising_prices_never_lowers_the_value(
     raised(mill, target, rise),
@@ -49,15 +49,16 @@ pub proof fn a_larger_rise_gets_the_log_cut(
   require least_rise(mill, profile, target) is some(least) and least <= rise
   claim any log in best_cuts(raised(mill, target, rise), profile) { target.covers(mill, log.cell) }
 
-  if least_rise(mill, profile, target) is some(least) and not pays(mill, profile, target, rise) {
-    no_smaller_rise_pays(mill, profile, target, rise, least)
+  if least_rise(mill, profile, target) is some(least)
+      and not earns_more(mill, profile, target, rise) {
+    no_smaller_rise_earns_more(mill, profile, target, rise, least)
   }
 
-  a_rise_that_pays_gets_the_log_cut(mill, profile, target, rise)
+  a_rise_that_earns_more_gets_the_log_cut(mill, profile, target, rise)
 }
 
-proof fn no_rise_does_not_pay(mill: Mill, profile: Profile, target: Target) {
-  claim not pays(mill, profile, target, 0)
+proof fn the_same_prices_earn_no_more(mill: Mill, profile: Profile, target: Target) {
+  claim not earns_more(mill, profile, target, 0)
 
   raising_prices_never_lowers_the_value(mill, raised(mill, target, 0), profile)
 }
