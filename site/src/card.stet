@@ -1,77 +1,14 @@
-// A crew can't weigh every cutting, so they get a card: a list of logs in order of preference. At
-// each cut they take the first one that fits.
-import ./harvest { Area, CutStem, tally }
+// A crew can't weigh every cutting, so they get a card: lines in order of preference. At each cut
+// they take the first line that fits. This follows a card and scores it, and card_writer.stet writes
+// one.
+import ./harvest { CutStem }
 import ./job { max_stems }
-import ./logs {
-  Log, a_cutting_is_bounded, is_cutting, is_sound, log_at, max_stem_cents, payment, smalian,
-  total_value, worth,
-}
-import ./mill { Cell, Grade, Mill }
-import ./paying { a_thick_enough_log_pays, is_paying_size, least_paying }
+import ./line { Line }
+import ./logs { Log, a_cutting_is_bounded, is_cutting, max_stem_cents, total_value, worth }
+import ./mill { Mill }
+import ./paying { a_thick_enough_log_pays }
 import ./stem { Profile }
-import ./units { Diameter, Position, Price, max_diameter, max_trees }
-
-part proofs/card
-
-// These keep the card short enough to remember, and quick to work out.
-const max_exceptions = 4
-const cells_tried = 12
-
-// One length of one grade, with a small end of at least `least`, and under `limit` if it has one.
-pub data Line { grade: Size, column: Size, least: Diameter, limit: Diameter? }
-
-// Every small end is below this.
-fn Line.ceiling(self) -> Int {
-  if @limit is some(limit) { limit } else { max_diameter + 1 }
-}
-
-pub fn Line.length(self, mill: Mill) -> Int { mill.grades[@grade].lengths[@column] }
-
-// The most that its length is paid, in any class.
-fn Line.top_price(self, mill: Mill) -> Price {
-  proved require @is_for(mill)
-
-  var top: Price = 0
-  for row in mill.grades[@grade].prices { top = max(top, row[@column]) }
-  top
-}
-
-fn Line.is_for(self, mill: Mill) -> Bool {
-  @grade < mill.grades.size and @column < mill.grades[@grade].lengths.size
-}
-
-// The crew has no price list. So the mill has to buy every small end that a line allows, and for
-// enough to cover its handling.
-pub spec fn Line.pays(self, mill: Mill) -> Bool {
-  if not @is_for(mill) { return false }
-  rules = mill.grades[@grade]
-
-  rules.classes[0] <= @least < @ceiling() and every row in 0..rules.classes.size {
-    if rules.classes[row] < @ceiling()
-        and (row + 1 == rules.classes.size or @least < rules.classes[row + 1]) {
-      least_paying(mill, Cell { grade: @grade, row, column: @column }) is some(least)
-        and least <= max(@least, rules.classes[row])
-    }
-  }
-}
-
-// Each cell's paying sizes are on the card, or else a line is there that fits wherever they would.
-pub spec fn is_complete(mill: Mill, card: [Line]) -> Bool {
-  every cell: Cell {
-    least_paying(mill, cell) is none or any line in card { line.stands_for(mill, cell) }
-  }
-}
-
-pub spec fn Line.stands_for(self, mill: Mill, cell: Cell) -> Bool {
-  least = least_paying(mill, cell) else return false
-
-  shadows(mill, self, Line {
-    grade: cell.grade,
-    column: cell.column,
-    least,
-    limit: mill.grades[cell.grade].classes.get(cell.row + 1),
-  })
-}
+import ./units { Position, max_trees }
 
 // Cuts a stem as a crew would. Where nothing fits, they move up the stem until something does.
 pub fn follow(mill: Mill, profile: Profile, card: [Line]) -> List<Log> {
@@ -109,7 +46,7 @@ pub fn follow(mill: Mill, profile: Profile, card: [Line]) -> List<Log> {
   logs
 }
 
-fn first_that_fits(mill: Mill, profile: Profile, card: [Line], at: Position) -> Log? {
+pub fn first_that_fits(mill: Mill, profile: Profile, card: [Line], at: Position) -> Log? {
   proved require every line in card { line.is_for(mill) }
   claim (result is none) == every line in card { line.log_at(mill, profile, at) is none }
   claim if result is some(log) {
@@ -126,23 +63,6 @@ fn first_that_fits(mill: Mill, profile: Profile, card: [Line], at: Position) -> 
   none
 }
 
-fn Line.log_at(self, mill: Mill, profile: Profile, at: Position) -> Log? {
-  proved require @is_for(mill)
-
-  // The card's score rests on this: a line fits just where what's printed on it says.
-  claim every log: Log {
-    (result == log)
-      == (is_sound(mill, profile, log)
-        and (log.start, log.cell.grade, log.cell.column) == (at, @grade, @column)
-        and @least <= profile.diameters[log.end]
-        and not (@limit is some(limit) and profile.diameters[log.end] >= limit))
-  }
-
-  // Most lines are the wrong size for most places, and that's the quickest thing to check.
-  small_end = try profile.diameters.get(at + @length(mill) + mill.trim)
-  if @least <= small_end < @ceiling() { log_at(mill, profile, at, @grade, @column) } else { none }
-}
-
 pub fn value_by_card(mill: Mill, profile: Profile, card: [Line]) -> Int {
   require every line in card { line.is_for(mill) }
   claim result == worth(mill, profile, follow(mill, profile, card))
@@ -157,132 +77,6 @@ pub fn value_by_card(mill: Mill, profile: Profile, card: [Line]) -> Int {
   total_value(mill, profile, logs)
 }
 
-// Whether a card keeps under 90% of the best value.
-pub fn is_weak(by_card: Int, best: Int) -> Bool {
-  // The share is shown in tenths of a percent, rounded down, and the two must never disagree.
-  claim if best > 0 { result == ((by_card * 1000).floor_div(best) < 900) }
-
-  by_card * 10 < best * 9
-}
-
-// The best-paid grade comes first. That's judged by its middle price, which no one cell can sway,
-// unless it earns more to go by what its logs fetch in the best cuts.
-pub fn write_card(mill: Mill, stems: [CutStem]) -> List<Line> {
-  require stems.size <= max_stems
-  claim every line in result { line.pays(mill) }
-  claim is_complete(mill, result)
-  claim never panics
-  claim terminates
-
-  by_list = plain_card(mill, stems, mill.grades.map(middle_price))
-  by_sales = plain_card(mill, stems, prices_fetched(mill, stems))
-  plain = if earnings(mill, stems, by_sales) > earnings(mill, stems, by_list) {
-    by_sales
-  } else {
-    by_list
-  }
-
-  with_exceptions(mill, stems, plain)
-}
-
-// The grades in order of their `pay`, and within a grade the lengths that the best cuts use most.
-// Where the stems don't settle that, the prices do.
-fn plain_card(mill: Mill, stems: [CutStem], pay: [Int]) -> List<Line> {
-  proved require stems.size <= max_stems
-    and pay.size == mill.grades.size
-    and every it in pay { it >= 0 }
-  claim every line in result { line.pays(mill) }
-  claim is_complete(mill, result)
-
-  ranked = all_lines(mill).sorted_by(
-    line => (
-      -pay[line.grade],
-      line.grade,
-      -tally(stems, area: Area { grade: line.grade, column: line.column }).liters,
-      -line.top_price(mill),
-      -line.length(mill),
-    )
-  )
-
-  without_shadowed(mill, ranked)
-}
-
-// A length that only pays well on some wood is lost in that order. So a few such lines are moved
-// up, for as long as each earns at least another half a percent.
-fn with_exceptions(mill: Mill, stems: [CutStem], take plain: List<Line>) -> List<Line> {
-  proved require stems.size <= max_stems and every line in plain { line.pays(mill) }
-  proved require is_complete(mill, plain)
-  claim every line in result { line.pays(mill) }
-  claim is_complete(mill, result)
-
-  exceptions = best_sellers(mill, stems)
-  var card = plain, earned = earnings(mill, stems, card)
-  for _ in 0..max_exceptions {
-    invariant every line in card { line.pays(mill) }
-      and 0 <= earned <= max_stems * max_trees * max_stem_cents
-    invariant is_complete(mill, card)
-
-    trials = exceptions.map(line => ahead_of_its_grade(mill, card, line))
-      + exceptions.map(line => ahead_of_all(mill, card, line))
-    (value, best) =
-      trials.map(trial => (earnings(mill, stems, trial), trial)).max_by(trial => trial.0) else break
-    if value <= earned + earned / 200 { break }
-    (earned, card) = (value, best)
-  }
-
-  card
-}
-
-// A line for each of the cells that the best cuts earn most from, for its class and those above.
-fn best_sellers(mill: Mill, stems: [CutStem]) -> List<Line> {
-  proved require stems.size <= max_stems
-  claim every line in result { line.pays(mill) }
-
-  var sellers = List<(Int, Line)>()
-  for line in all_lines(mill) { sellers.append(sales_by_class(mill, stems, line)) }
-  sellers.sort_by(seller => -seller.0)
-  sellers.truncate(cells_tried)
-  sellers.map(seller => seller.1)
-}
-
-// What the best cuts earn from each of a line's classes, beside the line from that class up.
-fn sales_by_class(mill: Mill, stems: [CutStem], line: Line) -> List<(Int, Line)> {
-  proved require stems.size <= max_stems and line.pays(mill)
-  claim every sale in result { sale.0 > 0 and sale.1.pays(mill) }
-
-  var sales = List<(Int, Line)>()
-  rules = mill.grades[line.grade]
-  for row, start in rules.classes {
-    least = max(start, line.least)
-    if least >= line.ceiling() or not rules.is_in_class(least, row) { continue }
-    value = tally(stems, area: Area { grade: line.grade, row, column: line.column }).value
-    if value > 0 { sales.push((value, Line { ..line, least })) }
-  }
-
-  sales
-}
-
-// For a length that pays well from some size up.
-fn ahead_of_its_grade(mill: Mill, card: [Line], line: Line) -> List<Line> {
-  proved require line.pays(mill) and every other in card { other.pays(mill) }
-  claim every other in result { other.pays(mill) }
-  claim if is_complete(mill, card) { is_complete(mill, result) }
-
-  at = card.find_where(other => other.grade == line.grade) else 0
-  without_shadowed(mill, card[..at] + [line] + card[at..])
-}
-
-// For one cell that outbids the other grades. The line is narrowed to that class, or it would take
-// thicker wood too, at a price that isn't special.
-fn ahead_of_all(mill: Mill, card: [Line], line: Line) -> List<Line> {
-  proved require line.pays(mill) and every other in card { other.pays(mill) }
-  claim every other in result { other.pays(mill) }
-  claim if is_complete(mill, card) { is_complete(mill, result) }
-
-  limit = mill.grades[line.grade].classes.first_where(least => least > line.least)
-  without_shadowed(mill, [Line { ..line, limit }] + card)
-}
-
 // What all the trees earn if the crew follows the card.
 pub fn earnings(mill: Mill, stems: [CutStem], card: [Line]) -> Int {
   proved require stems.size <= max_stems and every line in card { line.pays(mill) }
@@ -291,83 +85,23 @@ pub fn earnings(mill: Mill, stems: [CutStem], card: [Line]) -> Int {
   stems.sum(cut => cut.trees() * value_by_card(mill, cut.profile, card))
 }
 
-// Everything that's sure to pay: a line for each unbroken run of such sizes down a column.
-fn all_lines(mill: Mill) -> List<Line> {
-  claim every line in result { line.pays(mill) }
-  claim is_complete(mill, result)
+// Whether a card keeps under 90% of the best value.
+pub fn is_weak(by_card: Int, best: Int) -> Bool {
+  // The share is shown in tenths of a percent, rounded down, and the two must never disagree.
+  claim if best > 0 { result == ((by_card * 1000).floor_div(best) < 900) }
 
-  var lines = List<Line>()
-  for grade, rules in mill.grades {
-    invariant every line in lines { line.pays(mill) }
-    invariant is_complete_before(mill, lines, grade, 0, 0)
+  by_card * 10 < best * 9
+}
 
-    for column in 0..rules.lengths.size {
-      invariant every line in lines { line.pays(mill) }
-      invariant is_complete_before(mill, lines, grade, column, 0)
+pub proof fn paying_lines_cut_paying_logs(mill: Mill, profile: Profile, card: [Line]) {
+  require every line in card { line.is_for(mill) }
+  claim if every line in card { line.pays(mill) } {
+    every log in follow(mill, profile, card) { log.value(mill, profile) >= 0 }
+  }
 
-      for row in 0..rules.classes.size {
-        invariant every line in lines { line.pays(mill) }
-        invariant is_complete_before(mill, lines, grade, column, row)
-
-        least = least_paying(mill, Cell { grade, row, column }) else continue
-        limit = rules.classes.get(row + 1)
-        spec before = lines
-        if lines.last() is some(last)
-            and (last.grade, last.column, last.limit) == (grade, column, some(least)) {
-          lines[lines.size - 1].limit = limit
-        } else {
-          lines.push(Line { grade, column, least, limit })
-        }
-
-        proof one_more_cell(mill, before, lines, Cell { grade, row, column })
-      }
+  if every line in card { line.pays(mill) } {
+    prove every log in follow(mill, profile, card) { log.value(mill, profile) >= 0 } by {
+      a_thick_enough_log_pays(mill, profile, log)
     }
   }
-
-  lines
-}
-
-// The median of the prices that aren't blank.
-fn middle_price(grade: Grade) -> Int {
-  prices = grade.prices.flat_map(row => row).filter(price => price > 0).sorted()
-  prices.get(prices.size / 2) else 0
-}
-
-// Each grade's average price in the best cuts, after handling, or 0 if they have none of it.
-fn prices_fetched(mill: Mill, stems: [CutStem]) -> List<Int> {
-  proved require stems.size <= max_stems
-  claim result.size == mill.grades.size and every price in result { price >= 0 }
-
-  var prices = List<Int>()
-  for grade in 0..mill.grades.size {
-    prices.push(tally(stems, area: Area { grade }).average_price() else 0)
-  }
-
-  prices
-}
-
-// A crew would never get as far as a line that comes after a shorter and less fussy one.
-fn without_shadowed(mill: Mill, ranked: [Line]) -> List<Line> {
-  proved require every line in ranked { line.is_for(mill) }
-  claim every line in result { ranked.has(line) }
-  claim if is_complete(mill, ranked) { is_complete(mill, result) }
-
-  var card = List<Line>()
-  for line in ranked {
-    if not card.any(earlier => shadows(mill, earlier, line)) { card.push(line) }
-  }
-
-  proof shadows_keep_it_complete(mill, ranked, card)
-  card
-}
-
-// A shorter log has a thicker small end, so one with a limit may not fit where the longer one does.
-fn shadows(mill: Mill, earlier: Line, later: Line) -> Bool {
-  earlier.is_for(mill)
-    and later.is_for(mill)
-    and earlier.length(mill) <= later.length(mill)
-    and (earlier.limit is none or earlier.length(mill) == later.length(mill))
-    and earlier.least <= later.least
-    and earlier.ceiling() >= later.ceiling()
-    and mill.grades[earlier.grade].forbids.all(flaw => mill.grades[later.grade].forbids.has(flaw))
 }

@@ -1,7 +1,7 @@
 // The cutting card, as a table that can be read at arm's length.
 import fields
 import extra/data_table
-import ./card { Line }
+import ./line { Line }
 import ./mill { Mill }
 import ./words
 

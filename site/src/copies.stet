@@ -1,7 +1,8 @@
 // A stem of n trees counts exactly as n copies of it would, even when n is 0.
-import ./card { Line, earnings, value_by_card }
+import ./card { earnings, value_by_card }
 import ./harvest { Area, CutStem, at_risk, tally, total_lengths, total_trees }
 import ./job { max_stems }
+import ./line { Line }
 import ./mill { Mill }
 import ./pieces { length_in_waste }
 

@@ -1,10 +1,12 @@
 // The sheet that's printed for the crew: the cutting card, and the sample stems as examples.
 import icons { Icon }
-import ./card { Line, earnings, is_weak, value_by_card, write_card }
+import ./card { earnings, is_weak, value_by_card }
 import ./card_table { CardTable }
+import ./card_writer { write_card }
 import ./desk
 import ./doubt_note { DoubtNote }
 import ./harvest { CutStem, tally }
+import ./line { Line }
 import ./mill { Mill }
 import ./outline { Scale }
 import ./stem_picture { StemPicture, log_name }

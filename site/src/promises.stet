@@ -1,5 +1,6 @@
 // What must never happen to someone who cuts as the page says, stated from their side.
-import ./card { follow, paying_lines_cut_paying_logs, write_card }
+import ./card { follow, paying_lines_cut_paying_logs }
+import ./card_writer { write_card }
 import ./cutting { best_cuts }
 import ./harvest { CutStem }
 import ./job { max_stems }

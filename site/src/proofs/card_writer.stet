@@ -1,5 +1,5 @@
 // Why a crew that follows the card never passes over a size that's sure to pay.
-part of card
+part of card_writer
 
 // A line allows a small end only if the mill buys it, and it would pay with no taper.
 pub proof fn every_size_on_the_card_pays(mill: Mill, stems: [CutStem], small_end: Diameter) {
@@ -16,19 +16,6 @@ pub proof fn every_size_on_the_card_pays(mill: Mill, stems: [CutStem], small_end
   }
 }
 
-pub proof fn paying_lines_cut_paying_logs(mill: Mill, profile: Profile, card: [Line]) {
-  require every line in card { line.is_for(mill) }
-  claim if every line in card { line.pays(mill) } {
-    every log in follow(mill, profile, card) { log.value(mill, profile) >= 0 }
-  }
-
-  if every line in card { line.pays(mill) } {
-    prove every log in follow(mill, profile, card) { log.value(mill, profile) >= 0 } by {
-      a_thick_enough_log_pays(mill, profile, log)
-    }
-  }
-}
-
 // Wherever a log of a paying size could begin, some line of the card fits.
 pub proof fn the_card_wastes_no_log(mill: Mill, stems: [CutStem], profile: Profile, log: Log) {
   require stems.size <= max_stems and is_sound(mill, profile, log)
@@ -37,13 +24,13 @@ pub proof fn the_card_wastes_no_log(mill: Mill, stems: [CutStem], profile: Profi
 
   prove is_paying_size(mill, log.cell, profile.diameters[log.end])
 
-  if write_card(mill, stems).first_where(it => it.stands_for(mill, log.cell)) is some(line) {
+  if write_card(mill, stems).first_where(it => stands_for(mill, it, log.cell)) is some(line) {
     a_line_fits_where_its_cell_would(mill, profile, line, log)
   }
 }
 
 proof fn a_line_fits_where_its_cell_would(mill: Mill, profile: Profile, line: Line, log: Log) {
-  require is_sound(mill, profile, log) and line.pays(mill) and line.stands_for(mill, log.cell)
+  require is_sound(mill, profile, log) and line.pays(mill) and stands_for(mill, line, log.cell)
   require is_paying_size(mill, log.cell, profile.diameters[log.end])
   claim line.log_at(mill, profile, log.start) is not none
 
@@ -59,7 +46,7 @@ spec fn is_complete_before(mill: Mill, card: [Line], grade: Int, column: Int, ro
         and (cell.grade < grade
           or (cell.grade == grade
             and (cell.column < column or (cell.column == column and cell.row < row)))) {
-      any line in card { line.stands_for(mill, cell) }
+      any line in card { stands_for(mill, line, cell) }
     }
   }
 }
@@ -69,7 +56,7 @@ proof fn one_more_cell(mill: Mill, before: [Line], after: [Line], cell: Cell) {
   require is_complete_before(mill, before, cell.grade, cell.column, cell.row)
   require before.size <= after.size
     and every i in 0..before.size { shadows(mill, after[i], before[i]) }
-  require after.size > 0 and after[after.size - 1].stands_for(mill, cell)
+  require after.size > 0 and stands_for(mill, after[after.size - 1], cell)
   claim is_complete_before(mill, after, cell.grade, cell.column, cell.row + 1)
 }
 

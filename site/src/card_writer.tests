@@ -1,10 +1,11 @@
+import ./card { follow, value_by_card }
 import ./fixtures { Draw, cone, pole, small_mill }
 import ./harvest { cut_stem, total_lengths }
-import ./mill { Cell, Grade }
+import ./logs { log_at }
 import ./rise { Target, raised }
 import ./sample { sample_job }
 import ./stem { Defect }
-import ./units { Price }
+import ./units { Position }
 
 fn card_for(mill: Mill, profiles: [Profile]) -> List<Line> {
   write_card(mill, profiles.map(profile => cut_stem(mill, profile)))
