@@ -1,6 +1,7 @@
 // The cutting card, as a table that can be read at arm's length.
 import fields
 import extra/data_table
+import ./card { Card }
 import ./line { Line }
 import ./mill { Mill }
 import ./words
@@ -25,7 +26,7 @@ fn row_for(mill: Mill, place: Size, line: Line) -> Row {
   }
 }
 
-pub view CardTable(mill: Mill, card: [Line]) {
+pub view CardTable(card: Card) {
   live columns = [
     data_table.column("order", "Try", sortable: false),
     data_table.column("log", "Log", sortable: false),
@@ -33,8 +34,8 @@ pub view CardTable(mill: Mill, card: [Line]) {
     data_table.column("small_end", "Small end", sortable: false),
     data_table.column("defects", "Defects", sortable: false),
   ]
-  live rows = List.filled_by(card.size, place => row_for(mill, place, card[place]))
-  live has_prices = mill.grades.any(grade => grade.prices.any(row => row.any(price => price > 0)))
+  live rows = List.filled_by(card.lines.size, place => row_for(card.mill, place, card.lines[place]))
+  live has_prices = card.mill.grades.any(grade => grade.prices.any(row => row.any(price => price > 0)))
   live table = data_table.table(@rows, row => row.order, @columns, is_paged: false)
 
   <data_table.Table

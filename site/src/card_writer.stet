@@ -1,9 +1,9 @@
 // Chooses the lines of the crew's card, and their order. It goes by rules of thumb, so the card may
 // not be the best there is.
-import ./card { earnings, first_that_fits }
+import ./card { Card }
 import ./harvest { Area, CutStem, tally }
 import ./job { max_stems }
-import ./line { Line, shadows }
+import ./line { Line, all_pay, shadows }
 import ./logs { Log, is_sound, max_stem_cents, payment, smalian }
 import ./mill { Cell, Grade, Mill }
 import ./paying { is_paying_size, least_paying }
@@ -17,9 +17,9 @@ const max_exceptions = 4
 const cells_tried = 12
 
 // Each cell's paying sizes are on the card, or else a line is there that fits wherever they would.
-pub spec fn is_complete(mill: Mill, card: [Line]) -> Bool {
+pub spec fn is_complete(mill: Mill, lines: [Line]) -> Bool {
   every cell: Cell {
-    least_paying(mill, cell) is none or any line in card { stands_for(mill, line, cell) }
+    least_paying(mill, cell) is none or any line in lines { stands_for(mill, line, cell) }
   }
 }
 
@@ -36,32 +36,25 @@ pub spec fn stands_for(mill: Mill, line: Line, cell: Cell) -> Bool {
 
 // The best-paid grade comes first. That's judged by its middle price, which no one cell can sway,
 // unless it earns more to go by what its logs fetch in the best cuts.
-pub fn write_card(mill: Mill, stems: [CutStem]) -> List<Line> {
+pub fn write_card(mill: Mill, stems: [CutStem]) -> Card {
   require stems.size <= max_stems
-  claim every line in result { line.pays(mill) }
-  claim is_complete(mill, result)
+  claim result.mill == mill and is_complete(mill, result.lines)
   claim never panics
   claim terminates
 
   by_list = plain_card(mill, stems, mill.grades.map(middle_price))
   by_sales = plain_card(mill, stems, prices_fetched(mill, stems))
-  plain = if earnings(mill, stems, by_sales) > earnings(mill, stems, by_list) {
-    by_sales
-  } else {
-    by_list
-  }
-
-  with_exceptions(mill, stems, plain)
+  plain = if by_sales.earnings(stems) > by_list.earnings(stems) { by_sales } else { by_list }
+  with_exceptions(plain, stems)
 }
 
 // The grades in order of their `pay`, and within a grade the lengths that the best cuts use most.
 // Where the stems don't settle that, the prices do.
-fn plain_card(mill: Mill, stems: [CutStem], pay: [Int]) -> List<Line> {
+fn plain_card(mill: Mill, stems: [CutStem], pay: [Int]) -> Card {
   proved require stems.size <= max_stems
     and pay.size == mill.grades.size
     and every it in pay { it >= 0 }
-  claim every line in result { line.pays(mill) }
-  claim is_complete(mill, result)
+  claim result.mill == mill and is_complete(mill, result.lines)
 
   ranked = all_lines(mill).sorted_by(
     line => (
@@ -78,23 +71,20 @@ fn plain_card(mill: Mill, stems: [CutStem], pay: [Int]) -> List<Line> {
 
 // A length that only pays well on some wood is lost in that order. So a few such lines are moved
 // up, for as long as each earns at least another half a percent.
-fn with_exceptions(mill: Mill, stems: [CutStem], take plain: List<Line>) -> List<Line> {
-  proved require stems.size <= max_stems and every line in plain { line.pays(mill) }
-  proved require is_complete(mill, plain)
-  claim every line in result { line.pays(mill) }
-  claim is_complete(mill, result)
+fn with_exceptions(plain: Card, stems: [CutStem]) -> Card {
+  proved require stems.size <= max_stems and is_complete(plain.mill, plain.lines)
+  claim result.mill == plain.mill and is_complete(result.mill, result.lines)
 
-  exceptions = best_sellers(mill, stems)
-  var card = plain, earned = earnings(mill, stems, card)
+  exceptions = best_sellers(plain.mill, stems)
+  var card = plain, earned = card.earnings(stems)
   for _ in 0..max_exceptions {
-    invariant every line in card { line.pays(mill) }
-      and 0 <= earned <= max_stems * max_trees * max_stem_cents
-    invariant is_complete(mill, card)
+    invariant card.mill == plain.mill and is_complete(card.mill, card.lines)
+    invariant 0 <= earned <= max_stems * max_trees * max_stem_cents
 
-    trials = exceptions.map(line => ahead_of_its_grade(mill, card, line))
-      + exceptions.map(line => ahead_of_all(mill, card, line))
+    trials = exceptions.map(line => ahead_of_its_grade(card, line))
+      + exceptions.map(line => ahead_of_all(card, line))
     (value, best) =
-      trials.map(trial => (earnings(mill, stems, trial), trial)).max_by(trial => trial.0) else break
+      trials.map(trial => (trial.earnings(stems), trial)).max_by(trial => trial.0) else break
     if value <= earned + earned / 200 { break }
     (earned, card) = (value, best)
   }
@@ -105,7 +95,7 @@ fn with_exceptions(mill: Mill, stems: [CutStem], take plain: List<Line>) -> List
 // A line for each of the cells that the best cuts earn most from, for its class and those above.
 fn best_sellers(mill: Mill, stems: [CutStem]) -> List<Line> {
   proved require stems.size <= max_stems
-  claim every line in result { line.pays(mill) }
+  claim all_pay(mill, result)
 
   var sellers = List<(Int, Line)>()
   for line in all_lines(mill) { sellers.append(sales_by_class(mill, stems, line)) }
@@ -132,43 +122,37 @@ fn sales_by_class(mill: Mill, stems: [CutStem], line: Line) -> List<(Int, Line)>
 }
 
 // For a length that pays well from some size up.
-fn ahead_of_its_grade(mill: Mill, card: [Line], line: Line) -> List<Line> {
-  proved require line.pays(mill) and every other in card { other.pays(mill) }
-  claim every other in result { other.pays(mill) }
-  claim if is_complete(mill, card) { is_complete(mill, result) }
+fn ahead_of_its_grade(card: Card, line: Line) -> Card {
+  proved require line.pays(card.mill) and is_complete(card.mill, card.lines)
+  claim result.mill == card.mill and is_complete(card.mill, result.lines)
 
-  at = card.find_where(other => other.grade == line.grade) else 0
-  without_shadowed(mill, card[..at] + [line] + card[at..])
+  at = card.lines.find_where(other => other.grade == line.grade) else 0
+  without_shadowed(card.mill, card.lines[..at] + [line] + card.lines[at..])
 }
 
 // For one cell that outbids the other grades. The line is narrowed to that class, or it would take
 // thicker wood too, at a price that isn't special.
-fn ahead_of_all(mill: Mill, card: [Line], line: Line) -> List<Line> {
-  proved require line.pays(mill) and every other in card { other.pays(mill) }
-  claim every other in result { other.pays(mill) }
-  claim if is_complete(mill, card) { is_complete(mill, result) }
+fn ahead_of_all(card: Card, line: Line) -> Card {
+  proved require line.pays(card.mill) and is_complete(card.mill, card.lines)
+  claim result.mill == card.mill and is_complete(card.mill, result.lines)
 
-  limit = mill.grades[line.grade].classes.first_where(least => least > line.least)
-  without_shadowed(mill, [Line { ..line, limit }] + card)
+  limit = card.mill.grades[line.grade].classes.first_where(least => least > line.least)
+  without_shadowed(card.mill, [Line { ..line, limit }] + card.lines)
 }
 
 // Everything that's sure to pay: a line for each unbroken run of such sizes down a column.
 fn all_lines(mill: Mill) -> List<Line> {
-  claim every line in result { line.pays(mill) }
-  claim is_complete(mill, result)
+  claim all_pay(mill, result) and is_complete(mill, result)
 
   var lines = List<Line>()
   for grade, rules in mill.grades {
-    invariant every line in lines { line.pays(mill) }
-    invariant is_complete_before(mill, lines, grade, 0, 0)
+    invariant all_pay(mill, lines) and is_complete_before(mill, lines, grade, 0, 0)
 
     for column in 0..rules.lengths.size {
-      invariant every line in lines { line.pays(mill) }
-      invariant is_complete_before(mill, lines, grade, column, 0)
+      invariant all_pay(mill, lines) and is_complete_before(mill, lines, grade, column, 0)
 
       for row in 0..rules.classes.size {
-        invariant every line in lines { line.pays(mill) }
-        invariant is_complete_before(mill, lines, grade, column, row)
+        invariant all_pay(mill, lines) and is_complete_before(mill, lines, grade, column, row)
 
         least = least_paying(mill, Cell { grade, row, column }) else continue
         limit = rules.classes.get(row + 1)
@@ -217,16 +201,16 @@ fn prices_fetched(mill: Mill, stems: [CutStem]) -> List<Int> {
 }
 
 // A crew would never get as far as a line that comes after a shorter and less fussy one.
-fn without_shadowed(mill: Mill, ranked: [Line]) -> List<Line> {
-  proved require every line in ranked { line.is_for(mill) }
-  claim every line in result { ranked.has(line) }
-  claim if is_complete(mill, ranked) { is_complete(mill, result) }
+fn without_shadowed(mill: Mill, ranked: [Line]) -> Card {
+  proved require all_pay(mill, ranked)
+  claim result.mill == mill and every line in result.lines { ranked.has(line) }
+  claim if is_complete(mill, ranked) { is_complete(mill, result.lines) }
 
-  var card = List<Line>()
+  var lines = List<Line>()
   for line in ranked {
-    if not card.any(earlier => shadows(mill, earlier, line)) { card.push(line) }
+    if not lines.any(earlier => shadows(mill, earlier, line)) { lines.push(line) }
   }
 
-  proof shadows_keep_it_complete(mill, ranked, card)
-  card
+  proof shadows_keep_it_complete(mill, ranked, lines)
+  Card(mill, lines)
 }

@@ -1,4 +1,3 @@
-import ./card { follow, value_by_card }
 import ./fixtures { Draw, cone, pole, small_mill }
 import ./harvest { cut_stem, total_lengths }
 import ./logs { log_at }
@@ -7,11 +6,11 @@ import ./sample { sample_job }
 import ./stem { Defect }
 import ./units { Position }
 
-fn card_for(mill: Mill, profiles: [Profile]) -> List<Line> {
+fn card_for(mill: Mill, profiles: [Profile]) -> Card {
   write_card(mill, profiles.map(profile => cut_stem(mill, profile)))
 }
 
-fn lengths(card: [Line]) -> List<Int> { card.map(line => line.length(small_mill())) }
+fn lengths(card: Card) -> List<Int> { card.lines.map(line => line.length(card.mill)) }
 
 test "the most-cut length comes first, and one that could never be reached is left off" {
   expect lengths(card_for(small_mill(), [pole(400), pole(701)])) == [400, 300, 200]
@@ -21,7 +20,7 @@ test "the most-cut length comes first, and one that could never be reached is le
 test "the best-paid grade comes first, wherever it is in the list" {
   var mill = small_mill()
   mill.grades.reverse()
-  expect card_for(mill, []).map(line => line.grade) == [1, 0]
+  expect card_for(mill, []).lines.map(line => line.grade) == [1, 0]
 }
 
 test "a length that pays next to nothing doesn't go first for being the longest" {
@@ -34,7 +33,7 @@ test "a length that pays next to nothing doesn't go first for being the longest"
 
   // There are no sample stems yet, or only one that's too thin for a sawlog.
   card = card_for(mill, [Profile(cone(600, 150, 100))][..each(0, 1)])
-  expect card.map(line => line.length(mill)) == [400, 300, 200]
+  expect lengths(card) == [400, 300, 200]
 }
 
 test "a length that only pays on thick wood goes first, for thick wood alone" {
@@ -46,7 +45,8 @@ test "a length that only pays on thick wood goes first, for thick wood alone" {
   }
 
   card = card_for(mill, [pole(1203), pole(1203), Profile(cone(400, 500, 500))])
-  expect card.map(line => (line.length(mill), line.least)) == [(400, 450), (300, 200), (200, 80)]
+  expect card.lines.map(line => (line.length(mill), line.least))
+    == [(400, 450), (300, 200), (200, 80)]
 }
 
 test "a line that earns no more isn't moved up" {
@@ -61,8 +61,8 @@ test "a line that earns no more isn't moved up" {
   // There's one sawlog, and five pulp logs from the thin stem. At 14 cm, one would fetch $0.93.
   stems = [pole(300), Profile(cone(1004, 150, 150))].map(profile => cut_stem(mill, profile))
   card = write_card(mill, stems)
-  expect earnings(mill, stems, card) == 29_00 + 5 * (1_05 - 1_00)
-  expect card.map(line => (line.length(mill), line.least)) == [(300, 200), (200, 150)]
+  expect card.earnings(stems) == 29_00 + 5 * (1_05 - 1_00)
+  expect card.lines.map(line => (line.length(mill), line.least)) == [(300, 200), (200, 150)]
 }
 
 test "a line can move up for a class whose smallest sizes don't cover their handling" {
@@ -77,7 +77,7 @@ test "a line can move up for a class whose smallest sizes don't cover their hand
 
   // At 13 cm, the short log is 20 liters and fetches just $8.
   card = card_for(mill, [pole(603), Profile(cone(1203, 450, 450)), Profile(cone(1203, 450, 450))])
-  expect card[0] == Line { grade: 1, column: 0, least: 130, limit: 400 }
+  expect card.lines[0] == Line { grade: 1, column: 0, least: 130, limit: 400 }
 }
 
 test "a blank class splits a length into two ranges of diameter" {
@@ -89,30 +89,30 @@ test "a blank class splits a length into two ranges of diameter" {
       prices: [[30_00], [35_00], [0], [20_00]],
     },
   ]
-  expect card_for(mill, []).map(line => (line.least, line.limit)) == [(80, some(200)), (300, none)]
+  expect card_for(mill, []).lines.map(line => (line.least, line.limit))
+    == [(80, some(200)), (300, none)]
 }
 
 test "a crew takes the first log that fits, and moves up past rot" {
   profile = pole(900, defects: [Defect { flaw: :rot, from: 0, to: 85 }])
   card = card_for(small_mill(), [pole(400)])
-  expect follow(small_mill(), profile, card).map(log => (log.start, log.end))
-    == [(85, 485), (486, 886)]
-  expect value_by_card(small_mill(), profile, card) == 72_00
+  expect card.follow(profile).map(log => (log.start, log.end)) == [(85, 485), (486, 886)]
+  expect card.value_of(profile) == 72_00
 }
 
 test "the card still sells a stem that's unlike any in the sample" {
   card = card_for(small_mill(), [pole(601)])
-  expect follow(small_mill(), Profile(cone(450, 150, 90)), card).size == 2
+  expect card.follow(Profile(cone(450, 150, 90))).size == 2
 }
 
 test "the card never beats the best cuts" (draw: Draw) {
   (mill, profile) = (draw.mill(), draw.profile())
-  expect value_by_card(mill, profile, card_for(mill, [profile])) <= cut_stem(mill, profile).value()
+  expect card_for(mill, [profile]).value_of(profile) <= cut_stem(mill, profile).value()
 }
 
 test "on any stem, no log that the card cuts loses money" (sample: Draw, other: Draw) {
   (mill, profile) = (sample.mill(), other.profile())
-  for log in follow(mill, profile, card_for(mill, [sample.profile()])) {
+  for log in card_for(mill, [sample.profile()]).follow(profile) {
     expect log.value(mill, profile) >= 0
   }
 }
@@ -132,7 +132,7 @@ test "with no stems to go by, a crew never takes a length if one that outbids it
   draw: Draw,
 ) {
   (mill, profile) = (draw.mill(), draw.profile())
-  for log in follow(mill, profile, card_for(mill, [])) {
+  for log in card_for(mill, []).follow(profile) {
     grade = mill.grades[log.cell.grade]
     expect every other in 0..grade.lengths.size {
       not has_paying_log(mill, profile, log.start, log.cell.grade, other)
@@ -144,13 +144,13 @@ test "with no stems to go by, a crew never takes a length if one that outbids it
 test "a length that pays less a cubic meter is taken where the dearer one is too short to pay" {
   // The sawlog of 3 m would fetch $30, and the one of 4 m fetches $36.
   mill = Mill { ..small_mill(), handling: 33_00 }
-  expect follow(mill, pole(400), card_for(mill, [])).map(log => log.end) == [400]
+  expect card_for(mill, []).follow(pole(400)).map(log => log.end) == [400]
 }
 
 test "a longer log stays on the card if it can take a defect that those above it can't" {
   var mill = small_mill()
   mill.grades[1] = Grade { ..mill.grades[1], lengths: [500], classes: [200] }
-  expect card_for(mill, [pole(601)]).map(line => line.length(mill)) == [300, 500]
+  expect lengths(card_for(mill, [pole(601)])) == [300, 500]
 }
 
 test "a longer log stays on the card if the shorter one above it can be too thick" {
@@ -160,15 +160,14 @@ test "a longer log stays on the card if the shorter one above it can be too thic
   expect lengths(card) == [300, 400]
 
   // This stem is 41 cm thick at 3 m, and 39 cm at 4 m.
-  expect follow(mill, Profile(cone(400, 470, 390)), card).map(log => (log.start, log.end))
-    == [(0, 400)]
+  expect card.follow(Profile(cone(400, 470, 390))).map(log => (log.start, log.end)) == [(0, 400)]
 }
 
 // In tenths of a percent, on the sample's stems.
 fn share_kept(mill: Mill) -> Int {
   stems = sample_job().stems.map(stem => cut_stem(mill, Profile(stem)))
   card = write_card(mill, stems)
-  stems.sum(cut => value_by_card(mill, cut.profile, card)) * 1000 / stems.sum(cut => cut.value())
+  stems.sum(cut => card.value_of(cut.profile)) * 1000 / stems.sum(cut => cut.value())
 }
 
 fn sample_with(cell: Cell, price: Price) -> Mill {
@@ -180,14 +179,14 @@ fn sample_with(cell: Cell, price: Price) -> Mill {
 test "the sample's card keeps over 98% of the best value, in a few lines" {
   job = sample_job()
   expect share_kept(job.mill) >= 987
-  expect card_for(job.mill, job.stems.map(stem => Profile(stem))).size == 10
+  expect card_for(job.mill, job.stems.map(stem => Profile(stem))).lines.size == 10
 }
 
 test "one dear pallet log goes first for its own class, and the rest of its grade stays put" {
   mill = sample_with(Cell { grade: 1, row: 0, column: 2 }, each(122_00, 123_00))
   card = card_for(mill, sample_job().stems.map(stem => Profile(stem)))
-  expect card[0] == Line { grade: 1, column: 2, least: 130, limit: 180 }
-  expect card[1..].map(line => line.grade).is_sorted()
+  expect card.lines[0] == Line { grade: 1, column: 2, least: 130, limit: 180 }
+  expect card.lines[1..].map(line => line.grade).is_sorted()
   expect share_kept(mill) >= 970
 }
 
@@ -244,7 +243,7 @@ test "stems of several trees, or none, give the same card and figures as that ma
 
   card = write_card(mill, stems)
   expect card == write_card(mill, copies)
-  expect earnings(mill, stems, card) == copies.sum(cut => value_by_card(mill, cut.profile, card))
+  expect card.earnings(stems) == copies.sum(cut => card.value_of(cut.profile))
   expect tally(stems) == tally(copies) and total_lengths(stems) == total_lengths(copies)
   expect tally(stems, area: Area.of(changed)) == tally(copies, area: Area.of(changed))
 }

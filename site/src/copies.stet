@@ -1,9 +1,7 @@
 // A stem of n trees counts exactly as n copies of it would, even when n is 0.
-import ./card { earnings, value_by_card }
+import ./card { Card }
 import ./harvest { Area, CutStem, at_risk, tally, total_lengths, total_trees }
 import ./job { max_stems }
-import ./line { Line }
-import ./mill { Mill }
 import ./pieces { length_in_waste }
 
 // The sale with a copy of its stem for each tree. A job couldn't hold so many.
@@ -33,16 +31,11 @@ pub proof fn the_figures_are_those_of_copies(stems: [CutStem], area: Area) {
   sum_of_copies(stems, tree => tree.tickets.count(it => it.doubt?.may_be_refused == true))
 }
 
-pub proof fn a_card_earns_what_it_would_on_copies(mill: Mill, stems: [CutStem], card: [Line]) {
-  require stems.size <= max_stems and every line in card { line.pays(mill) }
-  claim earnings(mill, stems, card)
-    == each_tree(stems).sum(tree => value_by_card(mill, tree.profile, card))
+pub proof fn a_card_earns_what_it_would_on_copies(card: Card, stems: [CutStem]) {
+  require stems.size <= max_stems
+  claim card.earnings(stems) == each_tree(stems).sum(tree => card.value_of(tree.profile))
 
-  sum_of_copies(stems, tree => if every line in card { line.pays(mill) } {
-    value_by_card(mill, tree.profile, card)
-  } else {
-    0
-  })
+  sum_of_copies(stems, tree => card.value_of(tree.profile))
 }
 
 proof fn sum_of_copies(stems: [CutStem], amount: fn(CutStem) -> Int) {

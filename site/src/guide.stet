@@ -1,13 +1,11 @@
 // The sheet that's printed for the crew: the cutting card, and the sample stems as examples.
 import icons { Icon }
-import ./card { earnings, is_weak, value_by_card }
+import ./card { Card, is_weak }
 import ./card_table { CardTable }
 import ./card_writer { write_card }
 import ./desk
 import ./doubt_note { DoubtNote }
 import ./harvest { CutStem, tally }
-import ./line { Line }
-import ./mill { Mill }
 import ./outline { Scale }
 import ./stem_picture { StemPicture, log_name }
 import ./tree_count { TreeCount }
@@ -17,10 +15,10 @@ var has_examples = true
 
 pub view Guide() {
   live card = write_card(desk.mill, desk.counted)
-  live by_card = earnings(desk.mill, desk.counted, @card)
+  live by_card = @card.earnings(desk.counted)
   live sold = tally(desk.counted)
   live best = @sold.value
-  live caution: Text? = if not @card.is_empty() and @sold.logs == 0 {
+  live caution: Text? = if not @card.lines.is_empty() and @sold.logs == 0 {
     "This card hasn't been tried on any logs."
   } else if is_weak(@by_card, @best) {
     "This card loses much of the value at these prices."
@@ -62,8 +60,8 @@ pub view Guide() {
       }
       <Caution text={@caution}/>
       <Steps trim={desk.mill.trim}/>
-      <CardTable mill={desk.mill} card={@card}/>
-      <LeftOff mill={desk.mill} card={@card}/>
+      <CardTable card={@card}/>
+      <LeftOff card={@card}/>
       if @has_examples and not desk.counted.is_empty() { <Examples card={@card}/> }
     </article>
   </div>
@@ -91,19 +89,19 @@ view Steps(trim: Int) {
   </ol>
 }
 
-view LeftOff(mill: Mill, card: [Line]) {
-  live names = left_off(mill, card)
+view LeftOff(card: Card) {
+  live names = left_off(card)
 
   if not @names.is_empty() {
     <p class="left-off"><strong>"Not on the card: "</strong>"{@names.join(", ")}."</p>
   }
 }
 
-fn left_off(mill: Mill, card: [Line]) -> List<Text> {
+fn left_off(card: Card) -> List<Text> {
   var names = List<Text>()
-  for grade, rules in mill.grades {
+  for grade, rules in card.mill.grades {
     for column, length in rules.lengths {
-      if card.any(line => line.grade == grade and line.column == column) { continue }
+      if card.lines.any(line => line.grade == grade and line.column == column) { continue }
       names.push("{rules.name} {words.meters(length)} m")
     }
   }
@@ -111,7 +109,7 @@ fn left_off(mill: Mill, card: [Line]) -> List<Text> {
   names
 }
 
-view Examples(card: [Line]) {
+view Examples(card: Card) {
   live scale = Scale.fitting(desk.counted.map(cut => cut.profile))
 
   <section class="examples">
@@ -124,8 +122,8 @@ view Examples(card: [Line]) {
   </section>
 }
 
-view Example(cut: CutStem, card: [Line], scale: Scale) {
-  live lead = cut.value() - value_by_card(desk.mill, cut.profile, card)
+view Example(cut: CutStem, card: Card, scale: Scale) {
+  live lead = cut.value() - card.value_of(cut.profile)
 
   <div class="example">
     <h4>

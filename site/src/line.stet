@@ -34,6 +34,10 @@ pub spec fn Line.pays(self, mill: Mill) -> Bool {
   }
 }
 
+pub spec fn all_pay(mill: Mill, lines: [Line]) -> Bool {
+  every line in lines { line.pays(mill) }
+}
+
 pub fn Line.log_at(self, mill: Mill, profile: Profile, at: Position) -> Log? {
   proved require @is_for(mill)
 

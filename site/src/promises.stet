@@ -1,5 +1,5 @@
 // What must never happen to someone who cuts as the page says, stated from their side.
-import ./card { follow, paying_lines_cut_paying_logs }
+import ./card { paying_lines_cut_paying_logs }
 import ./card_writer { write_card }
 import ./cutting { best_cuts }
 import ./harvest { CutStem }
@@ -50,11 +50,11 @@ pub proof fn no_log_is_cut_at_a_loss(mill: Mill, profile: Profile) {
 // Nor is a crew that follows the card, even on a stem that's unlike those it was written for.
 pub proof fn the_card_cuts_no_log_at_a_loss(mill: Mill, stems: [CutStem], profile: Profile) {
   require stems.size <= max_stems
-  claim every log in follow(mill, profile, write_card(mill, stems)) {
+  claim every log in write_card(mill, stems).follow(profile) {
     payment(log.liters(mill, profile), mill.price(log.cell)) >= mill.handling
   }
 
-  paying_lines_cut_paying_logs(mill, profile, write_card(mill, stems))
+  paying_lines_cut_paying_logs(write_card(mill, stems), profile)
 }
 
 // Whether they're the best cuts or the card's, logs are worth what the mill pays less the handling
