@@ -7,6 +7,7 @@ import widgets/toasts
 import widgets/tooltips
 import ./desk
 import ./guide { Guide }
+import ./half_typed
 import ./pricing { Pricing }
 import ./screens { Screen }
 import ./stand { Stand }
@@ -53,8 +54,7 @@ view Page() {
       </tabs.Tabs>
       <Toolbar/>
     </header>
-    // Nothing that was typed for one job may be saved in another.
-    <main key={desk.job_number}>
+    <main key={half_typed.job_key}>
       if desk.is_unreadable {
         <p class="alert warning" role="alert">
           "The job that this browser saved can't be read, so this is the sample."

@@ -3,6 +3,7 @@ import json
 import test_tabs { BrowserTab, becomes_true, css, open_blank_tab }
 import ./fixtures { cone, small_mill }
 import ./job { Job }
+import ./mill { Grade }
 import ./stem { Defect, Stem }
 import ./units { Handling, Position, Trees }
 
@@ -17,6 +18,20 @@ pub fn small_job() -> Job {
     mill: small_mill(),
     stems: [named_pole("Ash", 601, []), named_pole("Birch", 640, birch_defects)],
   }
+}
+
+// Its first grade has three lengths and three classes.
+pub fn square_job() -> Job {
+  var job = small_job()
+  job.stems = []
+  job.mill.grades[0] = Grade {
+    ..job.mill.grades[0],
+    lengths: [300, 400, 500],
+    classes: [100, 200, 300],
+    prices: [[1_00, 2_00, 3_00], [4_00, 5_00, 6_00], [7_00, 8_00, 9_00]],
+  }
+
+  job
 }
 
 fn named_pole(name: Str, length: Position, defects: [Defect]) -> Stem {

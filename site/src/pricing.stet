@@ -1,15 +1,15 @@
 // The grades' tabs, and the chosen grade's prices.
-import browser
 import icons { Icon }
-import extra/data_table/grid
 import widgets/tabs
 import ./board
 import ./desk
+import ./grade_form { GradeForm }
+import ./half_typed
 import ./harvest { Area, tally }
 import ./log_grid { LogGrid }
-import ./grade_form { GradeForm }
 import ./mill { max_grades }
 import ./needs { Needs, PickedCell }
+import ./price_grid { PriceGrid }
 import ./words
 
 type Form = closed | adding | editing
@@ -17,9 +17,6 @@ type Form = closed | adding | editing
 var form = Form.closed
 
 pub view Pricing() {
-  // The grade's form starts again if another tab changes any of these, but not for a price.
-  live layout = (board.rules.name, board.rules.forbids, board.grid_number)
-
   <section
     class="pricing grade-{board.grade}"
     aria-label="Prices and logs"
@@ -37,7 +34,7 @@ pub view Pricing() {
       <small class="key">"Percentages are of the volume."</small>
     </header>
     <tabs.Panel id="grades" class="boards">
-      <PriceGrid/>
+      <MillPrices/>
       <LogGrid/>
       <Needs/>
       <PickedCell/>
@@ -45,7 +42,11 @@ pub view Pricing() {
     match @form {
       :closed => {}
       :adding => <GradeForm grade={none} on.close={@form = :closed}/>
-      :editing => <GradeForm key={@layout} grade={board.grade} on.close={@form = :closed}/>
+      :editing => <GradeForm
+        key={half_typed.grade_key}
+        grade={board.grade}
+        on.close={@form = :closed}
+      />
     }
   </section>
 }
@@ -69,7 +70,7 @@ view GradeTabs() {
   </tabs.Tabs>
 }
 
-view PriceGrid() {
+view MillPrices() {
   <section class="panel prices">
     <header>
       <hgroup>
@@ -78,20 +79,6 @@ view PriceGrid() {
       </hgroup>
       <button class="small" on.click={@form = :editing}>"Edit grade"</button>
     </header>
-    // An `on.paste` or an `on.mousedown` here would only run once the grid had acted on it.
-    //
-    // A tap's mousedown comes after its pointerup, so the grid takes it for a drag that never ends.
-    // The next finger would extend that drag, which drops the price that's being typed.
-    <div
-      role="presentation"
-      on.mount={
-        element.on_paste(board.check_paste, capture: true)
-        element.on_mousedown(board.check_press, capture: true)
-      }
-      on.pointerenter={if event.touch { board.cursor.end_drag() }}
-      on.click={if event.touch { board.begin_typing() }}
-    >
-      <grid.Grid table={board.table} cursor={board.cursor} label="Prices" class="matrix pin-first"/>
-    </div>
+    <PriceGrid/>
   </section>
 }

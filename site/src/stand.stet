@@ -5,6 +5,7 @@ import ./cruise_form { CruiseForm }
 import ./cut_list { CutList }
 import ./desk
 import ./entries { trees_in }
+import ./half_typed
 import ./marker { Marker }
 import ./outline { Scale }
 import ./screens
@@ -64,10 +65,7 @@ pub view Stand() {
   </div>
 }
 
-// When a stem comes or goes, another may take the open one's place. So whatever holds an entry
-// that's under way has this as its key. The buttons don't, so that Remove keeps the focus.
-live stem_count = desk.stems.size
-
+// Only the parts that hold an entry have the stem's key, so that Remove keeps the focus.
 view OpenStem(index: Size) {
   live cut = desk.stems[index]
   live scale = Scale.fitting([@cut.profile])
@@ -81,14 +79,14 @@ view OpenStem(index: Size) {
   <div class="open">
     <section class="panel portrait">
       <StemHeader index={index} stem={@cut.profile.stem}/>
-      <Marker key={@stem_count} scale={@scale} on.mark={mark(value)}>
+      <Marker key={half_typed.stem_key} scale={@scale} on.mark={mark(value)}>
         <Ruler scale={@scale}/>
         <StemPicture mill={desk.mill} cut={@cut} scale={@scale}/>
       </Marker>
     </section>
-    <div class="left"><Taper key={@stem_count} index={index} profile={@cut.profile}/></div>
+    <div class="left"><Taper key={half_typed.stem_key} index={index} profile={@cut.profile}/></div>
     <div class="right">
-      <Defects key={@stem_count} index={index} stem={@cut.profile.stem}/>
+      <Defects key={half_typed.stem_key} index={index} stem={@cut.profile.stem}/>
       <section class="panel cuts">
         <header>
           <h2>"Best cuts: {words.money(@cut.value())}"</h2>
@@ -126,7 +124,7 @@ view StemHeader(index: Size, stem: Stem) {
 
   <header>
     <input
-      key={@stem_count}
+      key={half_typed.stem_key}
       class="title"
       aria-label="Stem's name"
       maxlength={max_name_size}
@@ -136,7 +134,7 @@ view StemHeader(index: Size, stem: Stem) {
     <label class="count">
       "Trees"
       <input
-        key={@stem_count}
+        key={half_typed.stem_key}
         inputmode="numeric"
         value="{stem.trees}"
         on.change={set_trees(value)}
