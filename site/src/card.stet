@@ -1,6 +1,6 @@
 // A crew can't weigh every cutting, so they get a card: lines in order of preference. At each cut
-// they take the first line that fits. This follows a card and scores it, and card_writer.stet writes
-// one.
+// they take the first line that fits. This file follows a card and scores it, and card_writer.stet
+// writes one.
 import ./harvest { CutStem }
 import ./job { max_stems }
 import ./line { Line, all_pay }

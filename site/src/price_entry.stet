@@ -1,4 +1,4 @@
-// What becomes of a price that's typed in the grid: it's saved, or else the page says that it wasn't.
+// What becomes of a price that's typed in the grid: it's saved, or the page says that it wasn't.
 import extra/data_table/grid
 import widgets/toasts
 import ./board

@@ -8,10 +8,12 @@ import ./entries { trees_in }
 import ./half_typed
 import ./marker { Marker }
 import ./outline { Scale }
+import ./remove_button { RemoveButton }
 import ./screens
 import ./stem { Defect, Stem, max_name_size }
+import ./stem_editor { stem_editor }
 import ./stem_edits
-import ./stem_fields { Defects, Remove, Taper, change_stem, report_lost_entry }
+import ./stem_fields { Defects, Taper }
 import ./stem_form { StemForm }
 import ./stem_picture { Legend, Ruler, StemPicture }
 import ./tree_count { TreeCount }
@@ -69,11 +71,11 @@ pub view Stand() {
 view OpenStem(index: Size) {
   live cut = desk.stems[index]
   live scale = Scale.fitting([@cut.profile])
+  live editor = stem_editor(index, @cut.profile.stem)
 
   fn mark(defect: Defect) {
-    problem =
-      change_stem(index, it => stem_edits.add_defect(it, defect.flaw, defect.from, defect.to))
-    if problem is some(reason) { toasts.show(reason, kind: :error) }
+    @editor.save(it => stem_edits.add_defect(it, defect.flaw, defect.from, defect.to))
+    if @editor.problem is some(reason) { toasts.show(reason, kind: :error) }
   }
 
   <div class="open">
@@ -101,15 +103,7 @@ view OpenStem(index: Size) {
 }
 
 view StemHeader(index: Size, stem: Stem) {
-  fn rename(name: Str) {
-    if name.is_blank() { return report_lost_entry(stem, "A stem needs a name.") }
-    desk.change(job => job.stems[index].name = name.trim())
-  }
-
-  fn set_trees(text: Str) {
-    trees = trees_in(text) catch refusal { return report_lost_entry(stem, refusal.reason) }
-    desk.change(job => job.stems[index].trees = trees)
-  }
+  live editor = stem_editor(index, stem)
 
   fn duplicate() {
     var twin = copy stem
@@ -129,7 +123,7 @@ view StemHeader(index: Size, stem: Stem) {
       aria-label="Stem's name"
       maxlength={max_name_size}
       value={stem.name}
-      on.change={rename(value)}
+      on.change={@editor.save_or_notify(it => stem_edits.rename(it, value))}
     />
     <label class="count">
       "Trees"
@@ -137,7 +131,7 @@ view StemHeader(index: Size, stem: Stem) {
         key={half_typed.stem_key}
         inputmode="numeric"
         value="{stem.trees}"
-        on.change={set_trees(value)}
+        on.change={@editor.save_or_notify(it => it.with_trees(trees_in(value)))}
       />
     </label>
     <Legend mill={desk.mill}/>
@@ -151,7 +145,7 @@ view StemHeader(index: Size, stem: Stem) {
       >
         <Icon name={icons.copy_plus}/>
       </button>
-      <Remove label="Remove stem" on.remove={remove()}/>
+      <RemoveButton label="Remove stem" on.remove={remove()}/>
     </div>
   </header>
 }

@@ -13,6 +13,14 @@ pub fn cone(name: Str, length: Position, butt: Diameter, top: Diameter) -> Stem 
   Stem.of(name, readings, []) else fail Refusal { reason: "A stem needs some length." }
 }
 
+pub fn rename(stem: Stem, name: Str) -> Stem {
+  if name.is_blank() { fail Refusal { reason: "A stem needs a name." } }
+
+  var renamed = copy stem
+  renamed.name = name.trim()
+  renamed
+}
+
 // A reading beyond the top makes the stem longer.
 pub fn add_reading(stem: Stem, reading: Reading) -> Stem {
   claim if succeeds { result.trees == stem.trees }

@@ -48,6 +48,7 @@ test "a stem keeps its trees through every edit" {
   var stem = rotten()
   stem.trees = 70
   expect [
+    rename(stem, "Larch"),
     add_reading(stem, Reading { at: 100, diameter: 390 }),
     change_reading(stem, 1, Reading { at: 500, diameter: 310 }),
     remove_reading(stem, 1),

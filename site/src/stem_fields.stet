@@ -1,51 +1,28 @@
 // The fields for a stem's taper and defects. Each entry is kept as the person leaves it.
 import icons { Icon }
-import widgets/toasts
-import ./desk
 import ./entries { Centimeters, Meters, Refusal, diameter_of, position_of }
+import ./remove_button { RemoveButton }
 import ./stem { Flaw, Profile, Reading, Stem }
+import ./stem_editor { stem_editor }
 import ./stem_edits
 import ./words
-
-// Returns the reason, if the change is refused.
-pub fn change_stem(index: Size, make_change: fn(Stem) -> Stem fails Refusal) -> Text? {
-  changed = make_change(desk.job.stems[index]) catch refusal { return refusal.reason }
-  desk.change(job => job.stems[index] = changed)
-  none
-}
-
-// A field saves as it's left, which may be for another stem or screen. So its refusal has to be
-// shown there, and name the stem.
-pub fn report_lost_entry(stem: Stem, reason: Str) {
-  toasts.show("{stem.name}'s entry wasn't kept. {reason}", kind: :error)
-}
 
 // A field that isn't optional would go back from a blank without a word.
 fn filled<T: Copy>(entry: T?) -> T { entry else fail Refusal { reason: "It can't be blank." } }
 
 pub view Taper(index: Size, profile: Profile) {
-  var problem: Text? = none
+  live editor = stem_editor(index, profile.stem)
   var new_at: Meters? = none
   var new_diameter: Centimeters? = none
-  var is_adding = false
-
-  fn apply(make_change: fn(Stem) -> Stem fails Refusal) {
-    @problem = change_stem(index, make_change)
-  }
-
-  fn enter(make_change: fn(Stem) -> Stem fails Refusal) {
-    apply(make_change)
-    if @problem is some(reason) { report_lost_entry(profile.stem, reason) }
-  }
 
   fn add() {
     (some(at), some(diameter)) = (@new_at, @new_diameter) else return
-    apply(it => stem_edits.add_reading(it, Reading {
+    is_added = @editor.save_new_row(it => stem_edits.add_reading(it, Reading {
       at: position_of(at),
       diameter: diameter_of(diameter),
     }))
 
-    if @problem is none { (@new_at, @new_diameter, @is_adding) = (none, none, false) }
+    if is_added { (@new_at, @new_diameter) = (none, none) }
     Window.focus("new-reading")
   }
 
@@ -63,7 +40,7 @@ pub view Taper(index: Size, profile: Profile) {
           aria-label="Place {row + 1}"
           disabled={row == 0}
           value={some(Meters.units(reading.at))}
-          on.change={enter(it => stem_edits.change_reading(it, row, Reading {
+          on.change={@editor.save_or_notify(it => stem_edits.change_reading(it, row, Reading {
             ..reading,
             at: position_of(filled(value)),
           }))}
@@ -72,15 +49,15 @@ pub view Taper(index: Size, profile: Profile) {
           inputmode="decimal"
           aria-label="Diameter {row + 1}"
           value={some(Centimeters.units(reading.diameter))}
-          on.change={enter(it => stem_edits.change_reading(it, row, Reading {
+          on.change={@editor.save_or_notify(it => stem_edits.change_reading(it, row, Reading {
             ..reading,
             diameter: diameter_of(filled(value)),
           }))}
         />
         if row > 0 and profile.stem.readings.size > 2 {
-          <Remove
+          <RemoveButton
             label="Remove diameter {row + 1}"
-            on.remove={apply(it => stem_edits.remove_reading(it, row))}
+            on.remove={@editor.save(it => stem_edits.remove_reading(it, row))}
           />
         }
       </div>
@@ -90,7 +67,7 @@ pub view Taper(index: Size, profile: Profile) {
         </p>
       }
     }
-    <NewRow stem={profile.stem} noun="diameter" is_begun={edit @is_adding} on.add={add()}>
+    <NewRow editor={@editor} noun="diameter" on.add={add()}>
       <input
         id="new-reading"
         inputmode="decimal"
@@ -107,30 +84,22 @@ pub view Taper(index: Size, profile: Profile) {
         value={edit @new_diameter}
       />
     </NewRow>
-    if @problem is some(reason) { <p class="alert danger" role="alert">{reason}</p> }
+    <Problem editor={@editor}/>
   </section>
 }
 
 pub view Defects(index: Size, stem: Stem) {
-  var problem: Text? = none
+  live editor = stem_editor(index, stem)
   var new_flaw = Flaw.rot
   var new_from: Meters? = none
   var new_to: Meters? = none
-  var is_adding = false
-
-  fn apply(make_change: fn(Stem) -> Stem fails Refusal) {
-    @problem = change_stem(index, make_change)
-  }
-
-  fn enter(make_change: fn(Stem) -> Stem fails Refusal) {
-    apply(make_change)
-    if @problem is some(reason) { report_lost_entry(stem, reason) }
-  }
 
   fn add() {
     (some(from), some(to)) = (@new_from, @new_to) else return
-    apply(it => stem_edits.add_defect(it, @new_flaw, position_of(from), position_of(to)))
-    if @problem is none { (@new_from, @new_to, @is_adding) = (none, none, false) }
+    is_added = @editor.save_new_row(
+      it => stem_edits.add_defect(it, @new_flaw, position_of(from), position_of(to))
+    )
+    if is_added { (@new_from, @new_to) = (none, none) }
   }
 
   <section class="panel defects" tabindex="-1">
@@ -144,7 +113,9 @@ pub view Defects(index: Size, stem: Stem) {
         <select
           aria-label="Defect {row + 1}"
           value={defect.flaw}
-          on.change={enter(it => stem_edits.change_defect(it, row, value, defect.from, defect.to))}
+          on.change={@editor.save_or_notify(
+            it => stem_edits.change_defect(it, row, value, defect.from, defect.to)
+          )}
         >
           <FlawOptions/>
         </select>
@@ -152,13 +123,15 @@ pub view Defects(index: Size, stem: Stem) {
           inputmode="decimal"
           aria-label="Start of defect {row + 1}"
           value={some(Meters.units(defect.from))}
-          on.change={enter(it => stem_edits.move_defect_start(it, row, position_of(filled(value))))}
+          on.change={@editor.save_or_notify(
+            it => stem_edits.move_defect_start(it, row, position_of(filled(value)))
+          )}
         />
         <input
           inputmode="decimal"
           aria-label="End of defect {row + 1}"
           value={some(Meters.units(defect.to))}
-          on.change={enter(
+          on.change={@editor.save_or_notify(
             it => stem_edits.change_defect(
               it,
               row,
@@ -168,13 +141,13 @@ pub view Defects(index: Size, stem: Stem) {
             )
           )}
         />
-        <Remove
+        <RemoveButton
           label="Remove defect {row + 1}"
-          on.remove={apply(it => stem_edits.remove_defect(it, row))}
+          on.remove={@editor.save(it => stem_edits.remove_defect(it, row))}
         />
       </div>
     }
-    <NewRow stem={stem} noun="defect" is_begun={edit @is_adding} on.add={add()}>
+    <NewRow editor={@editor} noun="defect" on.add={add()}>
       <select aria-label="New defect" value={edit @new_flaw}><FlawOptions/></select>
       <input
         inputmode="decimal"
@@ -191,38 +164,29 @@ pub view Defects(index: Size, stem: Stem) {
         value={edit @new_to}
       />
     </NewRow>
-    if @problem is some(reason) { <p class="alert danger" role="alert">{reason}</p> }
+    <Problem editor={@editor}/>
   </section>
 }
 
 // Unlike the rows above it, this isn't saved by being left.
-view NewRow(stem: Stem, noun: Str, edit is_begun: Bool, children: view(), on.add) {
-  task report_if_left {
-    _exit =
-      on_exit(() => if @is_begun { report_lost_entry(stem, "The new {noun} hadn't been added.") })
+view NewRow(editor: stem_editor, noun: Str, children: view(), on.add) {
+  task notify_if_left {
+    _exit = on_exit(() => editor.leave_new_row(noun))
 
+    // `on_exit` runs when this task ends. So it waits for ever, and only ends when the row goes.
     await until false
   }
 
-  <form class="entry" on.input={@is_begun = true} on.submit={on.add()}>
+  <form class="entry" on.input={editor.begin_new_row()} on.submit={on.add()}>
     children()
     <button class="icon" aria-label="Add {noun}" data-tip="Add"><Icon name={icons.plus}/></button>
   </form>
 }
 
-view FlawOptions() {
-  for flaw in Flaw.all { <option value={flaw.name}>{flaw.label}</option> }
+view Problem(editor: stem_editor) {
+  if editor.problem is some(reason) { <p class="alert danger" role="alert">{reason}</p> }
 }
 
-// The next row slides under the pointer, so the second click of a double click is ignored.
-pub view Remove(label: Str, on.remove) {
-  <button
-    type="button"
-    class="ghost icon"
-    aria-label={label}
-    data-tip="Remove"
-    on.click={if event.click_count < 2 { on.remove() }}
-  >
-    <Icon name={icons.trash_2}/>
-  </button>
+view FlawOptions() {
+  for flaw in Flaw.all { <option value={flaw.name}>{flaw.label}</option> }
 }
