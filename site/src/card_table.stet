@@ -35,7 +35,8 @@ pub view CardTable(card: Card) {
     data_table.column("defects", "Defects", sortable: false),
   ]
   live rows = List.filled_by(card.lines.size, place => row_for(card.mill, place, card.lines[place]))
-  live has_prices = card.mill.grades.any(grade => grade.prices.any(row => row.any(price => price > 0)))
+  live has_prices =
+    card.mill.grades.any(grade => grade.prices.any(row => row.any(price => price > 0)))
   live table = data_table.table(@rows, row => row.order, @columns, is_paged: false)
 
   <data_table.Table

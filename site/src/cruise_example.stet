@@ -2,7 +2,7 @@
 import fields
 import extra/data_table
 
-data Line {
+data SheetLine {
   stem: Text = "",
   trees: Text = "",
   at: Text,
@@ -11,14 +11,14 @@ data Line {
   to: Text = "",
 }
 
-Line is fields.Fields
+SheetLine is fields.Fields
 
-const lines: List<Line> = [
-  Line { stem: "Big", trees: "40", at: "0", diameter: "42", defect: "rot", to: "1.2" },
-  Line { at: "8", defect: "crook", to: "9" },
-  Line { at: "18", diameter: "12" },
-  Line { stem: "Small", trees: "250", at: "0", diameter: "30" },
-  Line { at: "14.5", diameter: "9.5" },
+const lines: List<SheetLine> = [
+  SheetLine { stem: "Big", trees: "40", at: "0", diameter: "42", defect: "rot", to: "1.2" },
+  SheetLine { at: "8", defect: "crook", to: "9" },
+  SheetLine { at: "18", diameter: "12" },
+  SheetLine { stem: "Small", trees: "250", at: "0", diameter: "30" },
+  SheetLine { at: "14.5", diameter: "9.5" },
 ]
 
 pub view CruiseExample() {

@@ -1,6 +1,7 @@
 // Reads the lines of a cruise sheet, each by itself, as they're pasted from a spreadsheet.
 import unicode
-import ./entries { Refusal, diameter_in, position_in, trees_in }
+import ./entries { diameter_from_text, position_from_text, trees_from_text }
+import ./refusal { Refusal }
 import ./stem { Defect, Flaw, Reading, max_name_size }
 import ./units { Position, Trees }
 
@@ -55,11 +56,11 @@ fn name_in(cell: Str, above: [Row], edit reasons: List<Text>) -> Text {
 
 // Every cell is read even if another is at fault, so that all the faults can be told at once.
 fn read_row(line: Int, name: Str, cells: [Str], edit reasons: List<Text>) -> Row {
-  trees = read_cell("Trees", cells[1], trees_in, edit reasons)
-  at = read_cell("At", cells[2], position_in, edit reasons)
-  diameter = read_cell("Diameter", cells[3], diameter_in, edit reasons)
-  flaw = read_cell("Defect", cells[4], flaw_in, edit reasons)
-  to = read_cell("To", cells[5], position_in, edit reasons)
+  trees = read_cell("Trees", cells[1], trees_from_text, edit reasons)
+  at = read_cell("At", cells[2], position_from_text, edit reasons)
+  diameter = read_cell("Diameter", cells[3], diameter_from_text, edit reasons)
+  flaw = read_cell("Defect", cells[4], flaw_from_text, edit reasons)
+  to = read_cell("To", cells[5], position_from_text, edit reasons)
   if cells[column_count..].any(cell => not cell.is_empty()) {
     reasons.push("There's something past the sixth column.")
   }
@@ -105,7 +106,7 @@ fn read_cell<T: Owned>(
   }
 }
 
-fn flaw_in(text: Str) -> Flaw {
+fn flaw_from_text(text: Str) -> Flaw {
   Flaw.from_name(text.lower_ascii())
     else fail Refusal { reason: "A defect has to be rot or crook." }
 }

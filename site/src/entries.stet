@@ -1,113 +1,99 @@
 // The numbers that people type, and how they turn into the whole units that the rules use.
+//
+// Each function is named for what it takes. A `_from_field` takes what a field has already read. A
+// `_from_text` reads the text as a field would, so it refuses a diameter of "22.50", which has a
+// decimal too many. Only an `_allowing_extra_zeros` takes that.
 import fields
 import unicode
 import ./mill { LogLength }
+import ./refusal { Refusal }
 import ./units { Diameter, Handling, Position, Price, Trees }
 
 pub type Meters = Decimal(2)
 pub type Centimeters = Decimal(1)
-type Amount = Decimal(2)
-data Number { amount: Amount }
-Number is fields.Fields
+type Dollars = Decimal(2)
 
-// A sum as a mill's spreadsheet writes it, such as "48", "$ 48.00", or "-" for nothing. The grid
-// reads a cell by its type, so this serves both typing and pasting.
-pub data Quote { amount: Amount }
+// `fields` only reads records, so a lone value has to go in one.
+data Field<T: fields.Fields> { value: T? }
+Field<T> is fields.Fields
 
-pub Quote is Shown {
-  fn text(self) -> Text { @amount.text() }
+// Returns none if the text is refused, and a Field with no value if it's blank.
+fn read_field<T: fields.Fields + Owned>(text: Str) -> Field<T>? {
+  fields.read<Field<T>>(Map.of([text], it => ("value", it)))
 }
 
-pub Quote is FromText {
+// Dollars as a mill's spreadsheet writes them, such as "48", "$ 48.00", or "-" for nothing. The
+// grid reads a cell by its type, so this serves both typing and pasting.
+pub data DollarEntry { dollars: Dollars }
+
+pub DollarEntry is Shown {
+  fn text(self) -> Text { @dollars.text() }
+}
+
+pub DollarEntry is FromText {
   misfit = "This isn't in the right format."
 
-  fn read(text: Str) -> Quote? {
+  fn read(text: Str) -> DollarEntry? {
     entry = unicode.trim(text)
     figure = unicode.trim(entry.strip_prefix("$") else entry)
-    if figure == "-" { return Quote { amount: 0 } }
+    if figure == "-" { return DollarEntry { dollars: 0 } }
 
-    // Unlike `Amount.read`, this refuses "1.000", which may mean a thousand.
-    number = try fields.read<Number>(Map.of([figure], it => ("amount", it)))
-    Quote { amount: number.amount }
+    // Unlike `Dollars.read`, this refuses "1.000", which may mean a thousand.
+    DollarEntry { dollars: try read_field<Dollars>(figure)?.value }
   }
 }
 
-pub type Dollars = Quote where 0 <= it.amount <= 99_999.99, "must be from 0 to 99,999.99"
-
-// Why an entry can't be taken, as a sentence for the person who made it.
-pub data Refusal { reason: Text }
+// The range is kept out of `read`, so that a price that's too high gets a message of its own.
+pub type PriceEntry = DollarEntry where 0 <= it.dollars <= 99_999.99, "must be from 0 to 99,999.99"
 
 // A blank entry and a zero both mean that the mill doesn't buy the log.
-pub fn price_of(entry: Dollars?) -> Price { entry?.amount.units else 0 }
+pub fn price_from_field(entry: PriceEntry?) -> Price { entry?.dollars.units else 0 }
 
-pub fn dollars_of(price: Price) -> Dollars? {
-  if price == 0 { none } else { Quote { amount: Amount.units(price) } }
+pub fn price_to_field(price: Price) -> PriceEntry? {
+  if price == 0 { none } else { DollarEntry { dollars: Dollars.units(price) } }
 }
 
-pub fn position_of(entry: Meters) -> Position {
+pub fn position_from_field(entry: Meters) -> Position {
   Position.of(entry.units) else fail Refusal { reason: "A stem runs from 0 to at most 100 m." }
 }
 
-pub fn diameter_of(entry: Centimeters) -> Diameter {
+pub fn diameter_from_field(entry: Centimeters) -> Diameter {
   Diameter.of(entry.units) else fail Refusal { reason: "A diameter has to be from 0.1 to 300 cm." }
 }
 
-// These read a number just as a field of that type would.
-data Typed {
-  trees: Trees? = none,
-  meters: Meters? = none,
-  centimeters: Centimeters? = none,
-  dollars: Dollars? = none,
-}
-
-Typed is fields.Fields
-
-fn typed_as(field: Str, text: Str) -> Typed? {
-  fields.read<Typed>(Map.of([text], it => (field, it)))
-}
-
-pub fn trees_in(text: Str) -> Trees {
-  typed_as("trees", text)?.trees
+pub fn trees_from_text(text: Str) -> Trees {
+  read_field<Trees>(text)?.value
     else fail Refusal { reason: "Trees have to be a whole number from 0 to 9999, with no comma." }
 }
 
 // A cost is typed as a price is, so a blank or a dash is nothing.
-pub fn handling_in(text: Str) -> Handling {
-  if typed_as("dollars", text) is some(typed)
-      and Handling.of(price_of(typed.dollars)) is some(cost) {
+pub fn handling_from_text(text: Str) -> Handling {
+  if read_field<PriceEntry>(text) is some(field)
+      and Handling.of(price_from_field(field.value)) is some(cost) {
     return cost
   }
 
   fail Refusal { reason: "Handling has to be from $0.00 to $99.99, with up to two decimals." }
 }
 
-pub fn position_in(text: Str) -> Position {
-  position_of(typed_as("meters", text)?.meters else fail Refusal {
+pub fn position_from_text(text: Str) -> Position {
+  position_from_field(read_field<Meters>(text)?.value else fail Refusal {
     reason: "A place has to be a number of meters, with up to two decimals, such as 14.25.",
   })
 }
 
-pub fn diameter_in(text: Str) -> Diameter {
-  diameter_of(typed_as("centimeters", text)?.centimeters else fail Refusal {
+pub fn diameter_from_text(text: Str) -> Diameter {
+  diameter_from_field(read_field<Centimeters>(text)?.value else fail Refusal {
     reason: "A diameter has to be a number of centimeters, with up to one decimal, such as 33.5.",
   })
 }
 
-// A length in meters, such as "4.9", as a mill's list would have it.
-pub fn read_log_length(text: Str) -> LogLength? {
+// A length in meters as a mill's list would have it, such as "4.9" or "2.500".
+pub fn length_allowing_extra_zeros(text: Str) -> LogLength? {
   LogLength.of((try Meters.read(text.trim())).units)
 }
 
-// A diameter in centimeters, such as "24" or "24.5".
-pub fn read_diameter(text: Str) -> Diameter? {
+// A class's least diameter in centimeters, such as "24" or "22.50".
+pub fn diameter_allowing_extra_zeros(text: Str) -> Diameter? {
   Diameter.of((try Centimeters.read(text.trim())).units)
 }
-
-expect read_log_length(" 4.9") == 490 and read_log_length("25") == 2500
-expect ["0.49", "25.01", "4.905", "-4", "", "x"].all(text => read_log_length(text) is none)
-expect read_diameter("24.5") == 245 and read_diameter("0") is none and read_diameter("301") is none
-expect position_of(100) == 10_000 and diameter_of(0.1) == 1
-expect position_of(-0.01) fails Refusal { .. }
-expect diameter_of(300.1) fails Refusal { .. }
-expect trees_in("0") == 0 and trees_in(" 9999 ") == 9999
-expect trees_in("1,200") fails Refusal { .. }

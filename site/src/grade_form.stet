@@ -3,8 +3,9 @@ import widgets/combobox { MultiSelect, Option }
 import widgets/dialog
 import ./board
 import ./desk
-import ./entries { Refusal, read_diameter, read_log_length }
+import ./entries { diameter_allowing_extra_zeros, length_allowing_extra_zeros }
 import ./mill { Grade, max_classes, max_grades, max_lengths }
+import ./refusal { Refusal }
 import ./stem { Flaw }
 import ./words
 
@@ -98,9 +99,9 @@ fn chips(texts: [Text]) -> List<Option> { texts.map(text => Option { value: text
 
 fn read_layout(name: Str, forbids: [Flaw], lengths: [Option], classes: [Option]) -> Grade {
   if name.is_blank() { fail Refusal { reason: "Give the grade a name." } }
-  columns = lengths.map(chip => read_log_length(chip.value)
+  columns = lengths.map(chip => length_allowing_extra_zeros(chip.value)
     else fail Refusal { reason: "“{chip.value}” isn't a length from 0.5 to 25 m." })
-  rows = classes.map(chip => read_diameter(chip.value)
+  rows = classes.map(chip => diameter_allowing_extra_zeros(chip.value)
     else fail Refusal { reason: "“{chip.value}” isn't a diameter from 0.1 to 300 cm." })
 
   Grade.blank(name.trim(), forbids, columns, rows) else fail Refusal {

@@ -1,7 +1,7 @@
 // All that the contractor has typed in. It's what is saved, and what Undo goes back through.
 import json { Json }
-import ./entries { Refusal }
 import ./mill { Mill }
+import ./refusal { Refusal }
 import ./stem { Stem }
 import ./words
 

@@ -1,7 +1,7 @@
 // A dialog for what applies to every grade: the mill's name, the saw, the trim and the handling.
 import widgets/dialog
 import ./desk
-import ./entries { dollars_of, handling_in }
+import ./entries { handling_from_text, price_to_field }
 import ./mill { Kerf, Trim }
 
 pub view MillForm(on.close) {
@@ -9,12 +9,12 @@ pub view MillForm(on.close) {
   var name = desk.mill.name
   var kerf: Kerf? = desk.mill.kerf
   var trim: Trim? = desk.mill.trim
-  var handling = dollars_of(desk.mill.handling)?.text() else "0.00"
+  var handling = price_to_field(desk.mill.handling)?.text() else "0.00"
   var problem: Text? = none
 
   fn save() {
     (some(width), some(extra)) = (@kerf, @trim) else return
-    cost = handling_in(@handling) catch refusal {
+    cost = handling_from_text(@handling) catch refusal {
       @problem = refusal.reason
       return
     }

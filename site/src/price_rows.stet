@@ -2,7 +2,7 @@
 import fields
 import extra/data_table
 import extra/data_table { Column }
-import ./entries { Dollars, dollars_of, price_of }
+import ./entries { PriceEntry, price_from_field, price_to_field }
 import ./mill { Grade, max_lengths }
 import ./units { Price }
 import ./words
@@ -11,18 +11,18 @@ import ./words
 pub data PriceRow {
   row: Size,
   class: Text,
-  a: Dollars?,
-  b: Dollars?,
-  c: Dollars?,
-  d: Dollars?,
-  e: Dollars?,
-  f: Dollars?,
-  g: Dollars?,
-  h: Dollars?,
-  i: Dollars?,
-  j: Dollars?,
-  k: Dollars?,
-  l: Dollars?,
+  a: PriceEntry?,
+  b: PriceEntry?,
+  c: PriceEntry?,
+  d: PriceEntry?,
+  e: PriceEntry?,
+  f: PriceEntry?,
+  g: PriceEntry?,
+  h: PriceEntry?,
+  i: PriceEntry?,
+  j: PriceEntry?,
+  k: PriceEntry?,
+  l: PriceEntry?,
 }
 
 pub PriceRow is fields.Fields
@@ -31,14 +31,14 @@ const letters: [Str; max_lengths] = ["a", "b", "c", "d", "e", "f", "g", "h", "i"
 
 pub fn price_rows(grade: Grade) -> List<PriceRow> {
   List.filled_by(grade.classes.size, row => {
-    padded = grade.prices[row].map(dollars_of) + List.filled(max_lengths, none)
+    padded = grade.prices[row].map(price_to_field) + List.filled(max_lengths, none)
     [a, b, c, d, e, f, g, h, i, j, k, l, ..] = padded else panic("it's padded to twelve")
     PriceRow { row, class: words.class_name(grade, row), a, b, c, d, e, f, g, h, i, j, k, l }
   })
 }
 
 pub fn PriceRow.price(self, column: Size) -> Price {
-  price_of([@a, @b, @c, @d, @e, @f, @g, @h, @i, @j, @k, @l][column])
+  price_from_field([@a, @b, @c, @d, @e, @f, @g, @h, @i, @j, @k, @l][column])
 }
 
 // Returns the length that a field is for, or none for the row's heading.

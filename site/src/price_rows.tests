@@ -12,7 +12,7 @@ test "each of twelve lengths keeps its own price on the way to the table and bac
   row = price_rows(grade)[0]
   for column, heading in columns(grade)[1..] {
     shown = fields.values(row).first_where(it => it.name == heading.field)?.text else ""
-    expect shown == (dollars_of(grade.prices[0][column])?.text() else "")
+    expect shown == (price_to_field(grade.prices[0][column])?.text() else "")
     expect column_of(heading.field) == column and row.price(column) == column * 7_05
   }
 }

@@ -4,7 +4,7 @@ import widgets/toasts
 import ./cruise_form { CruiseForm }
 import ./cut_list { CutList }
 import ./desk
-import ./entries { trees_in }
+import ./entries { trees_from_text }
 import ./half_typed
 import ./marker { Marker }
 import ./outline { Scale }
@@ -131,7 +131,7 @@ view StemHeader(index: Size, stem: Stem) {
         key={half_typed.stem_key}
         inputmode="numeric"
         value="{stem.trees}"
-        on.change={@editor.save_or_notify(it => it.with_trees(trees_in(value)))}
+        on.change={@editor.save_or_notify(it => it.with_trees(trees_from_text(value)))}
       />
     </label>
     <Legend mill={desk.mill}/>

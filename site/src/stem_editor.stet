@@ -1,7 +1,7 @@
 // Saves what's entered for one stem, or else says why it wasn't saved.
 import widgets/toasts
 import ./desk
-import ./entries { Refusal }
+import ./refusal { Refusal }
 import ./stem { Stem }
 
 // Each group of the stem's controls has its own editor, so that a refusal is shown beside them.

@@ -1,5 +1,5 @@
 // The changes that can be made to a stem. Each returns the new stem, or fails and says why not.
-import ./entries { Refusal }
+import ./refusal { Refusal }
 import ./stem { Defect, Flaw, Reading, Stem }
 import ./units { Diameter, Position }
 import ./words

@@ -1,6 +1,7 @@
 // The fields for a stem's taper and defects. Each entry is kept as the person leaves it.
 import icons { Icon }
-import ./entries { Centimeters, Meters, Refusal, diameter_of, position_of }
+import ./entries { Centimeters, Meters, diameter_from_field, position_from_field }
+import ./refusal { Refusal }
 import ./remove_button { RemoveButton }
 import ./stem { Flaw, Profile, Reading, Stem }
 import ./stem_editor { stem_editor }
@@ -18,8 +19,8 @@ pub view Taper(index: Size, profile: Profile) {
   fn add() {
     (some(at), some(diameter)) = (@new_at, @new_diameter) else return
     is_added = @editor.save_new_row(it => stem_edits.add_reading(it, Reading {
-      at: position_of(at),
-      diameter: diameter_of(diameter),
+      at: position_from_field(at),
+      diameter: diameter_from_field(diameter),
     }))
 
     if is_added { (@new_at, @new_diameter) = (none, none) }
@@ -42,7 +43,7 @@ pub view Taper(index: Size, profile: Profile) {
           value={some(Meters.units(reading.at))}
           on.change={@editor.save_or_notify(it => stem_edits.change_reading(it, row, Reading {
             ..reading,
-            at: position_of(filled(value)),
+            at: position_from_field(filled(value)),
           }))}
         />
         <input
@@ -51,7 +52,7 @@ pub view Taper(index: Size, profile: Profile) {
           value={some(Centimeters.units(reading.diameter))}
           on.change={@editor.save_or_notify(it => stem_edits.change_reading(it, row, Reading {
             ..reading,
-            diameter: diameter_of(filled(value)),
+            diameter: diameter_from_field(filled(value)),
           }))}
         />
         if row > 0 and profile.stem.readings.size > 2 {
@@ -97,7 +98,7 @@ pub view Defects(index: Size, stem: Stem) {
   fn add() {
     (some(from), some(to)) = (@new_from, @new_to) else return
     is_added = @editor.save_new_row(
-      it => stem_edits.add_defect(it, @new_flaw, position_of(from), position_of(to))
+      it => stem_edits.add_defect(it, @new_flaw, position_from_field(from), position_from_field(to))
     )
     if is_added { (@new_from, @new_to) = (none, none) }
   }
@@ -124,7 +125,7 @@ pub view Defects(index: Size, stem: Stem) {
           aria-label="Start of defect {row + 1}"
           value={some(Meters.units(defect.from))}
           on.change={@editor.save_or_notify(
-            it => stem_edits.move_defect_start(it, row, position_of(filled(value)))
+            it => stem_edits.move_defect_start(it, row, position_from_field(filled(value)))
           )}
         />
         <input
@@ -137,7 +138,7 @@ pub view Defects(index: Size, stem: Stem) {
               row,
               defect.flaw,
               defect.from,
-              position_of(filled(value)),
+              position_from_field(filled(value)),
             )
           )}
         />

@@ -1,7 +1,7 @@
 // A dialog that starts a stem from its length and its two ends.
 import widgets/dialog
 import ./desk
-import ./entries { Centimeters, Meters, diameter_of, position_of }
+import ./entries { Centimeters, Meters, diameter_from_field, position_from_field }
 import ./screens
 import ./stem { max_name_size }
 import ./stem_edits
@@ -18,9 +18,9 @@ pub view StemForm(on.close) {
     title = if @name.is_blank() { desk.job.next_stem_name() } else { @name.trim() }
     stem = stem_edits.cone(
       title,
-      position_of(meters),
-      diameter_of(large),
-      diameter_of(small),
+      position_from_field(meters),
+      diameter_from_field(large),
+      diameter_from_field(small),
     ) catch refusal {
       @problem = refusal.reason
       return
