@@ -1,13 +1,13 @@
 // A crew can't weigh every cutting, so they get a card: lines in order of preference. At each cut
 // they take the first line that fits. This file follows a card and scores it, and card_writer.stet
 // writes one.
-import ./harvest { CutStem }
 import ./job { max_stems }
 import ./line { Line, all_pay }
 import ./logs { Log, a_cutting_is_bounded, is_cutting, max_stem_cents, total_value, worth }
 import ./mill { Mill }
 import ./paying { a_thick_enough_log_pays }
 import ./stem { Profile }
+import ./tickets { CutStem }
 import ./units { Position, max_trees }
 
 // A card is for one price list, and no card can be made with a line that doesn't pay at it.

@@ -1,13 +1,15 @@
 // Chooses the lines of the crew's card, and their order. It goes by rules of thumb, so the card may
 // not be the best there is.
+import ./area { Area }
 import ./card { Card }
-import ./harvest { Area, CutStem, tally }
 import ./job { max_stems }
 import ./line { Line, all_pay, shadows }
 import ./logs { Log, is_sound, max_stem_cents, payment, smalian }
 import ./mill { Cell, Grade, Mill }
 import ./paying { is_paying_size, least_paying }
+import ./sale { tally }
 import ./stem { Profile }
+import ./tickets { CutStem }
 import ./units { Diameter, Price, max_trees }
 
 part proofs/card_writer

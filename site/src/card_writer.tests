@@ -1,9 +1,10 @@
 import ./fixtures { Draw, cone, pole, small_mill }
-import ./harvest { cut_stem, total_lengths }
 import ./logs { log_at }
 import ./rise { Target, raised }
+import ./sale { total_lengths }
 import ./sample { sample_job }
 import ./stem { Defect }
+import ./tickets { cut_stem }
 import ./units { Position }
 
 fn card_for(mill: Mill, profiles: [Profile]) -> Card {

@@ -3,10 +3,10 @@ import fields
 import extra/data_table
 import ./doubt_note { DoubtNote }
 import ./doubts { Doubt }
-import ./harvest { CutStem }
 import ./mill { Mill }
 import ./pieces { add_up }
 import ./stem_picture { log_name }
+import ./tickets { CutStem }
 import ./words
 
 data Row {

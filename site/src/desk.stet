@@ -1,11 +1,11 @@
 // The page's state: the job, which is saved as it changes, and how its stems are cut.
 import storage
 import extra/undo
-import ./harvest { CutStem, cut_stem }
 import ./job { Job }
 import ./mill { Mill }
 import ./sample { blank_job, sample_job }
 import ./stem { Profile }
+import ./tickets { CutStem, cut_stem }
 
 live saved = storage.slot("job", sample_job(), on.outside_change: forget_history())
 live saved_number = storage.slot("job-number", 0, shows_notice: false)

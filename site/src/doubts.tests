@@ -1,13 +1,13 @@
 import random
 import test_tabs { BrowserTab, css, open_tab }
 import ./fixtures { necked }
-import ./harvest { cut_stem }
 import ./job { Job }
 import ./logs { Log }
 import ./mill { Mill }
 import ./page_helpers { open_job, show_grade, type_price }
 import ./sample { sample_job }
 import ./stem { Profile, Reading, Stem }
+import ./tickets { cut_stem }
 import ./words
 
 with test_tabs

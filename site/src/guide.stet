@@ -5,9 +5,10 @@ import ./card_table { CardTable }
 import ./card_writer { write_card }
 import ./desk
 import ./doubt_note { DoubtNote }
-import ./harvest { CutStem, tally }
 import ./outline { Scale }
+import ./sale { tally }
 import ./stem_picture { StemPicture, log_name }
+import ./tickets { CutStem }
 import ./tree_count { TreeCount }
 import ./words
 

@@ -1,11 +1,12 @@
 // The logs that the best cuts produce, in a grid that matches the prices.
 import fields
 import extra/data_table
+import ./area { Area }
 import ./board
 import ./desk
-import ./harvest { Area, Tally, tally }
 import ./mill { Cell }
 import ./price_rows { column_of, columns }
+import ./sale { Tally, tally }
 import ./words
 
 table Measure | label: Str | caption: Str {

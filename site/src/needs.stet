@@ -1,11 +1,12 @@
 // Says how far the price of each uncut length, and of the picked cell, would have to rise.
 import widgets/toasts
+import ./area { Area }
 import ./board
 import ./desk
-import ./harvest { Area, tally }
 import ./ladder { Rung, Threshold, rungs }
 import ./mill { Cell }
 import ./rise { Target, is_beyond_price, least_rise, raised }
+import ./sale { tally }
 import ./words
 
 pub view Needs() {

@@ -1,15 +1,16 @@
 // The grades' tabs, and the chosen grade's prices.
 import icons { Icon }
 import widgets/tabs
+import ./area { Area }
 import ./board
 import ./desk
 import ./grade_form { GradeForm }
 import ./half_typed
-import ./harvest { Area, tally }
 import ./log_grid { LogGrid }
 import ./mill { max_grades }
 import ./needs { Needs, PickedCell }
 import ./price_grid { PriceGrid }
+import ./sale { tally }
 import ./words
 
 type Form = closed | adding | editing

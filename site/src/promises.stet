@@ -2,11 +2,11 @@
 import ./card { paying_lines_cut_paying_logs }
 import ./card_writer { write_card }
 import ./cutting { best_cuts }
-import ./harvest { CutStem }
 import ./job { max_stems }
 import ./logs { Log, is_cutting, payment, worth }
 import ./mill { Cell, Mill, has_same_rules }
 import ./stem { Profile }
+import ./tickets { CutStem }
 import ./units { Handling, Position }
 
 // No centimeter of a log is in a defect that its grade forbids.

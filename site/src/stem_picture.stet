@@ -1,7 +1,9 @@
 // A stem drawn to scale, with its logs, its waste and its defects.
-import ./harvest { Area, CutStem, Mark, Ticket }
+import ./area { Area }
+import ./marks { Mark }
 import ./mill { Mill }
 import ./outline { Scale }
+import ./tickets { CutStem, Ticket }
 import ./words
 
 // Logs that are sold in the `marked` part of the price list stand out.

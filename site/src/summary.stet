@@ -1,8 +1,8 @@
 // The mill's name and settings, beside what the whole sale comes to.
 import icons { Icon }
 import ./desk
-import ./harvest { at_risk }
 import ./mill_form { MillForm }
+import ./sale { at_risk }
 import ./totals { Totals }
 import ./words
 

@@ -1,6 +1,6 @@
 // What the whole sale comes to.
 import ./desk
-import ./harvest { tally, total_handling, total_lengths, total_trees }
+import ./sale { tally, total_handling, total_lengths, total_trees }
 import ./words
 
 pub view Totals() {

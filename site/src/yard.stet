@@ -1,10 +1,12 @@
 // Every sample stem, cut for its best value.
+import ./area { Area }
 import ./board
 import ./desk
-import ./harvest { Area, CutStem, Mark }
+import ./marks { Mark, marks_of }
 import ./outline { Scale }
-import ./stem_picture { EarlierCuts, Legend, Ruler, StemPicture }
 import ./screens
+import ./stem_picture { EarlierCuts, Legend, Ruler, StemPicture }
+import ./tickets { CutStem }
 import ./tree_count { TreeCount }
 import ./words
 
@@ -64,6 +66,6 @@ view StemRow(index: Size, cut: CutStem, scale: Scale) {
 fn cuts_before_edit(cut: CutStem) -> List<Mark>? {
   earlier = try desk.earlier
   was = try earlier.stems.first_where(it => it.profile.stem == cut.profile.stem)
-  marks = was.marks(earlier.mill, desk.mill)
-  if marks == cut.marks(desk.mill, desk.mill) { none } else { marks }
+  marks = marks_of(was, earlier.mill, desk.mill)
+  if marks == marks_of(cut, desk.mill, desk.mill) { none } else { marks }
 }
