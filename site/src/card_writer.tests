@@ -1,6 +1,6 @@
 import ./fixtures { Draw, cone, pole, small_mill }
 import ./logs { log_at }
-import ./rise { Target, raised }
+import ./rise { raised }
 import ./sale { total_lengths }
 import ./sample { sample_job }
 import ./stem { Defect }
@@ -204,7 +204,7 @@ test "whichever length of the sample is raised, the card keeps 95% of the best v
   set_time_limit(120s)
   (mill, grade, rise) = (sample_job().mill, each(0..3), each(20_00, 40_00, 60_00, 150_00))
   for column in 0..mill.grades[grade].lengths.size {
-    expect share_kept(raised(mill, Target { grade, column }, rise)) >= 950
+    expect share_kept(raised(mill, Area { grade, column }, rise)) >= 950
   }
 }
 

@@ -5,14 +5,14 @@ import ./board
 import ./desk
 import ./ladder { Rung, Threshold, rungs }
 import ./mill { Cell }
-import ./rise { Target, is_beyond_price, least_rise, raised }
+import ./rise { is_beyond_price, is_raised, least_rise, raised }
 import ./sale { tally }
 import ./words
 
 pub view Needs() {
   live uncut = List
-    .filled_by(board.rules.lengths.size, column => Target { grade: board.grade, column })
-    .filter(it => tally(desk.stems, area: Area { grade: it.grade, column: it.column }).logs == 0)
+    .filled_by(board.rules.lengths.size, column => Size(column))
+    .filter(column => tally(desk.stems, area: Area { grade: board.grade, column }).logs == 0)
 
   <section class="panel needs" tabindex="-1">
     <header>
@@ -29,8 +29,12 @@ pub view Needs() {
         <p class="muted">"Every length of this grade is being cut."</p>
       }
       <div class="lengths">
-        for target in @uncut key (target.grade, target.column) {
-          <Need target={target} class="length"/>
+        for column in @uncut key (board.grade, column) {
+          <Need
+            target={Area { grade: board.grade, column }}
+            name={length_name(column)}
+            class="length"
+          />
         }
       </div>
     }
@@ -52,13 +56,12 @@ pub view PickedCell() {
 
 view Picked(cell: Cell) {
   live sold = tally(desk.stems, area: Area.of(cell))
-  live target = Target { grade: cell.grade, column: cell.column, row: cell.row }
 
   if @sold.logs == 0 {
-    <Need target={@target} class="picked"/>
+    <Need target={Area.of(cell)} name={cell_name(cell)} class="picked"/>
   } else {
     <div class="picked">
-      <h3>{name_of(@target)}</h3>
+      <h3>{cell_name(cell)}</h3>
       <p>
         "{@sold.logs.with_noun("log", "logs")}, {words.cubic_meters(@sold.liters)} m³, "
         "{words.money(@sold.value)}. Outlined on the stems below."
@@ -70,7 +73,7 @@ view Picked(cell: Cell) {
 // The least rise of each stem that has one, and whether all the stems are beyond any price.
 data Findings { thresholds: List<Threshold> = [], is_hopeless: Bool = true }
 
-view Need(target: Target, ...div) {
+view Need(target: Area, name: Str, ...div) {
   var findings: Findings? = none
 
   // This takes several recuts of every stem, so it pauses now and then to let the person type.
@@ -101,38 +104,39 @@ view Need(target: Target, ...div) {
   }
 
   <div class="need" ...>
-    <h3>{name_of(target)}</h3>
+    <h3>{name}</h3>
     if @findings is some(known) {
-      <Answer target={target} thresholds={known.thresholds} is_hopeless={known.is_hopeless}/>
+      <Answer
+        target={target}
+        name={name}
+        thresholds={known.thresholds}
+        is_hopeless={known.is_hopeless}
+      />
     } else {
       <p class="muted">"Recutting…"</p>
     }
   </div>
 }
 
-view Answer(target: Target, thresholds: [Threshold], is_hopeless: Bool) {
+view Answer(target: Area, name: Str, thresholds: [Threshold], is_hopeless: Bool) {
   live steps = rungs(thresholds)
 
   if @steps.first() is some(first) {
     <strong class="rise">{words.money_change(first.rise)}</strong>
-    <button
-      class="small primary"
-      aria-label="Raise {name_of(target)}"
-      on.click={raise(target, first)}
-    >
+    <button class="small primary" aria-label="Raise {name}" on.click={raise(target, name, first)}>
       "Raise"
     </button>
     <p class="first">"{first_to_change(thresholds, first)} would give it first."</p>
     if @steps.size > 1 {
       <div class="more">
         for rung in @steps[1..] key rung.rise {
-          <button class="small" on.click={raise(target, rung)}>
+          <button class="small" on.click={raise(target, name, rung)}>
             "{rung.trees.with_noun("tree", "trees")} at {words.money_change(rung.rise)}"
           </button>
         }
       </div>
     }
-  } else if not desk.mill.cells_of(target.grade).any(cell => target.covers(desk.mill, cell)) {
+  } else if not desk.mill.cells_of(board.grade).any(cell => is_raised(desk.mill, target, cell)) {
     <p>"It has no prices yet."</p>
   } else if is_hopeless {
     <p>"No price would get this from these stems."</p>
@@ -147,13 +151,13 @@ fn first_to_change(thresholds: [Threshold], first: Rung) -> Text {
   only.stem
 }
 
-fn raise(target: Target, rung: Rung) {
+fn raise(target: Area, name: Str, rung: Rung) {
   desk.change(job => job.mill = raised(job.mill, target, rung.rise))
-  toasts.show("Raised {name_of(target)} by {words.money(rung.rise)} per m³.")
+  toasts.show("Raised {name} by {words.money(rung.rise)} per m³.")
 }
 
-fn name_of(target: Target) -> Text {
-  grade = desk.mill.grades[target.grade]
-  length = "{words.meters(grade.lengths[target.column])} m"
-  if target.row is some(row) { "{length} at {words.class_name(grade, row)}" } else { length }
+fn length_name(column: Size) -> Text { "{words.meters(board.rules.lengths[column])} m" }
+
+fn cell_name(cell: Cell) -> Text {
+  "{length_name(cell.column)} at {words.class_name(board.rules, cell.row)}"
 }

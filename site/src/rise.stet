@@ -1,36 +1,28 @@
 // How far a price has to rise before it earns more to cut a log that's being passed over.
+import ./area { Area }
 import ./cutting { best_cuts, is_best }
 import ./logs { Log, is_cutting, is_sound, payment, total_value, worth }
-import ./mill { Cell, Grade, Mill, has_same_rules, max_classes }
+import ./mill { Cell, Grade, Mill, has_same_rules }
 import ./promises { raising_prices_never_lowers_the_value }
 import ./stem { Profile }
 import ./units { Price, max_length, max_price }
 
 part proofs/rise
 
-// The prices to raise: one cell, or with no row, each cell of a length that isn't blank.
-pub data Target { grade: Size, column: Size, row: Size? = none }
-
-pub fn Target.covers(self, mill: Mill, cell: Cell) -> Bool {
-  mill.has(cell)
-    and cell.grade == @grade
-    and cell.column == @column
-    and if @row is some(row) { cell.row == row } else { mill.price(cell) > 0 }
+// The `target` of a rise is one length or one cell. Raising a length skips its blank cells, but a
+// blank cell can be raised alone.
+pub fn is_raised(mill: Mill, target: Area, cell: Cell) -> Bool {
+  mill.has(cell) and target.has(cell) and (target.row is not none or mill.price(cell) > 0)
 }
 
-// Unlike `covers`, this includes a length's blank cells.
-fn Target.names(self, cell: Cell) -> Bool {
-  cell.grade == @grade and cell.column == @column and (@row is none or @row == cell.row)
-}
-
-pub fn raised(mill: Mill, target: Target, rise: Price) -> Mill {
+pub fn raised(mill: Mill, target: Area, rise: Price) -> Mill {
   claim has_same_rules(result, mill)
   claim every cell: Cell { result.price(cell) == raised_price(mill, target, rise, cell) }
 
   // The price list only changes where it was asked to, and no price goes down.
   claim every cell: Cell {
-    if cell.grade != target.grade
-        or cell.column != target.column
+    if (target.grade else cell.grade) != cell.grade
+        or (target.column else cell.column) != cell.column
         or (target.row else cell.row) != cell.row {
       result.price(cell) == mill.price(cell)
     }
@@ -45,36 +37,23 @@ pub fn raised(mill: Mill, target: Target, rise: Price) -> Mill {
     if target.row is none and mill.price(cell) == 0 { result.price(cell) == 0 }
   }
 
-  grades = List.filled_by(mill.grades.size, grade => {
-    rules = mill.grades[grade]
-    prices = List.filled_by(
-      rules.classes.size,
-      row => List.filled_by(rules.lengths.size, column => raised_price(mill, target, rise, Cell {
-        grade,
-        row,
-        column,
-      })),
-    )
-    Grade { ..rules, prices }
-  })
-
-  Mill { ..mill, grades }
+  with_prices(mill, cell => raised_price(mill, target, rise, cell))
 }
 
-fn raised_price(mill: Mill, target: Target, rise: Price, cell: Cell) -> Price {
+fn raised_price(mill: Mill, target: Area, rise: Price, cell: Cell) -> Price {
   price = mill.price(cell)
-  if target.covers(mill, cell) { min(price + rise, max_price) } else { price }
+  if is_raised(mill, target, cell) { min(price + rise, max_price) } else { price }
 }
 
 // Whether the rise makes the stem worth more than it is now.
-pub spec fn earns_more(mill: Mill, profile: Profile, target: Target, rise: Price) -> Bool {
+pub spec fn earns_more(mill: Mill, profile: Profile, target: Area, rise: Price) -> Bool {
   higher = raised(mill, target, rise)
   worth(higher, profile, best_cuts(higher, profile))
     > worth(mill, profile, best_cuts(mill, profile))
 }
 
 // Returns the least rise that earns more, to the cent, or none if no rise would.
-pub fn least_rise(mill: Mill, profile: Profile, target: Target) -> Price? {
+pub fn least_rise(mill: Mill, profile: Profile, target: Area) -> Price? {
   claim (result is none) == not earns_more(mill, profile, target, max_price)
   claim if result is some(rise) {
     rise > 0
@@ -108,7 +87,7 @@ pub fn least_rise(mill: Mill, profile: Profile, target: Target) -> Price? {
 }
 
 // Whether the stem would be worth no more whatever the target paid, even in its blank cells.
-pub fn is_beyond_price(mill: Mill, profile: Profile, target: Target) -> Bool {
+pub fn is_beyond_price(mill: Mill, profile: Profile, target: Area) -> Bool {
   claim result == every other: Mill {
     if is_repriced(other, mill, target) {
       worth(other, profile, best_cuts(other, profile))
@@ -132,37 +111,40 @@ pub fn is_beyond_price(mill: Mill, profile: Profile, target: Target) -> Bool {
   better_cuts(dearest, profile, total_value(mill, profile, best_cuts(mill, profile))) is none
 }
 
-fn at_top_price(mill: Mill, target: Target) -> Mill {
+fn at_top_price(mill: Mill, target: Area) -> Mill {
   claim has_same_rules(result, mill)
   claim every cell: Cell {
     result.price(cell)
-      == if mill.has(cell) and target.names(cell) { max_price } else { mill.price(cell) }
+      == if mill.has(cell) and target.has(cell) { max_price } else { mill.price(cell) }
   }
 
-  var dearest = copy mill
-  for row in 0..max_classes {
-    invariant every cell: Cell {
-      dearest.price(cell)
-        == if mill.has(cell) and target.names(cell) and cell.row < row {
-          max_price
-        } else {
-          mill.price(cell)
-        }
-    }
-
-    cell = Cell { grade: target.grade, row, column: target.column }
-    if target.names(cell) { dearest.set_price(cell, max_price) }
-  }
-
-  dearest
+  with_prices(mill, cell => if target.has(cell) { max_price } else { mill.price(cell) })
 }
 
-// The two mills differ only in the prices of the target's length, or of its one cell.
-pub spec fn is_repriced(other: Mill, mill: Mill, target: Target) -> Bool {
+fn with_prices(mill: Mill, price_of: fn(Cell) -> Price) -> Mill {
+  claim has_same_rules(result, mill)
+  claim every cell: Cell {
+    result.price(cell) == if mill.has(cell) { price_of(cell) } else { 0 }
+  }
+
+  grades = List.filled_by(mill.grades.size, grade => {
+    rules = mill.grades[grade]
+    prices = List.filled_by(
+      rules.classes.size,
+      row => List.filled_by(rules.lengths.size, column => price_of(Cell { grade, row, column })),
+    )
+    Grade { ..rules, prices }
+  })
+
+  Mill { ..mill, grades }
+}
+
+// The two mills differ only in the prices of the target's cells.
+pub spec fn is_repriced(other: Mill, mill: Mill, target: Area) -> Bool {
   has_same_rules(other, mill) and every cell: Cell {
     other.price(cell) == mill.price(cell)
       or (cell.grade, cell.column, cell.row)
-        == (target.grade, target.column, target.row else cell.row)
+        == (target.grade else cell.grade, target.column else cell.column, target.row else cell.row)
   }
 }
 
@@ -175,7 +157,7 @@ fn better_cuts(mill: Mill, profile: Profile, value: Int) -> List<Log>? {
 }
 
 // The least rise at which these same logs would earn more than `value`.
-fn break_even(mill: Mill, profile: Profile, target: Target, logs: [Log], value: Int) -> Price {
+fn break_even(mill: Mill, profile: Profile, target: Area, logs: [Log], value: Int) -> Price {
   require logs.size <= max_length
 
   var low: Price = 0, high: Price = max_price

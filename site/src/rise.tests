@@ -1,10 +1,10 @@
 import ./fixtures { Draw, pole, small_mill }
 import ./stem { Defect }
 
-const four_meters = Target { grade: 0, column: 1 }
+const four_meters = Area { grade: 0, column: 1 }
 
-fn is_cut(mill: Mill, profile: Profile, target: Target, rise: Price) -> Bool {
-  best_cuts(raised(mill, target, rise), profile).any(log => target.covers(mill, log.cell))
+fn is_cut(mill: Mill, profile: Profile, target: Area, rise: Price) -> Bool {
+  best_cuts(raised(mill, target, rise), profile).any(log => is_raised(mill, target, log.cell))
 }
 
 test "the rise is what it takes to beat the present cuts by a cent" {
@@ -38,7 +38,7 @@ test "raising a length leaves its blank cells blank, but a blank cell can be rai
   mill.set_price(Cell { grade: 0, row: 0, column: 1 }, 0)
   expect raised(mill, four_meters, 50_00) == mill
   expect least_rise(mill, pole(601), four_meters) is none
-  expect least_rise(mill, pole(601), Target { ..four_meters, row: 0 }) == 135_02
+  expect least_rise(mill, pole(601), Area { ..four_meters, row: 0 }) == 135_02
 }
 
 test "a stem is only beyond any price if a blank cell wouldn't win it either" {
@@ -60,7 +60,7 @@ test "the log is cut at the rise, and the value never falls on the way" (
   column: Bit,
   row: Bit?,
 ) {
-  (mill, profile, target) = (draw.mill(), draw.profile(), Target { grade, column, row })
+  (mill, profile, target) = (draw.mill(), draw.profile(), Area { grade, column, row })
   rise = least_rise(mill, profile, target) else {
     expect not is_cut(mill, profile, target, max_price)
     return

@@ -5,17 +5,19 @@ part of rise
 pub proof fn a_rise_that_earns_more_gets_the_log_cut(
   mill: Mill,
   profile: Profile,
-  target: Target,
+  target: Area,
   rise: Price,
 ) {
   require earns_more(mill, profile, target, rise)
-  claim any log in best_cuts(raised(mill, target, rise), profile) { target.covers(mill, log.cell) }
+  claim any log in best_cuts(raised(mill, target, rise), profile) {
+    is_raised(mill, target, log.cell)
+  }
 
   higher = raised(mill, target, rise)
   logs = best_cuts(higher, profile)
 
   // Otherwise these logs would earn just as much at the old prices, and beat the best cuts there.
-  if every log in logs { not target.covers(mill, log.cell) } {
+  if every log in logs { not is_raised(mill, target, log.cell) } {
     prove every log in logs { is_sound(mill, profile, log) }
     prove every log in logs { log.value(mill, profile) == log.value(higher, profile) }
   }
@@ -25,7 +27,7 @@ pub proof fn a_rise_that_earns_more_gets_the_log_cut(
 pub proof fn no_smaller_rise_earns_more(
   mill: Mill,
   profile: Profile,
-  target: Target,
+  target: Area,
   rise: Price,
   smaller: Price,
 ) {
@@ -43,11 +45,13 @@ pub proof fn no_smaller_rise_earns_more(
 pub proof fn a_larger_rise_gets_the_log_cut(
   mill: Mill,
   profile: Profile,
-  target: Target,
+  target: Area,
   rise: Price,
 ) {
   require least_rise(mill, profile, target) is some(least) and least <= rise
-  claim any log in best_cuts(raised(mill, target, rise), profile) { target.covers(mill, log.cell) }
+  claim any log in best_cuts(raised(mill, target, rise), profile) {
+    is_raised(mill, target, log.cell)
+  }
 
   if least_rise(mill, profile, target) is some(least)
       and not earns_more(mill, profile, target, rise) {
@@ -57,7 +61,7 @@ pub proof fn a_larger_rise_gets_the_log_cut(
   a_rise_that_earns_more_gets_the_log_cut(mill, profile, target, rise)
 }
 
-proof fn the_same_prices_earn_no_more(mill: Mill, profile: Profile, target: Target) {
+proof fn the_same_prices_earn_no_more(mill: Mill, profile: Profile, target: Area) {
   claim not earns_more(mill, profile, target, 0)
 
   raising_prices_never_lowers_the_value(mill, raised(mill, target, 0), profile)
