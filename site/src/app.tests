@@ -1,9 +1,10 @@
 import test_tabs { css, open_tab }
 import ./fixtures { cone }
-import ./mill { Grade }
 import ./job { Job }
-import ./page_helpers { open_job, small_job, totals, set_handling, type_price, with_trees }
+import ./mill { Grade }
+import ./page_helpers { open_job, set_handling, small_job, totals, type_price, with_trees }
 import ./sample { sample_job }
+import ./units { Trees }
 
 with test_tabs
 
@@ -20,23 +21,19 @@ test "the totals are those of the logs" {
   expect totals(tab) == ["$96.00", "1.100 m³", "$87.27", "1.37 m"]
 }
 
-test "the largest stem at the highest price is worked out exactly" {
+// Each of these stems gives four logs of 176.715 m³, at $99,999.99.
+fn largest_sale(stems: Size = 100, trees: Trees = 9999) -> Job {
   var job = small_job()
-  job.stems = [cone(10_000, 3000, 3000)]
-  job.mill.kerf = 0
-  job.mill.grades = [Grade { ..job.mill.grades[1], lengths: [2500], prices: [[99_999_99]] }]
-
-  // Each of the four logs is 176.715 m³, and earns $17,671,498.23.
-  expect totals(open_job(job: job)) == ["$70,685,992.92", "706.860 m³", "$99,999.99", "0.00 m"]
-}
-
-// Each stem gives four logs of 176.715 m³, at $99,999.99.
-fn largest_sale() -> Job {
-  var job = small_job()
-  job.stems = List.filled(100, cone(10_000, 3000, 3000, trees: 9999))
+  job.stems = List.filled(stems, cone(10_000, 3000, 3000, trees: trees))
   job.mill.kerf = 0
   job.mill.grades = [Grade { ..job.mill.grades[1], lengths: [2500], prices: [[99_999_99]] }]
   job
+}
+
+test "the largest stem at the highest price is worked out exactly" {
+  // Each log earns $17,671,498.23.
+  expect totals(open_job(job: largest_sale(stems: 1, trees: 1)))
+    == ["$70,685,992.92", "706.860 m³", "$99,999.99", "0.00 m"]
 }
 
 test "the largest sale is worked out exactly" {

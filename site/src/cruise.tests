@@ -102,7 +102,7 @@ fn written_out(entries: [Entry], edit rng: random.Rng) -> Text {
 // A stem's name and trees, its diameters from the butt up, and its defects.
 data Plain { name: Text, trees: Int, taper: List<(Int, Int)>, defects: List<(Flaw, Int, Int)> }
 
-// The ticket's rules, as plainly as they can be put.
+// README.md's rules for a sheet, as plainly as they can be put.
 fn model(entries: [Entry]) -> List<Plain>? {
   var stems = List<Plain>()
   for entry in entries {

@@ -3,7 +3,7 @@ import test_tabs { BrowserTab, css, open_tab }
 import ./fixtures { cone }
 import ./mill { Grade }
 import ./page_helpers {
-  begin_price, cell_of, open_job, prices, replace_job, small_job, totals, type_price,
+  begin_price, fill_form, open_job, prices, replace_job, small_job, totals, type_price,
 }
 
 with test_tabs
@@ -60,17 +60,18 @@ type Entry = mill_name | kerf | trim | handling | price | grade_name | new_grade
 // Types an entry, and leaves it one press of Enter from being saved.
 fn begin(tab: BrowserTab, entry: Entry) {
   match entry {
-    :mill_name => fill(tab, "Mill and saw", [("Mill's name", "Big Pine")])
-    :kerf => fill(tab, "Mill and saw", [(css("#kerf"), "2")])
-    :trim => fill(tab, "Mill and saw", [(css("#trim"), "30")])
-    :handling => fill(tab, "Mill and saw", [(css("#handling"), "1.25")])
+    :mill_name => fill_form(tab, "Mill and saw", [("Mill's name", "Big Pine")])
+    :kerf => fill_form(tab, "Mill and saw", [(css("#kerf"), "2")])
+    :trim => fill_form(tab, "Mill and saw", [(css("#trim"), "30")])
+    :handling => fill_form(tab, "Mill and saw", [(css("#handling"), "1.25")])
     :price => begin_price(tab, 0, 0, "110")
-    :grade_name => fill(tab, "Edit grade", [("Name", "Prime")])
-    :new_grade =>
-      fill(tab, "Add grade", [(css("#lengths"), "6"), (css("#classes"), "15"), ("Name", "Poles")])
+    :grade_name => fill_form(tab, "Edit grade", [("Name", "Prime")])
+    :new_grade => fill_form(tab, "Add grade", [
+      (css("#lengths"), "6"), (css("#classes"), "15"), ("Name", "Poles"),
+    ])
     :new_stem => {
       tab.click("Stems")
-      fill(tab, "Add stem", [
+      fill_form(tab, "Add stem", [
         ("Name", "Test"),
         ("Length in meters", "7"),
         ("Butt diameter in centimeters", "40"),
@@ -78,11 +79,6 @@ fn begin(tab: BrowserTab, entry: Entry) {
       ])
     }
   }
-}
-
-fn fill(tab: BrowserTab, button: Str, fields: [(Text, Text)]) {
-  tab.click(button)
-  for (field, text) in fields { tab.type(field, text) }
 }
 
 // The small job as it should be saved, once these entries have been made.

@@ -25,10 +25,18 @@ pub fn necked(neck: Diameter, swelling: Diameter, top: Diameter) -> Stem {
   Stem.of("Necked", readings, defects) else panic("those readings rise")
 }
 
-// On this stem a meter of log is 100 liters, so values can be worked out by hand.
-pub fn pole(length: Position, defects: [Defect] = []) -> Profile {
-  Profile(cone(length, 357, 357, defects: defects))
+// It's 35.7 cm thick all along, so a meter of log is 100 liters, and values can be worked out by
+// hand.
+pub fn pole_stem(length: Position, defects: [Defect] = []) -> Stem {
+  cone(length, 357, 357, defects: defects)
 }
+
+pub fn pole(length: Position, defects: [Defect] = []) -> Profile {
+  Profile(pole_stem(length, defects: defects))
+}
+
+// A count for each of the sample's stems. They make 1,000 trees, and most of those are small.
+pub const thousand_trees: List<Trees> = [10, 60, 80, 210, 30, 140, 10, 270, 70, 120]
 
 // Sawlogs of 3 m at $100 and of 4 m at $90, and pulp of 2 m at $30 that may be crooked.
 pub fn small_mill() -> Mill {
@@ -44,7 +52,7 @@ pub fn small_mill() -> Mill {
   Mill { name: "Small", kerf: 1, trim: 0, grades: [sawlog, pulp] }
 }
 
-// The owner's sheet of seven lines, with a bar for each tab.
+// A sheet of two stems, whose rows are out of order, with a bar for each tab.
 const cruise_lines: List<Text> = [
   "Stem|Trees|At|Diameter|Defect|To",
   "A|120|0|42|Rot|1.2",

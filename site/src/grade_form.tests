@@ -1,17 +1,14 @@
 import test_tabs { BrowserTab, css, open_tab, role }
-import ./page_helpers { cell_of, open_job, prices, show_grade, totals, type_price }
+import ./page_helpers {
+  cell_of, enter, open_job, prices, save_form, show_grade, totals, type_price,
+}
 
 with test_tabs
-
-fn add_chip(tab: BrowserTab, field: Str, text: Str) {
-  tab.type(css("#{field}"), text)
-  tab.press("enter")
-}
 
 test "new lengths and classes go in order, and the old prices stay in their cells" {
   tab = open_job()
   tab.click("Edit grade")
-  add_chip(tab, "lengths", "3.65")
+  enter(tab, css("#lengths"), "3.65")
 
   // This one is never entered, and Save has to take it all the same.
   tab.type(css("#classes"), "40")
@@ -26,8 +23,8 @@ test "a corrected length keeps its price when the same save adds another" {
   tab = open_job()
   tab.click("Edit grade")
   tab.press_in(css("#lengths"), "backspace")
-  add_chip(tab, "lengths", "4.1")
-  add_chip(tab, "lengths", "2.5")
+  enter(tab, css("#lengths"), "4.1")
+  enter(tab, css("#lengths"), "2.5")
   tab.click("Save")
   expect tab.texts(css(".prices thead th")) == ["Small end", "2.5 m", "3.0 m", "4.1 m"]
   expect prices(tab) == ["", "100.00", "90.00"]
@@ -53,12 +50,12 @@ test "a new grade is refused until it makes sense, and is cut once it has a pric
   tab.type("Name", "Poles")
   tab.click("Save")
   expect tab.texts(css("dialog .alert")) == ["A grade needs 1 to 12 lengths, and 1 to 24 classes."]
-  add_chip(tab, "lengths", "600")
-  add_chip(tab, "classes", "15")
+  enter(tab, css("#lengths"), "600")
+  enter(tab, css("#classes"), "15")
   tab.click("Save")
   expect tab.texts(css("dialog .alert")) == ["“600” isn't a length from 0.5 to 25 m."]
   tab.press_in(css("#lengths"), "backspace")
-  add_chip(tab, "lengths", "6")
+  enter(tab, css("#lengths"), "6")
   tab.click("Save")
   type_price(tab, 0, 0, "150")
 
@@ -88,7 +85,7 @@ test "what's been typed for a grade outlasts a price that's changed in another t
   first = open_job()
   second = open_tab("/")
   first.click("Edit grade")
-  add_chip(first, "lengths", "5")
+  enter(first, css("#lengths"), "5")
   type_price(second, 0, 0, "110")
   first.click("Save")
   expect prices(first) == ["110.00", "90.00", ""]
@@ -98,7 +95,7 @@ test "the form says how to cap a size, and doing that caps it" {
   tab = open_job()
   tab.click("Edit grade")
   expect tab.has_text(css("dialog"), "add a class and then clear its prices")
-  add_chip(tab, "classes", "30")
+  enter(tab, css("#classes"), "30")
   tab.click("Save")
   expect totals(tab)[0] == "$96.00"
   for column in 0..2 {
@@ -114,7 +111,7 @@ test "the form warns that a comma isn't a decimal point" {
   tab = open_job()
   tab.click("Edit grade")
   expect tab.has_text(css("dialog"), "Write 4.9, since 4,9 is two lengths.")
-  add_chip(tab, "lengths", "4,9")
+  enter(tab, css("#lengths"), "4,9")
   tab.click("Save")
   expect tab.texts(css(".prices thead th")) == ["Small end", "3.0 m", "4.0 m", "9.0 m"]
 }
@@ -122,12 +119,12 @@ test "the form warns that a comma isn't a decimal point" {
 test "a length or a class may end in extra zeros, but in no other extra digit" {
   tab = open_tab("/")
   tab.click("Edit grade")
-  add_chip(tab, "classes", "22.55")
+  enter(tab, css("#classes"), "22.55")
   tab.click("Save")
   expect tab.texts(css("dialog .alert")) == ["“22.55” isn't a diameter from 0.1 to 300 cm."]
   tab.press_in(css("#classes"), "backspace")
-  add_chip(tab, "classes", "22.50")
-  add_chip(tab, "lengths", "2.500")
+  enter(tab, css("#classes"), "22.50")
+  enter(tab, css("#lengths"), "2.500")
   tab.click("Save")
   expect tab.texts(css(".prices thead th"))[..3] == ["Small end", "2.5 m", "3.1 m"]
   expect tab.texts(css(".prices td:first-child"))[1..3] == ["20–22.5 cm", "22.5–24 cm"]
@@ -138,11 +135,7 @@ test "a mill holds six grades" {
   tab = open_tab("/")
   for name in ["Fourth", "Fifth", "Sixth"] {
     expect tab.is_enabled("Add grade")
-    tab.click("Add grade")
-    tab.type("Name", name)
-    add_chip(tab, "lengths", "6")
-    add_chip(tab, "classes", "15")
-    tab.click("Save")
+    save_form(tab, "Add grade", [(css("#lengths"), "6"), (css("#classes"), "15"), ("Name", name)])
   }
 
   expect tab.is_disabled("Add grade")

@@ -9,8 +9,6 @@
 aside { position: sticky; top: 4.15rem; display: grid; gap: 0.8rem; }
 aside p { margin: 0; font-size: 0.9rem; }
 .score strong { display: block; color: var(--primary-text); font-size: 2rem; line-height: 1.15; }
-/* A loss must not leave its minus sign on the line above. */
-.earned { white-space: nowrap; }
 
 .sheet {
   --card: #fff;

@@ -1,6 +1,6 @@
 import json
 import test_tabs { BrowserTab, css, open_tab }
-import ./fixtures { cone, necked }
+import ./fixtures { cone, necked, pole_stem, thousand_trees }
 import ./job { Job }
 import ./mill { Grade }
 import ./page_helpers {
@@ -11,13 +11,43 @@ import ./units { Handling }
 
 with test_tabs
 
+fn open_guide(job: Job) -> BrowserTab {
+  tab = open_job(job: job)
+  tab.click("Crew guide")
+  tab
+}
+
+// Each line's log and small end, for one grade or for all.
+fn lines(tab: BrowserTab, grade: Str = "") -> List<Text> {
+  tab.texts(css(".crew-card td:is(:nth-child(2), :nth-child(4))"))
+    .chunks(2)
+    .map(cells => cells.join(": "))
+    .filter(line => line.starts_with(grade))
+}
+
+const weak = "This card loses much of the value at these prices."
+const untried = "This card hasn't been tried on any logs."
+
+// What the page warns of. The printout has to say the same, and nothing may stop it being printed.
+fn cautions(tab: BrowserTab) -> List<Text> {
+  beside = tab.texts(css("aside .caution"))
+  expect tab.is_enabled("Print") and printed(tab, ".caution") == beside
+  beside
+}
+
+fn printed(tab: BrowserTab, selector: Str) -> List<Text> {
+  tab.set_printing(true)
+  texts = tab.texts(css(".sheet {selector}"))
+  tab.set_printing(false)
+  texts
+}
+
 test "the card gives each log's length with its trim, its small end and its defects" {
   var job = small_job()
   job.mill.trim = 10
   job.mill.grades[1] = Grade { ..job.mill.grades[1], classes: [80, 500], prices: [[30_00], [0]] }
-  job.stems = [cone(621, 357, 357)]
-  tab = open_job(job: job)
-  tab.click("Crew guide")
+  job.stems = [pole_stem(621)]
+  tab = open_guide(job)
   expect tab.texts(css(".crew-card td")) == [
     "1", "Sawlog 3.0 m", "3.10 m", "20 cm and up", "No rot or crook",
     "2", "Pulp 2.0 m", "2.10 m", "8 to under 50 cm", "No rot",
@@ -29,9 +59,8 @@ test "the card gives each log's length with its trim, its small end and its defe
 test "the guide says what the card loses against the best cuts" {
   // By the card this stem gives two 3 m logs for $60, where one of 3 m and one of 4 m earn $66.
   var job = small_job()
-  job.stems.push(cone(701, 357, 357))
-  tab = open_job(job: job)
-  tab.click("Crew guide")
+  job.stems.push(pole_stem(701))
+  tab = open_guide(job)
   expect tab.texts(css(".score strong")) == ["96.2%"]
   expect tab.has_text(css(".score"), "earns $156.00 of the best $162.00.")
   expect tab.texts(css(".example small"))
@@ -41,8 +70,7 @@ test "the guide says what the card loses against the best cuts" {
 }
 
 test "only the sheet is printed, with or without the stems" {
-  tab = open_job()
-  tab.click("Crew guide")
+  tab = open_guide(small_job())
   expect tab.count(css(".example")) == 2
   tab.click("Include the sample stems")
   expect ["Print", "Undo", "Average per m³"].all(text => tab.is_visible(text))
@@ -67,8 +95,7 @@ test "a long card is printed whole" {
   }
 
   job.mill.grades = [Grade { ..grade, classes: List.filled_by(24, i => 400 + i * 10) }, grade]
-  tab = open_job(job: job)
-  tab.click("Crew guide")
+  tab = open_guide(job)
   tab.set_printing(true)
   expect tab.count(css(".crew-card strong")) == 48
 }
@@ -76,33 +103,14 @@ test "a long card is printed whole" {
 test "with no prices, the guide says that there's nothing to cut" {
   var job = small_job()
   job.mill.grades = [Grade { ..job.mill.grades[1], prices: [[0]] }]
-  tab = open_job(job: job)
-  tab.click("Crew guide")
+  tab = open_guide(job)
   expect tab.has_text(css(".sheet"), "There are no prices yet") and tab.count(css(".score")) == 0
   expect cautions(tab) == []
 }
 
-const weak = "This card loses much of the value at these prices."
-const untried = "This card hasn't been tried on any logs."
-
-// What the page warns of. The printout has to say the same, and nothing may stop it being printed.
-fn cautions(tab: BrowserTab) -> List<Text> {
-  beside = tab.texts(css("aside .caution"))
-  expect tab.is_enabled("Print") and printed(tab, ".caution") == beside
-  beside
-}
-
-fn printed(tab: BrowserTab, selector: Str) -> List<Text> {
-  tab.set_printing(true)
-  texts = tab.texts(css(".sheet {selector}"))
-  tab.set_printing(false)
-  texts
-}
-
 test "the sheet has the card's share, with or without the stems, and no dollars with it" {
   set_time_limit(120s)
-  tab = open_tab("/")
-  tab.click("Crew guide")
+  tab = open_guide(sample_job())
   for _ in 0..2 {
     expect printed(tab, ".share")
       == ["On the sample stems, following this card keeps 98.7% of the best value."]
@@ -132,8 +140,7 @@ test "one dear price takes the card under 90%, and another doesn't quite" {
 test "with no stems, or none that gives a log, the card says that it hasn't been tried" {
   var job = sample_job()
   job.stems = [cone(100, 300, 200)][..each(0, 1)]
-  tab = open_job(job: job)
-  tab.click("Crew guide")
+  tab = open_guide(job)
   expect tab.count(css(".crew-card strong")) > 0 and cautions(tab) == [untried]
   expect not tab.has_text(css(".guide"), "%")
 }
@@ -141,8 +148,7 @@ test "with no stems, or none that gives a log, the card says that it hasn't been
 test "logs that come to nothing give no share, and no warning either" {
   var job = small_job()
   job.mill.grades = [Grade { ..job.mill.grades[1], prices: [[1]] }]
-  tab = open_job(job: job)
-  tab.click("Crew guide")
+  tab = open_guide(job)
   expect tab.count(css(".marks li")) == 4 and cautions(tab) == []
   expect not tab.has_text(css(".guide"), "%")
 }
@@ -153,9 +159,8 @@ test "at any price, the sheet has the share that's beside it, and warns just whe
   // The best cuts are 3, 3 and 4 m. A card gets three of 3 m for $90, or else two of 4 m.
   var job = small_job()
   job.mill.grades.truncate(1)
-  job.stems = [cone(1002, 357, 357)]
-  tab = open_job(job: job)
-  tab.click("Crew guide")
+  job.stems = [pole_stem(1002)]
+  tab = open_guide(job)
 
   // At $100.00 the card keeps exactly 90%, and at $100.03 it's a cent short.
   for price in [75_00, 90_00, 99_97, 100_00, 100_03, 110_00, 120_00, 122_70, 122_75, 150_00] {
@@ -170,24 +175,22 @@ test "at any price, the sheet has the share that's beside it, and warns just whe
   }
 }
 
-fn open_guide(job: Job) -> BrowserTab {
-  tab = open_job(job: job)
-  tab.click("Crew guide")
-  tab
-}
-
-fn pulp_lines(tab: BrowserTab) -> List<Text> {
-  tab.texts(css(".crew-card td:nth-child(2)")).filter(log => log.starts_with("Pulp"))
-}
-
 test "the card is written and scored for the trees, and its examples show each stem once" {
   set_time_limit(120s)
-  expect pulp_lines(open_guide(sample_job())) == ["Pulp 4.0 m", "Pulp 5.0 m", "Pulp 3.0 m"]
+  expect lines(open_guide(sample_job()), grade: "Pulp") == [
+    "Pulp 4.0 m: 7 to under 50 cm",
+    "Pulp 5.0 m: 7 to under 50 cm",
+    "Pulp 3.0 m: 7 to under 50 cm",
+  ]
 
-  tab = open_guide(with_trees(sample_job(), [10, 60, 80, 210, 30, 140, 10, 270, 70, 120]))
+  tab = open_guide(with_trees(sample_job(), thousand_trees))
   expect tab.texts(css(".score strong, .share strong")) == ["98.1%", "98.1%"]
   expect tab.has_text(css(".score"), "earns $64,764.10 of the best $65,994.90.")
-  expect pulp_lines(tab) == ["Pulp 4.0 m", "Pulp 3.0 m", "Pulp 5.0 m"]
+  expect lines(tab, grade: "Pulp") == [
+    "Pulp 4.0 m: 7 to under 50 cm",
+    "Pulp 3.0 m: 7 to under 50 cm",
+    "Pulp 5.0 m: 7 to under 50 cm",
+  ]
   expect tab.count(css(".example")) == 10 and tab.count(css(".marks li")) == 47
   expect tab.texts(css(".example h4 > span"))[3] == "Stem 4 210 trees"
 }
@@ -234,13 +237,6 @@ test "if only logs that are thicker than the stems would pay, the card hasn't be
   expect cautions(tab) == [untried] and not tab.has_text(css(".guide"), "%")
 }
 
-// Each line's log and small end.
-fn lines(tab: BrowserTab) -> List<Text> {
-  tab.texts(css(".crew-card td:is(:nth-child(2), :nth-child(4))"))
-    .chunks(2)
-    .map(cells => cells.join(": "))
-}
-
 test "with no handling cost, the sample's card allows every size that the mill buys" {
   tab = open_guide(sample_job())
   expect lines(tab) == [
@@ -262,7 +258,7 @@ test "at $5, the sample's card leaves out the small logs that wouldn't cover it"
   tab = open_guide(with_handling(sample_job(), 5_00))
   expect tab.has_text(css(".score"), "of the best $1,070.96.")
   expect lines(tab).has("Sawlog 3.1 m: 20 cm and up")
-  expect lines(tab).filter(line => line.starts_with("Pulp")).sorted() == [
+  expect lines(tab, grade: "Pulp").sorted() == [
     "Pulp 3.0 m: 25 to under 50 cm",
     "Pulp 4.0 m: 21 to under 50 cm",
     "Pulp 5.0 m: 19 to under 50 cm",

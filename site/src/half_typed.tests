@@ -1,7 +1,9 @@
 import json
 import test_tabs { BrowserTab, css, open_tab }
 import ./job { Job }
-import ./page_helpers { enter, errors, open_job, replace_job, small_job, square_job, type_price }
+import ./page_helpers {
+  enter, errors, open_job, replace_job, save_form, small_job, square_job, type_price,
+}
 
 with test_tabs
 
@@ -26,12 +28,6 @@ table Change   | keeps_cell: Bool {
   undo_a_price | true
 }
 
-fn save_grade(tab: BrowserTab, button: Str, fields: [(Text, Text)]) {
-  tab.click(button)
-  for (field, text) in fields { tab.type(field, text) }
-  tab.click("Save")
-}
-
 // Does what the change will undo, if it's an Undo.
 fn Change.prepare(self, tab: BrowserTab) {
   match self {
@@ -44,11 +40,11 @@ fn Change.prepare(self, tab: BrowserTab) {
 
 fn Change.make(self, tab: BrowserTab) {
   match self {
-    :add_length => save_grade(tab, "Edit grade", [(css("#lengths"), "2.5")])
-    :add_class => save_grade(tab, "Edit grade", [(css("#classes"), "25")])
-    :rename_grade => save_grade(tab, "Edit grade", [("Name", "Prime")])
+    :add_length => save_form(tab, "Edit grade", [(css("#lengths"), "2.5")])
+    :add_class => save_form(tab, "Edit grade", [(css("#classes"), "25")])
+    :rename_grade => save_form(tab, "Edit grade", [("Name", "Prime")])
     :add_grade =>
-      save_grade(tab, "Add grade", [(css("#lengths"), "6"), (css("#classes"), "9"), ("Name", "P")])
+      save_form(tab, "Add grade", [(css("#lengths"), "6"), (css("#classes"), "9"), ("Name", "P")])
     :remove_grade => {
       tab.click("Edit grade")
       tab.click("Remove grade")

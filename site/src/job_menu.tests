@@ -1,5 +1,6 @@
 import json
 import test_tabs { BrowserTab, becomes_true, css, open_blank_tab, open_tab }
+import ./fixtures { thousand_trees }
 import ./page_helpers {
   open_file, open_job, prices, set_handling, small_job, totals, type_price, with_trees,
 }
@@ -24,7 +25,7 @@ test "a downloaded job opens as it was" {
 }
 
 test "a downloaded job keeps its trees" {
-  job = with_trees(sample_job(), [10, 60, 80, 210, 30, 140, 10, 270, 70, 120])
+  job = with_trees(sample_job(), thousand_trees)
   tab = open_job(job: job)
   tab.click("Download")
   choose(tab, "Load the sample")

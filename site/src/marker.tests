@@ -1,6 +1,6 @@
 import test_tabs { BrowserTab, css }
 import ./fixtures { cone }
-import ./page_helpers { Pointer, open_job, open_on_phone, small_job, totals }
+import ./page_helpers { Pointer, open_job, small_job, totals }
 import ./sample { sample_job }
 
 with test_tabs
@@ -64,7 +64,7 @@ fn slide_finger(tab: BrowserTab, from: F64, to: F64) {
 
 test "on a phone, a pinch or a tap that slides marks nothing, but a drag does" {
   set_time_limit(120s)
-  tab = open_on_phone(sample_job())
+  tab = open_job(job: sample_job(), is_on_phone: true)
   tab.tap("Stems")
   width = tab.bounding_box(css(".marker")).width
   middle = width / 2.0
@@ -87,7 +87,7 @@ test "on a phone, a pinch or a tap that slides marks nothing, but a drag does" {
 fn open_long_stem() -> BrowserTab {
   var job = small_job()
   job.stems = [cone(10_000, 400, 300)]
-  tab = open_on_phone(job)
+  tab = open_job(job: job, is_on_phone: true)
   tab.tap("Stems")
   tab
 }

@@ -1,5 +1,5 @@
 import test_tabs { BrowserTab, becomes_true, css, open_tab }
-import ./fixtures { cone }
+import ./fixtures { pole_stem, thousand_trees }
 import ./mill { Grade }
 import ./page_helpers {
   cell_of, open_job, prices, show_grade, small_job, totals, type_price, with_trees,
@@ -28,7 +28,7 @@ test "an uncut length shows its least rise, and that rise gets it cut" {
 
 test "the rise is said to be the least that earns more, since a tie may be cut sooner" {
   var job = small_job()
-  job.stems = [cone(400, 357, 357)]
+  job.stems = [pole_stem(400)]
   tab = open_job(job: job)
   settle(tab)
   expect tab.texts(css(".needs .rise")) == ["+$20.02"]
@@ -51,7 +51,7 @@ test "the rise follows each edit" {
 
 test "a larger rise wins over more stems" {
   var job = small_job()
-  job.stems.push(cone(902, 357, 357))
+  job.stems.push(pole_stem(902))
   tab = open_job(job: job)
   settle(tab)
   expect tab.texts(css(".needs .rise")) == ["+$22.52"]
@@ -133,7 +133,7 @@ fn offer(tab: BrowserTab, place: Int) -> List<Text> {
 }
 
 test "the rises count trees, and one stem that gives the log first is named whatever its trees" {
-  tab = open_job(job: with_trees(sample_job(), [10, 60, 80, 210, 30, 140, 10, 270, 70, 120]))
+  tab = open_job(job: with_trees(sample_job(), thousand_trees))
   expect offer(tab, 1) == [
     "3.1 m",
     "+$2.06",
@@ -145,7 +145,7 @@ test "the rises count trees, and one stem that gives the log first is named what
 
 test "stems that tie for first are counted by their trees, and one that's left out doesn't tie" {
   var job = small_job()
-  job.stems = [job.stems[0], cone(601, 357, 357)]
+  job.stems = [job.stems[0], pole_stem(601)]
   expect offer(open_job(job: with_trees(job, [1200, 34])), 1)
     == ["4.0 m", "+$45.02", "1,234 trees would give it first."]
   expect offer(open_job(job: with_trees(job, [0, 34])), 1)

@@ -1,7 +1,7 @@
-// Opens the page on a small job, whose figures can be worked out by hand.
+// Jobs whose figures can be worked out by hand, and the steps that the page tests share.
 import json
 import test_tabs { BrowserTab, becomes_true, css, open_blank_tab }
-import ./fixtures { cone, small_mill }
+import ./fixtures { pole_stem, small_mill }
 import ./job { Job }
 import ./mill { Grade }
 import ./stem { Defect, Stem }
@@ -35,7 +35,7 @@ pub fn square_job() -> Job {
 }
 
 fn named_pole(name: Str, length: Position, defects: [Defect]) -> Stem {
-  var stem = cone(length, 357, 357, defects: defects)
+  var stem = pole_stem(length, defects: defects)
   stem.name = name
   stem
 }
@@ -61,17 +61,13 @@ pub fn Pointer.press(self, tab: BrowserTab, target: Str) {
   }
 }
 
-pub fn open_job(job: Job = small_job()) -> BrowserTab {
+pub fn open_job(job: Job = small_job(), is_on_phone: Bool = false) -> BrowserTab {
   tab = open_blank_tab()
-  tab.store(:local, "job", json.encode(job))
-  tab.visit("/")
-  tab
-}
+  if is_on_phone {
+    tab.add_touch_screen()
+    tab.resize(390, 800)
+  }
 
-pub fn open_on_phone(job: Job) -> BrowserTab {
-  tab = open_blank_tab()
-  tab.add_touch_screen()
-  tab.resize(390, 800)
   tab.store(:local, "job", json.encode(job))
   tab.visit("/")
   tab
@@ -130,4 +126,15 @@ pub fn enter(tab: BrowserTab, field: Str, text: Str) {
 pub fn set_handling(tab: BrowserTab, text: Str) {
   tab.click("Mill and saw")
   enter(tab, css("#handling"), text)
+}
+
+// Opens a dialog by its button, and types in its fields.
+pub fn fill_form(tab: BrowserTab, button: Str, fields: [(Text, Text)]) {
+  tab.click(button)
+  for (field, text) in fields { tab.type(field, text) }
+}
+
+pub fn save_form(tab: BrowserTab, button: Str, fields: [(Text, Text)]) {
+  fill_form(tab, button, fields)
+  tab.click("Save")
 }

@@ -1,7 +1,6 @@
 import test_tabs { BrowserTab, css, open_blank_tab, open_tab }
 import ./page_helpers {
-  begin_price, cell_of, enter, errors, open_job, open_on_phone, paste_rows, prices, show_grade,
-  totals, type_price,
+  begin_price, cell_of, enter, errors, open_job, paste_rows, prices, show_grade, totals, type_price,
 }
 import ./sample { sample_job }
 
@@ -126,7 +125,7 @@ test "on a phone, a tap opens a price for typing" {
 
 test "on a phone, a tap on the cell below saves a price, as one step of Undo" {
   set_time_limit(120s)
-  tab = open_on_phone(sample_job())
+  tab = open_job(job: sample_job(), is_on_phone: true)
   tab.tap(cell_of("prices", 1, 1))
   tab.type(css(".prices input"), "99")
   tab.tap(cell_of("prices", 2, 1))
@@ -137,7 +136,7 @@ test "on a phone, a tap on the cell below saves a price, as one step of Undo" {
 
 test "on a phone, a tap on the cell below says that a price was refused" {
   set_time_limit(120s)
-  tab = open_on_phone(sample_job())
+  tab = open_job(job: sample_job(), is_on_phone: true)
   tab.tap(cell_of("prices", 1, 1))
   tab.type(css(".prices input"), "99,5")
   tab.tap(cell_of("prices", 2, 1))
@@ -152,7 +151,7 @@ test "on a phone, every price is kept while tapping down a column" {
     for cell in job.mill.cells_of(grade) { job.mill.set_price(cell, 0) }
   }
 
-  tab = open_on_phone(job)
+  tab = open_job(job: job, is_on_phone: true)
   for row, dollars in [76, 92, 104, 114, 120, 122] {
     tab.tap(cell_of("prices", row, 3))
     tab.type(css(".prices input"), "{dollars}")

@@ -1,6 +1,6 @@
 import json
 import test_tabs { BrowserTab, css, open_tab }
-import ./fixtures { necked }
+import ./fixtures { necked, thousand_trees }
 import ./job { Job }
 import ./page_helpers {
   cell_of, enter, open_job, set_handling, small_job, totals, type_price, with_handling, with_trees,
@@ -15,7 +15,7 @@ test "the sale's figures count each stem once for each of its trees" {
   set_time_limit(120s)
   tab = open_tab("/")
   tab.click("Stems")
-  for i, trees in [10, 60, 80, 210, 30, 140, 10, 270, 70, 120] {
+  for i, trees in thousand_trees {
     tab.click(css(".stems li:nth-child({i + 1}) button"))
     enter(tab, "Trees", "{trees}")
   }
