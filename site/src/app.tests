@@ -1,8 +1,8 @@
-import test_tabs { css, open_tab }
+import test_tabs { becomes_true, css, open_tab }
 import ./fixtures { cone }
 import ./job { Job }
 import ./mill { Grade }
-import ./page_helpers { open_job, set_handling, small_job, totals, type_price, with_trees }
+import ./page_helpers { cell_of, open_job, set_handling, small_job, totals, type_price, with_trees }
 import ./sample { sample_job }
 import ./units { Trees }
 
@@ -12,6 +12,27 @@ test "the page opens on a sample, with its stems already cut" {
   tab = open_tab("/")
   expect tab.is_visible("Alder Creek Mill")
   expect tab.count(css(".yard .picture")) == 10
+}
+
+test "the example in README.md runs as it's shown" {
+  set_time_limit(120s)
+  tab = open_tab("/")
+  expect totals(tab)[0] == "$1,263.34" and tab.texts(cell_of("prices", 2, 2)) == ["98.00"]
+  type_price(tab, 2, 2, "110")
+  expect totals(tab)[0] == "$1,271.24" and tab.texts(cell_of("logs", 2, 2)) == ["4"]
+  expect tab.texts(css(".recut .name")) == ["Stem 7", "Stem 9"]
+
+  rise = css(".needs .length:last-child :is(h3, .rise, .first)")
+  expect becomes_true(
+    5s,
+    () => tab.texts(rise) == ["6.1 m", "+$1.44", "Stem 3 would give it first."],
+  )
+
+  tab.click("Crew guide")
+  expect tab.is_enabled("Print")
+  tab.set_printing(true)
+  expect tab.texts(css(".crew-card td"))[1] == "Sawlog 4.9 m"
+  expect tab.texts(css(".share strong")) == ["98.2%"]
 }
 
 test "the totals are those of the logs" {
