@@ -100,7 +100,12 @@ fn best_sellers(mill: Mill, stems: [CutStem]) -> List<Line> {
   claim all_pay(mill, result)
 
   var sellers = List<(Int, Line)>()
-  for line in all_lines(mill) { sellers.append(sales_by_class(mill, stems, line)) }
+  for line in all_lines(mill) {
+    invariant every seller in sellers { seller.1.pays(mill) }
+
+    sellers.append(sales_by_class(mill, stems, line))
+  }
+
   sellers.sort_by(seller => -seller.0)
   sellers.truncate(cells_tried)
   sellers.map(seller => seller.1)
