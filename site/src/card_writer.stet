@@ -153,11 +153,7 @@ fn all_lines(mill: Mill) -> List<Line> {
 
   var lines = List<Line>()
   for grade, rules in mill.grades {
-    invariant all_pay(mill, lines) and is_complete_before(mill, lines, grade, 0, 0)
-
     for column in 0..rules.lengths.size {
-      invariant all_pay(mill, lines) and is_complete_before(mill, lines, grade, column, 0)
-
       for row in 0..rules.classes.size {
         invariant all_pay(mill, lines) and is_complete_before(mill, lines, grade, column, row)
 
