@@ -28,7 +28,7 @@ The page opens on a sample job, whose ten stems are worth $1,263.34.
 For your own job, choose "Start a blank job" from the menu at the top right. Type or paste your
 prices, and set the saw cut, trim and handling cost by the button beside the mill's name. Under
 "Stems", enter each stem's taper and its rotten or crooked stretches, or paste a cruise sheet. Undo
-takes back any edit. Download saves the job as a file, and Open reads it back.
+takes back an edit. Download saves the job as a file, and Open reads it back.
 
 ## What's proved, and what's only tested
 
@@ -147,7 +147,7 @@ job's limits are checked as it's typed or read.
 - An *unwanted* length is one that none of the trees gives, and the page finds a rise for each. It
   also finds one for a picked cell that gives no logs, even a blank one.
 - A rise lowers no price, and changes none outside its length or cell. Raising a length leaves its
-  blanks blank. *Proved in rise.stet.* The whole rise is added to each of the other prices, as far
+  blanks blank. *Proved in rise.stet.* The whole rise is added to each of its other prices, as far
   as the highest price, which is only tested.
 - A stem's rise is the least that makes it worth *more*, and at that or any larger rise it gives the
   log. If no rise is found, none would make the stem worth more. It's said to be beyond any price
@@ -172,7 +172,7 @@ job's limits are checked as it's typed or read.
   log that the mill buys. *Proved in paying.stet, card.stet, proofs/card_writer.stet and
   promises.stet.*
 
-  That passes over a few tapered logs that would just have paid, which the best cuts still take.
+  The card passes over a few tapered logs that would just have paid, but the best cuts take them.
 - A length may have several lines, or none. If there are prices but no lines, the sheet says that no
   size is sure to cover its handling.
 - The card lists the grades by their median price, or by what their logs fetch after handling if
